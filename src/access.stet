@@ -1,0 +1,67 @@
+// Who is calling, and which rows they may reach. A statement takes each table from one of these
+// functions, so a handler can't write to one without the caller that it asks for.
+
+import json { Json }
+import keys
+import sql { Row }
+import server/auth
+import server/http { Staff }
+import server/row_ids { Id }
+import server/tables
+
+// ## Callers
+
+// In order of rank, since the library knows a role by its number.
+pub type Role = crew | technician | supervisor
+pub Role is Json
+pub Role is Row
+
+pub type Supervisor = Staff<Text>
+
+// The first migration adds this account, which is a supervisor.
+const admin_id: Str = "1"
+
+data TokenOwner is Row { id: Int, role: Role }
+
+// The admin's token is a setting. Every other is stored, as its hash.
+pub fn sign_in(request: http.SignInRequest, admin_token: keys.Key) -> auth.SignIn<Text> {
+  proof = auth.verify_key("ADMIN_TOKEN", request.bearer(), admin_token) catch e {
+    return auth.key_unavailable(e)
+  }
+
+  if proof is not none {
+    return auth.by_proof_lookup(proof, _ => :found(copy admin_id, Int(Role.supervisor)))
+  }
+
+  auth.by_hash(request.bearer(), hash => {
+    owner = Accounts.whole().find_by_token<TokenOwner>("token_hash", hash) else return :unknown
+    :found("{owner.id}", Int(owner.role))
+  })
+}
+
+// ## Tables
+// Everyone works on one platform, so anyone who's signed in may read its records.
+
+pub type Accounts {}
+
+Accounts is tables.OfMember {
+  name = "account"
+  member_column = "id"
+}
+
+pub fn accounts_for(supervisor: Supervisor) -> sql.Writable<Accounts, sql.Everyone> {
+  Accounts.whole().for_staff(supervisor)
+}
+
+pub type Areas {}
+Areas is tables.Shared { name = "area" }
+
+pub Areas is row_ids.Table {
+  Key = Int
+  fn column() -> row_ids.Column { Areas.whole().ids_in("id") }
+}
+
+pub type AreaId = Id<Areas>
+
+pub fn areas() -> sql.Rows<Areas> { Areas.rows().read_only() }
+pub fn areas_for(_: Supervisor) -> sql.Writable<Areas, sql.Everyone> { Areas.rows() }
