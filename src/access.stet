@@ -65,3 +65,34 @@ pub type AreaId = Id<Areas>
 
 pub fn areas() -> sql.Rows<Areas> { Areas.rows().read_only() }
 pub fn areas_for(_: Supervisor) -> sql.Writable<Areas, sql.Everyone> { Areas.rows() }
+
+pub type WorkKinds {}
+WorkKinds is tables.Shared { name = "work_kind" }
+
+pub WorkKinds is row_ids.Table {
+  Key = Int
+  fn column() -> row_ids.Column { WorkKinds.whole().ids_in("id") }
+}
+
+pub type KindId = Id<WorkKinds>
+
+pub fn work_kinds() -> sql.Rows<WorkKinds> { WorkKinds.rows().read_only() }
+pub fn work_kinds_for(_: Supervisor) -> sql.Writable<WorkKinds, sql.Everyone> { WorkKinds.rows() }
+
+pub type AdjacentAreas {}
+AdjacentAreas is tables.Shared { name = "adjacent_areas" }
+
+pub fn adjacent_areas() -> sql.Rows<AdjacentAreas> { AdjacentAreas.rows().read_only() }
+
+pub fn adjacent_areas_for(_: Supervisor) -> sql.Writable<AdjacentAreas, sql.Everyone> {
+  AdjacentAreas.rows()
+}
+
+pub type IncompatibleKinds {}
+IncompatibleKinds is tables.Shared { name = "incompatible_kinds" }
+
+pub fn incompatible_kinds() -> sql.Rows<IncompatibleKinds> { IncompatibleKinds.rows().read_only() }
+
+pub fn incompatible_kinds_for(_: Supervisor) -> sql.Writable<IncompatibleKinds, sql.Everyone> {
+  IncompatibleKinds.rows()
+}

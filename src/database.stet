@@ -32,5 +32,25 @@ pub Migrations is db.Schema {
           name_key text not null unique)
         """,
     ),
+    db.step(
+      "create_work_rules",
+      """
+        create table work_kind (
+          id bigserial primary key,
+          name text not null,
+          name_key text not null unique,
+          needs_air_test boolean not null);
+        create table adjacent_areas (
+          low_id bigint not null references area,
+          high_id bigint not null references area,
+          primary key (low_id, high_id),
+          check (low_id < high_id));
+        create table incompatible_kinds (
+          low_id bigint not null references work_kind,
+          high_id bigint not null references work_kind,
+          primary key (low_id, high_id),
+          check (low_id <= high_id))
+        """,
+    ),
   ]
 }

@@ -27,6 +27,11 @@ pub fn new_area(name: Str) -> Int {
   admin().post("/areas", json.object().text("name", name).finish()).int_at("id")
 }
 
+pub fn new_kind(name: Str, needs_air_test: Bool) -> Int {
+  body = json.object().text("name", name).put("needs_air_test", needs_air_test).finish()
+  admin().post("/work-kinds", body).int_at("id")
+}
+
 pub fn is_conflict(reply: Reply, code: Str) -> Bool {
   reply.status() == 409 and reply.text_at("code") == code
 }

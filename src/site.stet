@@ -1,4 +1,4 @@
-// The routes by which supervisors describe the platform.
+// The routes by which supervisors name the platform's areas and its kinds of work.
 import error
 import json { Json }
 import sql { Row }
@@ -6,12 +6,14 @@ import unicode
 import server/db { Page, Tx }
 import server/http { Created, SignedIn }
 import server/verbs { Verbs }
-import ./access { AreaId, Supervisor }
+import ./access { AreaId, KindId, Supervisor }
 import ./inputs { Name, Paging }
 
 pub fn add_routes(edit router: http.Router<Text>) {
   router.read("GET /areas", list_areas)
   router.change("POST /areas", add_area)
+  router.read("GET /work-kinds", list_kinds)
+  router.change("POST /work-kinds", add_kind)
 }
 
 pub data Area is Json, Row { id: AreaId, name: Text }
@@ -30,4 +32,22 @@ fn add_area(supervisor: Supervisor, edit tx: Tx, new: NewArea) -> Created<Area> 
     """)
 
   Created(added else fail error.conflict("An area has that name.", code: "name_taken"))
+}
+
+pub data WorkKind is Json, Row { id: KindId, name: Text, needs_air_test: Bool }
+
+fn list_kinds(_: SignedIn<Text>, paging: Paging) -> Page<WorkKind> {
+  db.page<WorkKind>(access.work_kinds(), "id", paging.page())
+}
+
+data NewKind is Json { name: Name, needs_air_test: Bool }
+
+fn add_kind(supervisor: Supervisor, edit tx: Tx, new: NewKind) -> Created<WorkKind> {
+  added = tx.execute_one<WorkKind>("""
+    insert into {access.work_kinds_for(supervisor)} (name, name_key, needs_air_test)
+    values ({new.name}, {unicode.name_key(new.name)}, {new.needs_air_test})
+    on conflict (name_key) do nothing returning id, name, needs_air_test
+    """)
+
+  Created(added else fail error.conflict("A kind of work has that name.", code: "name_taken"))
 }

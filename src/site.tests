@@ -1,10 +1,10 @@
-import keys
+import keys { KeyChecks }
 import server/scenarios
 import ./main { with_server }
-import ./scenes { new_account, new_area, admin, is_conflict, test_keys }
+import ./scenes { new_account, new_area, new_kind, admin, is_conflict, test_keys }
 
 with scenarios
-with Keys, keys.KeyChecks = test_keys()
+with Keys, KeyChecks = test_keys()
 
 test "a supervisor names each area once, however it's typed" {
   with_server(() => {
@@ -15,5 +15,17 @@ test "a supervisor names each area once, however it's typed" {
     tess = new_account("tess", "technician")
     expect tess.post("/areas", `{"name":"Helideck"}`).status() == 403
     expect tess.get("/areas").json_at("items") == `[{"id":1,"name":"Wellbay"}]`
+  })
+}
+
+test "a kind of work has to say whether it needs an air test" {
+  with_server(() => {
+    expect admin().post("/work-kinds", `{"name":"Welding"}`).status() == 400
+    _ = new_kind("Welding", needs_air_test: true)
+    expect admin().get("/work-kinds").json_at("items")
+      == `[{"id":1,"name":"Welding","needs_air_test":true}]`
+
+    again = admin().post("/work-kinds", `{"name":"welding","needs_air_test":false}`)
+    expect is_conflict(again, "name_taken")
   })
 }

@@ -1,0 +1,64 @@
+// The routes for which areas are adjacent, and which kinds of work are incompatible. Each pair
+// holds both ways, and is stored once, with its lower id first.
+import error
+import sql { Row }
+import server/db { Tx }
+import server/http { SignedIn }
+import server/verbs { Verbs }
+import ./access { AreaId, KindId, Supervisor }
+import ./clashes { Rules }
+import ./site { Area, WorkKind }
+
+pub fn add_routes(edit router: http.Router<Text>) {
+  router.query("GET /rules", show)
+  router.change("PUT /rules/adjacent-areas/:a/:b", add_adjacent)
+  router.change("DELETE /rules/adjacent-areas/:a/:b", remove_adjacent)
+  router.change("PUT /rules/incompatible-kinds/:a/:b", add_incompatible)
+  router.change("DELETE /rules/incompatible-kinds/:a/:b", remove_incompatible)
+}
+
+data AreaPair is Row { low_id: AreaId, high_id: AreaId }
+data KindPair is Row { low_id: KindId, high_id: KindId }
+
+pub fn load(edit tx: Tx) -> Rules {
+  areas = tx.all<AreaPair>("select * from {access.adjacent_areas()} order by low_id, high_id")
+  kinds = tx.all<KindPair>("select * from {access.incompatible_kinds()} order by low_id, high_id")
+  Rules {
+    adjacent_areas: Set.of(areas.map(pair => (pair.low_id, pair.high_id))),
+    incompatible_kinds: Set.of(kinds.map(pair => (pair.low_id, pair.high_id))),
+  }
+}
+
+fn show(_: SignedIn<Text>, edit tx: Tx) -> Rules { load(edit tx) }
+
+fn add_adjacent(supervisor: Supervisor, edit tx: Tx, a: AreaId, b: AreaId) {
+  for id in [a, b] { _ = error.found(tx.find<Area>(access.areas(), id)) }
+  error.check(a != b, "An area always counts as adjacent to itself.")
+  tx.execute("""
+    insert into {access.adjacent_areas_for(supervisor)} (low_id, high_id)
+    values ({min(a, b)}, {max(a, b)}) on conflict do nothing
+    """)
+}
+
+fn remove_adjacent(supervisor: Supervisor, edit tx: Tx, a: AreaId, b: AreaId) {
+  tx.must_change("""
+    delete from {access.adjacent_areas_for(supervisor)}
+    where low_id = {min(a, b)} and high_id = {max(a, b)}
+    """)
+}
+
+// A kind may be incompatible with itself, as two crane lifts are.
+fn add_incompatible(supervisor: Supervisor, edit tx: Tx, a: KindId, b: KindId) {
+  for id in [a, b] { _ = error.found(tx.find<WorkKind>(access.work_kinds(), id)) }
+  tx.execute("""
+    insert into {access.incompatible_kinds_for(supervisor)} (low_id, high_id)
+    values ({min(a, b)}, {max(a, b)}) on conflict do nothing
+    """)
+}
+
+fn remove_incompatible(supervisor: Supervisor, edit tx: Tx, a: KindId, b: KindId) {
+  tx.must_change("""
+    delete from {access.incompatible_kinds_for(supervisor)}
+    where low_id = {min(a, b)} and high_id = {max(a, b)}
+    """)
+}
