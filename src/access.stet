@@ -1,13 +1,15 @@
 // Who is calling, and which rows they may reach. A statement takes each table from one of these
 // functions, so a handler can't write to one without the caller that it asks for.
 
+import error
 import json { Json }
 import keys
 import sql { Row }
 import server/auth
-import server/http { Staff }
+import server/http { SignedIn, Staff }
 import server/row_ids { Id }
 import server/tables
+import server/verbs { NoDatabase }
 
 // ## Callers
 
@@ -16,7 +18,26 @@ pub type Role = crew | technician | supervisor
 pub Role is Json
 pub Role is Row
 
+fn account_id(caller: SignedIn<Text>) -> Int {
+  caller.id.to_int() else panic("sign_in names each caller by their account's number")
+}
+
+// The duties are separate, so a supervisor can't stand in for the other roles.
+fn check_role(caller: SignedIn<Text>, role: Role) {
+  if caller.role != Int(role) { fail error.forbidden("That takes the {role} role.") }
+}
+
 pub type Supervisor = Staff<Text>
+
+pub check Technician { pub id: Int }
+
+pub Technician is verbs.Caller<Text> {
+  checks = ["technician"]
+  fn admit(take by: SignedIn<Text>, _given: (), edit _tx: NoDatabase) -> Technician {
+    check_role(by, :technician)
+    Technician { id: account_id(by) }
+  }
+}
 
 // The first migration adds this account, which is a supervisor.
 const admin_id: Str = "1"
@@ -96,3 +117,16 @@ pub fn incompatible_kinds() -> sql.Rows<IncompatibleKinds> { IncompatibleKinds.r
 pub fn incompatible_kinds_for(_: Supervisor) -> sql.Writable<IncompatibleKinds, sql.Everyone> {
   IncompatibleKinds.rows()
 }
+
+pub type AirTests {}
+AirTests is tables.Shared { name = "air_test" }
+
+pub AirTests is row_ids.Table {
+  Key = Int
+  fn column() -> row_ids.Column { AirTests.whole().ids_in("id") }
+}
+
+pub type AirTestId = Id<AirTests>
+
+pub fn air_tests() -> sql.Rows<AirTests> { AirTests.rows().read_only() }
+pub fn air_tests_for(_: Technician) -> sql.Writable<AirTests, sql.Everyone> { AirTests.rows() }

@@ -52,5 +52,20 @@ pub Migrations is db.Schema {
           check (low_id <= high_id))
         """,
     ),
+    db.step(
+      "create_air_test",
+      """
+        create table air_test (
+          id bigserial primary key,
+          area_id bigint not null references area,
+          taken_at timestamptz not null,
+          passed boolean not null,
+          expires_at timestamptz check (expires_at > taken_at),
+          recorded_at timestamptz not null check (recorded_at >= taken_at),
+          recorded_by bigint not null references account,
+          check (passed = (expires_at is not null)));
+        create index air_test_by_area on air_test (area_id, taken_at, id)
+        """,
+    ),
   ]
 }

@@ -11,6 +11,7 @@ import server/db { Db }
 import server/http
 import ./access { Role }
 import ./accounts
+import ./air_tests
 import ./database
 import ./rules
 import ./site
@@ -19,6 +20,7 @@ fn add_routes(edit router: http.Router<Text>) {
   accounts.add_routes(edit router)
   site.add_routes(edit router)
   rules.add_routes(edit router)
+  air_tests.add_routes(edit router)
   router.health("/healthz", () => true)
 }
 

@@ -35,3 +35,6 @@ pub fn new_kind(name: Str, needs_air_test: Bool) -> Int {
 pub fn is_conflict(reply: Reply, code: Str) -> Bool {
   reply.status() == 409 and reply.text_at("code") == code
 }
+
+// A time on the day that every scene begins, which it does at 09:00.
+pub fn at(clock: Str) -> Text { "2027-03-01T{clock}:00Z" }

@@ -1,0 +1,34 @@
+// The service's time, which is counted in whole minutes.
+import json { Json }
+import sql { Row }
+import time { Timestamp }
+
+// The last minute of the year 9999, after which RFC 3339 can't write a time.
+const last_minute = 4_223_371_679
+
+// Minutes since the start of 1970, in UTC. In JSON and SQL it's a timestamp.
+pub type Minute = distinct Int where 0 <= Int(it) <= last_minute
+
+pub Minute is Shown {
+  fn text(self) -> Text { Timestamp.of(Moment.from_seconds(Int(self) * 60)).text() }
+}
+
+pub Minute is FromText {
+  misfit = "must be a whole minute with an offset, such as 2027-03-01T09:30:00Z"
+
+  fn read(text: Str) -> Minute? {
+    timestamp = Timestamp.parse(text) catch _ { return none }
+    (seconds, nanoseconds) = timestamp.to_parts()
+    if seconds % 60 != 0 or nanoseconds != 0 { return none }
+    Minute.of(seconds / 60)
+  }
+}
+
+pub fn now() -> Minute {
+  Minute.of(Clock.now().seconds() / 60) else panic("the clock is between 1970 and 9999")
+}
+
+// It includes its first minute but not its end, so one period may begin as another ends.
+pub data Period is Json, Row { starts_at: Minute, ends_at: Minute } where starts_at < ends_at
+
+pub fn Period.has(self, minute: Minute) -> Bool { @starts_at <= minute < @ends_at }
