@@ -130,3 +130,16 @@ pub type AirTestId = Id<AirTests>
 
 pub fn air_tests() -> sql.Rows<AirTests> { AirTests.rows().read_only() }
 pub fn air_tests_for(_: Technician) -> sql.Writable<AirTests, sql.Everyone> { AirTests.rows() }
+
+pub type Isolations {}
+Isolations is tables.Shared { name = "isolation" }
+
+pub Isolations is row_ids.Table {
+  Key = Int
+  fn column() -> row_ids.Column { Isolations.whole().ids_in("id") }
+}
+
+pub type IsolationId = Id<Isolations>
+
+pub fn isolations() -> sql.Rows<Isolations> { Isolations.rows().read_only() }
+pub fn isolations_for(_: Technician) -> sql.Writable<Isolations, sql.Everyone> { Isolations.rows() }

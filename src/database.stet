@@ -67,5 +67,22 @@ pub Migrations is db.Schema {
         create index air_test_by_area on air_test (area_id, taken_at, id)
         """,
     ),
+    db.step(
+      "create_isolation",
+      """
+        create table isolation (
+          id bigserial primary key,
+          equipment text not null,
+          equipment_key text not null,
+          secured_at timestamptz,
+          secured_by bigint references account,
+          released_at timestamptz,
+          released_by bigint references account,
+          check ((secured_at is null) = (secured_by is null)),
+          check ((released_at is null) = (released_by is null)));
+        create unique index one_isolation_per_equipment on isolation (equipment_key)
+          where released_at is null
+        """,
+    ),
   ]
 }

@@ -13,6 +13,7 @@ import ./access { Role }
 import ./accounts
 import ./air_tests
 import ./database
+import ./isolations
 import ./rules
 import ./site
 
@@ -21,6 +22,7 @@ fn add_routes(edit router: http.Router<Text>) {
   site.add_routes(edit router)
   rules.add_routes(edit router)
   air_tests.add_routes(edit router)
+  isolations.add_routes(edit router)
   router.health("/healthz", () => true)
 }
 

@@ -32,6 +32,10 @@ pub fn new_kind(name: Str, needs_air_test: Bool) -> Int {
   admin().post("/work-kinds", body).int_at("id")
 }
 
+pub fn new_isolation(technician: TestClient, equipment: Str) -> Int {
+  technician.post("/isolations", json.object().text("equipment", equipment).finish()).int_at("id")
+}
+
 pub fn is_conflict(reply: Reply, code: Str) -> Bool {
   reply.status() == 409 and reply.text_at("code") == code
 }
