@@ -60,15 +60,31 @@ pub fn sign_in(request: http.SignInRequest, admin_token: keys.Key) -> auth.SignI
   })
 }
 
+pub check Crew { pub id: Int }
+
+pub Crew is verbs.Caller<Text> {
+  checks = ["crew"]
+  fn admit(take by: SignedIn<Text>, _given: (), edit _tx: NoDatabase) -> Crew {
+    check_role(by, :crew)
+    Crew { id: account_id(by) }
+  }
+}
+
 // ## Tables
 // Everyone works on one platform, so anyone who's signed in may read its records.
 
 pub type Accounts {}
+Accounts is tables.Shared { name = "account" }
 
-Accounts is tables.OfMember {
-  name = "account"
-  member_column = "id"
+pub Accounts is row_ids.Table {
+  Key = Int
+  fn column() -> row_ids.Column { Accounts.whole().ids_in("id") }
 }
+
+pub type PersonId = Id<Accounts>
+pub data Person is Json, Row { id: PersonId, name: Text }
+
+pub fn people() -> sql.Rows<Person> { "select id, name from {Accounts.rows()}" }
 
 pub fn accounts_for(supervisor: Supervisor) -> sql.Writable<Accounts, sql.Everyone> {
   Accounts.whole().for_staff(supervisor)
@@ -143,3 +159,28 @@ pub type IsolationId = Id<Isolations>
 
 pub fn isolations() -> sql.Rows<Isolations> { Isolations.rows().read_only() }
 pub fn isolations_for(_: Technician) -> sql.Writable<Isolations, sql.Everyone> { Isolations.rows() }
+
+pub type Permits {}
+Permits is tables.Shared { name = "permit" }
+
+pub Permits is row_ids.Table {
+  Key = Int
+  fn column() -> row_ids.Column { Permits.whole().ids_in("id") }
+}
+
+pub type PermitId = Id<Permits>
+
+pub fn permits() -> sql.Rows<Permits> { Permits.rows().read_only() }
+pub fn permits_for(_: Crew) -> sql.Writable<Permits, sql.Everyone> { Permits.rows() }
+
+pub type Periods {}
+Periods is tables.Shared { name = "period" }
+
+pub fn periods() -> sql.Rows<Periods> { Periods.rows().read_only() }
+pub fn periods_for(_: Crew) -> sql.Writable<Periods, sql.Everyone> { Periods.rows() }
+
+pub type Dependencies {}
+Dependencies is tables.Shared { name = "dependency" }
+
+pub fn dependencies() -> sql.Rows<Dependencies> { Dependencies.rows().read_only() }
+pub fn dependencies_for(_: Crew) -> sql.Writable<Dependencies, sql.Everyone> { Dependencies.rows() }

@@ -84,5 +84,34 @@ pub Migrations is db.Schema {
           where released_at is null
         """,
     ),
+    db.step(
+      "create_permit",
+      """
+        create table permit (
+          id bigserial primary key,
+          crew_id bigint not null references account,
+          area_id bigint not null references area,
+          kind_id bigint not null references work_kind,
+          description text not null,
+          closed_at timestamptz,
+          closed_by bigint references account,
+          check ((closed_at is null) = (closed_by is null)));
+        create index open_permit_by_crew on permit (crew_id) where closed_at is null;
+        create table period (
+          permit_id bigint not null references permit,
+          starts_at timestamptz not null,
+          ends_at timestamptz not null check (ends_at > starts_at),
+          approved_at timestamptz not null,
+          requested_by bigint not null references account,
+          primary key (permit_id, starts_at),
+          constraint never_backdated check (starts_at >= approved_at));
+        create index period_by_end on period (ends_at);
+        create table dependency (
+          permit_id bigint not null references permit,
+          isolation_id bigint not null references isolation,
+          primary key (permit_id, isolation_id));
+        create index dependency_by_isolation on dependency (isolation_id)
+        """,
+    ),
   ]
 }

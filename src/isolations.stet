@@ -34,13 +34,23 @@ fn find(edit tx: Tx, id: IsolationId) -> Isolation {
   error.found(tx.find<Isolation>(access.isolations(), id))
 }
 
+fn Isolation.check_unreleased(self) {
+  if @released_at is not none {
+    fail error.conflict("Isolation {@id} has been released.", code: "isolation_released")
+  }
+}
+
 fn find_unreleased(edit tx: Tx, id: IsolationId) -> Isolation {
   isolation = find(edit tx, id)
-  if isolation.released_at is not none {
-    fail error.conflict("That isolation has been released.", code: "isolation_released")
-  }
-
+  isolation.check_unreleased()
   isolation
+}
+
+// Fails unless a new permit may depend on each of these.
+pub fn check_available(edit tx: Tx, ids: Set<IsolationId>) {
+  found = tx.all<Isolation>("select * from {access.isolations()} where id = any({ids}) order by id")
+  error.check(found.size == ids.size, "One of those isolations is unknown.")
+  for isolation in found { isolation.check_unreleased() }
 }
 
 data Filter is http.Query { released: Bool? = none }

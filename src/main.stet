@@ -14,6 +14,7 @@ import ./accounts
 import ./air_tests
 import ./database
 import ./isolations
+import ./permits
 import ./rules
 import ./site
 
@@ -23,6 +24,7 @@ fn add_routes(edit router: http.Router<Text>) {
   rules.add_routes(edit router)
   air_tests.add_routes(edit router)
   isolations.add_routes(edit router)
+  permits.add_routes(edit router)
   router.health("/healthz", () => true)
 }
 

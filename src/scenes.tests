@@ -42,3 +42,41 @@ pub fn is_conflict(reply: Reply, code: Str) -> Bool {
 
 // A time on the day that every scene begins, which it does at 09:00.
 pub fn at(clock: Str) -> Text { "2027-03-01T{clock}:00Z" }
+
+// The wellbay is next to the deck, and the deck to the stores. Welding needs an air test, and is
+// incompatible with painting.
+pub const wellbay = 1
+pub const deck = 2
+pub const stores = 3
+pub const welding = 1
+pub const painting = 2
+
+// Ann and Bo are crews, and Tess is a technician.
+pub data Staff { ann: TestClient, bo: TestClient, tess: TestClient }
+
+pub fn set_up_platform() -> Staff {
+  for name in ["Wellbay", "Deck", "Stores"] { _ = new_area(name) }
+  _ = new_kind("Welding", needs_air_test: true)
+  _ = new_kind("Painting", needs_air_test: false)
+  for rule in ["adjacent-areas/1/2", "adjacent-areas/2/3", "incompatible-kinds/1/2"] {
+    expect admin().put("/rules/{rule}", "").status() == 204
+  }
+
+  Staff {
+    ann: new_account("ann", "crew"),
+    bo: new_account("bo", "crew"),
+    tess: new_account("tess", "technician"),
+  }
+}
+
+pub fn ask(crew: TestClient, kind: Int, area: Int, from: Str, to: Str, needs: [Int] = []) -> Reply {
+  body = json.object()
+    .put("area_id", area)
+    .put("kind_id", kind)
+    .put("description", "Repair the flange")
+    .put("isolation_ids", needs)
+    .put("starts_at", at(from))
+    .put("ends_at", at(to))
+
+  crew.post("/permits", body.finish())
+}

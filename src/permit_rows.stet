@@ -1,0 +1,107 @@
+// Reads permits, with all that they refer to.
+import error
+import json { Json }
+import sql { Row }
+import server/db { Tx }
+import ./access { AreaId, KindId, PermitId, Person, PersonId }
+import ./isolations { Isolation }
+import ./minutes { Minute, Period }
+import ./site { Area, WorkKind }
+import ./terms { Status, Term }
+
+pub data Permit {
+  id: PermitId,
+  crew: Person,
+  area: Area,
+  kind: WorkKind,
+  description: Text,
+  isolations: List<Isolation>,
+  term: Term,
+}
+
+pub data PermitRow is Row {
+  id: PermitId,
+  crew_id: PersonId,
+  area_id: AreaId,
+  kind_id: KindId,
+  description: Text,
+  closed_at: Minute?,
+}
+
+data PeriodRow is Row { permit_id: PermitId, period: Period }
+data DependencyRow is Row { permit_id: PermitId, isolation: Isolation }
+
+pub fn find(edit tx: Tx, id: PermitId) -> Permit {
+  found = error.found(tx.find<PermitRow>(access.permits(), id))
+  complete(edit tx, [found])[0]
+}
+
+// This sends five statements, however many permits there are.
+pub fn complete(edit tx: Tx, rows: [PermitRow]) -> List<Permit> {
+  crews = tx.all<Person>(
+    "select * from {access.people()} where id = any({rows.map(r => r.crew_id)})"
+  ).group_by(crew => crew.id)
+  areas = tx.all<Area>("select * from {access.areas()} where id = any({rows.map(r => r.area_id)})")
+    .group_by(area => area.id)
+  kinds = tx.all<WorkKind>(
+    "select * from {access.work_kinds()} where id = any({rows.map(r => r.kind_id)})"
+  ).group_by(kind => kind.id)
+
+  ids = rows.map(permit => permit.id)
+  periods = tx.all<PeriodRow>("""
+    select * from {access.periods()} where permit_id = any({ids}) order by starts_at
+    """)
+    .group_by(period => period.permit_id)
+  dependencies = tx.all<DependencyRow>("""
+    select dependency.permit_id, isolation.*
+    from {access.dependencies()} join {access.isolations()} on isolation.id = dependency.isolation_id
+    where dependency.permit_id = any({ids}) order by isolation.id
+    """)
+    .group_by(dependency => dependency.permit_id)
+
+  rows.map(permit => Permit {
+    id: permit.id,
+    crew: crews[permit.crew_id][0],
+    area: areas[permit.area_id][0],
+    kind: kinds[permit.kind_id][0],
+    description: permit.description,
+    isolations: (dependencies.get(permit.id) else []).map(dependency => dependency.isolation),
+    term: Term {
+      periods: periods[permit.id].map(each => each.period),
+      closed_at: permit.closed_at,
+    },
+  })
+}
+
+// A permit as replies show it.
+pub data Summary {
+  id: PermitId,
+  status: Status,
+  crew: Person,
+  area: Area,
+  kind: WorkKind,
+  description: Text,
+  isolations: List<Isolation>,
+  starts_at: Minute,
+  ends_at: Minute,
+  periods: List<Period>,
+  closed_at: Minute?,
+}
+
+pub Summary is Json { writes_null = true }
+
+pub fn Permit.summary(self, now: Minute) -> Summary {
+  Summary {
+    id: @id,
+    status: @term.status(now),
+    crew: @crew,
+    area: @area,
+    kind: @kind,
+    description: @description,
+    isolations: @isolations,
+    starts_at: @term.starts_at(),
+    ends_at: @term.ends_at(),
+    periods: @term.periods,
+    closed_at: @term.closed_at,
+  }
+}

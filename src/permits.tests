@@ -1,0 +1,51 @@
+import keys { KeyChecks }
+import server/scenarios { move_clock }
+import ./main { with_server }
+import ./scenes {
+  Staff, ask, at, is_conflict, new_isolation, painting, set_up_platform, test_keys, wellbay,
+}
+
+with scenarios
+with Keys, KeyChecks = test_keys()
+
+test "a crew gets a permit, which is overdue from its planned end" {
+  with_server(() => {
+    Staff { ann, bo, tess } = set_up_platform()
+    valve = new_isolation(tess, "V-101")
+    expect ask(ann, painting, wellbay, "10:00", "12:00", [valve, valve]).status() == 201
+
+    permit = bo.get("/permits/1")
+    expect permit.text_at("crew.name") == "ann" and permit.text_at("area.name") == "Wellbay"
+    expect permit.text_at("kind.name") == "Painting" and permit.int_at("isolations.size") == 1
+    expect permit.text_at("starts_at") == at("10:00") and permit.text_at("ends_at") == at("12:00")
+
+    move_clock(179m)
+    expect bo.get("/permits/1").text_at("status") == "open"
+    move_clock(1m)
+    expect bo.get("/permits/1").text_at("status") == "overdue"
+  })
+}
+
+test "a permit with no start begins now" {
+  with_server(() => {
+    body = `{"area_id":1,"kind_id":2,"description":"x","isolation_ids":[],"ends_at":"9999-12-31T23:59:00Z"}`
+    expect set_up_platform().ann.post("/permits", body).text_at("starts_at") == at("09:00")
+  })
+}
+
+test "a request that can't be met saves nothing" {
+  with_server(() => {
+    Staff { ann, tess, .. } = set_up_platform()
+    expect ask(ann, painting, wellbay, "08:59", "12:00").text_at("code") == "in_the_past"
+    expect ask(ann, painting, wellbay, "12:00", "12:00").text_at("code") == "ends_too_soon"
+    expect ask(ann, 9, wellbay, "10:00", "12:00").text_at("field") == "kind_id"
+    expect ask(ann, painting, 9, "10:00", "12:00").text_at("field") == "area_id"
+    expect ask(ann, painting, wellbay, "10:00", "12:00", [9]).status() == 400
+    expect ask(tess, painting, wellbay, "10:00", "12:00").status() == 403
+
+    valve = new_isolation(tess, "V-101")
+    expect tess.post("/isolations/{valve}/release", "").status() == 200
+    expect is_conflict(ask(ann, painting, wellbay, "10:00", "12:00", [valve]), "isolation_released")
+    expect ann.get("/permits/1").status() == 404
+  })
+}
