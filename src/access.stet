@@ -6,6 +6,7 @@ import json { Json }
 import keys
 import sql { Row }
 import server/auth
+import server/db { Tx }
 import server/http { SignedIn, Staff }
 import server/row_ids { Id }
 import server/tables
@@ -67,6 +68,24 @@ pub Crew is verbs.Caller<Text> {
   fn admit(take by: SignedIn<Text>, _given: (), edit _tx: NoDatabase) -> Crew {
     check_role(by, :crew)
     Crew { id: account_id(by) }
+  }
+}
+
+// Someone who may change the permit in the path, which is its own crew or any supervisor.
+pub check InCharge { pub id: Int, pub permit_id: PermitId }
+
+pub data InPermit { id: PermitId }
+
+pub InCharge is verbs.Caller<Text> {
+  checks = ["the permit's crew or a supervisor"]
+  fn admit(take by: SignedIn<Text>, given: InPermit, edit tx: Tx) -> InCharge {
+    crew_id = error.found(tx.one<Int>("select crew_id from {permits()} where id = {given.id}"))
+    id = account_id(by)
+    if id != crew_id and by.role != Int(Role.supervisor) {
+      fail error.forbidden("That permit is another crew's.")
+    }
+
+    InCharge { id, permit_id: given.id }
   }
 }
 
@@ -172,6 +191,10 @@ pub type PermitId = Id<Permits>
 
 pub fn permits() -> sql.Rows<Permits> { Permits.rows().read_only() }
 pub fn permits_for(_: Crew) -> sql.Writable<Permits, sql.Everyone> { Permits.rows() }
+
+pub fn permit_of(in_charge: InCharge) -> sql.Writable<Permits, sql.Everyone> {
+  Permits.rows().where("id = {in_charge.permit_id}")
+}
 
 pub type Periods {}
 Periods is tables.Shared { name = "period" }

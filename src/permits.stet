@@ -1,23 +1,40 @@
 // The routes for permits.
 import error
 import json { Json }
-import server/db { Tx }
+import server/db { Page, Tx }
 import server/http { Created, SignedIn }
 import server/row
 import server/verbs { Verbs }
-import ./access { AreaId, Crew, IsolationId, KindId, PermitId }
+import ./access { AreaId, Crew, InCharge, IsolationId, KindId, PermitId }
+import ./inputs { Paging }
 import ./minutes { Minute }
-import ./permit_rows { Summary }
+import ./permit_rows { PermitRow, Summary }
 import ./site { Area, WorkKind }
 import ./terms
 import ./isolations
 
 pub fn add_routes(edit router: http.Router<Text>) {
+  router.query("GET /permits", list)
   router.query("GET /permits/:id", show)
   router.change("POST /permits", request)
+  router.change("POST /permits/:id/close", close)
 }
 
 const max_open_permits_per_crew = 500
+
+data Filter is http.Query { closed: Bool? = none, crew_id: Int? = none, area_id: AreaId? = none }
+
+fn list(_: SignedIn<Text>, edit tx: Tx, filter: Filter, paging: Paging) -> Page<Summary> {
+  var rows = access.permits()
+  if filter.closed is some(wanted) { rows = rows.where("(closed_at is not null) = {wanted}") }
+  if filter.crew_id is some(id) { rows = rows.where("crew_id = {id}") }
+  if filter.area_id is some(id) { rows = rows.where("area_id = {id}") }
+
+  page = tx.page<PermitRow>(rows, "id", paging.page())
+  now = minutes.now()
+  items = permit_rows.complete(edit tx, page.items).map(permit => permit.summary(now))
+  Page { items, next: page.next }
+}
 
 fn show(_: SignedIn<Text>, edit tx: Tx, id: PermitId) -> Summary {
   permit_rows.find(edit tx, id).summary(minutes.now())
@@ -72,8 +89,21 @@ fn check_quota(edit tx: Tx, crew: Crew) {
   }
 }
 
+// This also withdraws a permit that hasn't begun.
+fn close(in_charge: InCharge, edit tx: Tx) -> Summary {
+  now = minutes.now()
+  changed = tx.execute_and_count("""
+    update {access.permit_of(in_charge)} set closed_at = {now}, closed_by = {in_charge.id}
+    where closed_at is null
+    """)
+
+  if changed == 0 { fail refusal(:closed) }
+  permit_rows.find(edit tx, in_charge.permit_id).summary(now)
+}
+
 fn refusal(reason: terms.Refusal) -> error.Error {
   match reason {
+    :closed => error.conflict("That permit is closed.", code: "permit_closed")
     :in_the_past => error.bad_request("A permit can't begin in the past.", code: "in_the_past")
     :ends_too_soon => error.bad_request("That end adds no time.", code: "ends_too_soon")
   }

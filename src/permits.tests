@@ -2,7 +2,8 @@ import keys { KeyChecks }
 import server/scenarios { move_clock }
 import ./main { with_server }
 import ./scenes {
-  Staff, ask, at, is_conflict, new_isolation, painting, set_up_platform, test_keys, wellbay,
+  Staff, admin, ask, deck, at, is_conflict, new_isolation, painting, set_up_platform, test_keys,
+  wellbay,
 }
 
 with scenarios
@@ -47,5 +48,43 @@ test "a request that can't be met saves nothing" {
     expect tess.post("/isolations/{valve}/release", "").status() == 200
     expect is_conflict(ask(ann, painting, wellbay, "10:00", "12:00", [valve]), "isolation_released")
     expect ann.get("/permits/1").status() == 404
+  })
+}
+
+test "only its crew or a supervisor closes a permit, and only once" {
+  with_server(() => {
+    Staff { ann, bo, tess } = set_up_platform()
+    for _ in 0..2 { _ = ask(ann, painting, wellbay, "09:00", "12:00") }
+    for other in [bo, tess] { expect other.post("/permits/1/close", "").status() == 403 }
+    expect ann.post("/permits/9/close", "").status() == 404
+
+    expect ann.post("/permits/1/close", "").text_at("status") == "closed"
+    expect ann.get("/permits/2").text_at("status") == "open"
+    move_clock(1h)
+    expect is_conflict(ann.post("/permits/1/close", ""), "permit_closed")
+    expect ann.get("/permits/1").text_at("closed_at") == at("09:00")
+    expect admin().post("/permits/2/close", "").text_at("closed_at") == at("10:00")
+  })
+}
+
+test "permits are listed by crew, by area and by whether they're closed" {
+  with_server(() => {
+    Staff { ann, bo, tess } = set_up_platform()
+    _ = ask(ann, painting, wellbay, "09:00", "12:00")
+    _ = ask(ann, painting, deck, "09:00", "12:00")
+    bo_id = ask(bo, painting, deck, "09:00", "12:00").int_at("crew.id")
+    _ = ann.post("/permits/1/close", "")
+
+    for (query, expected) in [
+      ("", "1 2 3"),
+      ("closed=true", "1"),
+      ("closed=false", "2 3"),
+      ("area_id={deck}", "2 3"),
+      ("crew_id={bo_id}", "3"),
+      ("after={tess.get("/permits?limit=1").text_at("next")}", "2 3"),
+    ] {
+      page = json.parse(tess.get("/permits?{query}").body)
+      expect page.at("items").items().map(item => "{item.at("id").int()}").join(" ") == expected
+    }
   })
 }

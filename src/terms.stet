@@ -19,7 +19,7 @@ pub fn Term.status(self, now: Minute) -> Status {
   if @closed_at is not none { :closed } else if now >= @ends_at() { :overdue } else { :open }
 }
 
-pub type Refusal = in_the_past | ends_too_soon
+pub type Refusal = closed | in_the_past | ends_too_soon
 
 // Returns the period that a new permit asks for. With no start, it begins now.
 pub fn first_period(start: Minute?, ends_at: Minute, now: Minute) -> Period {
