@@ -1,5 +1,6 @@
 // The tables, and the rules that the database keeps about their rows.
 import server/db
+import server/db_rules
 import server/idempotency_sql
 
 pub type Migrations {}
@@ -111,6 +112,15 @@ pub Migrations is db.Schema {
           isolation_id bigint not null references isolation,
           primary key (permit_id, isolation_id));
         create index dependency_by_isolation on dependency (isolation_id)
+        """,
+    ),
+    db_rules.always(
+      "held_isolation_is_not_released",
+      "isolation",
+      """
+        released_at is null or not exists (
+          select 1 from dependency join permit on permit.id = dependency.permit_id
+          where dependency.isolation_id = isolation.id and permit.closed_at is null)
         """,
     ),
   ]

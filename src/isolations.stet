@@ -1,6 +1,7 @@
 // The routes for isolations. One is planned, so that permits can name it, then secured, and at last
 // released.
 import error
+import format { Flat }
 import json { Json }
 import sql { Row }
 import unicode
@@ -8,8 +9,10 @@ import server/db { Page, Tx }
 import server/http { Created, SignedIn }
 import server/verbs { Verbs }
 import ./access { IsolationId, Technician }
+import ./holds { Hold }
 import ./inputs { Name, Paging }
 import ./minutes { Minute }
+import ./refusals
 
 pub fn add_routes(edit router: http.Router<Text>) {
   router.query("GET /isolations", list)
@@ -53,15 +56,65 @@ pub fn check_available(edit tx: Tx, ids: Set<IsolationId>) {
   for isolation in found { isolation.check_unreleased() }
 }
 
-data Filter is http.Query { released: Bool? = none }
+data HoldRow is Row { isolation_id: IsolationId, hold: Hold }
 
-fn list(_: SignedIn<Text>, edit tx: Tx, filter: Filter, paging: Paging) -> Page<Isolation> {
-  var rows = access.isolations()
-  if filter.released is some(wanted) { rows = rows.where("(released_at is not null) = {wanted}") }
-  tx.page<Isolation>(rows, "id", paging.page())
+// An isolation that nothing holds has no entry.
+fn load_holds(edit tx: Tx, ids: [IsolationId]) -> Map<IsolationId, List<Hold>> {
+  rows = tx.all<HoldRow>("""
+    select dependency.isolation_id, permit.id as permit_id, max(period.ends_at) as ends_at
+    from {access.dependencies()}
+    join {access.permits()} on permit.id = dependency.permit_id
+    join {access.periods()} on period.permit_id = permit.id
+    where dependency.isolation_id = any({ids}) and permit.closed_at is null
+    group by dependency.isolation_id, permit.id order by permit.id
+    """)
+
+  var found = Map<IsolationId, List<Hold>>()
+  for each in rows { found.get_or_insert(each.isolation_id, []).push(each.hold) }
+  found
 }
 
-fn show(_: SignedIn<Text>, edit tx: Tx, id: IsolationId) -> Isolation { find(edit tx, id) }
+pub type Release = free | held | overdue | released
+
+// An isolation, with what stands in the way of releasing it.
+pub data Report {
+  isolation: Flat<Isolation>,
+  release: Release,
+  earliest_release_at: Minute?,
+  held_by: List<Hold>,
+}
+
+pub Report is Json { writes_null = true }
+
+fn Isolation.report(self, held_by: [Hold], now: Minute) -> Report {
+  (state, earliest_release_at): (Release, Minute?) = match holds.outlook(held_by, now) {
+    :free if @released_at is not none => (:released, none)
+    :free => (:free, now)
+    :held(until) => (:held, until)
+    :overdue => (:overdue, none)
+  }
+
+  Report { isolation: Flat(self), release: state, earliest_release_at, held_by }
+}
+
+pub fn reports(edit tx: Tx, isolations: [Isolation], now: Minute) -> List<Report> {
+  held = load_holds(edit tx, isolations.map(isolation => isolation.id))
+  isolations.map(isolation => isolation.report(held.get(isolation.id) else [], now))
+}
+
+data Filter is http.Query { released: Bool? = none }
+
+fn list(_: SignedIn<Text>, edit tx: Tx, filter: Filter, paging: Paging) -> Page<Report> {
+  var rows = access.isolations()
+  if filter.released is some(wanted) { rows = rows.where("(released_at is not null) = {wanted}") }
+  page = tx.page<Isolation>(rows, "id", paging.page())
+  Page { items: reports(edit tx, page.items, minutes.now()), next: page.next }
+}
+
+fn show(_: SignedIn<Text>, edit tx: Tx, id: IsolationId) -> Report {
+  isolation = find(edit tx, id)
+  reports(edit tx, [isolation], minutes.now())[0]
+}
 
 data NewIsolation is Json { equipment: Name }
 
@@ -91,6 +144,11 @@ fn secure(technician: Technician, edit tx: Tx, id: IsolationId) -> Isolation {
 // This also drops an isolation that was planned and never secured.
 fn release(technician: Technician, edit tx: Tx, id: IsolationId) -> Isolation {
   isolation = find_unreleased(edit tx, id)
+  if load_holds(edit tx, [id]).get(id) is some(held_by) {
+    refusal = error.conflict("Open permits depend on that isolation.", code: "isolation_held")
+    fail refusals.because_of(held_by.map(hold => hold.permit_id), refusal)
+  }
+
   released = Isolation { ..isolation, released_at: minutes.now(), released_by: technician.id }
   tx.save(access.isolations_for(technician), isolation, released)
   released

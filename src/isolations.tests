@@ -1,7 +1,11 @@
 import keys { KeyChecks }
+import tasks
 import server/scenarios { move_clock }
 import ./main { with_server }
-import ./scenes { admin, at, is_conflict, new_account, new_isolation, test_keys }
+import ./scenes {
+  Staff, admin, ask, at, is_conflict, new_account, new_isolation, painting, set_up_platform,
+  test_keys, wellbay,
+}
 
 with scenarios
 with Keys, KeyChecks = test_keys()
@@ -36,5 +40,49 @@ test "equipment has one isolation at a time" {
     expect tess.get("/isolations").int_at("items.size") == 2
     expect tess.get("/isolations?released=false").int_at("items.0.id") == second
     expect tess.get("/isolations?released=true").int_at("items.size") == 1
+  })
+}
+
+test "a shared isolation is held until its last permit is closed, however late that is" {
+  with_server(() => {
+    Staff { ann, bo, tess } = set_up_platform()
+    valve = new_isolation(tess, "V-101")
+    path = "/isolations/{valve}"
+    expect tess.get(path).text_at("earliest_release_at") == at("09:00")
+
+    _ = ask(ann, painting, wellbay, "13:00", "15:00", [valve])
+    _ = ask(bo, painting, wellbay, "09:00", "11:00", [valve])
+    _ = ask(bo, painting, wellbay, "09:00", "20:00")
+    expect tess.get(path).text_at("release") == "held"
+    expect tess.get("/isolations").text_at("items.0.earliest_release_at") == at("15:00")
+    refused = tess.post("{path}/release", "")
+    expect is_conflict(refused, "isolation_held") and refused.json_at("permit_ids") == "[1,2]"
+
+    _ = ann.post("/permits/1/close", "")
+    expect tess.get(path).text_at("earliest_release_at") == at("11:00")
+
+    move_clock(2h)
+    late = tess.get(path)
+    expect late.text_at("release") == "overdue" and late.json_at("earliest_release_at") == "null"
+    expect tess.post("{path}/release", "").json_at("permit_ids") == "[2]"
+
+    _ = bo.post("/permits/2/close", "")
+    expect tess.get(path).text_at("release") == "free"
+    expect tess.post("{path}/release", "").status() == 200
+    expect tess.get(path).text_at("release") == "released"
+  })
+}
+
+test "when a release races a request, only one of them succeeds" {
+  with_server(() => {
+    Staff { ann, tess, .. } = set_up_platform()
+    valve = new_isolation(tess, "V-101")
+    first = each(0, 1)
+    statuses = tasks.map_index(2, i => {
+      if i == first { return tess.post("/isolations/{valve}/release", "").status() }
+      ask(ann, painting, wellbay, "10:00", "12:00", [valve]).status()
+    })
+
+    expect statuses.sorted() is [200 | 201, 409]
   })
 }

@@ -15,6 +15,7 @@ import ./air_tests
 import ./database
 import ./isolations
 import ./permits
+import ./refusals
 import ./rules
 import ./site
 
@@ -57,7 +58,7 @@ fn main() {
         port,
         http_config,
         request => access.sign_in(request, admin_token),
-        http.json_errors,
+        refusals.reply,
         add_routes,
       )
     }
