@@ -1,8 +1,10 @@
 // Decides which jobs may not go on at the same time.
 import json { Json }
-import ./access { AreaId, KindId }
+import sql { Row }
+import ./access { AreaId, KindId, PermitId }
+import ./minutes { Minute, Period }
 
-pub data Job { area_id: AreaId, kind_id: KindId }
+pub data Job is Row { area_id: AreaId, kind_id: KindId }
 
 // A pair holds both ways, whichever order it's in.
 pub data Rules is Json {
@@ -17,4 +19,43 @@ fn has_pair<T: Key + Plain>(pairs: Set<(T, T)>, a: T, b: T) -> Bool {
 pub fn Rules.keeps_apart(self, a: Job, b: Job) -> Bool {
   is_near = a.area_id == b.area_id or has_pair(@adjacent_areas, a.area_id, b.area_id)
   is_near and has_pair(@incompatible_kinds, a.kind_id, b.kind_id)
+}
+
+// A period in which a permit's job is approved.
+pub data Slot is Row { permit_id: PermitId, job: Job, period: Period }
+
+// The rule in the spec's words, which the claims below are measured against.
+spec fn clash(rules: Rules, a: Slot, b: Slot) -> Bool {
+  (here, there) = (a.job.area_id, b.job.area_id)
+  (ours, theirs) = (a.job.kind_id, b.job.kind_id)
+  (here == there
+      or rules.adjacent_areas.has((here, there))
+      or rules.adjacent_areas.has((there, here)))
+    and (rules.incompatible_kinds.has((ours, theirs))
+      or rules.incompatible_kinds.has((theirs, ours)))
+    and any minute: Minute {
+      a.period.starts_at <= minute < a.period.ends_at
+        and b.period.starts_at <= minute < b.period.ends_at
+    }
+}
+
+// Returns the permits that stand in the way of `wanted`.
+pub fn Rules.obstacles(self, wanted: Slot, approved: [Slot]) -> Set<PermitId> {
+  claim every id: PermitId {
+    result.has(id) == any slot in approved { slot.permit_id == id and clash(self, wanted, slot) }
+  }
+
+  var found = Set<PermitId>()
+  for slot in approved {
+    if wanted.period.overlaps(slot.period) and @keeps_apart(wanted.job, slot.job) {
+      found.add(slot.permit_id)
+    }
+  }
+
+  found
+}
+
+// Whichever of two crews asks first, the other is refused.
+pub proof fn order_does_not_matter(rules: Rules, a: Slot, b: Slot) {
+  claim rules.obstacles(a, [b]).has(b.permit_id) == rules.obstacles(b, [a]).has(a.permit_id)
 }

@@ -123,5 +123,30 @@ pub Migrations is db.Schema {
           where dependency.isolation_id = isolation.id and permit.closed_at is null)
         """,
     ),
+    db_rules.on_insert(
+      "period_does_not_clash",
+      "period",
+      """
+        not exists (
+          select 1 from permit ours, period other, permit theirs, incompatible_kinds kinds
+          where ours.id = new.permit_id and theirs.id = other.permit_id and theirs.id <> ours.id
+            and other.ends_at > new.starts_at
+            and greatest(new.starts_at, other.starts_at)
+              < least(new.ends_at, other.ends_at, theirs.closed_at)
+            and kinds.low_id = least(ours.kind_id, theirs.kind_id)
+            and kinds.high_id = greatest(ours.kind_id, theirs.kind_id)
+            and (ours.area_id = theirs.area_id or exists (
+              select 1 from adjacent_areas areas
+              where areas.low_id = least(ours.area_id, theirs.area_id)
+                and areas.high_id = greatest(ours.area_id, theirs.area_id))))
+        """,
+    ),
+    // A period is only checked as it's added, so what that check read mustn't change.
+    db_rules.on_update("period_is_final", "period", "false"),
+    db_rules.on_update(
+      "permit_only_closes",
+      "permit",
+      "old.closed_at is null and new.area_id = old.area_id and new.kind_id = old.kind_id",
+    ),
   ]
 }

@@ -4,7 +4,9 @@ import sql
 import server/scenarios
 import server/test_db
 import ./main { with_server }
-import ./scenes { Staff, ask, new_isolation, painting, set_up_platform, test_keys, wellbay }
+import ./scenes {
+  Staff, ask, deck, new_isolation, painting, set_up_platform, stores, test_keys, welding, wellbay,
+}
 
 with scenarios
 with Keys, KeyChecks = test_keys()
@@ -25,5 +27,24 @@ test "the database refuses to release an isolation that's held" {
       "held_isolation_is_not_released",
       "update isolation set released_at = now(), released_by = 1",
     )
+  })
+}
+
+test "the database refuses to approve incompatible jobs together" {
+  with_server(() => {
+    ann = set_up_platform().ann
+    _ = ask(ann, welding, wellbay, "10:00", "12:00")
+    _ = ask(ann, painting, each(wellbay, deck), "09:00", "10:00")
+    _ = ask(ann, painting, stores, "10:00", "12:00")
+
+    expect is_refused_by(
+      "period_does_not_clash",
+      """
+        insert into period (permit_id, starts_at, ends_at, approved_at, requested_by)
+        values (2, '2027-03-01 11:59Z', '2027-03-01 13:00Z', now(), 1)
+        """,
+    )
+    expect is_refused_by("period_is_final", "update period set ends_at = '2027-03-01 13:00Z'")
+    expect is_refused_by("permit_only_closes", "update permit set area_id = 1 where id = 3")
   })
 }

@@ -32,3 +32,10 @@ pub fn now() -> Minute {
 pub data Period is Json, Row { starts_at: Minute, ends_at: Minute } where starts_at < ends_at
 
 pub fn Period.has(self, minute: Minute) -> Bool { @starts_at <= minute < @ends_at }
+
+pub fn Period.overlaps(self, other: Period) -> Bool {
+  claim result == any minute: Minute { @has(minute) and other.has(minute) }
+
+  later_start = max(@starts_at, other.starts_at)
+  @has(later_start) and other.has(later_start)
+}

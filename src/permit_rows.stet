@@ -4,6 +4,7 @@ import json { Json }
 import sql { Row }
 import server/db { Tx }
 import ./access { AreaId, KindId, PermitId, Person, PersonId }
+import ./clashes { Slot }
 import ./isolations { Isolation }
 import ./minutes { Minute, Period }
 import ./site { Area, WorkKind }
@@ -71,6 +72,17 @@ pub fn complete(edit tx: Tx, rows: [PermitRow]) -> List<Permit> {
       closed_at: permit.closed_at,
     },
   })
+}
+
+// Returns the time that's approved from `since` on. A permit gives up the rest of its time when
+// it's closed.
+pub fn slots(since: Minute) -> sql.Rows<Slot> {
+  """
+    select permit_id, area_id, kind_id,
+      greatest(starts_at, {since}) as starts_at, least(ends_at, closed_at) as ends_at
+    from {access.periods()} join {access.permits()} on permit.id = period.permit_id
+    where ends_at > {since} and (closed_at is null or closed_at > greatest(starts_at, {since}))
+    """
 }
 
 // A permit as replies show it.

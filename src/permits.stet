@@ -1,17 +1,21 @@
 // The routes for permits.
 import error
 import json { Json }
+import sql
 import server/db { Page, Tx }
 import server/http { Created, SignedIn }
 import server/row
 import server/verbs { Verbs }
-import ./access { AreaId, Crew, InCharge, IsolationId, KindId, PermitId }
+import ./access { AreaId, Crew, InCharge, IsolationId, KindId, Periods, PermitId }
+import ./clashes { Job, Slot }
 import ./inputs { Paging }
-import ./minutes { Minute }
+import ./minutes { Minute, Period }
 import ./permit_rows { PermitRow, Summary }
 import ./site { Area, WorkKind }
 import ./terms
 import ./isolations
+import ./rules
+import ./refusals
 
 pub fn add_routes(edit router: http.Router<Text>) {
   router.query("GET /permits", list)
@@ -71,12 +75,35 @@ fn request(crew: Crew, edit tx: Tx, new: NewPermit) -> Created<Summary> {
     insert into {access.dependencies_for(crew)} (permit_id, isolation_id)
     select {id}, unnest({isolation_ids}::bigint[])
     """)
-  tx.execute("""
-    insert into {access.periods_for(crew)} (permit_id, starts_at, ends_at, approved_at, requested_by)
-    values ({id}, {period.starts_at}, {period.ends_at}, {now}, {crew.id})
+
+  wanted = Slot { permit_id: id, job: Job { area_id: area.id, kind_id: kind.id }, period }
+  approve(edit tx, access.periods_for(crew), wanted, crew.id, now)
+  Created(permit_rows.find(edit tx, id).summary(now))
+}
+
+// All of a permit's time is approved here.
+fn approve(
+  edit tx: Tx,
+  periods: sql.Writable<Periods, sql.Everyone>,
+  wanted: Slot,
+  requested_by: Int,
+  now: Minute,
+) {
+  Period { starts_at, ends_at } = wanted.period
+  approved = tx.all<Slot>("""
+    select * from {permit_rows.slots(since: starts_at)} slot where starts_at < {ends_at}
     """)
 
-  Created(permit_rows.find(edit tx, id).summary(now))
+  obstacles = rules.load(edit tx).obstacles(wanted, approved)
+  if not obstacles.is_empty() {
+    reason = error.conflict("Incompatible work is approved nearby at that time.", code: "clash")
+    fail refusals.because_of(obstacles.keys().sorted(), reason)
+  }
+
+  tx.execute("""
+    insert into {periods} (permit_id, starts_at, ends_at, approved_at, requested_by)
+    values ({wanted.permit_id}, {starts_at}, {ends_at}, {now}, {requested_by})
+    """)
 }
 
 fn check_quota(edit tx: Tx, crew: Crew) {

@@ -1,9 +1,10 @@
 import keys { KeyChecks }
+import tasks
 import server/scenarios { move_clock }
 import ./main { with_server }
 import ./scenes {
-  Staff, admin, ask, deck, at, is_conflict, new_isolation, painting, set_up_platform, test_keys,
-  wellbay,
+  Staff, admin, ask, deck, at, is_conflict, new_isolation, painting, set_up_platform, stores,
+  test_keys, welding, wellbay,
 }
 
 with scenarios
@@ -86,5 +87,42 @@ test "permits are listed by crew, by area and by whether they're closed" {
       page = json.parse(tess.get("/permits?{query}").body)
       expect page.at("items").items().map(item => "{item.at("id").int()}").join(" ") == expected
     }
+  })
+}
+
+test "incompatible work is refused nearby for as long as a permit is approved" {
+  with_server(() => {
+    Staff { ann, bo, .. } = set_up_platform()
+    expect ask(ann, welding, wellbay, "10:00", "12:00").status() == 201
+    expect ask(ann, welding, deck, "11:00", "12:00").status() == 201
+
+    refused = ask(bo, painting, deck, "11:59", "13:00")
+    expect is_conflict(refused, "clash") and refused.json_at("permit_ids") == "[1,2]"
+    expect ask(bo, painting, wellbay, "09:00", "10:01").json_at("permit_ids") == "[1]"
+    expect ask(bo, painting, stores, "09:00", "13:00").json_at("permit_ids") == "[2]"
+    expect bo.get("/permits").int_at("items.size") == 2
+
+    expect ask(bo, painting, wellbay, "09:00", "10:00").status() == 201
+    expect ask(bo, painting, wellbay, "12:00", "13:00").status() == 201
+    expect ask(bo, painting, stores, "10:00", "11:00").status() == 201
+
+    move_clock(90m)
+    for id in [1, 2] { _ = ann.post("/permits/{id}/close", "") }
+    expect ask(bo, painting, deck, "10:30", "12:00").status() == 201
+
+    // Another copy of the server may have a slower clock.
+    move_clock(-1m)
+    expect ask(bo, painting, deck, "10:29", "12:00").json_at("permit_ids") == "[1]"
+  })
+}
+
+test "when incompatible jobs are requested at once, only one is approved" {
+  with_server(() => {
+    Staff { ann, bo, .. } = set_up_platform()
+    statuses = tasks.map([(ann, welding, wellbay), (bo, painting, deck)], ((crew, kind, area)) => {
+      ask(crew, kind, area, "10:00", "12:00").status()
+    })
+
+    expect statuses.sorted() == [201, 409]
   })
 }
