@@ -55,6 +55,23 @@ pub fn Rules.obstacles(self, wanted: Slot, approved: [Slot]) -> Set<PermitId> {
   found
 }
 
+// Returns some permits that couldn't all be approved under these rules, or none if they all could.
+pub fn Rules.find_clash(self, slots: [Slot]) -> Set<PermitId>? {
+  claim (result is none) == every i in 0..slots.size {
+    every earlier in slots[..i] { not clash(self, slots[i], earlier) }
+  }
+
+  for i, slot in slots {
+    var permits = @obstacles(slot, slots[..i])
+    if not permits.is_empty() {
+      permits.add(slot.permit_id)
+      return permits
+    }
+  }
+
+  none
+}
+
 // Whichever of two crews asks first, the other is refused.
 pub proof fn order_does_not_matter(rules: Rules, a: Slot, b: Slot) {
   claim rules.obstacles(a, [b]).has(b.permit_id) == rules.obstacles(b, [a]).has(a.permit_id)

@@ -148,5 +148,43 @@ pub Migrations is db.Schema {
       "permit",
       "old.closed_at is null and new.area_id = old.area_id and new.kind_id = old.kind_id",
     ),
+    db.step(
+      "date_work_rules",
+      """
+        alter table adjacent_areas add added_at timestamptz not null default now();
+        alter table incompatible_kinds add added_at timestamptz not null default now()
+        """,
+    ),
+    db_rules.on_insert(
+      "adjacency_makes_no_clash",
+      "adjacent_areas",
+      """
+        not exists (
+          select 1 from permit a, period a_time, permit b, period b_time, incompatible_kinds kinds
+          where a.area_id = new.low_id and a_time.permit_id = a.id and a_time.ends_at > new.added_at
+            and b.area_id = new.high_id and b_time.permit_id = b.id and b_time.ends_at > new.added_at
+            and greatest(a_time.starts_at, b_time.starts_at, new.added_at)
+              < least(a_time.ends_at, b_time.ends_at, a.closed_at, b.closed_at)
+            and kinds.low_id = least(a.kind_id, b.kind_id)
+            and kinds.high_id = greatest(a.kind_id, b.kind_id))
+        """,
+    ),
+    db_rules.on_insert(
+      "incompatibility_makes_no_clash",
+      "incompatible_kinds",
+      """
+        not exists (
+          select 1 from permit a, period a_time, permit b, period b_time
+          where a.kind_id = new.low_id and a_time.permit_id = a.id and a_time.ends_at > new.added_at
+            and b.kind_id = new.high_id and b_time.permit_id = b.id and b_time.ends_at > new.added_at
+            and a.id <> b.id
+            and greatest(a_time.starts_at, b_time.starts_at, new.added_at)
+              < least(a_time.ends_at, b_time.ends_at, a.closed_at, b.closed_at)
+            and (a.area_id = b.area_id or exists (
+              select 1 from adjacent_areas areas
+              where areas.low_id = least(a.area_id, b.area_id)
+                and areas.high_id = greatest(a.area_id, b.area_id))))
+        """,
+    ),
   ]
 }

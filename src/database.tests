@@ -48,3 +48,17 @@ test "the database refuses to approve incompatible jobs together" {
     expect is_refused_by("permit_only_closes", "update permit set area_id = 1 where id = 3")
   })
 }
+
+test "the database refuses a rule that approved permits break" {
+  with_server(() => {
+    ann = set_up_platform().ann
+    _ = ask(ann, welding, wellbay, "10:00", "12:00")
+    _ = ask(ann, welding, wellbay, "10:00", "12:00")
+    _ = ask(ann, painting, stores, "10:00", "12:00")
+    expect is_refused_by("adjacency_makes_no_clash", "insert into adjacent_areas values (1, 3)")
+    expect is_refused_by(
+      "incompatibility_makes_no_clash",
+      "insert into incompatible_kinds values (1, 1)",
+    )
+  })
+}

@@ -6,7 +6,10 @@ import server/db { Tx }
 import server/http { SignedIn }
 import server/verbs { Verbs }
 import ./access { AreaId, KindId, Supervisor }
-import ./clashes { Rules }
+import ./clashes { Rules, Slot }
+import ./minutes
+import ./permit_rows
+import ./refusals
 import ./site { Area, WorkKind }
 
 pub fn add_routes(edit router: http.Router<Text>) {
@@ -31,13 +34,25 @@ pub fn load(edit tx: Tx) -> Rules {
 
 fn show(_: SignedIn<Text>, edit tx: Tx) -> Rules { load(edit tx) }
 
+// Call this after adding a rule. If it fails, the rule is rolled back.
+fn check_no_clash(edit tx: Tx, affected: sql.Rows<Slot>) {
+  slots = tx.all<Slot>("select * from {affected} slot order by permit_id, starts_at")
+  if load(edit tx).find_clash(slots) is some(permits) {
+    reason = error.conflict("Approved permits would break that rule.", code: "clash")
+    fail refusals.because_of(permits.keys().sorted(), reason)
+  }
+}
+
 fn add_adjacent(supervisor: Supervisor, edit tx: Tx, a: AreaId, b: AreaId) {
   for id in [a, b] { _ = error.found(tx.find<Area>(access.areas(), id)) }
   error.check(a != b, "An area always counts as adjacent to itself.")
+  now = minutes.now()
   tx.execute("""
-    insert into {access.adjacent_areas_for(supervisor)} (low_id, high_id)
-    values ({min(a, b)}, {max(a, b)}) on conflict do nothing
+    insert into {access.adjacent_areas_for(supervisor)} (low_id, high_id, added_at)
+    values ({min(a, b)}, {max(a, b)}, {now}) on conflict do nothing
     """)
+
+  check_no_clash(edit tx, permit_rows.slots(since: now).where("area_id in ({a}, {b})"))
 }
 
 fn remove_adjacent(supervisor: Supervisor, edit tx: Tx, a: AreaId, b: AreaId) {
@@ -50,10 +65,13 @@ fn remove_adjacent(supervisor: Supervisor, edit tx: Tx, a: AreaId, b: AreaId) {
 // A kind may be incompatible with itself, as two crane lifts are.
 fn add_incompatible(supervisor: Supervisor, edit tx: Tx, a: KindId, b: KindId) {
   for id in [a, b] { _ = error.found(tx.find<WorkKind>(access.work_kinds(), id)) }
+  now = minutes.now()
   tx.execute("""
-    insert into {access.incompatible_kinds_for(supervisor)} (low_id, high_id)
-    values ({min(a, b)}, {max(a, b)}) on conflict do nothing
+    insert into {access.incompatible_kinds_for(supervisor)} (low_id, high_id, added_at)
+    values ({min(a, b)}, {max(a, b)}, {now}) on conflict do nothing
     """)
+
+  check_no_clash(edit tx, permit_rows.slots(since: now).where("kind_id in ({a}, {b})"))
 }
 
 fn remove_incompatible(supervisor: Supervisor, edit tx: Tx, a: KindId, b: KindId) {

@@ -1,7 +1,11 @@
 import keys { KeyChecks }
-import server/scenarios
+import tasks
+import server/scenarios { move_clock }
 import ./main { with_server }
-import ./scenes { admin, new_area, new_kind, test_keys }
+import ./scenes {
+  admin, ask, deck, is_conflict, new_area, new_kind, painting, set_up_platform, stores, test_keys,
+  welding, wellbay,
+}
 
 with scenarios
 with Keys, KeyChecks = test_keys()
@@ -25,5 +29,42 @@ test "a pair is one rule, in either order" {
     }
 
     expect admin().get("/rules").body == `{"adjacent_areas":[],"incompatible_kinds":[[2,2]]}`
+  })
+}
+
+test "a new rule is refused while approved permits would break it" {
+  with_server(() => {
+    ann = set_up_platform().ann
+    (kind, area, rule) = each(
+      (painting, stores, "/rules/adjacent-areas/3/1"),
+      (welding, deck, "/rules/incompatible-kinds/1/1"),
+    )
+    _ = ask(ann, welding, wellbay, "09:00", "12:00")
+    _ = ask(ann, kind, area, "09:00", "11:00")
+
+    before = admin().get("/rules").body
+    refused = admin().put(rule, "")
+    expect is_conflict(refused, "clash") and refused.json_at("permit_ids") == "[1,2]"
+    expect admin().get("/rules").body == before
+
+    // What has already happened doesn't count against it.
+    move_clock(1h)
+    if each(true, false) { _ = admin().post("/permits/2/close", "") } else { move_clock(1h) }
+    expect admin().put(rule, "").status() == 204
+    expect is_conflict(ask(ann, kind, area, "11:00", "12:00"), "clash")
+  })
+}
+
+test "when a new rule races a request that it forbids, only one of them succeeds" {
+  with_server(() => {
+    ann = set_up_platform().ann
+    _ = ask(ann, welding, wellbay, "10:00", "12:00")
+    first = each(0, 1)
+    statuses = tasks.map_index(2, i => {
+      if i == first { return admin().put("/rules/adjacent-areas/1/3", "").status() }
+      ask(ann, painting, stores, "10:00", "12:00").status()
+    })
+
+    expect statuses.sorted() is [201 | 204, 409]
   })
 }
