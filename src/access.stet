@@ -202,6 +202,10 @@ Periods is tables.Shared { name = "period" }
 pub fn periods() -> sql.Rows<Periods> { Periods.rows().read_only() }
 pub fn periods_for(_: Crew) -> sql.Writable<Periods, sql.Everyone> { Periods.rows() }
 
+pub fn periods_of(in_charge: InCharge) -> sql.Writable<Periods, sql.Everyone> {
+  Periods.rows().restrict_to("permit_id = {in_charge.permit_id}")
+}
+
 pub type Dependencies {}
 Dependencies is tables.Shared { name = "dependency" }
 

@@ -21,10 +21,12 @@ pub fn add_routes(edit router: http.Router<Text>) {
   router.query("GET /permits", list)
   router.query("GET /permits/:id", show)
   router.change("POST /permits", request)
+  router.change("POST /permits/:id/extend", extend)
   router.change("POST /permits/:id/close", close)
 }
 
 const max_open_permits_per_crew = 500
+const max_extensions = 100
 
 data Filter is http.Query { closed: Bool? = none, crew_id: Int? = none, area_id: AreaId? = none }
 
@@ -79,6 +81,23 @@ fn request(crew: Crew, edit tx: Tx, new: NewPermit) -> Created<Summary> {
   wanted = Slot { permit_id: id, job: Job { area_id: area.id, kind_id: kind.id }, period }
   approve(edit tx, access.periods_for(crew), wanted, crew.id, now)
   Created(permit_rows.find(edit tx, id).summary(now))
+}
+
+data Extension is Json { ends_at: Minute }
+
+// An open permit's isolations can't have been released, so they need no check.
+fn extend(in_charge: InCharge, edit tx: Tx, new: Extension) -> Summary {
+  now = minutes.now()
+  permit = permit_rows.find(edit tx, in_charge.permit_id)
+  period = permit.term.extension(new.ends_at, now) catch e { fail refusal(e) }
+  if permit.term.periods.size > max_extensions {
+    fail error.conflict("A permit can have {max_extensions} extensions.", code: "quota")
+  }
+
+  job = Job { area_id: permit.area.id, kind_id: permit.kind.id }
+  wanted = Slot { permit_id: permit.id, job, period }
+  approve(edit tx, access.periods_of(in_charge), wanted, in_charge.id, now)
+  permit_rows.find(edit tx, permit.id).summary(now)
 }
 
 // All of a permit's time is approved here.

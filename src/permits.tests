@@ -3,8 +3,8 @@ import tasks
 import server/scenarios { move_clock }
 import ./main { with_server }
 import ./scenes {
-  Staff, admin, ask, deck, at, is_conflict, new_isolation, painting, set_up_platform, stores,
-  test_keys, welding, wellbay,
+  Staff, admin, ask, ask_for_more, deck, at, is_conflict, new_isolation, painting, set_up_platform,
+  stores, test_keys, welding, wellbay,
 }
 
 with scenarios
@@ -124,5 +124,38 @@ test "when incompatible jobs are requested at once, only one is approved" {
     })
 
     expect statuses.sorted() == [201, 409]
+  })
+}
+
+test "an extension is checked like a request, and then keeps others away" {
+  with_server(() => {
+    Staff { ann, bo, .. } = set_up_platform()
+    _ = admin().put("/rules/incompatible-kinds/1/1", "")  // A permit mustn't clash with itself.
+    _ = ask(ann, welding, wellbay, "10:00", "17:00")
+    _ = ask(bo, painting, deck, "20:00", "22:00")
+
+    expect ask_for_more(ann, 1, "20:01").json_at("permit_ids") == "[2]"
+    expect ask_for_more(ann, 1, "17:00").text_at("code") == "ends_too_soon"
+    expect ask_for_more(bo, 1, "19:00").status() == 403
+    expect ask_for_more(ann, 1, "19:00").text_at("periods.1.starts_at") == at("17:00")
+    expect ask_for_more(admin(), 1, "20:00").text_at("ends_at") == at("20:00")
+    expect ask(bo, painting, deck, "18:00", "19:30").json_at("permit_ids") == "[1]"
+
+    _ = bo.post("/permits/2/close", "")
+    expect is_conflict(ask_for_more(bo, 2, "23:00"), "permit_closed")
+  })
+}
+
+test "extending an overdue permit doesn't approve the time that it overran" {
+  with_server(() => {
+    Staff { ann, bo, .. } = set_up_platform()
+    _ = ask(ann, welding, wellbay, "09:00", "10:00")
+    _ = ask(bo, painting, deck, "10:00", "11:00")
+
+    move_clock(2h)
+    expect ask_for_more(ann, 1, "11:00").text_at("code") == "ends_too_soon"
+    extended = ask_for_more(ann, 1, "13:00")
+    expect extended.text_at("status") == "open"
+    expect extended.text_at("periods.1.starts_at") == at("11:00")
   })
 }

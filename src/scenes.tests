@@ -80,3 +80,7 @@ pub fn ask(crew: TestClient, kind: Int, area: Int, from: Str, to: Str, needs: [I
 
   crew.post("/permits", body.finish())
 }
+
+pub fn ask_for_more(client: TestClient, permit: Int, to: Str) -> Reply {
+  client.post("/permits/{permit}/extend", json.object().put("ends_at", at(to)).finish())
+}

@@ -6,11 +6,18 @@ pub data Term { periods: List<Period>, closed_at: Minute? }
   where not periods.is_empty() and is_in_order(periods)
 
 fn is_in_order(periods: [Period]) -> Bool {
-  every i in 1..periods.size { periods[i - 1].ends_at <= periods[i].starts_at }
+  every j in 0..periods.size {
+    every i in 0..j { periods[i].ends_at <= periods[j].starts_at }
+  }
 }
 
 pub fn Term.starts_at(self) -> Minute { @periods[0].starts_at }
 pub fn Term.ends_at(self) -> Minute { @periods[@periods.size - 1].ends_at }
+
+pub fn Term.approves(self, minute: Minute) -> Bool {
+  if @closed_at is some(closed_at) and minute >= closed_at { return false }
+  @periods.any(period => period.has(minute))
+}
 
 // An overdue permit is still open. Only a person closes one.
 pub type Status = open | overdue | closed
@@ -32,4 +39,21 @@ pub fn first_period(start: Minute?, ends_at: Minute, now: Minute) -> Period {
   if starts_at < now { fail Refusal.in_the_past }
   if ends_at <= starts_at { fail Refusal.ends_too_soon }
   Period { starts_at, ends_at }
+}
+
+// Returns the period that an extension asks for. If the permit is overdue, the time since its end
+// stays unapproved.
+pub fn Term.extension(self, ends_at: Minute, now: Minute) -> Period {
+  claim succeeds == (@closed_at is none and ends_at > now and ends_at > @ends_at())
+  claim if succeeds {
+    result.starts_at == max(@ends_at(), now) and result.ends_at == ends_at
+  }
+
+  // It can't cover up an overrun, or approve a minute twice.
+  claim every minute: Minute {
+    if succeeds and result.has(minute) { minute >= now and not @approves(minute) }
+  }
+
+  if @closed_at is not none { fail Refusal.closed }
+  first_period(max(@ends_at(), now), ends_at, now)
 }
