@@ -7,13 +7,24 @@ import server/http { Created, SignedIn }
 import server/row
 import server/verbs { Verbs }
 import ./access { AirTestId, AreaId, Technician }
+import ./air { Reading }
 import ./inputs { Paging }
-import ./minutes { Minute }
+import ./minutes { Minute, Period }
 import ./site { Area }
 
 pub fn add_routes(edit router: http.Router<Text>) {
   router.query("GET /areas/:id/air-tests", list)
   router.change("POST /areas/:id/air-tests", record)
+}
+
+// Returns the tests that bear on a window, which are those taken during it, and the newest before.
+pub fn load(edit tx: Tx, area_id: AreaId, window: Period) -> air.Log {
+  air.Log(tx.all<Reading>("""
+    select taken_at, expires_at from {access.air_tests()}
+    where area_id = {area_id} and taken_at < {window.ends_at} and taken_at >= (
+      select coalesce(max(taken_at), {window.starts_at}) from {access.air_tests()} earlier
+      where earlier.area_id = {area_id} and earlier.taken_at <= {window.starts_at})
+    """))
 }
 
 data AirTest is Row {

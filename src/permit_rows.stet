@@ -1,14 +1,18 @@
 // Reads permits, with all that they refer to.
 import error
+import format { Flat }
 import json { Json }
 import sql { Row }
 import server/db { Tx }
 import ./access { AreaId, KindId, PermitId, Person, PersonId }
+import ./air
+import ./air_tests
 import ./clashes { Slot }
 import ./isolations { Isolation }
 import ./minutes { Minute, Period }
 import ./site { Area, WorkKind }
 import ./terms { Status, Term }
+import ./timelines { Prerequisites, Timeline }
 
 pub data Permit {
   id: PermitId,
@@ -116,4 +120,20 @@ pub fn Permit.summary(self, now: Minute) -> Summary {
     periods: @term.periods,
     closed_at: @term.closed_at,
   }
+}
+
+// A permit, with the minutes of some window in which it's usable.
+pub data Detail is Json { summary: Flat<Summary>, usable: Flat<Timeline> }
+
+pub fn Permit.detail(self, air_log: air.Log, window: Period, now: Minute) -> Detail {
+  needs_air_test = @kind.needs_air_test
+  needs = Prerequisites { term: @term, isolations: @isolations, needs_air_test, air_log }
+  Detail { summary: Flat(@summary(now)), usable: Flat(needs.timeline(window)) }
+}
+
+// The window is the permit's whole term.
+pub fn find_detail(edit tx: Tx, id: PermitId, now: Minute) -> Detail {
+  permit = find(edit tx, id)
+  window = Period { starts_at: permit.term.starts_at(), ends_at: permit.term.ends_at() }
+  permit.detail(air_tests.load(edit tx, permit.area.id, window), window, now)
 }

@@ -10,7 +10,7 @@ import ./access { AreaId, Crew, InCharge, IsolationId, KindId, Periods, PermitId
 import ./clashes { Job, Slot }
 import ./inputs { Paging }
 import ./minutes { Minute, Period }
-import ./permit_rows { PermitRow, Summary }
+import ./permit_rows { Detail, PermitRow, Summary }
 import ./site { Area, WorkKind }
 import ./terms
 import ./isolations
@@ -42,8 +42,8 @@ fn list(_: SignedIn<Text>, edit tx: Tx, filter: Filter, paging: Paging) -> Page<
   Page { items, next: page.next }
 }
 
-fn show(_: SignedIn<Text>, edit tx: Tx, id: PermitId) -> Summary {
-  permit_rows.find(edit tx, id).summary(minutes.now())
+fn show(_: SignedIn<Text>, edit tx: Tx, id: PermitId) -> Detail {
+  permit_rows.find_detail(edit tx, id, minutes.now())
 }
 
 type Description = Text where 1 <= it.char_count() <= 1_000
@@ -59,7 +59,7 @@ data NewPermit is Json {
   ends_at: Minute,
 }
 
-fn request(crew: Crew, edit tx: Tx, new: NewPermit) -> Created<Summary> {
+fn request(crew: Crew, edit tx: Tx, new: NewPermit) -> Created<Detail> {
   now = minutes.now()
   period = terms.first_period(new.starts_at, new.ends_at, now) catch e { fail refusal(e) }
   area = error.check_field("area_id", tx.find<Area>(access.areas(), new.area_id), "is unknown")
@@ -80,13 +80,13 @@ fn request(crew: Crew, edit tx: Tx, new: NewPermit) -> Created<Summary> {
 
   wanted = Slot { permit_id: id, job: Job { area_id: area.id, kind_id: kind.id }, period }
   approve(edit tx, access.periods_for(crew), wanted, crew.id, now)
-  Created(permit_rows.find(edit tx, id).summary(now))
+  Created(permit_rows.find_detail(edit tx, id, now))
 }
 
 data Extension is Json { ends_at: Minute }
 
 // An open permit's isolations can't have been released, so they need no check.
-fn extend(in_charge: InCharge, edit tx: Tx, new: Extension) -> Summary {
+fn extend(in_charge: InCharge, edit tx: Tx, new: Extension) -> Detail {
   now = minutes.now()
   permit = permit_rows.find(edit tx, in_charge.permit_id)
   period = permit.term.extension(new.ends_at, now) catch e { fail refusal(e) }
@@ -97,7 +97,7 @@ fn extend(in_charge: InCharge, edit tx: Tx, new: Extension) -> Summary {
   job = Job { area_id: permit.area.id, kind_id: permit.kind.id }
   wanted = Slot { permit_id: permit.id, job, period }
   approve(edit tx, access.periods_of(in_charge), wanted, in_charge.id, now)
-  permit_rows.find(edit tx, permit.id).summary(now)
+  permit_rows.find_detail(edit tx, permit.id, now)
 }
 
 // All of a permit's time is approved here.

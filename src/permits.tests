@@ -4,7 +4,7 @@ import server/scenarios { move_clock }
 import ./main { with_server }
 import ./scenes {
   Staff, admin, ask, ask_for_more, deck, at, is_conflict, new_isolation, painting, set_up_platform,
-  stores, test_keys, welding, wellbay,
+  stores, test_air, test_keys, welding, wellbay,
 }
 
 with scenarios
@@ -157,5 +157,36 @@ test "extending an overdue permit doesn't approve the time that it overran" {
     extended = ask_for_more(ann, 1, "13:00")
     expect extended.text_at("status") == "open"
     expect extended.text_at("periods.1.starts_at") == at("11:00")
+  })
+}
+
+test "a permit becomes usable as its prerequisites are recorded, and stops as they lapse" {
+  with_server(() => {
+    Staff { ann, tess, .. } = set_up_platform()
+    valve = new_isolation(tess, "V-101")
+    test_air(tess, wellbay, "07:00", "20:00")
+    test_air(tess, wellbay, "08:00", "11:00")
+    test_air(tess, deck, "09:00", none)
+    asked = ask(ann, welding, wellbay, "09:30", "13:00", [valve])
+    expect asked.int_at("usable_minutes") == 0
+    expect asked.text_at("timeline.0.state") == "not_isolated"
+
+    move_clock(1h)
+    _ = tess.post("/isolations/{valve}/secure", "")
+    permit = ann.get("/permits/1")
+    expect permit.int_at("usable_minutes") == 60
+    expect permit.json_at("timeline.1")
+      == `{"starts_at":"2027-03-01T10:00:00Z","ends_at":"2027-03-01T11:00:00Z","state":"usable"}`
+    expect permit.text_at("timeline.2.state") == "air_test_expired"
+
+    move_clock(2h)
+    test_air(tess, wellbay, "11:30", "15:00")
+    expect ask_for_more(ann, 1, "16:00").int_at("usable_minutes") == 60 + 210
+    test_air(tess, wellbay, "12:00", none)
+    expect ann.get("/permits/1").int_at("usable_minutes") == 60 + 30
+
+    _ = ann.post("/permits/1/close", "")
+    _ = tess.post("/isolations/{valve}/release", "")
+    expect ann.get("/permits/1").int_at("usable_minutes") == 60 + 30
   })
 }

@@ -84,3 +84,10 @@ pub fn ask(crew: TestClient, kind: Int, area: Int, from: Str, to: Str, needs: [I
 pub fn ask_for_more(client: TestClient, permit: Int, to: Str) -> Reply {
   client.post("/permits/{permit}/extend", json.object().put("ends_at", at(to)).finish())
 }
+
+// With no expiry, the test has failed.
+pub fn test_air(technician: TestClient, area: Int, taken: Str, expires: Str?) {
+  var body = json.object().put("passed", expires is not none).put("taken_at", at(taken))
+  if expires is some(clock) { body = body.put("expires_at", at(clock)) }
+  expect technician.post("/areas/{area}/air-tests", body.finish()).status() == 201
+}

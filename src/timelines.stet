@@ -1,0 +1,160 @@
+// Works out a permit's usable minutes. It steps from one change to the next, since a permit may be
+// too long to look at each minute.
+import json { Json }
+import ./air
+import ./isolations { Isolation }
+import ./minutes { Minute, Period }
+import ./terms { Term }
+
+pub data Prerequisites {
+  term: Term,
+  isolations: List<Isolation>,
+  needs_air_test: Bool,
+  air_log: air.Log,
+}
+
+// What it means for a minute to be usable.
+spec fn Prerequisites.all_hold(self, minute: Minute) -> Bool {
+  (any period in @term.periods { period.starts_at <= minute < period.ends_at })
+    and not (@term.closed_at is some(closed_at) and closed_at <= minute)
+    and (every isolation in @isolations {
+      (isolation.secured_at is some(secured_at) and secured_at <= minute)
+        and not (isolation.released_at is some(released_at) and released_at <= minute)
+    })
+    and (not @needs_air_test or air.is_safe(@air_log.readings, minute))
+}
+
+// If several things are missing, the state is the first of them in this order.
+pub type State =
+  | usable
+  | closed
+  | not_approved
+  | not_isolated
+  | air_untested
+  | air_test_failed
+  | air_test_expired
+
+fn has_happened(event: Minute?, minute: Minute) -> Bool { event is some(at) and at <= minute }
+
+fn is_in_place(isolation: Isolation, minute: Minute) -> Bool {
+  has_happened(isolation.secured_at, minute) and not has_happened(isolation.released_at, minute)
+}
+
+fn Prerequisites.state(self, minute: Minute) -> State {
+  claim (result is :usable) == @all_hold(minute)
+
+  if has_happened(@term.closed_at, minute) { return :closed }
+  if not @term.approves(minute) { return :not_approved }
+  if not @isolations.all(isolation => is_in_place(isolation, minute)) { return :not_isolated }
+  if not @needs_air_test { return :usable }
+  match @air_log.verdict(minute) {
+    :safe => :usable
+    :untested => :air_untested
+    :failed => :air_test_failed
+    :expired => :air_test_expired
+  }
+}
+
+spec fn is_between(event: Minute?, after: Minute, before: Minute) -> Bool {
+  event is some(at) and after < at < before
+}
+
+// Returns the time of the event if it's between the other two, and otherwise `limit`.
+fn sooner(event: Minute?, after: Minute, limit: Minute) -> Minute {
+  if event is some(at) and after < at < limit { at } else { limit }
+}
+
+// Returns the next minute at which the state may change, or `limit` if that's sooner.
+fn Prerequisites.next_change(self, minute: Minute, limit: Minute) -> Minute {
+  require minute < limit
+  claim minute < result <= limit
+  claim every later: Minute {
+    if minute <= later < result { @all_hold(later) == @all_hold(minute) }
+  }
+
+  var next = sooner(@term.closed_at, minute, @air_log.next_change(minute, limit))
+  for i, period in @term.periods {
+    invariant every seen in @term.periods[..i] {
+      not is_between(seen.starts_at, minute, next) and not is_between(seen.ends_at, minute, next)
+    }
+
+    next = sooner(period.starts_at, minute, next)
+    next = sooner(period.ends_at, minute, next)
+  }
+
+  for i, isolation in @isolations {
+    invariant every seen in @isolations[..i] {
+      not is_between(seen.secured_at, minute, next)
+        and not is_between(seen.released_at, minute, next)
+    }
+
+    next = sooner(isolation.secured_at, minute, next)
+    next = sooner(isolation.released_at, minute, next)
+  }
+
+  next
+}
+
+pub data Stretch is Json { starts_at: Minute, ends_at: Minute, state: State }
+pub data Timeline is Json { usable_minutes: Int, timeline: List<Stretch> }
+
+// The stretches follow one another from `start` to `end`, with no gap and no overlap.
+spec fn fills(stretches: [Stretch], start: Minute, end: Minute) -> Bool {
+  if stretches.is_empty() { return start == end }
+  stretches[0].starts_at == start
+    and stretches[stretches.size - 1].ends_at == end
+    and (every stretch in stretches { stretch.starts_at < stretch.ends_at })
+    and every i in 1..stretches.size { stretches[i - 1].ends_at == stretches[i].starts_at }
+}
+
+spec fn Prerequisites.agrees_with(self, stretch: Stretch) -> Bool {
+  every minute: Minute {
+    if stretch.starts_at <= minute < stretch.ends_at {
+      (stretch.state is :usable) == @all_hold(minute)
+    }
+  }
+}
+
+spec fn Prerequisites.count_usable(self, start: Minute, end: Minute) -> Int {
+  if end <= start { return 0 }
+  @count_usable(start, end - 1) + if @all_hold(end - 1) { 1 } else { 0 }
+}
+
+proof fn count_steady(needs: Prerequisites, start: Minute, at: Minute, next: Minute) {
+  require start <= at <= next
+  require every minute: Minute {
+    if at <= minute < next { needs.all_hold(minute) == needs.all_hold(at) }
+  }
+
+  claim needs.count_usable(start, next)
+    == needs.count_usable(start, at) + if needs.all_hold(at) { Int(next) - Int(at) } else { 0 }
+
+  if at < next { count_steady(needs, start, at, next - 1) }
+}
+
+pub fn Prerequisites.timeline(self, window: Period) -> Timeline {
+  claim fills(result.timeline, window.starts_at, window.ends_at)
+  claim every stretch in result.timeline { @agrees_with(stretch) }
+  claim result.usable_minutes == @count_usable(window.starts_at, window.ends_at)
+
+  var stretches = List<Stretch>(), usable_minutes = 0, at = window.starts_at
+  while at < window.ends_at {
+    invariant window.starts_at <= at <= window.ends_at and fills(stretches, window.starts_at, at)
+    invariant every stretch in stretches { @agrees_with(stretch) }
+    invariant usable_minutes == @count_usable(window.starts_at, at)
+
+    state = @state(at)
+    next = @next_change(at, window.ends_at)
+    proof count_steady(self, window.starts_at, at, next)
+    if state is :usable { usable_minutes += Int(next) - Int(at) }
+    if stretches.last() is some(last) and last.state == state {
+      stretches[stretches.size - 1].ends_at = next
+    } else {
+      stretches.push(Stretch { starts_at: at, ends_at: next, state })
+    }
+
+    at = next
+  }
+
+  Timeline { usable_minutes, timeline: stretches }
+}

@@ -1,0 +1,47 @@
+import ./access { IsolationId }
+import ./air { Reading }
+
+fn valve(secured_at: Minute?) -> Isolation {
+  Isolation {
+    id: IsolationId(1),
+    equipment: "V-101",
+    secured_at,
+    secured_by: none,
+    released_at: none,
+    released_by: none,
+  }
+}
+
+fn period(starts_at: Minute, ends_at: Minute) -> Period { Period { starts_at, ends_at } }
+
+fn sketch(needs: Prerequisites, window: Period) -> Text {
+  stretches = needs.timeline(window).timeline
+  stretches.map(stretch => "{Int(stretch.starts_at)} {stretch.state}").join(", ")
+}
+
+test "each stretch says what's missing, and neighbors that agree are joined" {
+  needs = Prerequisites {
+    term: Term { periods: [period(10, 35), period(35, 70), period(80, 100)], closed_at: 90 },
+    isolations: [valve(secured_at: 5), valve(secured_at: 20)],
+    needs_air_test: true,
+    air_log: air.Log([
+      Reading { taken_at: 30, expires_at: 40 },
+      Reading { taken_at: 50, expires_at: none },
+      Reading { taken_at: 60, expires_at: 200 },
+    ]),
+  }
+
+  expect sketch(needs, period(10, 100))
+    == "10 not_isolated, 20 air_untested, 30 usable, 40 air_test_expired, 50 air_test_failed, "
+      + "60 usable, 70 not_approved, 80 usable, 90 closed"
+  expect needs.timeline(period(10, 100)).usable_minutes == 30
+  expect sketch(Prerequisites { ..needs, needs_air_test: false }, period(25, 75))
+    == "25 usable, 70 not_approved"
+}
+
+test "a permit of thousands of years takes one step" {
+  whole = period(0, 4_000_000_000)
+  term = Term { periods: [whole], closed_at: none }
+  needs = Prerequisites { term, isolations: [], needs_air_test: false, air_log: air.Log([]) }
+  expect needs.timeline(whole).usable_minutes == 4_000_000_000
+}
