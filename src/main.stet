@@ -13,10 +13,12 @@ import ./access { Role }
 import ./accounts
 import ./air_tests
 import ./database
+import ./handover
 import ./isolations
 import ./permits
 import ./refusals
 import ./rules
+import ./shifts { Rota }
 import ./site
 
 fn add_routes(edit router: http.Router<Text>) {
@@ -26,6 +28,7 @@ fn add_routes(edit router: http.Router<Text>) {
   air_tests.add_routes(edit router)
   isolations.add_routes(edit router)
   permits.add_routes(edit router)
+  handover.add_routes(edit router)
   router.health("/healthz", () => true)
 }
 
@@ -39,6 +42,8 @@ fn main() {
     fail config.invalid("ADMIN_TOKEN", "it's under 16 bytes, so it could be guessed")
   }
 
+  rota = settings.parsed("SHIFT_CHANGES", Rota.parse, "times in UTC, such as 06:00,18:00")
+    else Rota.standard()
   http_config = http.Config { max_body: 65_536, staff_role: Int(Role.supervisor) }
 
   // Check the settings first, since a migration can't be undone.
@@ -52,7 +57,7 @@ fn main() {
   // Up to four cores serve requests. They share what's created above, and the database's
   // connections. Each has its own copy of anything that's created inside this call.
   cores.each(config.core_count(port), _ => {
-    with Db = opened {
+    with Db = opened, settings.Given = settings.give(rota) {
       http.serve(
         host,
         port,
