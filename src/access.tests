@@ -1,0 +1,75 @@
+// These find each route by themselves, including any that are added later.
+import keys { KeyChecks }
+import server/access_test { Customer }
+import server/request_search
+import server/scenarios
+import server/test_db
+import ./main { with_server }
+import ./scenes {
+  ask, ask_for_more, at, new_account, new_area, new_isolation, new_kind, test_air, test_keys,
+}
+
+with scenarios
+with Keys, KeyChecks = test_keys()
+
+// Makes someone in each role and a second crew, and sends a working request to the routes that need
+// an example.
+fn set_up_team(name: Str) -> Customer {
+  supervisor = new_account("{name} supervisor", "supervisor")
+  technician = new_account("{name} technician", "technician")
+  crew = new_account("{name} crew", "crew")
+  other_crew = new_account("{name} other crew", "crew")
+
+  (area, next_area) = (new_area("{name} deck"), new_area("{name} stores"))
+  kind = new_kind("{name} welding", needs_air_test: true)
+  for rule in ["adjacent-areas/{area}/{next_area}", "incompatible-kinds/{kind}/{kind}"] {
+    _ = supervisor.put("/rules/{rule}", "")
+    _ = supervisor.delete("/rules/{rule}")
+    _ = supervisor.put("/rules/{rule}", "")
+  }
+
+  valve = new_isolation(technician, "{name} valve")
+  _ = technician.post("/isolations/{valve}/secure", "")
+  _ = new_isolation(technician, "{name} breaker")
+  test_air(technician, area, "08:00", none)
+  test_air(technician, area, "09:00", "11:00")
+
+  permit = ask(crew, kind, area, "10:00", "12:00", [valve])
+  _ = ask_for_more(crew, permit.int_at("id"), "13:00")
+  crew_id = permit.int_at("crew.id")
+
+  _ = crew.get("/handover?at={at("12:00")}")
+  for list in ["/isolations", "/areas/{area}/air-tests"] {
+    _ = crew.get("{list}?after={crew.get("{list}?limit=1").text_at("next")}")
+  }
+
+  crews = [crew, other_crew]
+  Customer {
+    people: [supervisor, technician, crew, other_crew],
+    never_changes: [
+      (crews + [supervisor], "select * from isolation"),
+      (crews + [supervisor], "select * from air_test"),
+      (crews + [technician], "select id, name, role, token_hash::text from account"),
+      (crews + [technician], "select * from area"),
+      (crews + [technician], "select * from work_kind"),
+      (crews + [technician], "select * from adjacent_areas"),
+      (crews + [technician], "select * from incompatible_kinds"),
+      (
+        [other_crew, technician],
+        "select * from permit join period on permit_id = id where crew_id = {crew_id}",
+      ),
+    ],
+  }
+}
+
+test "no route lets one role do another's job, or one crew change another's permit" {
+  set_time_limit(5m)
+  access_test.run(with_server, set_up_team, [:shared("/*")], read_rows: test_db.rows)
+}
+
+test "no run of requests gets a 500, or reaches one of the database's own refusals" (
+  seed: request_search.Seed,
+) {
+  set_time_limit(5m)
+  request_search.run(with_server, seed, set_up_team, requests: 250)
+}
