@@ -1,0 +1,227 @@
+// Runs generated steps on the real server and on a plain model of the spec, which looks at one
+// minute at a time and shares no code with the service. This covers what the proofs can't: that the
+// SQL hands the right rows to the proved functions.
+import json
+import keys { KeyChecks }
+import sim
+import server/scenarios { kill, move_clock, start }
+import ./main { with_server }
+import ./scenes {
+  Staff, admin, ask, ask_for_more, at, new_isolation, set_up_platform, test_air, test_keys, welding,
+}
+
+with scenarios
+with Keys, KeyChecks = test_keys()
+
+// ## The model
+// Its times are minutes after 09:00, and its rows are numbered from 0.
+
+const shift_length = 5
+
+data Permit { kind: Int, area: Int, valves: List<Int>, minutes: List<Int>, closed_at: Int? = none }
+data Valve { secured_at: Int? = none, is_released: Bool = false }
+data AirTest { area: Int, taken_at: Int, lasts: Int }  // One that failed lasts for no time.
+
+data Platform {
+  now: Int = 0,
+  permits: List<Permit> = [],
+  valves: List<Valve> = [Valve {}, Valve {}],
+  air_tests: List<AirTest> = [],
+  is_ring: Bool = false,  // The three areas are in a row, and a supervisor can join its ends.
+}
+
+fn span(from: Int, to: Int) -> List<Int> { List.filled_by(max(to - from, 0), i => from + i) }
+
+fn Permit.end(self) -> Int { @minutes[@minutes.size - 1] + 1 }
+
+fn Permit.is_approved(self, minute: Int) -> Bool {
+  @minutes.has(minute) and not (@closed_at is some(closed_at) and closed_at <= minute)
+}
+
+fn Platform.holders(self, valve: Int) -> List<Permit> {
+  @permits.filter(permit => permit.closed_at is none and permit.valves.has(valve))
+}
+
+fn Platform.clash(self, a: Permit, b: Permit) -> Bool {
+  a.kind != b.kind
+    and (@is_ring or (a.area - b.area).abs() <= 1)
+    and a.minutes.any(minute => minute >= @now and a.is_approved(minute) and b.is_approved(minute))
+}
+
+// The server has to refuse just the steps that would make this false.
+fn Platform.is_safe(self) -> Bool {
+  not @permits.any(a => @permits.any(b => @clash(a, b)))
+    and [0, 1].all(valve => not @valves[valve].is_released or @holders(valve).is_empty())
+}
+
+fn Platform.has_good_air(self, area: Int, minute: Int) -> Bool {
+  taken = @air_tests.filter(air => air.area == area and air.taken_at <= minute)
+  newest = taken.map(air => air.taken_at).max() else return false
+  taken.all(air => air.taken_at < newest or minute < air.taken_at + air.lasts)
+}
+
+fn Platform.is_usable(self, permit: Permit, minute: Int) -> Bool {
+  permit.is_approved(minute)
+    and permit.valves.all(valve => @valves[valve].secured_at is some(since) and since <= minute)
+    and (permit.kind != welding or @has_good_air(permit.area, minute))
+}
+
+// ## Steps
+
+type Step =
+  | request(Permit)
+  | extend(permit: Int, until: Int)
+  | close(permit: Int)
+  | secure(valve: Int)
+  | release(valve: Int)
+  | record(AirTest)
+  | set_ring(Bool)
+  | wait(minutes: Int)
+
+// Returns none if the step makes no sense, whether or not it would be safe.
+fn Platform.after(self, step: Step) -> Platform? {
+  var next = self
+  match step {
+    :request(permit) => next.permits.push(permit)
+    :extend(i, until) => {
+      added = span(max(@permits[i].end(), @now), until)
+      if added.is_empty() or @permits[i].closed_at is not none { return none }
+      next.permits[i].minutes += added
+    }
+    :close(i) => {
+      if @permits[i].closed_at is not none { return none }
+      next.permits[i].closed_at = @now
+    }
+    :secure(i) => {
+      if @valves[i].is_released or @valves[i].secured_at is not none { return none }
+      next.valves[i].secured_at = @now
+    }
+    :release(i) => {
+      if @valves[i].is_released { return none }
+      next.valves[i].is_released = true
+    }
+    :record(air) => next.air_tests.push(air)
+    :set_ring(is_ring) => next.is_ring = is_ring
+    :wait(minutes) => next.now += minutes
+  }
+
+  next
+}
+
+fn Platform.random_step(self) -> Step {
+  (area, valve) = (1 + Sim.below(3), Sim.below(2))
+  match if @permits.is_empty() { 0 } else { Sim.below(16) } {
+    0..=3 => {
+      from = @now + Sim.below(8)
+      valves = [0, 1].filter(_ => Sim.below(3) == 0)
+      minutes = span(from, from + 1 + Sim.below(6))
+      :request(Permit { kind: 1 + Sim.below(2), area, valves, minutes })
+    }
+    4..=5 => :extend(Sim.below(@permits.size), @now + Sim.below(12))
+    6 => :close(Sim.below(@permits.size))
+    7..=8 => :secure(valve)
+    9 => :release(valve)
+    10..=12 => :record(AirTest { area, taken_at: @now - Sim.below(3), lasts: 4 * Sim.below(4) })
+    13 => :set_ring(not @is_ring)
+    else => :wait(1 + Sim.below(3))
+  }
+}
+
+// ## The server
+
+fn clock(minute: Int) -> Text {
+  "{(9 + minute.floor_div(60)).zero_pad(2)}:{minute.floor_mod(60).zero_pad(2)}"
+}
+
+// `ids` has the server's id for each of the model's permits. Returns whether the step was accepted.
+fn send(staff: Staff, step: Step, edit ids: List<Int>) -> Bool {
+  reply = match step {
+    :request(permit) => {
+      (from, to) = (clock(permit.minutes[0]), clock(permit.end()))
+      asked = ask(staff.ann, permit.kind, permit.area, from, to, permit.valves.map(i => i + 1))
+      if asked.status() == 201 { ids.push(asked.int_at("id")) }
+      asked
+    }
+    :extend(i, until) => ask_for_more(staff.ann, ids[i], clock(until))
+    :close(i) => staff.ann.post("/permits/{ids[i]}/close", "")
+    :secure(i) => staff.tess.post("/isolations/{i + 1}/secure", "")
+    :release(i) => staff.tess.post("/isolations/{i + 1}/release", "")
+    :set_ring(true) => admin().put("/rules/adjacent-areas/1/3", "")
+    :set_ring(false) => admin().delete("/rules/adjacent-areas/1/3")
+    :record(air) => {
+      expiry: Text? = if air.lasts > 0 { clock(air.taken_at + air.lasts) } else { none }
+      test_air(staff.tess, air.area, clock(air.taken_at), expiry)
+      return true
+    }
+    :wait(minutes) => {
+      move_clock(1m * minutes)
+      return true
+    }
+  }
+
+  expect reply.status() < 500
+  reply.status() < 300
+}
+
+// `shown` is the server's account of a permit during `window`.
+fn Platform.check_usable(self, permit: Permit, shown: json.Node, window: [Int]) {
+  expected = window.filter(minute => @is_usable(permit, minute))
+  usable = shown.at("timeline").items().filter(stretch => stretch.at("state").text() == "usable")
+  expect shown.at("usable_minutes").int() == expected.size
+  expect expected == window.filter(minute => usable.any(stretch => {
+    stretch.at("starts_at").text() <= at(clock(minute)) < stretch.at("ends_at").text()
+  }))
+}
+
+fn Platform.earliest_release(self, valve: Int) -> Text? {
+  ends = @holders(valve).map(permit => permit.end())
+  if ends.any(end => end <= @now) { none } else { at(clock(ends.max() else @now)) }
+}
+
+fn Platform.check_handover(self, ids: [Int]) {
+  list = json.parse(admin().get("/handover").body)
+  shift_start = (@now / shift_length + 1) * shift_length
+  shift_end = shift_start + shift_length
+
+  open = span(0, @permits.size)
+    .filter(i => @permits[i].closed_at is none and @permits[i].minutes[0] < shift_end)
+  expect list.at("permits").items().map(shown => shown.at("id").int()) == open.map(i => ids[i])
+  for place, i in open {
+    @check_usable(@permits[i], list.at("permits").item(place), span(shift_start, shift_end))
+  }
+
+  releases = list.at("isolations")
+    .items()
+    .map(shown => (shown.at("id").int() - 1, shown.at("earliest_release_at").opt_text()))
+  unreleased = [0, 1].filter(valve => not @valves[valve].is_released)
+  expect releases == unreleased.map(valve => (valve, @earliest_release(valve)))
+}
+
+test "the server agrees with a plain model of the spec" (_seed: sim.Seed) {
+  set_time_limit(2m)
+  with_server(() => {
+    kill()
+    start(["SHIFT_CHANGES={span(0, 30).map(i => clock(i * shift_length)).join(",")}"])
+    staff = set_up_platform()
+    for name in ["V-101", "V-102"] { _ = new_isolation(staff.tess, name) }
+
+    var platform = Platform {}, ids = List<Int>()
+    for _ in 0..40 {
+      step = platform.random_step()
+      was_accepted = send(staff, step, edit ids)
+      if platform.after(step) is some(next) and next.is_safe() {
+        expect was_accepted
+        platform = next
+      } else {
+        expect not was_accepted
+      }
+
+      platform.check_handover(ids)
+    }
+
+    for i, permit in platform.permits {
+      shown = json.parse(staff.bo.get("/permits/{ids[i]}").body)
+      platform.check_usable(permit, shown.root(), span(0, permit.end()))
+    }
+  })
+}
