@@ -127,6 +127,20 @@ test "when incompatible jobs are requested at once, only one is approved" {
   })
 }
 
+test "whatever fails, a retried request makes one permit, which holds its isolation" {
+  set_time_limit(2m)
+  with_server(() => {
+    Staff { ann, tess, .. } = set_up_platform()
+    valve = new_isolation(tess, "V-101")
+    crew = ann.with_header("idempotency-key", "flange")
+    _ = simulate(() => ask(crew, welding, wellbay, "10:00", "12:00", [valve]))
+
+    id = ask(crew, welding, wellbay, "10:00", "12:00", [valve]).int_at("id")
+    expect ann.get("/permits").int_at("items.size") == 1
+    expect tess.post("/isolations/{valve}/release", "").json_at("permit_ids") == "[{id}]"
+  })
+}
+
 test "an extension is checked like a request, and then keeps others away" {
   with_server(() => {
     Staff { ann, bo, .. } = set_up_platform()

@@ -1,0 +1,74 @@
+"""Starts the built server for a script, and calls it."""
+import contextlib
+import json
+import os
+import secrets
+import subprocess
+import time
+import urllib.error
+import urllib.request
+from datetime import datetime, timedelta, timezone
+
+ADMIN = secrets.token_hex(16)
+MORNING = datetime.now(timezone.utc).replace(hour=6, minute=0) + timedelta(days=2)
+
+
+def at(minutes):
+    """A time that's counted from the start of a day shift, two days from now."""
+    return (MORNING + timedelta(minutes=minutes)).strftime("%Y-%m-%dT%H:%M:00Z")
+
+
+class Server:
+    def __init__(self, port):
+        self.url = f"http://127.0.0.1:{port}"
+
+    def call(self, token, route, body=None):
+        method, path = route.split()
+        request = urllib.request.Request(
+            self.url + path,
+            method=method,
+            data=None if body is None else json.dumps(body).encode(),
+            headers={"Authorization": f"Bearer {token}", "Content-Type": "application/json"},
+        )
+        try:
+            reply = urllib.request.urlopen(request, timeout=60)
+        except urllib.error.HTTPError as refusal:
+            reply = refusal
+        with reply:
+            return reply.status, json.loads(reply.read() or "null")
+
+    def ok(self, token, route, body=None):
+        status, reply = self.call(token, route, body)
+        assert status < 300, (route, status, reply)
+        return reply
+
+    def add(self, token, path, **fields):
+        return self.ok(token, f"POST {path}", fields)["id"]
+
+    def account(self, name, role):
+        account = self.add(ADMIN, "/accounts", name=name, role=role)
+        return self.ok(ADMIN, f"POST /accounts/{account}/token")["token"]
+
+    def is_ready(self):
+        try:
+            urllib.request.urlopen(f"{self.url}/healthz", timeout=5).close()
+        except OSError:
+            return False
+        return True
+
+
+@contextlib.contextmanager
+def running(copy=0):
+    """Runs a copy of the server, and kills it without warning at the end."""
+    port = int(os.environ["PORT"]) + copy
+    settings = {**os.environ, "PORT": str(port), "ADMIN_TOKEN": ADMIN}
+    process = subprocess.Popen([os.environ["PROGRAM"]], env=settings)
+    try:
+        server, deadline = Server(port), time.monotonic() + 60
+        while not server.is_ready():
+            assert process.poll() is None and time.monotonic() < deadline, "it didn't start"
+            time.sleep(0.05)
+        yield server
+    finally:
+        process.kill()
+        process.wait()

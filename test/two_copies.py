@@ -1,0 +1,48 @@
+#!/usr/bin/env python3
+"""Races two copies of the built server on one database, and then restarts it."""
+from concurrent.futures import ThreadPoolExecutor
+
+from service import ADMIN, at, running
+
+with running(0) as first, running(1) as second, ThreadPoolExecutor(2) as pool:
+    crew, technician = first.account("ann", "crew"), first.account("tess", "technician")
+    wellbay, deck = (first.add(ADMIN, "/areas", name=name) for name in ["Wellbay", "Deck"])
+    lift = first.add(ADMIN, "/work-kinds", name="Crane lift", needs_air_test=False)
+    first.ok(ADMIN, f"PUT /rules/adjacent-areas/{wellbay}/{deck}")
+    first.ok(ADMIN, f"PUT /rules/incompatible-kinds/{lift}/{lift}")
+
+    def request(area, start, end, isolations=()):
+        return crew, "POST /permits", {
+            "area_id": area,
+            "kind_id": lift,
+            "description": "Move the pump",
+            "isolation_ids": isolations,
+            "starts_at": at(start),
+            "ends_at": at(end),
+        }
+
+    def exactly_one_succeeds(call, rival):
+        calls = [pool.submit(first.call, *call), pool.submit(second.call, *rival)]
+        winner, loser = sorted(each.result()[0] for each in calls)
+        assert winner in (200, 201) and loser == 409, [each.result() for each in calls]
+
+    for start in range(0, 700, 20):
+        exactly_one_succeeds(request(wellbay, start, start + 5), request(deck, start, start + 5))
+
+        permit = first.ok(*request(wellbay, start + 5, start + 10))["id"]
+        exactly_one_succeeds(
+            (crew, f"POST /permits/{permit}/extend", {"ends_at": at(start + 15)}),
+            request(deck, start + 10, start + 15),
+        )
+
+        valve = first.add(technician, "/isolations", equipment=f"V-{start}")
+        exactly_one_succeeds(
+            request(deck, start + 15, start + 20, [valve]),
+            (technician, f"POST /isolations/{valve}/release"),
+        )
+
+    handover = first.ok(crew, f"GET /handover?at={at(0)}")
+    assert len(handover["permits"]) >= 70
+
+with running() as restarted:
+    assert restarted.ok(crew, f"GET /handover?at={at(0)}") == handover
