@@ -15,7 +15,10 @@ import ./permit_rows { Detail, PermitRow }
 import ./shifts { Rota }
 import ./terms { Term }
 
-pub fn add_routes(edit router: http.Router<Text>) { router.query("GET /handover", show) }
+// The list has to be complete as of one moment, so it has no pages, and gets more time instead.
+pub fn add_routes(edit router: http.Router<Text>) {
+  router.with(http.Options { cpu: 3s }, group => group.query("GET /handover", show))
+}
 
 // How an open permit stands as the shift begins. One that's `due` ends by then, so it will be
 // overdue unless it's closed or extended.

@@ -36,7 +36,7 @@ fn show(_: SignedIn<Text>, edit tx: Tx) -> Rules { load(edit tx) }
 
 // Call this after adding a rule. If it fails, the rule is rolled back.
 fn check_no_clash(edit tx: Tx, affected: sql.Rows<Slot>) {
-  slots = tx.all<Slot>("select * from {affected} slot order by permit_id, starts_at")
+  slots = tx.all<Slot>("select * from {affected} slot order by permit_id")
   if load(edit tx).find_clash(slots) is some(permits) {
     reason = error.conflict("Approved permits would break that rule.", code: "clash")
     fail refusals.because_of(permits.keys().sorted(), reason)

@@ -1,0 +1,77 @@
+#!/usr/bin/env python3
+"""Fills a crew's quota with the largest permits that are allowed, and then times each route."""
+import os
+import subprocess
+import time
+
+from service import ADMIN, at, running
+
+PERMITS, EXTENSIONS, ISOLATIONS, AIR_TESTS = 500, 100, 100, 100
+
+
+def longest_name(number):
+    return str(number).ljust(100, "\N{WRENCH}")
+
+
+with running() as server:
+    crew, technician = server.account(longest_name(0), "crew"), server.account("tess", "technician")
+    area, next_area = (server.add(ADMIN, "/areas", name=longest_name(i)) for i in range(2))
+    kind, other_kind = (
+        server.add(ADMIN, "/work-kinds", name=longest_name(i), needs_air_test=True) for i in range(2)
+    )
+    valves = [
+        server.add(technician, "/isolations", equipment=longest_name(i)) for i in range(ISOLATIONS)
+    ]
+    for valve in valves:
+        server.ok(technician, f"POST /isolations/{valve}/secure")
+    for _ in range(AIR_TESTS):
+        server.add(technician, f"/areas/{area}/air-tests", passed=True, expires_at=at(60))
+
+    def timed(status, token, route, body=None):
+        began = time.monotonic()
+        got, reply = server.call(token, route, body)
+        print(f"{time.monotonic() - began:6.2f} s  {got} {route}", flush=True)
+        assert got == status, reply
+        return reply
+
+    request = {
+        "area_id": area,
+        "kind_id": kind,
+        "description": "\N{WRENCH}" * 1000,
+        "isolation_ids": valves,
+        "starts_at": at(0),
+        "ends_at": at(1),
+    }
+    permits = [server.add(crew, "/permits", **request) for _ in range(PERMITS)]
+    first = f"/permits/{permits[0]}"
+    for count in range(EXTENSIONS):
+        server.ok(crew, f"POST {first}/extend", {"ends_at": at(2 + count)})
+
+    # Asking for the other permits' extensions would take minutes, so they get copies of these.
+    copy_extensions = f"""
+        insert into period (permit_id, starts_at, ends_at, approved_at, requested_by)
+        select permit.id, starts_at, ends_at, approved_at, requested_by
+        from permit, period where period.permit_id = {permits[0]} on conflict do nothing"""
+    subprocess.run(["psql", "-Xq", os.environ["DATABASE_URL"], "-c", copy_extensions], check=True)
+
+    assert timed(409, crew, "POST /permits", request)["code"] == "quota"
+    assert timed(409, crew, f"POST {first}/extend", {"ends_at": at(200)})["code"] == "quota"
+    assert timed(200, crew, f"GET {first}")["usable_minutes"] == 60
+    assert len(timed(200, crew, "GET /permits?limit=100")["items"]) == 100
+    assert len(timed(200, crew, "GET /isolations?limit=100")["items"]) == 100
+    assert len(timed(200, crew, f"GET /areas/{area}/air-tests?limit=100")["items"]) == 100
+    assert timed(409, technician, f"POST /isolations/{valves[0]}/release")["permit_ids"] == permits
+
+    handover = timed(200, crew, f"GET /handover?at={at(0)}")
+    assert [permit["id"] for permit in handover["permits"]] == permits
+    releases = [isolation["earliest_release_at"] for isolation in handover["isolations"]]
+    assert releases == [at(1 + EXTENSIONS)] * ISOLATIONS
+
+    timed(204, ADMIN, f"PUT /rules/incompatible-kinds/{kind}/{other_kind}")
+    timed(204, ADMIN, f"PUT /rules/adjacent-areas/{area}/{next_area}")
+
+    other_crew = server.account("bo", "crew")
+    nearby = {**request, "area_id": next_area, "kind_id": other_kind, "ends_at": at(200)}
+    assert timed(409, other_crew, "POST /permits", nearby)["permit_ids"] == permits
+    timed(201, other_crew, "POST /permits", {**nearby, "starts_at": at(1 + EXTENSIONS)})
+    timed(200, crew, f"POST {first}/close")
