@@ -17,3 +17,11 @@ test "only supervisors hand out tokens, and a new token ends the last one" {
     expect ann.get("/areas").status() == 401
   })
 }
+
+test "only supervisors list the accounts" {
+  with_server(() => {
+    expect new_account("ann", "crew").get("/accounts").status() == 403
+    expect admin().get("/accounts").json_at("items")
+      == `[{"id":1,"name":"admin","role":"supervisor"},{"id":2,"name":"ann","role":"crew"}]`
+  })
+}
