@@ -37,22 +37,10 @@ pub fn Rota.shift_at(self, minute: Minute) -> Period? {
   }
 
   var starts_at = minute
-  while not @changes_at(starts_at) {
-    invariant every other: Minute {
-      if starts_at < other <= minute { not @changes_at(other) }
-    }
-
-    starts_at = try Minute.of(Int(starts_at) - 1)
-  }
+  while not @changes_at(starts_at) { starts_at = try Minute.of(Int(starts_at) - 1) }
 
   var ends_at = try Minute.of(Int(minute) + 1)
-  while not @changes_at(ends_at) {
-    invariant every other: Minute {
-      if minute < other < ends_at { not @changes_at(other) }
-    }
-
-    ends_at = try Minute.of(Int(ends_at) + 1)
-  }
+  while not @changes_at(ends_at) { ends_at = try Minute.of(Int(ends_at) + 1) }
 
   Period { starts_at, ends_at }
 }

@@ -120,18 +120,6 @@ spec fn Prerequisites.count_usable(self, start: Minute, end: Minute) -> Int {
   @count_usable(start, end - 1) + if @all_hold(end - 1) { 1 } else { 0 }
 }
 
-proof fn count_steady(needs: Prerequisites, start: Minute, at: Minute, next: Minute) {
-  require start <= at <= next
-  require every minute: Minute {
-    if at <= minute < next { needs.all_hold(minute) == needs.all_hold(at) }
-  }
-
-  claim needs.count_usable(start, next)
-    == needs.count_usable(start, at) + if needs.all_hold(at) { Int(next) - Int(at) } else { 0 }
-
-  if at < next { count_steady(needs, start, at, next - 1) }
-}
-
 pub fn Prerequisites.timeline(self, window: Period) -> Timeline {
   claim fills(result.timeline, window.starts_at, window.ends_at)
   claim every stretch in result.timeline { @agrees_with(stretch) }
@@ -139,13 +127,13 @@ pub fn Prerequisites.timeline(self, window: Period) -> Timeline {
 
   var stretches = List<Stretch>(), usable_minutes = 0, at = window.starts_at
   while at < window.ends_at {
+    // The three claims hold for the part of the window that's before `at`.
     invariant window.starts_at <= at <= window.ends_at and fills(stretches, window.starts_at, at)
     invariant every stretch in stretches { @agrees_with(stretch) }
     invariant usable_minutes == @count_usable(window.starts_at, at)
 
     state = @state(at)
     next = @next_change(at, window.ends_at)
-    proof count_steady(self, window.starts_at, at, next)
     if state is :usable { usable_minutes += Int(next) - Int(at) }
     if stretches.last() is some(last) and last.state == state {
       stretches[stretches.size - 1].ends_at = next
