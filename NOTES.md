@@ -17,6 +17,8 @@ The spec is silent on these. Each has the answer that the service gives today.
   doesn't choose which job to stop.
 - **Must the incoming shift accept a permit?** No. A permit may run or be extended across a shift
   change, and stays with the crew that asked for it. A supervisor can extend or close it for them.
+- **Is there a longest permit, or a longest life for an air test?** No. The crew and the technician
+  choose them.
 
 ## Rules that must always hold
 
@@ -31,3 +33,25 @@ The spec is silent on these. Each has the answer that the service gives today.
    that hasn't been released.
 6. Only a technician records an isolation or an air test, only a supervisor sets the rules, and no
    crew changes another's permit.
+
+## Other rules
+
+- Securing, releasing and closing take effect from the start of the minute in which they're recorded.
+- Future minutes are judged by the records so far, so a new air test can change them. An air test may
+  be recorded late, and counts from when it was taken, so it can change past minutes too.
+- An air test covers its own area alone. Of tests taken in the same minute, the most cautious counts.
+- An area is adjacent to itself, but not to its neighbor's neighbor. A kind of work can be made
+  incompatible with itself.
+- Closing a permit frees the rest of its time, and is how to withdraw one. It can't be reopened.
+- An overdue permit can be extended from now on. The time that it overran stays unapproved.
+- A permit's area, kind and isolations never change. To alter them, close it and ask again.
+- A piece of equipment has one unreleased isolation at a time, which its jobs share. A permit may
+  name one that isn't secured yet, but not one that's released.
+- While an overdue permit holds an isolation, its earliest release time is null.
+- A handover list shows what's open now, so there's none for a shift that has ended.
+- Names of areas, kinds and equipment are compared without regard to case or surrounding spaces.
+  Only a rule can be deleted, and nothing can be renamed.
+- Each account has one role, and a supervisor can't act in the others. But supervisors issue every
+  token, so they're trusted not to use someone else's. A new token ends the account's last one.
+- A crew can have 500 open permits, and a permit 100 isolations and 100 extensions. A name can have
+  100 characters, and a description 1,000.

@@ -1,6 +1,15 @@
 // A service that checks an oil platform's work permits against its isolations, its air tests and
 // the jobs nearby. Any number of copies can share the database. database.stet has the tables, and
 // access.stet says who may do what.
+//
+// What keeps each of the rules in NOTES.md:
+// 1. A held isolation isn't released: `isolations.release`, and a rule in the database.
+// 2. Incompatible jobs don't overlap: `permits.approve` and `rules.check_no_clash` ask
+//    clashes.stet, and the database checks again.
+// 3. Usable minutes are exact: timelines.stet works them out for each reply, and none are stored.
+// 4. The past isn't approved: terms.stet, and the constraint never_backdated.
+// 5. A handover list is complete: handover.stet reads it from one snapshot, with no pages.
+// 6. Each role keeps to its job: a statement gets a table that it can write only from access.stet.
 
 import cores
 import keys
