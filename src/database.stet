@@ -186,5 +186,30 @@ pub Migrations is db.Schema {
                 and areas.high_id = greatest(a.area_id, b.area_id))))
         """,
     ),
+    // A permit keeps the isolations that it named, and the time that it was given.
+    db_rules.on_update("dependency_is_final", "dependency", "false").ignorable(),
+    db_rules.on_delete("dependency_is_kept", "dependency", "false").ignorable(),
+    db_rules.on_delete("period_is_kept", "period", "false").ignorable(),
+    db_rules.on_insert(
+      "permit_has_a_period",
+      "permit",
+      "exists (select 1 from period where period.permit_id = new.id)",
+    ).ignorable(),
+    // Only the transaction that adds a permit sees it without a period. A rule is checked at the
+    // commit, which is too late to tell, so this is a plain trigger.
+    db.step(
+      "dependency_precedes_approval",
+      """
+        create function dependency_precedes_approval() returns trigger language plpgsql as $$
+        begin
+          if exists (select 1 from period where period.permit_id = new.permit_id) then
+            raise check_violation using constraint = tg_name, message = tg_name;
+          end if;
+          return null;
+        end $$;
+        create trigger dependency_precedes_approval after insert on dependency
+          for each row execute function dependency_precedes_approval()
+        """,
+    ).ignorable(),
   ]
 }

@@ -11,11 +11,14 @@ import ./scenes {
 with scenarios
 with Keys, KeyChecks = test_keys()
 
-fn is_refused_by(rule: Str, statement: sql.Statement) -> Bool {
+fn send(statement: sql.Statement) {
   with db.Pool = db.new_pool(), db.Db = test_db.of_scene() {
-    db.transaction(tx => tx.execute(statement)) catch e { return "{e.detail()}".contains(rule) }
+    db.transaction(tx => tx.execute(statement))
   }
+}
 
+fn is_refused_by(rule: Str, statement: sql.Statement) -> Bool {
+  send(statement) catch e { return "{e.detail()}".contains(rule) }
   false
 }
 
@@ -60,5 +63,27 @@ test "the database refuses a rule that approved permits break" {
       "incompatibility_makes_no_clash",
       "insert into incompatible_kinds values (1, 1)",
     )
+  })
+}
+
+test "the database refuses to change a permit's isolations, or to take away its time" {
+  with_server(() => {
+    Staff { ann, tess, .. } = set_up_platform()
+    for name in ["V-101", "V-102"] { _ = new_isolation(tess, name) }
+    expect ask(ann, painting, wellbay, "09:00", "10:00", [1]).status() == 201
+
+    expect is_refused_by("dependency_is_final", "update dependency set isolation_id = 2")
+    expect is_refused_by("dependency_is_kept", "delete from dependency")
+    expect is_refused_by("dependency_precedes_approval", "insert into dependency values (1, 2)")
+    expect is_refused_by("period_is_kept", "delete from period")
+    expect is_refused_by(
+      "permit_has_a_period",
+      "insert into permit (crew_id, area_id, kind_id, description) values (2, 1, 1, 'x')",
+    )
+
+    // Those rules stop these too, but the failure doesn't name them.
+    expect send("truncate dependency") fails _
+    expect send("truncate period") fails _
+    expect tess.post("/isolations/1/release", "").json_at("permit_ids") == "[1]"
   })
 }
