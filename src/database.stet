@@ -211,5 +211,31 @@ pub Migrations is db.Schema {
           for each row execute function dependency_precedes_approval()
         """,
     ).ignorable(),
+    // A permit whose own periods overlap can't be read, and nor can a list that has it.
+    db_rules.on_insert(
+      "period_adds_new_time",
+      "period",
+      """
+        not exists (
+          select 1 from period other
+          where other.permit_id = new.permit_id and other.starts_at <> new.starts_at
+            and other.starts_at < new.ends_at and other.ends_at > new.starts_at)
+        """,
+    ).ignorable(),
+    // A pair is only checked for clashes as it's added.
+    db_rules.on_update("adjacency_is_final", "adjacent_areas", "false").ignorable(),
+    db_rules.on_update("incompatibility_is_final", "incompatible_kinds", "false").ignorable(),
+    // Usable minutes are worked out from these records, so they can't be rewritten.
+    db_rules.on_update("air_test_is_final", "air_test", "false").ignorable(),
+    db_rules.on_delete("air_test_is_kept", "air_test", "false").ignorable(),
+    db_rules.on_update("work_kind_is_final", "work_kind", "false").ignorable(),
+    db_rules.on_update(
+      "isolation_only_advances",
+      "isolation",
+      """
+        old.released_at is null and new.equipment_key = old.equipment_key
+          and (old.secured_at is null or new.secured_at = old.secured_at)
+        """,
+    ).ignorable(),
   ]
 }

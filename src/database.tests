@@ -5,7 +5,8 @@ import server/scenarios
 import server/test_db
 import ./main { with_server }
 import ./scenes {
-  Staff, ask, deck, new_isolation, painting, set_up_platform, stores, test_keys, welding, wellbay,
+  Staff, ask, deck, new_isolation, painting, set_up_platform, stores, test_air, test_keys, welding,
+  wellbay,
 }
 
 with scenarios
@@ -63,6 +64,8 @@ test "the database refuses a rule that approved permits break" {
       "incompatibility_makes_no_clash",
       "insert into incompatible_kinds values (1, 1)",
     )
+    expect is_refused_by("adjacency_is_final", "update adjacent_areas set high_id = 3")
+    expect is_refused_by("incompatibility_is_final", "update incompatible_kinds set high_id = 1")
   })
 }
 
@@ -85,5 +88,50 @@ test "the database refuses to change a permit's isolations, or to take away its 
     expect send("truncate dependency") fails _
     expect send("truncate period") fails _
     expect tess.post("/isolations/1/release", "").json_at("permit_ids") == "[1]"
+  })
+}
+
+test "the database refuses to approve one of a permit's minutes twice" {
+  with_server(() => {
+    _ = ask(set_up_platform().ann, painting, wellbay, "10:00", "12:00")
+    expect is_refused_by(
+      "period_adds_new_time",
+      """
+        insert into period (permit_id, starts_at, ends_at, approved_at, requested_by)
+        values (1, '2027-03-01 11:59Z', '2027-03-01 13:00Z', now(), 1)
+        """,
+    )
+  })
+}
+
+test "the database refuses a period that begins before its approval" {
+  with_server(() => {
+    _ = ask(set_up_platform().ann, painting, wellbay, "10:00", "12:00")
+    expect is_refused_by(
+      "never_backdated",
+      """
+        insert into period (permit_id, starts_at, ends_at, approved_at, requested_by)
+        values (1, '2027-03-01 08:59Z', '2027-03-01 10:00Z', '2027-03-01 09:00Z', 1)
+        """,
+    )
+  })
+}
+
+test "the database refuses to rewrite what usable minutes are worked out from" {
+  with_server(() => {
+    tess = set_up_platform().tess
+    test_air(tess, wellbay, "09:00", none)
+    expect is_refused_by("air_test_is_final", "update air_test set area_id = 2")
+    expect is_refused_by("air_test_is_kept", "delete from air_test")
+    expect is_refused_by("work_kind_is_final", "update work_kind set needs_air_test = false")
+
+    rule = "isolation_only_advances"
+    _ = tess.post("/isolations/{new_isolation(tess, "V-101")}/secure", "")
+    expect is_refused_by(rule, "update isolation set secured_at = '2027-03-01 08:00Z'")
+    expect is_refused_by(rule, "update isolation set secured_at = null, secured_by = null")
+    expect is_refused_by(rule, "update isolation set equipment_key = 'v-102'")
+
+    _ = tess.post("/isolations/1/release", "")
+    expect is_refused_by(rule, "update isolation set released_at = null, released_by = null")
   })
 }
