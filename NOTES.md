@@ -13,8 +13,8 @@ The spec is silent on these. Each has the answer that the service gives today.
   planned end, so a neighbor may be approved then. It still holds its isolations, and is on every
   handover list until it's closed.
 - **What if a supervisor adds a rule that approved permits would break?** The rule is refused, and
-  the reply names the permits. The supervisor closes one and adds the rule again. The service
-  doesn't choose which job to stop.
+  the reply names the permits in one clash. The supervisor closes one and adds the rule again, which
+  may bring up the next clash. The service doesn't choose which job to stop.
 - **Must the incoming shift accept a permit?** No. A permit may run or be extended across a shift
   change, and stays with the crew that asked for it. A supervisor can extend or close it for them.
 - **Is there a longest permit, or a longest life for an air test?** No. The crew and the technician

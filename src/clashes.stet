@@ -55,10 +55,35 @@ pub fn Rules.obstacles(self, wanted: Slot, approved: [Slot]) -> Set<PermitId> {
   found
 }
 
-// Returns some permits that couldn't all be approved under these rules, or none if they all could.
+spec fn is_in_a_clash(rules: Rules, slots: [Slot], id: PermitId, among: Set<PermitId>) -> Bool {
+  any i in 0..slots.size {
+    slots[i].permit_id == id and any j in 0..slots.size {
+      j != i and among.has(slots[j].permit_id) and clash(rules, slots[i], slots[j])
+    }
+  }
+}
+
+// Returns the permits in one clash, or none if they could all be approved under these rules.
 pub fn Rules.find_clash(self, slots: [Slot]) -> Set<PermitId>? {
   claim (result is none) == every i in 0..slots.size {
     every earlier in slots[..i] { not clash(self, slots[i], earlier) }
+  }
+
+  // It names one permit, and all of the earlier ones that it clashes with.
+  claim if result is some(named) {
+    any i in 0..slots.size {
+      every id: PermitId {
+        named.has(id)
+          == (id == slots[i].permit_id or any earlier in slots[..i] {
+            earlier.permit_id == id and clash(self, slots[i], earlier)
+          })
+      }
+    }
+  }
+
+  // Whichever of them a supervisor closes, that ends a real clash.
+  claim if result is some(named) {
+    every id in named { is_in_a_clash(self, slots, id, among: named) }
   }
 
   for i, slot in slots {

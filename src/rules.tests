@@ -55,6 +55,24 @@ test "a new rule is refused while approved permits would break it" {
   })
 }
 
+test "a refused rule names one clash at a time, and no bystander" {
+  with_server(() => {
+    ann = set_up_platform().ann
+    _ = ask(ann, welding, wellbay, "09:00", "10:00")
+    for (from, to) in [("10:00", "11:00"), ("11:00", "12:00")] {
+      _ = ask(ann, welding, wellbay, from, to)
+      _ = ask(ann, painting, stores, from, to)
+    }
+
+    rule = "/rules/adjacent-areas/1/3"
+    expect admin().put(rule, "").json_at("permit_ids") == "[2,3]"
+    _ = admin().post("/permits/2/close", "")
+    expect admin().put(rule, "").json_at("permit_ids") == "[4,5]"
+    _ = admin().post("/permits/5/close", "")
+    expect admin().put(rule, "").status() == 204
+  })
+}
+
 test "when a new rule races a request that it forbids, only one of them succeeds" {
   with_server(() => {
     ann = set_up_platform().ann
