@@ -20,6 +20,30 @@ spec fn is_newest(reading: Reading, readings: [Reading], minute: Minute) -> Bool
     and not any other in readings { reading.taken_at < other.taken_at <= minute }
 }
 
+pub type Verdict = safe | untested | failed | expired
+
+// What each verdict means. Of tests in the same minute, a failure counts before an expiry.
+pub spec fn deserves(readings: [Reading], minute: Minute, verdict: Verdict) -> Bool {
+  match verdict {
+    :safe => is_safe(readings, minute)
+    :untested => not any reading in readings { reading.taken_at <= minute }
+    :failed => has_failed(readings, minute)
+    :expired => has_expired(readings, minute) and not has_failed(readings, minute)
+  }
+}
+
+spec fn has_failed(readings: [Reading], minute: Minute) -> Bool {
+  any reading in readings {
+    is_newest(reading, readings, minute) and reading.expires_at is none
+  }
+}
+
+spec fn has_expired(readings: [Reading], minute: Minute) -> Bool {
+  any reading in readings {
+    is_newest(reading, readings, minute) and reading.expires_at is some(expiry) and expiry <= minute
+  }
+}
+
 // A test that has failed stands until a later one passes, whatever passed before it.
 pub proof fn failure_stands(readings: [Reading], failed: Reading, minute: Minute) {
   require readings.has(failed) and failed.expires_at is none and failed.taken_at <= minute
@@ -41,7 +65,9 @@ pub type Log { pub readonly readings: List<Reading> }
 
 pub fn Log.new(readings: [Reading]) -> Log {
   claim every minute: Minute {
-    is_safe(result.readings, minute) == is_safe(readings, minute)
+    every verdict: Verdict {
+      deserves(result.readings, minute, verdict) == deserves(readings, minute, verdict)
+    }
   }
 
   Log { readings: readings.sorted_by(reading => reading.rank()) }
@@ -54,10 +80,9 @@ fn Log.count_taken_by(self, minute: Minute) -> Int {
   @readings.partition_point(reading => reading.taken_at <= minute)
 }
 
-pub type Verdict = safe | untested | failed | expired
-
 pub fn Log.verdict(self, minute: Minute) -> Verdict {
   claim (result is :safe) == is_safe(@readings, minute)
+  claim every verdict: Verdict { (result == verdict) == deserves(@readings, minute, verdict) }
 
   taken = @count_taken_by(minute)
   if taken == 0 { return :untested }
@@ -70,7 +95,7 @@ pub fn Log.next_change(self, minute: Minute, limit: Minute) -> Minute {
   require minute < limit
   claim minute < result <= limit
   claim every later: Minute {
-    if minute <= later < result { is_safe(@readings, later) == is_safe(@readings, minute) }
+    if minute <= later < result { @verdict(later) == @verdict(minute) }
   }
 
   taken = @count_taken_by(minute)

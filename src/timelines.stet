@@ -13,14 +13,26 @@ pub data Prerequisites {
   air_log: air.Log,
 }
 
+spec fn Prerequisites.is_closed(self, minute: Minute) -> Bool {
+  @term.closed_at is some(closed_at) and closed_at <= minute
+}
+
+spec fn Prerequisites.is_in_a_period(self, minute: Minute) -> Bool {
+  any period in @term.periods { period.starts_at <= minute < period.ends_at }
+}
+
+spec fn Prerequisites.is_isolated(self, minute: Minute) -> Bool {
+  every isolation in @isolations {
+    (isolation.secured_at is some(secured_at) and secured_at <= minute)
+      and not (isolation.released_at is some(released_at) and released_at <= minute)
+  }
+}
+
 // What it means for a minute to be usable.
 spec fn Prerequisites.all_hold(self, minute: Minute) -> Bool {
-  (any period in @term.periods { period.starts_at <= minute < period.ends_at })
-    and not (@term.closed_at is some(closed_at) and closed_at <= minute)
-    and (every isolation in @isolations {
-      (isolation.secured_at is some(secured_at) and secured_at <= minute)
-        and not (isolation.released_at is some(released_at) and released_at <= minute)
-    })
+  @is_in_a_period(minute)
+    and not @is_closed(minute)
+    and @is_isolated(minute)
     and (not @needs_air_test or air.is_safe(@air_log.readings, minute))
 }
 
@@ -34,6 +46,21 @@ pub type State =
   | air_test_failed
   | air_test_expired
 
+// What each state means.
+spec fn Prerequisites.is_in_state(self, minute: Minute, state: State) -> Bool {
+  is_approved = @is_in_a_period(minute) and not @is_closed(minute)
+  depends_on_air = is_approved and @is_isolated(minute) and @needs_air_test
+  match state {
+    :usable => @all_hold(minute)
+    :closed => @is_closed(minute)
+    :not_approved => not @is_closed(minute) and not @is_in_a_period(minute)
+    :not_isolated => is_approved and not @is_isolated(minute)
+    :air_untested => depends_on_air and air.deserves(@air_log.readings, minute, :untested)
+    :air_test_failed => depends_on_air and air.deserves(@air_log.readings, minute, :failed)
+    :air_test_expired => depends_on_air and air.deserves(@air_log.readings, minute, :expired)
+  }
+}
+
 fn has_happened(event: Minute?, minute: Minute) -> Bool { event is some(at) and at <= minute }
 
 fn is_in_place(isolation: Isolation, minute: Minute) -> Bool {
@@ -42,6 +69,7 @@ fn is_in_place(isolation: Isolation, minute: Minute) -> Bool {
 
 fn Prerequisites.state(self, minute: Minute) -> State {
   claim (result is :usable) == @all_hold(minute)
+  claim @is_in_state(minute, result)
 
   if has_happened(@term.closed_at, minute) { return :closed }
   if not @term.approves(minute) { return :not_approved }
@@ -69,7 +97,7 @@ fn Prerequisites.next_change(self, minute: Minute, limit: Minute) -> Minute {
   require minute < limit
   claim minute < result <= limit
   claim every later: Minute {
-    if minute <= later < result { @all_hold(later) == @all_hold(minute) }
+    if minute <= later < result { @state(later) == @state(minute) }
   }
 
   var next = sooner(@term.closed_at, minute, @air_log.next_change(minute, limit))
@@ -110,7 +138,7 @@ spec fn fills(stretches: [Stretch], start: Minute, end: Minute) -> Bool {
 spec fn Prerequisites.agrees_with(self, stretch: Stretch) -> Bool {
   every minute: Minute {
     if stretch.starts_at <= minute < stretch.ends_at {
-      (stretch.state is :usable) == @all_hold(minute)
+      (stretch.state is :usable) == @all_hold(minute) and @is_in_state(minute, stretch.state)
     }
   }
 }
@@ -118,6 +146,19 @@ spec fn Prerequisites.agrees_with(self, stretch: Stretch) -> Bool {
 spec fn Prerequisites.count_usable(self, start: Minute, end: Minute) -> Int {
   if end <= start { return 0 }
   @count_usable(start, end - 1) + if @all_hold(end - 1) { 1 } else { 0 }
+}
+
+// Minutes that are all alike add either their number or nothing to the count.
+proof fn Prerequisites.count_alike(self, start: Minute, from: Minute, to: Minute) {
+  require start <= from <= to
+  require every minute: Minute {
+    if from <= minute < to { @all_hold(minute) == @all_hold(from) }
+  }
+
+  claim @count_usable(start, to)
+    == @count_usable(start, from) + if @all_hold(from) { Int(to) - Int(from) } else { 0 }
+
+  if from < to { @count_alike(start, from, to - 1) }
 }
 
 pub fn Prerequisites.timeline(self, window: Period) -> Timeline {
@@ -134,6 +175,7 @@ pub fn Prerequisites.timeline(self, window: Period) -> Timeline {
 
     state = @state(at)
     next = @next_change(at, window.ends_at)
+    proof @count_alike(window.starts_at, at, next)
     if state is :usable { usable_minutes += Int(next) - Int(at) }
     if stretches.last() is some(last) and last.state == state {
       stretches[stretches.size - 1].ends_at = next
