@@ -86,7 +86,30 @@ pub data Report {
 
 pub Report is Json { writes_null = true }
 
+// The report's `release` and `earliest_release_at` follow from the rest of it.
+pub spec fn Report.is_right(self, now: Minute) -> Bool {
+  is_released = @isolation.value.released_at is not none
+  is_overdue = any hold in @held_by { hold.ends_at <= now }
+  match @release {
+    :released => @held_by.is_empty() and is_released and @earliest_release_at is none
+    :free => @held_by.is_empty() and not is_released and @earliest_release_at == some(now)
+    :overdue => is_overdue and @earliest_release_at is none
+    :held => not is_overdue
+      and @earliest_release_at is some(earliest)
+      and (every hold in @held_by { hold.ends_at <= earliest })
+      and any hold in @held_by { hold.ends_at == earliest }
+  }
+}
+
 fn Isolation.report(self, held_by: [Hold], now: Minute) -> Report {
+  claim result.isolation.value == self and result.held_by == held_by and result.is_right(now)
+
+  // Nobody is told that equipment can be turned on while a job still needs it off.
+  claim every hold in held_by {
+    result.release is not :free | :released
+      and not (result.earliest_release_at is some(earliest) and earliest < max(hold.ends_at, now))
+  }
+
   (state, earliest_release_at): (Release, Minute?) = match holds.outlook(held_by, now) {
     :free if @released_at is not none => (:released, none)
     :free => (:free, now)
@@ -98,6 +121,21 @@ fn Isolation.report(self, held_by: [Hold], now: Minute) -> Report {
 }
 
 pub fn reports(edit tx: Tx, isolations: [Isolation], now: Minute) -> List<Report> {
+  claim if succeeds {
+    result.size == isolations.size and every i, report in result {
+      report.isolation.value == isolations[i] and report.is_right(now)
+    }
+  }
+
+  // Each is shown with all of its own holds.
+  claim if succeeds {
+    any load_holds(_, ids) returned held {
+      every i, isolation in isolations {
+        ids.has(isolation.id) and result[i].held_by == (held.get(isolation.id) else [])
+      }
+    }
+  }
+
   held = load_holds(edit tx, isolations.map(isolation => isolation.id))
   isolations.map(isolation => isolation.report(held.get(isolation.id) else [], now))
 }
@@ -137,19 +175,25 @@ fn secure(technician: Technician, edit tx: Tx, id: IsolationId) -> Isolation {
   }
 
   secured = Isolation { ..planned, secured_at: minutes.now(), secured_by: technician.id }
-  tx.save(access.isolations_for(technician), planned, secured)
+  save(technician, edit tx, planned, secured)
   secured
 }
 
 // This also drops an isolation that was planned and never secured.
 fn release(technician: Technician, edit tx: Tx, id: IsolationId) -> Isolation {
+  now = minutes.now()
   isolation = find_unreleased(edit tx, id)
-  if load_holds(edit tx, [id]).get(id) is some(held_by) {
+  report = reports(edit tx, [isolation], now)[0]
+  if report.release is not :free {
     refusal = error.conflict("Open permits depend on that isolation.", code: "isolation_held")
-    fail refusals.because_of(held_by.map(hold => hold.permit_id), refusal)
+    fail refusals.because_of(report.held_by.map(hold => hold.permit_id), refusal)
   }
 
-  released = Isolation { ..isolation, released_at: minutes.now(), released_by: technician.id }
-  tx.save(access.isolations_for(technician), isolation, released)
+  released = Isolation { ..isolation, released_at: now, released_by: technician.id }
+  save(technician, edit tx, isolation, released)
   released
+}
+
+fn save(technician: Technician, edit tx: Tx, before: Isolation, after: Isolation) {
+  tx.save(access.isolations_for(technician), before, after)
 }

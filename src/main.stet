@@ -30,6 +30,16 @@ import ./rules
 import ./shifts { Rota }
 import ./site
 
+// No route saves an isolation as released, unless the same transaction has looked for the permits
+// that hold it and found none.
+claim before isolations.save(_, _, found, saved) inside db.change {
+  saved.released_at == found.released_at or any isolations.load_holds(_, ids) returned held {
+    ids.has(saved.id) and (held.get(saved.id) else []).is_empty()
+  }
+}
+
+claim never uses access.isolations_for except [isolations.plan, isolations.save]
+
 fn add_routes(edit router: http.Router<Text>) {
   accounts.add_routes(edit router)
   site.add_routes(edit router)
