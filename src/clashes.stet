@@ -24,8 +24,8 @@ pub fn Rules.keeps_apart(self, a: Job, b: Job) -> Bool {
 // A period in which a permit's job is approved.
 pub data Slot is Row { permit_id: PermitId, job: Job, period: Period }
 
-// The rule in the spec's words, which the claims below are measured against.
-spec fn clash(rules: Rules, a: Slot, b: Slot) -> Bool {
+// The rule in the spec's words, which the claims are measured against.
+pub spec fn clash(rules: Rules, a: Slot, b: Slot) -> Bool {
   (here, there) = (a.job.area_id, b.job.area_id)
   (ours, theirs) = (a.job.kind_id, b.job.kind_id)
   (here == there
@@ -55,6 +55,12 @@ pub fn Rules.obstacles(self, wanted: Slot, approved: [Slot]) -> Set<PermitId> {
   found
 }
 
+pub spec fn none_clash(rules: Rules, slots: [Slot]) -> Bool {
+  every i in 0..slots.size {
+    every earlier in slots[..i] { not clash(rules, slots[i], earlier) }
+  }
+}
+
 spec fn is_in_a_clash(rules: Rules, slots: [Slot], id: PermitId, among: Set<PermitId>) -> Bool {
   any i in 0..slots.size {
     slots[i].permit_id == id and any j in 0..slots.size {
@@ -65,9 +71,7 @@ spec fn is_in_a_clash(rules: Rules, slots: [Slot], id: PermitId, among: Set<Perm
 
 // Returns the permits in one clash, or none if they could all be approved under these rules.
 pub fn Rules.find_clash(self, slots: [Slot]) -> Set<PermitId>? {
-  claim (result is none) == every i in 0..slots.size {
-    every earlier in slots[..i] { not clash(self, slots[i], earlier) }
-  }
+  claim (result is none) == none_clash(self, slots)
 
   // It names one permit, and all of the earlier ones that it clashes with.
   claim if result is some(named) {

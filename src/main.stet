@@ -21,9 +21,11 @@ import server/http
 import ./access { Role }
 import ./accounts
 import ./air_tests
+import ./clashes
 import ./database
 import ./handover
 import ./isolations
+import ./minutes
 import ./permits
 import ./refusals
 import ./rules
@@ -39,6 +41,30 @@ claim before isolations.save(_, _, found, saved) inside db.change {
 }
 
 claim never uses access.isolations_for except [isolations.plan, isolations.save]
+
+// No route saves a period that clashes with what the same transaction found to be approved.
+claim before permits.save_period(_, _, wanted, _, _) inside db.change {
+  any rules.load returned in_force {
+    any permits.load_approved(_, during) returned approved {
+      during == wanted.period
+        and every slot in approved { not clashes.clash(in_force, wanted, slot) }
+    }
+  }
+}
+
+// Nor one that begins before the minute in which that transaction read the clock.
+claim before permits.save_period(_, _, wanted, _, approved_at) inside db.change {
+  any minutes.now returned now { approved_at == now and now <= wanted.period.starts_at }
+}
+
+claim never uses access.periods_for except [permits.request]
+claim never uses access.periods_of except [permits.extend]
+claim never uses access.adjacent_areas_for except [rules.add_adjacent, rules.remove_adjacent]
+
+claim never uses access.incompatible_kinds_for except [
+  rules.add_incompatible,
+  rules.remove_incompatible,
+]
 
 fn add_routes(edit router: http.Router<Text>) {
   accounts.add_routes(edit router)

@@ -108,17 +108,31 @@ fn approve(
   requested_by: Int,
   now: Minute,
 ) {
-  Period { starts_at, ends_at } = wanted.period
-  approved = tx.all<Slot>("""
-    select * from {permit_rows.slots(since: starts_at)} slot where starts_at < {ends_at}
-    """)
-
+  approved = load_approved(edit tx, wanted.period)
   obstacles = rules.load(edit tx).obstacles(wanted, approved)
   if not obstacles.is_empty() {
     reason = error.conflict("Incompatible work is approved nearby at that time.", code: "clash")
     fail refusals.because_of(obstacles.keys().sorted(), reason)
   }
 
+  save_period(edit tx, periods, wanted, requested_by, now)
+}
+
+fn load_approved(edit tx: Tx, during: Period) -> List<Slot> {
+  tx.all<Slot>("""
+    select * from {permit_rows.slots(since: during.starts_at)} slot
+    where starts_at < {during.ends_at}
+    """)
+}
+
+fn save_period(
+  edit tx: Tx,
+  periods: sql.Writable<Periods, sql.Everyone>,
+  wanted: Slot,
+  requested_by: Int,
+  now: Minute,
+) {
+  Period { starts_at, ends_at } = wanted.period
   tx.execute("""
     insert into {periods} (permit_id, starts_at, ends_at, approved_at, requested_by)
     values ({wanted.permit_id}, {starts_at}, {ends_at}, {now}, {requested_by})

@@ -34,9 +34,19 @@ pub fn load(edit tx: Tx) -> Rules {
 
 fn show(_: SignedIn<Text>, edit tx: Tx) -> Rules { load(edit tx) }
 
+fn load_slots(edit tx: Tx, rows: sql.Rows<Slot>) -> List<Slot> {
+  tx.all<Slot>("select * from {rows} slot order by permit_id")
+}
+
 // Call this after adding a rule. If it fails, the rule is rolled back.
 fn check_no_clash(edit tx: Tx, affected: sql.Rows<Slot>) {
-  slots = tx.all<Slot>("select * from {affected} slot order by permit_id")
+  claim if succeeds {
+    any load returned rules {
+      any load_slots returned slots { clashes.none_clash(rules, slots) }
+    }
+  }
+
+  slots = load_slots(edit tx, affected)
   if load(edit tx).find_clash(slots) is some(permits) {
     reason = error.conflict("Approved permits would break that rule.", code: "clash")
     fail refusals.because_of(permits.keys().sorted(), reason)
@@ -44,6 +54,10 @@ fn check_no_clash(edit tx: Tx, affected: sql.Rows<Slot>) {
 }
 
 fn add_adjacent(supervisor: Supervisor, edit tx: Tx, a: AreaId, b: AreaId) {
+  claim if succeeds {
+    after Tx.execute returned _ { check_no_clash returned _ }
+  }
+
   for id in [a, b] { _ = error.found(tx.find<Area>(access.areas(), id)) }
   error.check(a != b, "An area always counts as adjacent to itself.")
   now = minutes.now()
@@ -64,6 +78,10 @@ fn remove_adjacent(supervisor: Supervisor, edit tx: Tx, a: AreaId, b: AreaId) {
 
 // A kind may be incompatible with itself, as two crane lifts are.
 fn add_incompatible(supervisor: Supervisor, edit tx: Tx, a: KindId, b: KindId) {
+  claim if succeeds {
+    after Tx.execute returned _ { check_no_clash returned _ }
+  }
+
   for id in [a, b] { _ = error.found(tx.find<WorkKind>(access.work_kinds(), id)) }
   now = minutes.now()
   tx.execute("""
