@@ -43,6 +43,16 @@ pub fn find(edit tx: Tx, id: PermitId) -> Permit {
 
 // This sends five statements, however many permits there are.
 pub fn complete(edit tx: Tx, rows: [PermitRow]) -> List<Permit> {
+  claim if succeeds {
+    result.size == rows.size and every i, permit in result {
+      permit.id == rows[i].id
+        and permit.crew.id == rows[i].crew_id
+        and permit.area.id == rows[i].area_id
+        and permit.kind.id == rows[i].kind_id
+        and permit.term.closed_at == rows[i].closed_at
+    }
+  }
+
   crews = tx.all<Person>(
     "select * from {access.people()} where id = any({rows.map(r => r.crew_id)})"
   ).group_by(crew => crew.id)
@@ -127,14 +137,35 @@ pub fn Permit.summary(self, now: Minute) -> Summary {
 // A permit, with the minutes of some window in which it's usable.
 pub data Detail is Json { summary: Flat<Summary>, usable: Flat<Timeline> }
 
+// The timeline follows from this permit's own term, isolations and kind of work.
+pub spec fn Permit.is_shown_by(self, shown: Detail, air_log: air.Log, window: Period) -> Bool {
+  needs_air_test = @kind.needs_air_test
+  needs = Prerequisites { term: @term, isolations: @isolations, needs_air_test, air_log }
+  shown.summary.value.id == @id and needs.are_shown_by(shown.usable.value, window)
+}
+
 pub fn Permit.detail(self, air_log: air.Log, window: Period, now: Minute) -> Detail {
+  claim @is_shown_by(result, air_log, window)
+
   needs_air_test = @kind.needs_air_test
   needs = Prerequisites { term: @term, isolations: @isolations, needs_air_test, air_log }
   Detail { summary: Flat(@summary(now)), usable: Flat(needs.timeline(window)) }
 }
 
-// The window is the permit's whole term.
 pub fn find_detail(edit tx: Tx, id: PermitId, now: Minute) -> Detail {
+  // The timeline covers the permit's whole term, and goes by the air tests of its own area.
+  claim if succeeds {
+    any find returned permit {
+      any air_tests.load(_, area_id, window) returned air_log {
+        area_id == permit.area.id
+          and (every minute: Minute {
+            if permit.term.approves(minute) { window.has(minute) }
+          })
+          and permit.is_shown_by(result, air_log, window)
+      }
+    }
+  }
+
   permit = find(edit tx, id)
   window = Period { starts_at: permit.term.starts_at(), ends_at: permit.term.ends_at() }
   permit.detail(air_tests.load(edit tx, permit.area.id, window), window, now)

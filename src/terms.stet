@@ -23,6 +23,10 @@ pub fn Term.approves(self, minute: Minute) -> Bool {
 pub type Status = open | overdue | closed
 
 pub fn Term.status(self, now: Minute) -> Status {
+  claim (result is :closed) == (@closed_at is not none)
+  claim (result is :overdue)
+    == (@closed_at is none and every period in @periods { period.ends_at <= now })
+
   if @closed_at is not none { :closed } else if now >= @ends_at() { :overdue } else { :open }
 }
 

@@ -161,14 +161,18 @@ proof fn Prerequisites.count_alike(self, start: Minute, from: Minute, to: Minute
   if from < to { @count_alike(start, from, to - 1) }
 }
 
+pub spec fn Prerequisites.are_shown_by(self, shown: Timeline, window: Period) -> Bool {
+  fills(shown.timeline, window.starts_at, window.ends_at)
+    and (every stretch in shown.timeline { @agrees_with(stretch) })
+    and shown.usable_minutes == @count_usable(window.starts_at, window.ends_at)
+}
+
 pub fn Prerequisites.timeline(self, window: Period) -> Timeline {
-  claim fills(result.timeline, window.starts_at, window.ends_at)
-  claim every stretch in result.timeline { @agrees_with(stretch) }
-  claim result.usable_minutes == @count_usable(window.starts_at, window.ends_at)
+  claim @are_shown_by(result, window)
 
   var stretches = List<Stretch>(), usable_minutes = 0, at = window.starts_at
   while at < window.ends_at {
-    // The three claims hold for the part of the window that's before `at`.
+    // The claim holds for the part of the window that's before `at`.
     invariant window.starts_at <= at <= window.ends_at and fills(stretches, window.starts_at, at)
     invariant every stretch in stretches { @agrees_with(stretch) }
     invariant usable_minutes == @count_usable(window.starts_at, at)
