@@ -11,7 +11,7 @@ import ./air
 import ./air_tests
 import ./isolations { Isolation, Report }
 import ./minutes { Minute, Period }
-import ./permit_rows { Detail, PermitRow }
+import ./permit_rows { Detail, Permit, PermitRow }
 import ./shifts { Rota }
 import ./terms { Term }
 
@@ -24,7 +24,28 @@ pub fn add_routes(edit router: http.Router<Text>) {
 // overdue unless it's closed or extended.
 type Standing = overdue | due | carried_over | starting
 
+spec fn stands_as(term: Term, shift: Period, now: Minute, shown: Standing) -> Bool {
+  has_time_left = any period in term.periods { period.ends_at > now }
+  runs_before_change = any period in term.periods { period.starts_at < shift.starts_at }
+  runs_after_change = any period in term.periods { period.ends_at > shift.starts_at }
+  match shown {
+    :overdue => not has_time_left
+    :due => has_time_left and not runs_after_change
+    :carried_over => has_time_left and runs_before_change and runs_after_change
+    :starting => has_time_left and not runs_before_change
+  }
+}
+
 fn standing(term: Term, shift: Period, now: Minute) -> Standing {
+  claim if term.closed_at is none { stands_as(term, shift, now, result) }
+
+  // The incoming shift is never told that a job is over when it may still go on in their time.
+  claim every minute: Minute {
+    if result is :overdue | :due and minute >= now and shift.has(minute) {
+      not term.approves(minute)
+    }
+  }
+
   if term.status(now) is :overdue { return :overdue }
   if term.ends_at() <= shift.starts_at { return :due }
   if term.starts_at() < shift.starts_at { :carried_over } else { :starting }
@@ -37,10 +58,33 @@ data Handover is Json { shift: Period, permits: List<Entry>, isolations: List<Re
 data Wanted is http.Query { at: Minute? = none }
 
 fn Wanted.shift(self, rota: Rota, now: Minute) -> Period? {
+  claim if result is some(shift) {
+    rota.is_shift(shift) and match @at {
+      some(at) => shift.has(at)
+      none => rota.shift_at(now) is some(current) and shift.starts_at == current.ends_at
+    }
+  }
+
   rota.shift_at(@at else (try rota.shift_at(now)).ends_at)
 }
 
 fn show(_: SignedIn<Text>, edit tx: Tx, wanted: Wanted) -> Handover {
+  // Nothing that the two queries find is left out.
+  claim if succeeds {
+    any load_open(_, shift) returned open {
+      shift == result.shift
+        and result.permits.size == open.size
+        and every i, permit in open { result.permits[i].permit.value.summary.value.id == permit.id }
+    }
+  }
+
+  claim if succeeds {
+    any load_unreleased returned unreleased {
+      result.isolations.size == unreleased.size
+        and every i, isolation in unreleased { result.isolations[i].isolation.value == isolation }
+    }
+  }
+
   now = minutes.now()
   rota = settings.Given<Rota>.get()
   shift = error.check_field("at", wanted.shift(rota, now), "is out of range")
@@ -48,32 +92,60 @@ fn show(_: SignedIn<Text>, edit tx: Tx, wanted: Wanted) -> Handover {
   // The list shows what's open now, so it would misreport a shift that's over.
   error.check(now < shift.ends_at, "That shift has ended.", code: "in_the_past")
 
-  unreleased = tx.all<Isolation>("""
-    select * from {access.isolations()} where released_at is null order by id
-    """)
-
+  unreleased = load_unreleased(edit tx)
+  open = permit_rows.complete(edit tx, load_open(edit tx, shift))
   Handover {
     shift,
-    permits: entries(edit tx, shift, now),
+    permits: entries(open, load_air(edit tx, open, shift), shift, now),
     isolations: isolations.reports(edit tx, unreleased, now),
   }
 }
 
-fn entries(edit tx: Tx, shift: Period, now: Minute) -> List<Entry> {
-  open = tx.all<PermitRow>("""
+fn load_unreleased(edit tx: Tx) -> List<Isolation> {
+  tx.all<Isolation>("select * from {access.isolations()} where released_at is null order by id")
+}
+
+fn load_open(edit tx: Tx, shift: Period) -> List<PermitRow> {
+  tx.all<PermitRow>("""
     select * from {access.permits()} where closed_at is null and exists (
       select 1 from {access.periods()}
       where period.permit_id = permit.id and period.starts_at < {shift.ends_at})
     order by id
     """)
+}
+
+fn load_air(edit tx: Tx, permits: [Permit], shift: Period) -> Map<AreaId, air.Log> {
+  claim if succeeds {
+    every area_id, air_log in result {
+      any air_tests.load(_, area, window) returned loaded {
+        area == area_id and window == shift and loaded.readings == air_log.readings
+      }
+    }
+  }
 
   var air_logs = Map<AreaId, air.Log>()
-  permit_rows.complete(edit tx, open).map(permit => {
+  for permit in permits {
     area_id = permit.area.id
-    air_log = air_logs.get_or_insert_by(area_id, () => air_tests.load(edit tx, area_id, shift))
-    Entry {
-      standing: standing(permit.term, shift, now),
-      permit: Flat(permit.detail(air_log, shift, now)),
-    }
+    if not air_logs.has(area_id) { air_logs[area_id] = air_tests.load(edit tx, area_id, shift) }
+  }
+
+  air_logs
+}
+
+fn entries(
+  open: [Permit],
+  air_logs: Map<AreaId, air.Log>,
+  shift: Period,
+  now: Minute,
+) -> List<Entry> {
+  claim result.size == open.size and every i, permit in open {
+    result[i].standing == standing(permit.term, shift, now)
+      and air_logs.get(permit.area.id) is some(air_log)
+      and permit.is_shown_by(result[i].permit.value, air_log, shift)
+  }
+
+  open.map(permit => Entry {
+    standing: standing(permit.term, shift, now),
+    permit: Flat(permit.detail(air_logs[permit.area.id], shift, now)),
   })
 }
