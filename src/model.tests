@@ -38,8 +38,12 @@ fn Permit.is_approved(self, minute: Int) -> Bool {
   @minutes.has(minute) and not (@closed_at is some(closed_at) and closed_at <= minute)
 }
 
-fn Platform.holders(self, valve: Int) -> List<Permit> {
-  @permits.filter(permit => permit.closed_at is none and permit.valves.has(valve))
+fn Platform.permits_where(self, fits: fn(Permit) -> Bool) -> List<Int> {
+  span(0, @permits.size).filter(i => fits(@permits[i]))
+}
+
+fn Platform.holders(self, valve: Int) -> List<Int> {
+  @permits_where(permit => permit.closed_at is none and permit.valves.has(valve))
 }
 
 fn Platform.clash(self, a: Permit, b: Permit) -> Bool {
@@ -48,9 +52,13 @@ fn Platform.clash(self, a: Permit, b: Permit) -> Bool {
     and a.minutes.any(minute => minute >= @now and a.is_approved(minute) and b.is_approved(minute))
 }
 
-// The server has to refuse just the steps that would make this false.
+fn Platform.rivals(self, i: Int) -> List<Int> {
+  @permits_where(other => @clash(@permits[i], other)).filter(other => other != i)
+}
+
+// Of the steps that make sense, the server has to refuse just those that would make this false.
 fn Platform.is_safe(self) -> Bool {
-  not @permits.any(a => @permits.any(b => @clash(a, b)))
+  span(0, @permits.size).all(i => @rivals(i).is_empty())
     and [0, 1].all(valve => not @valves[valve].is_released or @holders(valve).is_empty())
 }
 
@@ -78,26 +86,37 @@ type Step =
   | set_ring(Bool)
   | wait(minutes: Int)
 
-// Returns none if the step makes no sense, whether or not it would be safe.
-fn Platform.after(self, step: Step) -> Platform? {
+data Refusal { code: Text, permits: List<Int> = [] }
+
+fn refuse_if(is_wrong: Bool, code: Str) {
+  if is_wrong { fail Refusal { code } }
+}
+
+// Fails if the step makes no sense, whether or not it would be safe.
+fn Platform.after(self, step: Step) -> Platform {
   var next = self
   match step {
-    :request(permit) => next.permits.push(permit)
+    :request(permit) => {
+      refuse_if(permit.minutes[0] < @now, "in_the_past")
+      next.permits.push(permit)
+    }
     :extend(i, until) => {
       added = span(max(@permits[i].end(), @now), until)
-      if added.is_empty() or @permits[i].closed_at is not none { return none }
+      refuse_if(@permits[i].closed_at is not none, "permit_closed")
+      refuse_if(added.is_empty(), "ends_too_soon")
       next.permits[i].minutes += added
     }
     :close(i) => {
-      if @permits[i].closed_at is not none { return none }
+      refuse_if(@permits[i].closed_at is not none, "permit_closed")
       next.permits[i].closed_at = @now
     }
     :secure(i) => {
-      if @valves[i].is_released or @valves[i].secured_at is not none { return none }
+      refuse_if(@valves[i].is_released, "isolation_released")
+      refuse_if(@valves[i].secured_at is not none, "already_secured")
       next.valves[i].secured_at = @now
     }
     :release(i) => {
-      if @valves[i].is_released { return none }
+      refuse_if(@valves[i].is_released, "isolation_released")
       next.valves[i].is_released = true
     }
     :record(air) => next.air_tests.push(air)
@@ -108,11 +127,41 @@ fn Platform.after(self, step: Step) -> Platform? {
   next
 }
 
+// Says what's wrong with a platform that `step` has made unsafe.
+fn Platform.objection(self, step: Step) -> Refusal {
+  match step {
+    :release(valve) => Refusal { code: "isolation_held", permits: @holders(valve) }
+    :request(permit) if permit.valves.any(i => @valves[i].is_released) => Refusal {
+      code: "isolation_released",
+    }
+    :request(_) => Refusal { code: "clash", permits: @rivals(@permits.size - 1) }
+    :extend(i, _) => Refusal { code: "clash", permits: @rivals(i) }
+    else => Refusal { code: "clash", permits: @first_clash() }
+  }
+}
+
+// The first permit to clash with earlier ones, after those.
+fn Platform.first_clash(self) -> List<Int> {
+  for i in 0..@permits.size {
+    earlier = @rivals(i).filter(other => other < i)
+    if not earlier.is_empty() { return earlier + [i] }
+  }
+
+  []
+}
+
+fn Platform.attempt(edit self, step: Step) -> Refusal? {
+  next = @after(step) catch refusal { return refusal }
+  if not next.is_safe() { return next.objection(step) }
+  self = next
+  none
+}
+
 fn Platform.random_step(self) -> Step {
   (area, valve) = (1 + Sim.below(3), Sim.below(2))
   match if @permits.is_empty() { 0 } else { Sim.below(16) } {
     0..=3 => {
-      from = @now + Sim.below(8)
+      from = if Sim.below(20) == 19 { @now - 1 } else { @now + Sim.below(8) }
       valves = [0, 1].filter(_ => Sim.below(3) == 0)
       minutes = span(from, from + 1 + Sim.below(6))
       :request(Permit { kind: 1 + Sim.below(2), area, valves, minutes })
@@ -133,8 +182,15 @@ fn clock(minute: Int) -> Text {
   "{(9 + minute.floor_div(60)).zero_pad(2)}:{minute.floor_mod(60).zero_pad(2)}"
 }
 
-// `ids` has the server's id for each of the model's permits. Returns whether the step was accepted.
-fn send(staff: Staff, step: Step, edit ids: List<Int>) -> Bool {
+data RefusalBody is json.Json { code: Text, permit_ids: List<Int> = [] }
+
+table status_of(code: Str) -> Int {
+  "in_the_past" or "ends_too_soon" => 400
+  else                             => 409
+}
+
+// `ids` has the server's id for each of the model's permits. Returns none if the step was accepted.
+fn send(staff: Staff, step: Step, edit ids: List<Int>) -> Refusal? {
   reply = match step {
     :request(permit) => {
       (from, to) = (clock(permit.minutes[0]), clock(permit.end()))
@@ -151,16 +207,19 @@ fn send(staff: Staff, step: Step, edit ids: List<Int>) -> Bool {
     :record(air) => {
       expiry: Text? = if air.lasts > 0 { clock(air.taken_at + air.lasts) } else { none }
       test_air(staff.tess, air.area, clock(air.taken_at), expiry)
-      return true
+      return none
     }
     :wait(minutes) => {
       move_clock(1m * minutes)
-      return true
+      return none
     }
   }
 
-  expect reply.status() < 500
-  reply.status() < 300
+  if reply.status() < 300 { return none }
+  body = json.decode<RefusalBody>(reply.body)
+  expect reply.status() == status_of(body.code)
+  permits = body.permit_ids.map(id => ids.find(id) else panic("it named a permit that isn't there"))
+  Refusal { code: body.code, permits }
 }
 
 // `shown` is the server's account of a permit during `window`.
@@ -174,7 +233,7 @@ fn Platform.check_usable(self, permit: Permit, shown: json.Node, window: [Int]) 
 }
 
 fn Platform.earliest_release(self, valve: Int) -> Text? {
-  ends = @holders(valve).map(permit => permit.end())
+  ends = @holders(valve).map(i => @permits[i].end())
   if ends.any(end => end <= @now) { none } else { at(clock(ends.max() else @now)) }
 }
 
@@ -208,14 +267,9 @@ test "the server agrees with a plain model of the spec" (_seed: sim.Seed) {
     var platform = Platform {}, ids = List<Int>()
     for _ in 0..40 {
       step = platform.random_step()
-      was_accepted = send(staff, step, edit ids)
-      if platform.after(step) is some(next) and next.is_safe() {
-        expect was_accepted
-        platform = next
-      } else {
-        expect not was_accepted
-      }
-
+      refusal = send(staff, step, edit ids)
+      expected = platform.attempt(step)
+      expect refusal == expected
       platform.check_handover(ids)
     }
 
