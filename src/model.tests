@@ -32,10 +32,12 @@ data Platform {
 
 fn span(from: Int, to: Int) -> List<Int> { List.filled_by(max(to - from, 0), i => from + i) }
 
+fn is_by(event: Int?, minute: Int) -> Bool { event is some(time) and time <= minute }
+
 fn Permit.end(self) -> Int { @minutes[@minutes.size - 1] + 1 }
 
 fn Permit.is_approved(self, minute: Int) -> Bool {
-  @minutes.has(minute) and not (@closed_at is some(closed_at) and closed_at <= minute)
+  @minutes.has(minute) and not is_by(@closed_at, minute)
 }
 
 fn Platform.permits_where(self, fits: fn(Permit) -> Bool) -> List<Int> {
@@ -62,16 +64,39 @@ fn Platform.is_safe(self) -> Bool {
     and [0, 1].all(valve => not @valves[valve].is_released or @holders(valve).is_empty())
 }
 
-fn Platform.has_good_air(self, area: Int, minute: Int) -> Bool {
+fn Platform.air_state(self, area: Int, minute: Int) -> Text {
   taken = @air_tests.filter(air => air.area == area and air.taken_at <= minute)
-  newest = taken.map(air => air.taken_at).max() else return false
-  taken.all(air => air.taken_at < newest or minute < air.taken_at + air.lasts)
+  latest = taken.map(air => air.taken_at).max() else return "air_untested"
+  newest = taken.filter(air => air.taken_at == latest)
+  if newest.any(air => air.lasts == 0) { return "air_test_failed" }
+  if newest.any(air => latest + air.lasts <= minute) { "air_test_expired" } else { "usable" }
 }
 
-fn Platform.is_usable(self, permit: Permit, minute: Int) -> Bool {
-  permit.is_approved(minute)
-    and permit.valves.all(valve => @valves[valve].secured_at is some(since) and since <= minute)
-    and (permit.kind != welding or @has_good_air(permit.area, minute))
+fn Platform.state(self, permit: Permit, minute: Int) -> Text {
+  if is_by(permit.closed_at, minute) { return "closed" }
+  if not permit.minutes.has(minute) { return "not_approved" }
+  if permit.valves.any(i => not is_by(@valves[i].secured_at, minute)) { return "not_isolated" }
+  if permit.kind == welding { @air_state(permit.area, minute) } else { "usable" }
+}
+
+fn Platform.status(self, permit: Permit) -> Text {
+  if permit.closed_at is not none { return "closed" }
+  if permit.minutes.any(minute => minute >= @now) { "open" } else { "overdue" }
+}
+
+fn Platform.standing(self, permit: Permit, shift_start: Int) -> Text {
+  if @status(permit) == "overdue" { return "overdue" }
+  if permit.minutes.all(minute => minute < shift_start) { return "due" }
+  if permit.minutes.all(minute => minute >= shift_start) { "starting" } else { "carried_over" }
+}
+
+// Returns how a valve stands, and the earliest minute at which it can be released.
+fn Platform.outlook(self, valve: Int) -> (Text, Int?) {
+  if @valves[valve].is_released { return ("released", none) }
+  holders = @holders(valve).map(i => @permits[i])
+  if holders.is_empty() { return ("free", @now) }
+  if holders.any(permit => @status(permit) == "overdue") { return ("overdue", none) }
+  ("held", holders.map(permit => permit.end()).max())
 }
 
 // ## Steps
@@ -222,38 +247,68 @@ fn send(staff: Staff, step: Step, edit ids: List<Int>) -> Refusal? {
   Refusal { code: body.code, permits }
 }
 
-// `shown` is the server's account of a permit during `window`.
-fn Platform.check_usable(self, permit: Permit, shown: json.Node, window: [Int]) {
-  expected = window.filter(minute => @is_usable(permit, minute))
-  usable = shown.at("timeline").items().filter(stretch => stretch.at("state").text() == "usable")
-  expect shown.at("usable_minutes").int() == expected.size
-  expect expected == window.filter(minute => usable.any(stretch => {
-    stretch.at("starts_at").text() <= at(clock(minute)) < stretch.at("ends_at").text()
-  }))
+fn timestamp(minute: Int) -> Text { at(clock(minute)) }
+
+// `shown` is the server's account of a permit, from one minute up to another.
+fn Platform.check_permit(self, permit: Permit, shown: json.Node, from: Int, to: Int) {
+  expect shown.at("status").text() == @status(permit)
+
+  states = span(from, to).map(minute => (minute, @state(permit, minute)))
+  expect shown.at("usable_minutes").int() == states.count(((_, state)) => state == "usable")
+
+  stretches = shown.at("timeline").items().map(stretch => {
+    ["starts_at", "ends_at", "state"].map(field => stretch.at(field).text()).join(" ")
+  })
+
+  expect stretches == states.chunks_by(((_, state)) => state).map(run => {
+    (first, state) = run[0]
+    "{timestamp(first)} {timestamp(first + run.size)} {state}"
+  })
 }
 
-fn Platform.earliest_release(self, valve: Int) -> Text? {
-  ends = @holders(valve).map(i => @permits[i].end())
-  if ends.any(end => end <= @now) { none } else { at(clock(ends.max() else @now)) }
+fn Platform.check_valves(self, valves: [Int], list: json.Node, ids: [Int]) {
+  expect list.items().map(shown => shown.at("id").int()) == valves.map(valve => valve + 1)
+  for place, valve in valves {
+    shown = list.item(place)
+    (release, earliest) = @outlook(valve)
+    expect shown.at("release").text() == release
+    expect shown.at("earliest_release_at").opt_text() == earliest.map(minute => timestamp(minute))
+
+    holds = shown.at("held_by").items()
+    expect holds.map(hold => (hold.at("permit_id").int(), hold.at("ends_at").text()))
+      == @holders(valve).map(i => (ids[i], timestamp(@permits[i].end())))
+  }
 }
 
-fn Platform.check_handover(self, ids: [Int]) {
-  list = json.parse(admin().get("/handover").body)
-  shift_start = (@now / shift_length + 1) * shift_length
-  shift_end = shift_start + shift_length
+// `query` asks for the shift that has `minute` in it.
+fn Platform.check_handover(self, query: Str, minute: Int, ids: [Int]) {
+  list = json.parse(admin().get("/handover{query}").body)
+  from = minute - minute % shift_length
+  to = from + shift_length
+  expect list.at("shift").at("starts_at").text() == timestamp(from)
+  expect list.at("shift").at("ends_at").text() == timestamp(to)
 
-  open = span(0, @permits.size)
-    .filter(i => @permits[i].closed_at is none and @permits[i].minutes[0] < shift_end)
+  open = @permits_where(permit => permit.closed_at is none and permit.minutes[0] < to)
   expect list.at("permits").items().map(shown => shown.at("id").int()) == open.map(i => ids[i])
   for place, i in open {
-    @check_usable(@permits[i], list.at("permits").item(place), span(shift_start, shift_end))
+    shown = list.at("permits").item(place)
+    expect shown.at("standing").text() == @standing(@permits[i], from)
+    @check_permit(@permits[i], shown, from, to)
   }
 
-  releases = list.at("isolations")
-    .items()
-    .map(shown => (shown.at("id").int() - 1, shown.at("earliest_release_at").opt_text()))
-  unreleased = [0, 1].filter(valve => not @valves[valve].is_released)
-  expect releases == unreleased.map(valve => (valve, @earliest_release(valve)))
+  unreleased = span(0, @valves.size).filter(valve => not @valves[valve].is_released)
+  @check_valves(unreleased, list.at("isolations"), ids)
+}
+
+// This includes the closed permits and released valves that a handover list leaves out.
+fn Platform.check_history(self, ids: [Int]) {
+  for i, permit in @permits {
+    shown = json.parse(admin().get("/permits/{ids[i]}").body)
+    @check_permit(permit, shown.root(), permit.minutes[0], permit.end())
+  }
+
+  list = json.parse(admin().get("/isolations?limit=100").body)
+  @check_valves(span(0, @valves.size), list.at("items"), ids)
 }
 
 test "the server agrees with a plain model of the spec" (_seed: sim.Seed) {
@@ -270,12 +325,12 @@ test "the server agrees with a plain model of the spec" (_seed: sim.Seed) {
       refusal = send(staff, step, edit ids)
       expected = platform.attempt(step)
       expect refusal == expected
-      platform.check_handover(ids)
+
+      platform.check_handover("", platform.now + shift_length, ids)
+      other = platform.now + shift_length * sim.one_of([0, 2])
+      platform.check_handover("?at={timestamp(other)}", other, ids)
     }
 
-    for i, permit in platform.permits {
-      shown = json.parse(staff.bo.get("/permits/{ids[i]}").body)
-      platform.check_usable(permit, shown.root(), span(0, permit.end()))
-    }
+    platform.check_history(ids)
   })
 }
