@@ -76,7 +76,8 @@ post $tess /isolations/1/release
 
 - Times are whole minutes in RFC 3339. A period includes its start but not its end.
 - A list has `items` and `next`. Pass that as `after` for the next page, with a `limit` if you like.
-- A refusal has an `error` and a `code`, and `permit_ids` if permits are in the way.
+- A refusal has an `error`. If it's for a conflict or a permit's times it also has a `code`, and
+  `permit_ids` if permits are in the way.
 - A write that repeats an `Idempotency-Key` header gets its first reply again.
 - A permit has `usable_minutes`, and a `timeline` of stretches that are each `usable`, `closed`,
   `not_approved`, `not_isolated`, `air_untested`, `air_test_failed` or `air_test_expired`.

@@ -7,7 +7,8 @@ import sim
 import server/scenarios { kill, move_clock, start }
 import ./main { with_server }
 import ./scenes {
-  Staff, admin, ask, ask_for_more, at, new_isolation, set_up_platform, test_air, test_keys, welding,
+  Staff, admin, ask, ask_for_more, at, new_kind, painting, set_up_platform, test_air, test_keys,
+  welding,
 }
 
 with scenarios
@@ -17,17 +18,20 @@ with Keys, KeyChecks = test_keys()
 // Its times are minutes after 09:00, and its rows are numbered from 0.
 
 const shift_length = 5
+const lifting = 3
 
 data Permit { kind: Int, area: Int, valves: List<Int>, minutes: List<Int>, closed_at: Int? = none }
-data Valve { secured_at: Int? = none, is_released: Bool = false }
+data Valve { equipment: Int, secured_at: Int? = none, is_released: Bool = false }
 data AirTest { area: Int, taken_at: Int, lasts: Int }  // One that failed lasts for no time.
+type Rule = adjacent(Int, Int) | incompatible(Int, Int)
 
 data Platform {
   now: Int = 0,
   permits: List<Permit> = [],
-  valves: List<Valve> = [Valve {}, Valve {}],
+  valves: List<Valve> = [],
   air_tests: List<AirTest> = [],
-  is_ring: Bool = false,  // The three areas are in a row, and a supervisor can join its ends.
+  // Each pair has its lower number first. These are the ones that `set_up_platform` adds.
+  rules: Set<Rule> = Set.of([Rule.adjacent(1, 2), :adjacent(2, 3), :incompatible(1, 2)]),
 }
 
 fn span(from: Int, to: Int) -> List<Int> { List.filled_by(max(to - from, 0), i => from + i) }
@@ -49,8 +53,8 @@ fn Platform.holders(self, valve: Int) -> List<Int> {
 }
 
 fn Platform.clash(self, a: Permit, b: Permit) -> Bool {
-  a.kind != b.kind
-    and (@is_ring or (a.area - b.area).abs() <= 1)
+  @rules.has(:incompatible(min(a.kind, b.kind), max(a.kind, b.kind)))
+    and (a.area == b.area or @rules.has(:adjacent(min(a.area, b.area), max(a.area, b.area))))
     and a.minutes.any(minute => minute >= @now and a.is_approved(minute) and b.is_approved(minute))
 }
 
@@ -61,7 +65,8 @@ fn Platform.rivals(self, i: Int) -> List<Int> {
 // Of the steps that make sense, the server has to refuse just those that would make this false.
 fn Platform.is_safe(self) -> Bool {
   span(0, @permits.size).all(i => @rivals(i).is_empty())
-    and [0, 1].all(valve => not @valves[valve].is_released or @holders(valve).is_empty())
+    and span(0, @valves.size)
+      .all(valve => not @valves[valve].is_released or @holders(valve).is_empty())
 }
 
 fn Platform.air_state(self, area: Int, minute: Int) -> Text {
@@ -105,13 +110,21 @@ type Step =
   | request(Permit)
   | extend(permit: Int, until: Int)
   | close(permit: Int)
+  | plan(equipment: Int)
   | secure(valve: Int)
   | release(valve: Int)
   | record(AirTest)
-  | set_ring(Bool)
+  | add_rule(Rule)
+  | remove_rule(Rule)
   | wait(minutes: Int)
 
+fn request(kind: Int, area: Int, from: Int, to: Int, valves: [Int] = []) -> Step {
+  :request(Permit { kind, area, valves, minutes: span(from, to) })
+}
+
 data Refusal { code: Text, permits: List<Int> = [] }
+
+const no_code: Str = ""  // A 404 has none.
 
 fn refuse_if(is_wrong: Bool, code: Str) {
   if is_wrong { fail Refusal { code } }
@@ -135,6 +148,11 @@ fn Platform.after(self, step: Step) -> Platform {
       refuse_if(@permits[i].closed_at is not none, "permit_closed")
       next.permits[i].closed_at = @now
     }
+    :plan(equipment) => {
+      is_taken = @valves.any(valve => valve.equipment == equipment and not valve.is_released)
+      refuse_if(is_taken, "name_taken")
+      next.valves.push(Valve { equipment })
+    }
     :secure(i) => {
       refuse_if(@valves[i].is_released, "isolation_released")
       refuse_if(@valves[i].secured_at is not none, "already_secured")
@@ -145,7 +163,11 @@ fn Platform.after(self, step: Step) -> Platform {
       next.valves[i].is_released = true
     }
     :record(air) => next.air_tests.push(air)
-    :set_ring(is_ring) => next.is_ring = is_ring
+    :add_rule(rule) => next.rules.add(rule)
+    :remove_rule(rule) => {
+      refuse_if(not @rules.has(rule), no_code)
+      next.rules.retain(other => other != rule)
+    }
     :wait(minutes) => next.now += minutes
   }
 
@@ -182,21 +204,41 @@ fn Platform.attempt(edit self, step: Step) -> Refusal? {
   none
 }
 
+fn random_rule() -> Rule {
+  (a, b) = (1 + Sim.below(3), 1 + Sim.below(3))
+  if a > b { :adjacent(b, a) } else { :incompatible(a, b) }
+}
+
+// Most choices are rows that are still in use, since every step on the others is refused.
+fn choose_row(count: Int, is_in_use: fn(Int) -> Bool) -> Int {
+  in_use = span(0, count).filter(is_in_use)
+  if in_use.is_empty() or Sim.below(6) == 5 { Sim.below(count) } else { sim.one_of(in_use) }
+}
+
+fn Platform.random_permit(self) -> Int {
+  choose_row(@permits.size, i => @permits[i].closed_at is none)
+}
+
+fn Platform.random_valve(self) -> Int { choose_row(@valves.size, i => not @valves[i].is_released) }
+
 fn Platform.random_step(self) -> Step {
-  (area, valve) = (1 + Sim.below(3), Sim.below(2))
-  match if @permits.is_empty() { 0 } else { Sim.below(16) } {
-    0..=3 => {
+  if @valves.size < 2 { return :plan(@valves.size) }
+  area = 1 + Sim.below(3)
+  match if @permits.is_empty() { 0 } else { Sim.below(26) } {
+    0..=6 => {
       from = if Sim.below(20) == 19 { @now - 1 } else { @now + Sim.below(8) }
-      valves = [0, 1].filter(_ => Sim.below(3) == 0)
-      minutes = span(from, from + 1 + Sim.below(6))
-      :request(Permit { kind: 1 + Sim.below(2), area, valves, minutes })
+      valves = List.filled_by(Sim.below(3), _ => @random_valve())
+      kind = sim.one_of([welding, welding, painting, lifting])
+      request(kind, area, from, from + 1 + Sim.below(6), valves)
     }
-    4..=5 => :extend(Sim.below(@permits.size), @now + Sim.below(12))
-    6 => :close(Sim.below(@permits.size))
-    7..=8 => :secure(valve)
-    9 => :release(valve)
-    10..=12 => :record(AirTest { area, taken_at: @now - Sim.below(3), lasts: 4 * Sim.below(4) })
-    13 => :set_ring(not @is_ring)
+    7..=9 => :extend(@random_permit(), @now + Sim.below(12))
+    10..=11 => :close(@random_permit())
+    12 => :plan(Sim.below(3))
+    13..=14 => :secure(@random_valve())
+    15..=16 => :release(@random_valve())
+    17..=20 => :record(AirTest { area, taken_at: @now - Sim.below(3), lasts: 4 * Sim.below(4) })
+    21..=22 => :add_rule(random_rule())
+    23 => :remove_rule(random_rule())
     else => :wait(1 + Sim.below(3))
   }
 }
@@ -207,28 +249,46 @@ fn clock(minute: Int) -> Text {
   "{(9 + minute.floor_div(60)).zero_pad(2)}:{minute.floor_mod(60).zero_pad(2)}"
 }
 
-data RefusalBody is json.Json { code: Text, permit_ids: List<Int> = [] }
+data RefusalBody is json.Json { code: Text = no_code, permit_ids: List<Int> = [] }
 
 table status_of(code: Str) -> Int {
   "in_the_past" or "ends_too_soon" => 400
+  ""                               => 404
   else                             => 409
 }
 
-// `ids` has the server's id for each of the model's permits. Returns none if the step was accepted.
-fn send(staff: Staff, step: Step, edit ids: List<Int>) -> Refusal? {
+fn Rule.path(self) -> Text {
+  match self {
+    :adjacent(a, b) => "/rules/adjacent-areas/{a}/{b}"
+    :incompatible(a, b) => "/rules/incompatible-kinds/{a}/{b}"
+  }
+}
+
+// The server's id for each of the model's rows.
+data Ids { permits: List<Int> = [], valves: List<Int> = [] }
+
+// Returns none if the step was accepted.
+fn send(staff: Staff, step: Step, edit ids: Ids) -> Refusal? {
   reply = match step {
     :request(permit) => {
       (from, to) = (clock(permit.minutes[0]), clock(permit.end()))
-      asked = ask(staff.ann, permit.kind, permit.area, from, to, permit.valves.map(i => i + 1))
-      if asked.status() == 201 { ids.push(asked.int_at("id")) }
+      asked =
+        ask(staff.ann, permit.kind, permit.area, from, to, permit.valves.map(i => ids.valves[i]))
+      if asked.status() == 201 { ids.permits.push(asked.int_at("id")) }
       asked
     }
-    :extend(i, until) => ask_for_more(staff.ann, ids[i], clock(until))
-    :close(i) => staff.ann.post("/permits/{ids[i]}/close", "")
-    :secure(i) => staff.tess.post("/isolations/{i + 1}/secure", "")
-    :release(i) => staff.tess.post("/isolations/{i + 1}/release", "")
-    :set_ring(true) => admin().put("/rules/adjacent-areas/1/3", "")
-    :set_ring(false) => admin().delete("/rules/adjacent-areas/1/3")
+    :extend(i, until) => ask_for_more(staff.ann, ids.permits[i], clock(until))
+    :close(i) => staff.ann.post("/permits/{ids.permits[i]}/close", "")
+    :plan(equipment) => {
+      planned =
+        staff.tess.post("/isolations", json.object().put("equipment", "V-{equipment}").finish())
+      if planned.status() == 201 { ids.valves.push(planned.int_at("id")) }
+      planned
+    }
+    :secure(i) => staff.tess.post("/isolations/{ids.valves[i]}/secure", "")
+    :release(i) => staff.tess.post("/isolations/{ids.valves[i]}/release", "")
+    :add_rule(rule) => admin().put(rule.path(), "")
+    :remove_rule(rule) => admin().delete(rule.path())
     :record(air) => {
       expiry: Text? = if air.lasts > 0 { clock(air.taken_at + air.lasts) } else { none }
       test_air(staff.tess, air.area, clock(air.taken_at), expiry)
@@ -243,7 +303,8 @@ fn send(staff: Staff, step: Step, edit ids: List<Int>) -> Refusal? {
   if reply.status() < 300 { return none }
   body = json.decode<RefusalBody>(reply.body)
   expect reply.status() == status_of(body.code)
-  permits = body.permit_ids.map(id => ids.find(id) else panic("it named a permit that isn't there"))
+  permits =
+    body.permit_ids.map(id => ids.permits.find(id) else panic("it named a permit that isn't there"))
   Refusal { code: body.code, permits }
 }
 
@@ -266,8 +327,8 @@ fn Platform.check_permit(self, permit: Permit, shown: json.Node, from: Int, to: 
   })
 }
 
-fn Platform.check_valves(self, valves: [Int], list: json.Node, ids: [Int]) {
-  expect list.items().map(shown => shown.at("id").int()) == valves.map(valve => valve + 1)
+fn Platform.check_valves(self, valves: [Int], list: json.Node, ids: Ids) {
+  expect list.items().map(shown => shown.at("id").int()) == valves.map(valve => ids.valves[valve])
   for place, valve in valves {
     shown = list.item(place)
     (release, earliest) = @outlook(valve)
@@ -276,12 +337,12 @@ fn Platform.check_valves(self, valves: [Int], list: json.Node, ids: [Int]) {
 
     holds = shown.at("held_by").items()
     expect holds.map(hold => (hold.at("permit_id").int(), hold.at("ends_at").text()))
-      == @holders(valve).map(i => (ids[i], timestamp(@permits[i].end())))
+      == @holders(valve).map(i => (ids.permits[i], timestamp(@permits[i].end())))
   }
 }
 
 // `query` asks for the shift that has `minute` in it.
-fn Platform.check_handover(self, query: Str, minute: Int, ids: [Int]) {
+fn Platform.check_handover(self, query: Str, minute: Int, ids: Ids) {
   list = json.parse(admin().get("/handover{query}").body)
   from = minute - minute % shift_length
   to = from + shift_length
@@ -289,7 +350,8 @@ fn Platform.check_handover(self, query: Str, minute: Int, ids: [Int]) {
   expect list.at("shift").at("ends_at").text() == timestamp(to)
 
   open = @permits_where(permit => permit.closed_at is none and permit.minutes[0] < to)
-  expect list.at("permits").items().map(shown => shown.at("id").int()) == open.map(i => ids[i])
+  expect list.at("permits").items().map(shown => shown.at("id").int())
+    == open.map(i => ids.permits[i])
   for place, i in open {
     shown = list.at("permits").item(place)
     expect shown.at("standing").text() == @standing(@permits[i], from)
@@ -301,9 +363,9 @@ fn Platform.check_handover(self, query: Str, minute: Int, ids: [Int]) {
 }
 
 // This includes the closed permits and released valves that a handover list leaves out.
-fn Platform.check_history(self, ids: [Int]) {
+fn Platform.check_history(self, ids: Ids) {
   for i, permit in @permits {
-    shown = json.parse(admin().get("/permits/{ids[i]}").body)
+    shown = json.parse(admin().get("/permits/{ids.permits[i]}").body)
     @check_permit(permit, shown.root(), permit.minutes[0], permit.end())
   }
 
@@ -311,26 +373,74 @@ fn Platform.check_history(self, ids: [Int]) {
   @check_valves(span(0, @valves.size), list.at("items"), ids)
 }
 
+// Takes each step on both, and compares them. Returns the code of each refusal.
+fn compare(step_count: Int, choose_step: fn(Platform, Int) -> Step) -> List<Text> {
+  kill()
+  start(["SHIFT_CHANGES={span(0, 48).map(i => clock(i * shift_length)).join(",")}"])
+  staff = set_up_platform()
+  expect new_kind("Lifting", needs_air_test: false) == lifting
+
+  var platform = Platform {}, ids = Ids {}, codes = List<Text>()
+  for i in 0..step_count {
+    step = choose_step(platform, i)
+    refusal = send(staff, step, edit ids)
+    expected = platform.attempt(step)
+    expect refusal == expected
+    if refusal is some(refused) { codes.push(refused.code) }
+
+    platform.check_handover("", platform.now + shift_length, ids)
+    other = platform.now + shift_length * if i % 2 == 0 { 0 } else { 2 }
+    platform.check_handover("?at={timestamp(other)}", other, ids)
+  }
+
+  platform.check_history(ids)
+  codes
+}
+
 test "the server agrees with a plain model of the spec" (_seed: sim.Seed) {
   set_time_limit(2m)
+  with_server(() => { _ = compare(60, (platform, _) => platform.random_step()) })
+}
+
+// Random steps may miss these two stories, so every run has them.
+
+test "they agree as a kind of work is made incompatible with itself, and then isn't" {
+  lifts_apart = Rule.incompatible(lifting, lifting)
+  steps: List<Step> = [
+    :add_rule(lifts_apart),
+    request(lifting, 1, 0, 5),
+    :extend(0, 10),
+    request(lifting, 2, 9, 12),  // Refused.
+    :remove_rule(lifts_apart),
+    request(lifting, 2, 9, 12),
+    :add_rule(lifts_apart),  // Refused.
+    :wait(10),
+    :add_rule(lifts_apart),
+    :extend(0, 11),  // Refused.
+  ]
+
   with_server(() => {
-    kill()
-    start(["SHIFT_CHANGES={span(0, 30).map(i => clock(i * shift_length)).join(",")}"])
-    staff = set_up_platform()
-    for name in ["V-101", "V-102"] { _ = new_isolation(staff.tess, name) }
+    expect compare(steps.size, (_, i) => steps[i]) == ["clash", "clash", "clash"]
+  })
+}
 
-    var platform = Platform {}, ids = List<Int>()
-    for _ in 0..40 {
-      step = platform.random_step()
-      refusal = send(staff, step, edit ids)
-      expected = platform.attempt(step)
-      expect refusal == expected
+test "they agree as equipment is isolated again after its release" {
+  steps: List<Step> = [
+    :plan(0),
+    :secure(0),
+    request(painting, 1, 0, 5, [0]),
+    :wait(2),
+    :close(0),
+    :release(0),
+    :plan(0),
+    request(painting, 1, 2, 9, [0]),  // Refused, as that's the old isolation.
+    request(painting, 1, 2, 9, [1]),
+    :wait(2),
+    :secure(1),
+    :release(1),  // Refused.
+  ]
 
-      platform.check_handover("", platform.now + shift_length, ids)
-      other = platform.now + shift_length * sim.one_of([0, 2])
-      platform.check_handover("?at={timestamp(other)}", other, ids)
-    }
-
-    platform.check_history(ids)
+  with_server(() => {
+    expect compare(steps.size, (_, i) => steps[i]) == ["isolation_released", "isolation_held"]
   })
 }
