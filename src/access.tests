@@ -6,7 +6,8 @@ import server/scenarios
 import server/test_db
 import ./main { with_server }
 import ./scenes {
-  ask, ask_for_more, at, new_account, new_area, new_isolation, new_kind, test_air, test_keys,
+  admin, ask, ask_for_more, at, new_account, new_area, new_isolation, new_kind, painting,
+  set_up_platform, test_air, test_keys, wellbay,
 }
 
 with scenarios
@@ -65,6 +66,29 @@ fn set_up_team(name: Str) -> Customer {
 test "no route lets one role do another's job, or one crew change another's permit" {
   set_time_limit(5m)
   access_test.run(with_server, set_up_team, [:shared("/*")], read_rows: test_db.rows)
+}
+
+test "each record says who made it" {
+  with_server(() => {
+    // The admin's account is 1, Ann's is 2 and Tess's is 4.
+    scenes.Staff { ann, tess, .. } = set_up_platform()
+    for _ in 0..2 { _ = ask(ann, painting, wellbay, "10:00", "12:00") }
+    _ = ask_for_more(admin(), 2, "13:00")
+    _ = ann.post("/permits/1/close", "")
+    _ = admin().post("/permits/2/close", "")
+    expect test_db.rows("select requested_by from period order by starts_at")
+      == [["2"], ["2"], ["1"]]
+    expect test_db.rows("select closed_by from permit order by id") == [["2"], ["1"]]
+
+    path = "/isolations/{new_isolation(tess, "V-101")}"
+    for action in ["secure", "release"] { _ = tess.post("{path}/{action}", "") }
+    expect ann.get(path).int_at("secured_by") == 4 and ann.get(path).int_at("released_by") == 4
+
+    test_air(tess, wellbay, "08:00", none)
+    air = ann.get("/areas/{wellbay}/air-tests")
+    expect air.int_at("items.0.recorded_by") == 4
+    expect air.text_at("items.0.recorded_at") == at("09:00")
+  })
 }
 
 test "no run of requests gets a 500, or reaches one of the database's own refusals" (

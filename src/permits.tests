@@ -160,6 +160,15 @@ test "an extension is checked like a request, and then keeps others away" {
   })
 }
 
+test "when its crew and a supervisor extend a permit at once, the time is only added once" {
+  with_server(() => {
+    ann = set_up_platform().ann
+    _ = ask(ann, painting, wellbay, "10:00", "12:00")
+    statuses = tasks.map([ann, admin()], client => ask_for_more(client, 1, "14:00").status())
+    expect statuses.sorted() == [200, 400] and ann.get("/permits/1").int_at("periods.size") == 2
+  })
+}
+
 test "extending an overdue permit doesn't approve the time that it overran" {
   with_server(() => {
     Staff { ann, bo, .. } = set_up_platform()

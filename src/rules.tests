@@ -35,9 +35,11 @@ test "a pair is one rule, in either order" {
 test "a new rule is refused while approved permits would break it" {
   with_server(() => {
     ann = set_up_platform().ann
+    lifting = new_kind("Lifting", needs_air_test: false)
     (kind, area, rule) = each(
       (painting, stores, "/rules/adjacent-areas/3/1"),
       (welding, deck, "/rules/incompatible-kinds/1/1"),
+      (lifting, deck, "/rules/incompatible-kinds/3/1"),
     )
     _ = ask(ann, welding, wellbay, "09:00", "12:00")
     _ = ask(ann, kind, area, "09:00", "11:00")
@@ -73,6 +75,18 @@ test "a refused rule names one clash at a time, and no bystander" {
   })
 }
 
+test "a closed permit's time is free for a new rule, even on a copy with a slower clock" {
+  with_server(() => {
+    ann = set_up_platform().ann
+    _ = ask(ann, welding, wellbay, "09:00", "12:00")
+    _ = ask(ann, painting, stores, "10:00", "12:00")
+    move_clock(1h)
+    _ = ann.post("/permits/1/close", "")
+    move_clock(-1m)
+    expect admin().put("/rules/adjacent-areas/1/3", "").status() == 204
+  })
+}
+
 test "when a new rule races a request that it forbids, only one of them succeeds" {
   with_server(() => {
     ann = set_up_platform().ann
@@ -84,5 +98,17 @@ test "when a new rule races a request that it forbids, only one of them succeeds
     })
 
     expect statuses.sorted() is [201 | 204, 409]
+  })
+}
+
+test "when two rules race that only make a clash together, only one of them is added" {
+  with_server(() => {
+    ann = set_up_platform().ann
+    for area in [wellbay, stores] { _ = ask(ann, welding, area, "10:00", "12:00") }
+    statuses = tasks.map(["adjacent-areas/1/3", "incompatible-kinds/1/1"], rule => {
+      admin().put("/rules/{rule}", "").status()
+    })
+
+    expect statuses.sorted() == [204, 409]
   })
 }

@@ -73,5 +73,13 @@ with running() as server:
     other_crew = server.account("bo", "crew")
     nearby = {**request, "area_id": next_area, "kind_id": other_kind, "ends_at": at(200)}
     assert timed(409, other_crew, "POST /permits", nearby)["permit_ids"] == permits
-    timed(201, other_crew, "POST /permits", {**nearby, "starts_at": at(1 + EXTENSIONS)})
+    later = timed(201, other_crew, "POST /permits", {**nearby, "starts_at": at(1 + EXTENSIONS)})
+
+    # A handover list doesn't stop at a crew's quota, or at the size of a page.
+    spare = server.add(technician, "/isolations", equipment="spare")
+    handover = timed(200, crew, f"GET /handover?at={at(0)}")
+    assert [permit["id"] for permit in handover["permits"]] == permits + [later["id"]]
+    assert [isolation["id"] for isolation in handover["isolations"]] == valves + [spare]
+
     timed(200, crew, f"POST {first}/close")
+    timed(201, crew, "POST /permits", request)
