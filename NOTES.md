@@ -33,6 +33,9 @@ The spec is silent on these. Each has the answer that the service gives today.
    that hasn't been released.
 6. Only a technician records an isolation or an air test, only a supervisor sets the rules, and no
    crew changes another's permit.
+7. The records that these rules rest on are never rewritten. A permit keeps its area, kind,
+   isolations and periods, an air test is never changed or deleted, and an isolation keeps the times
+   at which it was secured and released.
 
 ## Other rules
 
@@ -44,7 +47,7 @@ The spec is silent on these. Each has the answer that the service gives today.
   incompatible with itself.
 - Closing a permit frees the rest of its time, and is how to withdraw one. It can't be reopened.
 - An overdue permit can be extended from now on. The time that it overran stays unapproved.
-- A permit's area, kind and isolations never change. To alter them, close it and ask again.
+- To alter a permit's area, kind or isolations, close it and ask again.
 - A piece of equipment has one unreleased isolation at a time, which its jobs share. A permit may
   name one that isn't secured yet, but not one that's released.
 - While an overdue permit holds an isolation, its earliest release time is null.
@@ -52,6 +55,7 @@ The spec is silent on these. Each has the answer that the service gives today.
 - Names of areas, kinds and equipment are compared without regard to case or surrounding spaces.
   Only a rule can be deleted, and nothing can be renamed.
 - Each account has one role, and a supervisor can't act in the others. But supervisors issue every
-  token, so they're trusted not to use someone else's. A new token ends the account's last one.
+  token, so they're trusted not to use someone else's. A new token ends the account's last one, but
+  `ADMIN_TOKEN` works until that setting is changed.
 - A crew can have 500 open permits, and a permit 100 isolations and 100 extensions. A name can have
   100 characters, and a description 1,000.

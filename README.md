@@ -80,7 +80,8 @@ post $tess /isolations/1/release
   `permit_ids` if permits are in the way.
 - A write that repeats an `Idempotency-Key` header gets its first reply again.
 - A permit has `usable_minutes`, and a `timeline` of stretches that are each `usable`, `closed`,
-  `not_approved`, `not_isolated`, `air_untested`, `air_test_failed` or `air_test_expired`.
+  `not_approved`, `not_isolated`, `air_untested`, `air_test_failed` or `air_test_expired`. If several
+  of those reasons apply, it gives the first.
 - An isolation has `earliest_release_at`, the permits that it's `held_by`, and a `release` of `free`,
   `held`, `overdue` or `released`.
 - In a handover list, a permit's timeline covers that shift. Its `standing` is `overdue`, `due` to
@@ -88,22 +89,44 @@ post $tess /isolations/1/release
 
 ## What's proved, and what's tested
 
-These calculations are proved, for any records that they're given:
+A proof can't see what an SQL statement does. So these are **proved** of whatever records the queries
+find, and finding the right ones is only tested.
 
-- The clash check finds just those permits that are for incompatible work in the same or an adjacent
-  area, and share a minute with the period that's wanted.
-- A timeline covers each of its minutes once, and calls a minute usable exactly when it's approved,
-  the permit isn't closed, its isolations are in place and the air is safe, if that's needed.
-  `usable_minutes` is the number of them. A failed air test stands until a later test.
-- A requested period or an extension never begins before the current minute, and an extension never
-  approves a minute twice.
-- An isolation is reckoned free only if no permit holds it. Otherwise its release time is the last
-  of their planned ends, or unknown if one is overdue.
+- **Releases.** An isolation is saved as released only if the same transaction looked for open
+  permits on it, and found none. It's shown as `free` just when it's unreleased and none were found.
+  Otherwise `held_by` has them all, and its earliest release time is the last of their planned ends,
+  or null if one is overdue.
+- **Clashes.** A requested period or an extension is saved only if it shares no minute with the
+  incompatible work that the same transaction found in its own or an adjacent area. The check names
+  just those permits. A new rule is accepted only if the permits that are then found don't clash,
+  and otherwise each permit that the check names clashes with another that it names.
+- **Past time.** A period that's saved never begins before the current minute, by the server's
+  clock, and an extension never approves a minute twice.
+- **Usable minutes.** A timeline covers each of its minutes once, and calls a minute usable exactly
+  when it's approved, the permit isn't closed, its isolations are in place and its area's air is
+  safe, if that's needed. `usable_minutes` is the number of them. Every other minute has the first
+  reason that applies, so a failed air test is never shown as expired, and it stands until a later
+  test.
+- **Handover lists.** A list has every open permit and unreleased isolation that was found. For the
+  shift and the time that it's given, each permit's `standing` and timeline are right, and no permit
+  is `due` or `overdue` if it has an approved minute still to come in that shift.
 
-Postgres also checks, on every write, that no held isolation is released, and that no new period or
-rule makes approved jobs clash.
+Those proofs stop at the functions that save a release or a period, and at the records that replies
+are made from. The compiler keeps the tables of isolations, periods and rules from getting a writer
+that src/main.stet doesn't list.
 
-The rest is only tested: the SQL that finds those records, the routes that act on the answers, the
-reason that's given for an unusable minute, handover lists and who may do what. The tests compare
-the server with a minute-by-minute model, try each route in each role, inject faults, race two real
-copies, and send the largest permits that are allowed.
+These are **checked at run time** by Postgres, whichever program writes:
+
+- No held isolation is released, and no new period or rule makes approved jobs clash.
+- No period begins before its approval, or overlaps another of the same permit.
+- A permit has a period, and keeps its area, kind, isolations and periods. It isn't reopened.
+- A rule or a kind of work isn't edited, an air test isn't edited or deleted, and an isolation's
+  times aren't changed once they're set.
+
+The rest is **only tested**: the SQL, that the routes pass on the right job, time and shift, that a
+valid request is accepted, what a refusal says, reading and writing times and JSON, and who may do
+what. The tests try each route in each role, send the database writes that it has to refuse, inject
+faults, race requests and two real copies, and send the largest permits that are allowed. They also
+compare the server with a minute-by-minute model, as permits, rules, isolations and air tests come
+and go. After each step, that checks any refusal's status, `code` and `permit_ids`, and the
+standings, timelines, holds and release times in two shifts' handover lists.

@@ -3,13 +3,16 @@
 // access.stet says who may do what.
 //
 // What keeps each of the rules in NOTES.md:
-// 1. A held isolation isn't released: `isolations.release`, and a rule in the database.
-// 2. Incompatible jobs don't overlap: `permits.approve` and `rules.check_no_clash` ask
-//    clashes.stet, and the database checks again.
+// 1. A held isolation isn't released: `isolations.release`, a claim below, and a rule in the
+//    database.
+// 2. Incompatible jobs don't overlap: `permits.approve` and `rules.check_no_clash` are proved to
+//    follow clashes.stet, and the database checks again.
 // 3. Usable minutes are exact: timelines.stet works them out for each reply, and none are stored.
-// 4. The past isn't approved: terms.stet, and the constraint never_backdated.
-// 5. A handover list is complete: handover.stet reads it from one snapshot, with no pages.
+// 4. The past isn't approved: terms.stet, a claim below, and the constraint never_backdated.
+// 5. A handover list is complete: handover.stet reads it from one snapshot, with no pages, and is
+//    proved to drop nothing that it reads.
 // 6. Each role keeps to its job: a statement gets a table that it can write only from access.stet.
+// 7. Records aren't rewritten: rules in the database.
 
 import cores
 import keys
@@ -40,8 +43,6 @@ claim before isolations.save(_, _, found, saved) inside db.change {
   }
 }
 
-claim never uses access.isolations_for except [isolations.plan, isolations.save]
-
 // No route saves a period that clashes with what the same transaction found to be approved.
 claim before permits.save_period(_, _, wanted, _, _) inside db.change {
   any rules.load returned in_force {
@@ -57,6 +58,9 @@ claim before permits.save_period(_, _, wanted, _, approved_at) inside db.change 
   any minutes.now returned now { approved_at == now and now <= wanted.period.starts_at }
 }
 
+// Only these functions get the tables that those checks guard. A proof can't see what a statement
+// does, so before you list another, make sure that it writes through the same check.
+claim never uses access.isolations_for except [isolations.plan, isolations.save]
 claim never uses access.periods_for except [permits.request]
 claim never uses access.periods_of except [permits.extend]
 claim never uses access.adjacent_areas_for except [rules.add_adjacent, rules.remove_adjacent]

@@ -172,9 +172,11 @@ pub fn Prerequisites.timeline(self, window: Period) -> Timeline {
 
   var stretches = List<Stretch>(), usable_minutes = 0, at = window.starts_at
   while at < window.ends_at {
-    // The claim holds for the part of the window that's before `at`.
+    // The stretches are right for the part of the window that's before `at`.
     invariant window.starts_at <= at <= window.ends_at and fills(stretches, window.starts_at, at)
     invariant every stretch in stretches { @agrees_with(stretch) }
+
+    // So is the count.
     invariant usable_minutes == @count_usable(window.starts_at, at)
 
     state = @state(at)
