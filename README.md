@@ -112,8 +112,9 @@ find, and finding the right ones is only tested.
   is `due` or `overdue` if it has an approved minute still to come in that shift.
 
 Those proofs stop at the functions that save a release or a period, and at the records that replies
-are made from. The compiler keeps the tables of isolations, periods and rules from getting a writer
-that src/main.stet doesn't list.
+are made from. The compiler limits who may call the functions in src/access.stet that give out
+isolations, periods and rules for writing. A new function there, or another statement in one of
+those callers, would be outside the proofs.
 
 These are **checked at run time** by Postgres, whichever program writes:
 
