@@ -8,3 +8,6 @@ limits src/main.stet
   // One file says which rows a statement can reach. Plain SQL can reach any.
   only src/access may use server/tables
   nobody may use db.unchecked
+
+  // Copies of the server have different clocks, so they all go by the database's.
+  only deps/server may use Clock.now
