@@ -14,7 +14,8 @@ shift. **An approved permit isn't always usable:** work may go on only where its
     kit/bin/with-database tmp/main
 
 That starts a development database too, for which Postgres 14 or later has to be installed. To use
-your own, set `DATABASE_URL` and run `tmp/main`. Any number of copies can share one.
+your own, set `DATABASE_URL` and run `tmp/main`. Any number of copies can share one. They all go by
+the database's clock, so keep that right.
 
 | Setting | Meaning |
 |-|-|
@@ -100,7 +101,7 @@ find, and finding the right ones is only tested.
   incompatible work that the same transaction found in its own or an adjacent area. The check names
   just those permits. A new rule is accepted only if the permits that are then found don't clash,
   and otherwise each permit that the check names clashes with another that it names.
-- **Past time.** A period that's saved never begins before the current minute, by the server's
+- **Past time.** A period that's saved never begins before the current minute, by the database's
   clock, and an extension never approves a minute twice.
 - **Usable minutes.** A timeline covers each of its minutes once, and calls a minute usable exactly
   when it's approved, the permit isn't closed, its isolations are in place and its area's air is

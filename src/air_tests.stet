@@ -49,7 +49,7 @@ data NewAirTest is Json { passed: Bool, taken_at: Minute?, expires_at: Minute? }
 
 fn record(technician: Technician, edit tx: Tx, id: AreaId, new: NewAirTest) -> Created<AirTest> {
   area = error.found(tx.find<Area>(access.areas(), id))
-  now = minutes.now()
+  now = minutes.now(edit tx)
   taken_at = new.taken_at else now
   error.check(taken_at <= now, "A test can't be recorded before it's taken.")
   if new.passed {

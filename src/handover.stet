@@ -85,7 +85,7 @@ fn show(_: SignedIn<Text>, edit tx: Tx, wanted: Wanted) -> Handover {
     }
   }
 
-  now = minutes.now()
+  now = minutes.now(edit tx)
   rota = settings.Given<Rota>.get()
   shift = error.check_field("at", wanted.shift(rota, now), "is out of range")
 

@@ -146,12 +146,14 @@ fn list(_: SignedIn<Text>, edit tx: Tx, filter: Filter, paging: Paging) -> Page<
   var rows = access.isolations()
   if filter.released is some(wanted) { rows = rows.where("(released_at is not null) = {wanted}") }
   page = tx.page<Isolation>(rows, "id", paging.page())
-  Page { items: reports(edit tx, page.items, minutes.now()), next: page.next }
+  now = minutes.now(edit tx)
+  Page { items: reports(edit tx, page.items, now), next: page.next }
 }
 
 fn show(_: SignedIn<Text>, edit tx: Tx, id: IsolationId) -> Report {
   isolation = find(edit tx, id)
-  reports(edit tx, [isolation], minutes.now())[0]
+  now = minutes.now(edit tx)
+  reports(edit tx, [isolation], now)[0]
 }
 
 data NewIsolation is Json { equipment: Name }
@@ -174,14 +176,14 @@ fn secure(technician: Technician, edit tx: Tx, id: IsolationId) -> Isolation {
     fail error.conflict("That isolation is already secured.", code: "already_secured")
   }
 
-  secured = Isolation { ..planned, secured_at: minutes.now(), secured_by: technician.id }
+  secured = Isolation { ..planned, secured_at: minutes.now(edit tx), secured_by: technician.id }
   save(technician, edit tx, planned, secured)
   secured
 }
 
 // This also drops an isolation that was planned and never secured.
 fn release(technician: Technician, edit tx: Tx, id: IsolationId) -> Isolation {
-  now = minutes.now()
+  now = minutes.now(edit tx)
   isolation = find_unreleased(edit tx, id)
   report = reports(edit tx, [isolation], now)[0]
   if report.release is not :free {

@@ -2,6 +2,8 @@
 import json { Json }
 import sql { Row }
 import time { Timestamp }
+import server/db { Tx }
+import server/row
 
 // The last minute of the year 9999, after which RFC 3339 can't write a time.
 const last_minute = 4_223_371_679
@@ -24,8 +26,10 @@ pub Minute is FromText {
   }
 }
 
-pub fn now() -> Minute {
-  Minute.of(Clock.now().seconds() / 60) else panic("the clock is between 1970 and 9999")
+// Every copy of the server goes by the database's clock. SQL's `now()` is when the transaction
+// began, which may be before a record that it can see was made.
+pub fn now(edit tx: Tx) -> Minute {
+  row.required(tx.one<Minute>("select date_trunc('minute', clock_timestamp())"))
 }
 
 // It includes its first minute but not its end, so one period may begin as another ends.

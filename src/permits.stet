@@ -37,13 +37,14 @@ fn list(_: SignedIn<Text>, edit tx: Tx, filter: Filter, paging: Paging) -> Page<
   if filter.area_id is some(id) { rows = rows.where("area_id = {id}") }
 
   page = tx.page<PermitRow>(rows, "id", paging.page())
-  now = minutes.now()
+  now = minutes.now(edit tx)
   items = permit_rows.complete(edit tx, page.items).map(permit => permit.summary(now))
   Page { items, next: page.next }
 }
 
 fn show(_: SignedIn<Text>, edit tx: Tx, id: PermitId) -> Detail {
-  permit_rows.find_detail(edit tx, id, minutes.now())
+  now = minutes.now(edit tx)
+  permit_rows.find_detail(edit tx, id, now)
 }
 
 type Description = Text where 1 <= it.char_count() <= 1_000
@@ -60,7 +61,7 @@ data NewPermit is Json {
 }
 
 fn request(crew: Crew, edit tx: Tx, new: NewPermit) -> Created<Detail> {
-  now = minutes.now()
+  now = minutes.now(edit tx)
   period = terms.first_period(new.starts_at, new.ends_at, now) catch e { fail refusal(e) }
   area = error.check_field("area_id", tx.find<Area>(access.areas(), new.area_id), "is unknown")
   kind =
@@ -87,7 +88,7 @@ data Extension is Json { ends_at: Minute }
 
 // An open permit's isolations can't have been released, so they need no check.
 fn extend(in_charge: InCharge, edit tx: Tx, new: Extension) -> Detail {
-  now = minutes.now()
+  now = minutes.now(edit tx)
   permit = permit_rows.find(edit tx, in_charge.permit_id)
   period = permit.term.extension(new.ends_at, now) catch e { fail refusal(e) }
   if permit.term.periods.size > max_extensions {
@@ -151,7 +152,7 @@ fn check_quota(edit tx: Tx, crew: Crew) {
 
 // This also withdraws a permit that hasn't begun.
 fn close(in_charge: InCharge, edit tx: Tx) -> Summary {
-  now = minutes.now()
+  now = minutes.now(edit tx)
   changed = tx.execute_and_count("""
     update {access.permit_of(in_charge)} set closed_at = {now}, closed_by = {in_charge.id}
     where closed_at is null

@@ -110,7 +110,7 @@ test "incompatible work is refused nearby for as long as a permit is approved" {
     for id in [1, 2] { _ = ann.post("/permits/{id}/close", "") }
     expect ask(bo, painting, deck, "10:30", "12:00").status() == 201
 
-    // Another copy of the server may have a slower clock.
+    // The clock may be set back.
     move_clock(-1m)
     expect ask(bo, painting, deck, "10:29", "12:00").json_at("permit_ids") == "[1]"
   })

@@ -60,7 +60,7 @@ fn add_adjacent(supervisor: Supervisor, edit tx: Tx, a: AreaId, b: AreaId) {
 
   for id in [a, b] { _ = error.found(tx.find<Area>(access.areas(), id)) }
   error.check(a != b, "An area always counts as adjacent to itself.")
-  now = minutes.now()
+  now = minutes.now(edit tx)
   tx.execute("""
     insert into {access.adjacent_areas_for(supervisor)} (low_id, high_id, added_at)
     values ({min(a, b)}, {max(a, b)}, {now}) on conflict do nothing
@@ -83,7 +83,7 @@ fn add_incompatible(supervisor: Supervisor, edit tx: Tx, a: KindId, b: KindId) {
   }
 
   for id in [a, b] { _ = error.found(tx.find<WorkKind>(access.work_kinds(), id)) }
-  now = minutes.now()
+  now = minutes.now(edit tx)
   tx.execute("""
     insert into {access.incompatible_kinds_for(supervisor)} (low_id, high_id, added_at)
     values ({min(a, b)}, {max(a, b)}, {now}) on conflict do nothing

@@ -75,7 +75,7 @@ test "a refused rule names one clash at a time, and no bystander" {
   })
 }
 
-test "a closed permit's time is free for a new rule, even on a copy with a slower clock" {
+test "a closed permit's time is free for a new rule, even if the clock is set back" {
   with_server(() => {
     ann = set_up_platform().ann
     _ = ask(ann, welding, wellbay, "09:00", "12:00")
