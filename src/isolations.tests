@@ -1,3 +1,4 @@
+import json
 import keys { KeyChecks }
 import tasks
 import server/scenarios { move_clock }
@@ -40,6 +41,16 @@ test "equipment has one isolation at a time" {
     expect tess.get("/isolations").int_at("items.size") == 2
     expect tess.get("/isolations?released=false").int_at("items.0.id") == second
     expect tess.get("/isolations?released=true").int_at("items.size") == 1
+  })
+}
+
+test "a tag that's pasted from a document doesn't give a held valve a second isolation" {
+  with_server(() => {
+    Staff { ann, tess, .. } = set_up_platform()
+    _ = ask(ann, painting, wellbay, "09:00", "12:00", [new_isolation(tess, "Valve V-101")])
+    pasted = each("Valve V\u{2011}101", "Valve\u{a0}V-101", "Valve  V-101", "Valve V-101\u{200b}")
+    body = json.object().put("equipment", pasted).finish()
+    expect is_conflict(tess.post("/isolations", body), "name_taken")
   })
 }
 
