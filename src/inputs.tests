@@ -1,0 +1,75 @@
+import json
+import keys { KeyChecks }
+import sim
+import tasks
+import server/scenarios { Reply, TestClient }
+import ./main { with_server }
+import ./scenes { admin, is_conflict, new_account, test_keys }
+
+with scenarios
+with Keys, KeyChecks = test_keys()
+
+// Each list has ways to type what a reader takes for one character.
+const letters: List<List<Text>> = [
+  ["v", "V", "\u{ff36}"],
+  ["\u{e5}", "\u{c5}", "a\u{30a}", "\u{212b}"],
+  ["a", "A"],
+  ["1", "\u{ff11}"],
+  ["2", "\u{ff12}"],
+  ["-", "\u{2010}", "\u{2011}", "\u{2013}", "\u{2014}", "\u{2212}", "\u{ff0d}"],
+]
+
+const spaces: List<Text> = [" ", "  ", "\t", "\n", "\u{a0}", "\u{202f}", " \u{200b} "]
+const unseen: List<Text> = ["", "\u{200b}", "\u{feff}", "\u{ad}", "\u{200e}", "\u{fe0f}", "\u{7}"]
+
+// Types a name of two words in some way. Each number is a place in `letters`.
+fn random_spelling(a: Int, b: Int, c: Int) -> Text {
+  margin = unseen + spaces
+  [margin, letters[a], unseen, letters[b], spaces, letters[c], margin]
+    .map(choices => sim.one_of(choices))
+    .join("")
+}
+
+type Named = area | kind | equipment
+
+fn add(tess: TestClient, what: Named, name: Str) -> Reply {
+  body = json.object().put(if what is :equipment { "equipment" } else { "name" }, name)
+  match what {
+    :area => admin().post("/areas", body.finish())
+    :kind => admin().post("/work-kinds", body.put("needs_air_test", false).finish())
+    :equipment => tess.post("/isolations", body.finish())
+  }
+}
+
+test "a name is taken just when it reads the same as another" (_seed: sim.Seed) {
+  with_server(() => {
+    tess = new_account("tess", "technician")
+    var taken = Set<(Named, Int, Int, Int)>()
+    for _ in 0..10 {
+      what = sim.one_of(Named.all)
+      (a, b, c) = (Sim.below(letters.size), Sim.below(letters.size), Sim.below(letters.size))
+      for _ in 0..2 {
+        reply = add(tess, what, random_spelling(a, b, c))
+        is_new = taken.add((what, a, b, c))
+        expect if is_new { reply.status() == 201 } else { is_conflict(reply, "name_taken") }
+      }
+    }
+  })
+}
+
+test "a name has to have something that can be seen" {
+  with_server(() => {
+    tess = new_account("tess", "technician")
+    for what in Named.all {
+      for name in unseen + spaces { expect add(tess, what, name).status() == 400 }
+    }
+  })
+}
+
+test "when two spellings of a name are added at once, only one is accepted" {
+  with_server(() => {
+    (tess, what) = (new_account("tess", "technician"), each(Named.all))
+    statuses = tasks.map(["V-1", "V\u{2011}1"], name => add(tess, what, name).status())
+    expect statuses.sorted() == [201, 409]
+  })
+}
