@@ -52,8 +52,9 @@ The spec is silent on these. Each has the answer that the service gives today.
   name one that isn't secured yet, but not one that's released.
 - While an overdue permit holds an isolation, its earliest release time is null.
 - A handover list shows what's open now, so there's none for a shift that has ended.
-- Names of areas, kinds and equipment are compared without regard to case or surrounding spaces.
-  Only a rule can be deleted, and nothing can be renamed.
+- Names of areas, kinds and equipment are compared without regard to case, extra spaces, invisible
+  characters, the kind of dash or space, or a character's form, so `²` is `2`.
+- Only a rule can be deleted, and nothing can be renamed.
 - Each account has one role, and a supervisor can't act in the others. But supervisors issue every
   token, so they're trusted not to use someone else's. A new token ends the account's last one, but
   `ADMIN_TOKEN` works until that setting is changed.
