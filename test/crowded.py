@@ -30,17 +30,33 @@ def fill(server, crews, periods, area, kind, start, stagger):
     subprocess.run(["psql", "-Xq", os.environ["DATABASE_URL"], "-c", statements], check=True)
 
 
-def add_rule(server, rule):
+def add_rule(server, rule, expected=204):
     began = time.monotonic()
     status, reply = server.call(ADMIN, f"PUT /rules/{rule}")
     print(f"{time.monotonic() - began:6.2f} s  {status} {rule}", flush=True)
-    assert status == 204, reply
+    assert status == expected, reply
+
+
+def try_each_rule(server, crews, periods, stagger):
+    """Fills two areas with two kinds of work, of which the second begins as the first ends."""
+    names = [f"{side} {crews} {periods} {stagger}" for side in "ab"]
+    here, there = (server.add(ADMIN, "/areas", name=name) for name in names)
+    ours, theirs = (
+        server.add(ADMIN, "/work-kinds", name=name, needs_air_test=False) for name in names
+    )
+    fill(server, crews, periods, here, ours, 0, stagger)
+    fill(server, crews, periods, there, theirs, (crews * PERMITS - 1) * stagger + periods, stagger)
+
+    # Whichever of these two comes last has all of the permits to compare.
+    incompatible = f"incompatible-kinds/{ours}/{theirs}"
+    add_rule(server, incompatible)
+    add_rule(server, f"adjacent-areas/{here}/{there}")
+    server.ok(ADMIN, f"DELETE /rules/{incompatible}")
+    add_rule(server, incompatible)
+    add_rule(server, f"incompatible-kinds/{ours}/{ours}", expected=204 if stagger else 409)
 
 
 with running() as server:
-    here, there = (server.add(ADMIN, "/areas", name=name) for name in "ab")
-    ours, theirs = (server.add(ADMIN, "/work-kinds", name=name, needs_air_test=False) for name in "ab")
-    fill(server, 1, 101, here, ours, start=0, stagger=0)
-    fill(server, 1, 101, there, theirs, start=101, stagger=0)
-    add_rule(server, f"incompatible-kinds/{ours}/{theirs}")
-    add_rule(server, f"adjacent-areas/{here}/{there}")
+    for crews, periods in [(10, 1), (1, 101)]:
+        for stagger in [0, periods]:
+            try_each_rule(server, crews, periods, stagger)
