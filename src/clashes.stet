@@ -90,12 +90,30 @@ pub fn Rules.find_clash(self, slots: [Slot]) -> Set<PermitId>? {
     every id in named { is_in_a_clash(self, slots, id, among: named) }
   }
 
+  // Many permits share a job, so the rules are only looked up for each job.
+  var periods_by_job = Map<Job, List<Period>>()
   for i, slot in slots {
-    var permits = @obstacles(slot, slots[..i])
-    if not permits.is_empty() {
+    invariant every earlier in slots[..i] {
+      periods_by_job.get(earlier.job) is some(periods) and periods.has(earlier.period)
+    }
+
+    invariant every job, periods in periods_by_job {
+      every period in periods {
+        any earlier in slots[..i] { earlier.job == job and earlier.period == period }
+      }
+    }
+
+    is_blocked = periods_by_job.any((job, periods) => {
+      @keeps_apart(slot.job, job) and periods.any(period => slot.period.overlaps(period))
+    })
+
+    if is_blocked {
+      var permits = @obstacles(slot, slots[..i])
       permits.add(slot.permit_id)
       return permits
     }
+
+    periods_by_job.get_or_insert(slot.job, []).push(slot.period)
   }
 
   none

@@ -237,5 +237,61 @@ pub Migrations is db.Schema {
           and (old.secured_at is null or new.secured_at = old.secured_at)
         """,
     ).ignorable(),
+    // There can be too many periods to compare in pairs, so these join them by area and kind.
+    db_rules.on_insert(
+      "adjacent_work_is_apart",
+      "adjacent_areas",
+      """
+        not exists (
+          with job as (
+            select permit.area_id, permit.kind_id, range_agg(
+              tstzrange(period.starts_at, least(period.ends_at, permit.closed_at))) as approved
+            from permit join period on period.permit_id = permit.id
+            where permit.area_id in (new.low_id, new.high_id) and period.ends_at > new.added_at
+              and greatest(period.starts_at, new.added_at) < least(period.ends_at, permit.closed_at)
+            group by permit.area_id, permit.kind_id)
+          select 1 from job a, job b, incompatible_kinds kinds
+          where a.area_id <> b.area_id and a.kind_id = kinds.low_id and b.kind_id = kinds.high_id
+            and a.approved && b.approved)
+        """,
+    ).ignorable(),
+    db_rules.on_insert(
+      "incompatible_work_is_apart",
+      "incompatible_kinds",
+      """
+        not exists (
+          with job as (
+            select permit.area_id, permit.kind_id, range_agg(
+              tstzrange(period.starts_at, least(period.ends_at, permit.closed_at))) as approved
+            from permit join period on period.permit_id = permit.id
+            where permit.kind_id in (new.low_id, new.high_id) and period.ends_at > new.added_at
+              and greatest(period.starts_at, new.added_at) < least(period.ends_at, permit.closed_at)
+            group by permit.area_id, permit.kind_id)
+          select 1 from job a, job b
+          where a.kind_id = new.low_id and b.kind_id = new.high_id and a.approved && b.approved
+            and ((a.area_id = b.area_id and a.kind_id <> b.kind_id) or exists (
+              select 1 from adjacent_areas areas
+              where areas.low_id = least(a.area_id, b.area_id)
+                and areas.high_id = greatest(a.area_id, b.area_id))))
+        """,
+    ).ignorable(),
+    // That leaves one kind in one area. If any of its periods overlap, two consecutive ones do.
+    db_rules.on_insert(
+      "self_incompatible_work_is_apart",
+      "incompatible_kinds",
+      """
+        new.low_id <> new.high_id or not exists (
+          select 1 from (
+            select period.starts_at, lag(least(period.ends_at, permit.closed_at))
+              over (partition by permit.area_id order by period.starts_at) as previous_end
+            from permit join period on period.permit_id = permit.id
+            where permit.kind_id = new.low_id and period.ends_at > new.added_at
+              and greatest(period.starts_at, new.added_at) < least(period.ends_at, permit.closed_at)
+          ) approved
+          where approved.starts_at < approved.previous_end)
+        """,
+    ).ignorable(),
+    db_rules.drop("adjacency_makes_no_clash").ignorable(),
+    db_rules.drop("incompatibility_makes_no_clash").ignorable(),
   ]
 }

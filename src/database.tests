@@ -1,12 +1,13 @@
 // These send the database writes that no route should, to see that it refuses them by itself.
 import keys { KeyChecks }
+import sim
 import sql
-import server/scenarios
+import server/scenarios { move_clock }
 import server/test_db
 import ./main { with_server }
 import ./scenes {
-  Staff, ask, deck, new_isolation, painting, set_up_platform, stores, test_air, test_keys, welding,
-  wellbay,
+  Staff, admin, ask, deck, is_conflict, new_isolation, painting, set_up_platform, stores, test_air,
+  test_keys, welding, wellbay,
 }
 
 with scenarios
@@ -59,13 +60,39 @@ test "the database refuses a rule that approved permits break" {
     _ = ask(ann, welding, wellbay, "10:00", "12:00")
     _ = ask(ann, welding, wellbay, "10:00", "12:00")
     _ = ask(ann, painting, stores, "10:00", "12:00")
-    expect is_refused_by("adjacency_makes_no_clash", "insert into adjacent_areas values (1, 3)")
+    expect is_refused_by("adjacent_work_is_apart", "insert into adjacent_areas values (1, 3)")
     expect is_refused_by(
-      "incompatibility_makes_no_clash",
+      "self_incompatible_work_is_apart",
       "insert into incompatible_kinds values (1, 1)",
     )
     expect is_refused_by("adjacency_is_final", "update adjacent_areas set high_id = 3")
     expect is_refused_by("incompatibility_is_final", "update incompatible_kinds set high_id = 1")
+  })
+}
+
+test "the database refuses just the rules that the server does" (_seed: sim.Seed) {
+  with_server(() => {
+    ann = set_up_platform().ann
+    _ = admin().delete("/rules/incompatible-kinds/1/2")
+    ids = List.filled_by(7, _ => {
+      from = 10 + Sim.below(5)
+      to = from + 1 + Sim.below(3)
+      ask(ann, 1 + Sim.below(2), 1 + Sim.below(3), "{from}:00", "{to}:00").int_at("id")
+    })
+
+    // Some of the time has gone by, and one permit has given some up.
+    move_clock(1h * Sim.below(4))
+    _ = ann.post("/permits/{ids[0]}/close", "")
+    move_clock(-1h * Sim.below(2))
+
+    for (a, b) in [(1, 2), (1, 1), (2, 2)] {
+      insert: sql.Statement = "insert into incompatible_kinds values ({a}, {b})"
+      expect is_refused_by("work_is_apart", insert)
+        == is_conflict(admin().put("/rules/incompatible-kinds/{a}/{b}", ""), "clash")
+    }
+
+    expect is_refused_by("work_is_apart", "insert into adjacent_areas values (1, 3)")
+      == is_conflict(admin().put("/rules/adjacent-areas/1/3", ""), "clash")
   })
 }
 

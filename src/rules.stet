@@ -14,10 +14,14 @@ import ./site { Area, WorkKind }
 
 pub fn add_routes(edit router: http.Router<Text>) {
   router.query("GET /rules", show)
-  router.change("PUT /rules/adjacent-areas/:a/:b", add_adjacent)
   router.change("DELETE /rules/adjacent-areas/:a/:b", remove_adjacent)
-  router.change("PUT /rules/incompatible-kinds/:a/:b", add_incompatible)
   router.change("DELETE /rules/incompatible-kinds/:a/:b", remove_incompatible)
+
+  // A new rule may have every crew's permits to compare.
+  router.with(http.Options { cpu: 3s }, group => {
+    group.change("PUT /rules/adjacent-areas/:a/:b", add_adjacent)
+    group.change("PUT /rules/incompatible-kinds/:a/:b", add_incompatible)
+  })
 }
 
 data AreaPair is Row { low_id: AreaId, high_id: AreaId }
