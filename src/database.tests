@@ -162,3 +162,18 @@ test "the database refuses to rewrite what usable minutes are worked out from" {
     expect is_refused_by(rule, "update isolation set released_at = null, released_by = null")
   })
 }
+
+test "an air test that's entered by hand can't break the handover list" {
+  with_server(() => {
+    ann = set_up_platform().ann
+    _ = ask(ann, welding, wellbay, "09:00", "20:00")
+    expect is_refused_by(
+      "in_whole_minutes",
+      """
+        insert into air_test (area_id, taken_at, passed, recorded_at, recorded_by)
+        values (1, now(), false, now(), 4)
+        """,
+    )
+    expect ann.get("/handover").status() == 200
+  })
+}
