@@ -177,3 +177,48 @@ test "an air test that's entered by hand can't break the handover list" {
     expect ann.get("/handover").status() == 200
   })
 }
+
+test "the database only stores times that the server can read" {
+  with_server(() => {
+    Staff { ann, tess, .. } = set_up_platform()
+    _ = (new_isolation(tess, "V-101"), ask(ann, painting, wellbay, "10:00", "12:00"))
+    column = each(0..9)
+    for bad in ["2027-03-01 09:30:01Z", "1969-12-31 23:59Z", "10000-01-01 00:00Z", "infinity"] {
+      expect store_time(column, bad) fails _
+    }
+
+    store_time(column, "2027-03-01 09:30Z")
+  })
+}
+
+// Writes one of the columns that have a time, with valid values in the others.
+fn store_time(column: Int, time: Str) {
+  (first, last) = ("1970-01-01 00:00Z", "9999-12-31 23:59Z")
+  match column {
+    0 => store_air_test(time, last, last)
+    1 => store_air_test(first, time, last)
+    2 => store_air_test(first, last, time)
+    3 => store_period(time, "2027-03-01 10:00Z", first)
+    4 => store_period(first, time, first)
+    5 => store_period("2027-03-01 12:00Z", last, time)
+    6 => send("update permit set closed_at = {time}::text::timestamptz, closed_by = 1")
+    7 => send("update isolation set secured_at = {time}::text::timestamptz, secured_by = 1")
+    else => send("update isolation set released_at = {time}::text::timestamptz, released_by = 1")
+  }
+}
+
+fn store_air_test(taken_at: Str, expires_at: Str, recorded_at: Str) {
+  send("""
+    insert into air_test (area_id, passed, recorded_by, taken_at, expires_at, recorded_at)
+    values (1, true, 1, {taken_at}::text::timestamptz, {expires_at}::text::timestamptz,
+      {recorded_at}::text::timestamptz)
+    """)
+}
+
+fn store_period(starts_at: Str, ends_at: Str, approved_at: Str) {
+  send("""
+    insert into period (permit_id, requested_by, starts_at, ends_at, approved_at)
+    values (1, 1, {starts_at}::text::timestamptz, {ends_at}::text::timestamptz,
+      {approved_at}::text::timestamptz)
+    """)
+}
