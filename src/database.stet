@@ -293,5 +293,43 @@ pub Migrations is db.Schema {
     ).ignorable(),
     db_rules.drop("adjacency_makes_no_clash").ignorable(),
     db_rules.drop("incompatibility_makes_no_clash").ignorable(),
+    // The server can only read a time that's a Minute, and a row can't be corrected afterward.
+    // `not valid` leaves out the rows that are already stored, so that they can't stop a start.
+    db.step(
+      "create_is_minute",
+      """
+        create function is_minute(moment timestamptz) returns boolean immutable
+          return extract(epoch from moment) % 60 = 0
+            and moment between '1970-01-01 00:00Z' and '9999-12-31 23:59Z'
+        """,
+    ).ignorable(),
+    db.step(
+      "air_test_in_whole_minutes",
+      """
+        alter table air_test add constraint in_whole_minutes
+          check (is_minute(taken_at) and is_minute(expires_at) and is_minute(recorded_at)) not valid
+        """,
+    ).ignorable(),
+    db.step(
+      "isolation_in_whole_minutes",
+      """
+        alter table isolation add constraint in_whole_minutes
+          check (is_minute(secured_at) and is_minute(released_at)) not valid
+        """,
+    ).ignorable(),
+    db.step(
+      "permit_in_whole_minutes",
+      """
+        alter table permit add constraint in_whole_minutes
+          check (is_minute(closed_at)) not valid
+        """,
+    ).ignorable(),
+    db.step(
+      "period_in_whole_minutes",
+      """
+        alter table period add constraint in_whole_minutes
+          check (is_minute(starts_at) and is_minute(ends_at) and is_minute(approved_at)) not valid
+        """,
+    ).ignorable(),
   ]
 }

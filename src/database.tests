@@ -30,7 +30,7 @@ test "the database refuses to release an isolation that's held" {
     _ = ask(ann, painting, wellbay, "09:00", "10:00", [new_isolation(tess, "V-101")])
     expect is_refused_by(
       "held_isolation_is_not_released",
-      "update isolation set released_at = now(), released_by = 1",
+      "update isolation set released_at = '2027-03-01 09:00Z', released_by = 1",
     )
   })
 }
@@ -46,7 +46,7 @@ test "the database refuses to approve incompatible jobs together" {
       "period_does_not_clash",
       """
         insert into period (permit_id, starts_at, ends_at, approved_at, requested_by)
-        values (2, '2027-03-01 11:59Z', '2027-03-01 13:00Z', now(), 1)
+        values (2, '2027-03-01 11:59Z', '2027-03-01 13:00Z', '2027-03-01 09:00Z', 1)
         """,
     )
     expect is_refused_by("period_is_final", "update period set ends_at = '2027-03-01 13:00Z'")
@@ -125,7 +125,7 @@ test "the database refuses to approve one of a permit's minutes twice" {
       "period_adds_new_time",
       """
         insert into period (permit_id, starts_at, ends_at, approved_at, requested_by)
-        values (1, '2027-03-01 11:59Z', '2027-03-01 13:00Z', now(), 1)
+        values (1, '2027-03-01 11:59Z', '2027-03-01 13:00Z', '2027-03-01 09:00Z', 1)
         """,
     )
   })
