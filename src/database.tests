@@ -222,3 +222,12 @@ fn store_period(starts_at: Str, ends_at: Str, approved_at: Str) {
       {approved_at}::text::timestamptz)
     """)
 }
+
+test "the database refuses to lose an isolation, or to move it to other equipment" {
+  with_server(() => {
+    tess = set_up_platform().tess
+    _ = tess.post("/isolations/{new_isolation(tess, "V-101")}/secure", "")
+    expect is_refused_by("isolation_is_kept", "delete from isolation")
+    expect is_refused_by("isolation_keeps_its_record", "update isolation set equipment = 'V-102'")
+  })
+}
