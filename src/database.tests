@@ -6,8 +6,8 @@ import server/scenarios { move_clock }
 import server/test_db
 import ./main { with_server }
 import ./scenes {
-  Staff, admin, ask, deck, is_conflict, new_isolation, painting, set_up_platform, stores, test_air,
-  test_keys, welding, wellbay,
+  Staff, admin, ask, deck, is_conflict, new_account, new_isolation, painting, set_up_platform,
+  stores, test_air, test_keys, welding, wellbay,
 }
 
 with scenarios
@@ -229,5 +229,48 @@ test "the database refuses to lose an isolation, or to move it to other equipmen
     _ = tess.post("/isolations/{new_isolation(tess, "V-101")}/secure", "")
     expect is_refused_by("isolation_is_kept", "delete from isolation")
     expect is_refused_by("isolation_keeps_its_record", "update isolation set equipment = 'V-102'")
+  })
+}
+
+// This finds the columns by itself, including any that are added later, and tries to change each in
+// its table's last row. That permit is still to be closed, and that isolation to be released.
+test "no value in a record can be changed once it's set, and no record deleted" {
+  with_server(() => {
+    Staff { ann, tess, .. } = set_up_platform()
+    for name in ["V-101", "V-102"] { _ = new_isolation(tess, name) }
+    _ = tess.post("/isolations/2/secure", "")
+    _ = ask(ann, welding, wellbay, "10:00", "12:00", [1])
+    _ = ask(ann, welding, wellbay, "13:00", "15:00")
+    test_air(tess, wellbay, "08:00", "12:00")
+    _ = new_account("next", "technician")  // So that each id has one after it.
+
+    send("""
+      do $$
+      declare change text;
+      begin
+        create table allowed (change text);
+        set constraints all immediate;
+        for change in
+          select format('%s where ctid = (select max(ctid) from %I)', action, table_name)
+          from information_schema.columns, unnest(array[
+            format('delete from %I', table_name),
+            format('update %I set %2$I = %2$I %s', table_name, column_name, case data_type
+              when 'text' then '|| ''x''' when 'boolean' then '= false' when 'bigint' then '+ 1'
+              else '+ interval ''1 minute''' end)]) action
+          where table_name in ('permit', 'period', 'dependency', 'isolation', 'air_test')
+            and column_name !~ '^(closed|released)_'
+        loop
+          begin
+            execute change;
+            raise 'undo it';
+          exception
+            when integrity_constraint_violation then null;
+            when raise_exception then insert into allowed values (change);
+          end;
+        end loop;
+      end $$
+      """)
+
+    expect test_db.rows("select distinct change from allowed order by change") == []
   })
 }
