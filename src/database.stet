@@ -331,5 +331,20 @@ pub Migrations is db.Schema {
           check (is_minute(starts_at) and is_minute(ends_at) and is_minute(approved_at)) not valid
         """,
     ).ignorable(),
+    // These keep what permit_only_closes and isolation_only_advances don't.
+    db_rules.on_update(
+      "permit_keeps_its_record",
+      "permit",
+      "new.crew_id = old.crew_id and new.description = old.description",
+    ).ignorable(),
+    db_rules.on_update(
+      "isolation_keeps_its_record",
+      "isolation",
+      """
+        new.id = old.id and new.equipment = old.equipment
+          and (old.secured_by is null or new.secured_by = old.secured_by)
+        """,
+    ).ignorable(),
+    db_rules.on_delete("isolation_is_kept", "isolation", "false").ignorable(),
   ]
 }
