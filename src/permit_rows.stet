@@ -36,6 +36,20 @@ pub data PermitRow is Row {
 data PeriodRow is Row { permit_id: PermitId, period: Period }
 data DependencyRow is Row { permit_id: PermitId, isolation: Isolation }
 
+fn load_periods(edit tx: Tx, ids: [PermitId]) -> List<PeriodRow> {
+  tx.all<PeriodRow>("""
+    select * from {access.periods()} where permit_id = any({ids}) order by starts_at
+    """)
+}
+
+fn load_dependencies(edit tx: Tx, ids: [PermitId]) -> List<DependencyRow> {
+  tx.all<DependencyRow>("""
+    select dependency.permit_id, isolation.*
+    from {access.dependencies()} join {access.isolations()} on isolation.id = dependency.isolation_id
+    where dependency.permit_id = any({ids}) order by isolation.id
+    """)
+}
+
 pub fn find(edit tx: Tx, id: PermitId) -> Permit {
   found = error.found(tx.find<PermitRow>(access.permits(), id))
   complete(edit tx, [found])[0]
@@ -53,6 +67,27 @@ pub fn complete(edit tx: Tx, rows: [PermitRow]) -> List<Permit> {
     }
   }
 
+  // Each has just the periods and the isolations that were found for it.
+  claim if succeeds {
+    any load_periods(_, asked) returned found {
+      every permit in result {
+        asked.has(permit.id)
+          and permit.term.periods
+            == found.filter(row => row.permit_id == permit.id).map(row => row.period)
+      }
+    }
+  }
+
+  claim if succeeds {
+    any load_dependencies(_, asked) returned found {
+      every permit in result {
+        asked.has(permit.id)
+          and permit.isolations
+            == found.filter(row => row.permit_id == permit.id).map(row => row.isolation)
+      }
+    }
+  }
+
   crews = tx.all<Person>(
     "select * from {access.people()} where id = any({rows.map(r => r.crew_id)})"
   ).group_by(crew => crew.id)
@@ -63,16 +98,8 @@ pub fn complete(edit tx: Tx, rows: [PermitRow]) -> List<Permit> {
   ).group_by(kind => kind.id)
 
   ids = rows.map(permit => permit.id)
-  periods = tx.all<PeriodRow>("""
-    select * from {access.periods()} where permit_id = any({ids}) order by starts_at
-    """)
-    .group_by(period => period.permit_id)
-  dependencies = tx.all<DependencyRow>("""
-    select dependency.permit_id, isolation.*
-    from {access.dependencies()} join {access.isolations()} on isolation.id = dependency.isolation_id
-    where dependency.permit_id = any({ids}) order by isolation.id
-    """)
-    .group_by(dependency => dependency.permit_id)
+  periods = load_periods(edit tx, ids).group_by(period => period.permit_id)
+  dependencies = load_dependencies(edit tx, ids).group_by(dependency => dependency.permit_id)
 
   rows.map(permit => Permit {
     id: permit.id,
@@ -119,6 +146,8 @@ pub data Summary {
 pub Summary is Json { writes_null = true }
 
 pub fn Permit.summary(self, now: Minute) -> Summary {
+  claim result.status == @term.status(now)
+
   Summary {
     id: @id,
     status: @term.status(now),
@@ -146,6 +175,7 @@ pub spec fn Permit.is_shown_by(self, shown: Detail, air_log: air.Log, window: Pe
 
 pub fn Permit.detail(self, air_log: air.Log, window: Period, now: Minute) -> Detail {
   claim @is_shown_by(result, air_log, window)
+  claim result.summary.value.status == @term.status(now)
 
   needs_air_test = @kind.needs_air_test
   needs = Prerequisites { term: @term, isolations: @isolations, needs_air_test, air_log }
