@@ -43,6 +43,16 @@ claim before isolations.save(_, _, found, saved) inside db.change {
   }
 }
 
+// A time that it sets is the current minute, so an isolation never counts from before then.
+claim before isolations.save(_, _, found, saved) inside db.change {
+  any minutes.now returned now {
+    (saved.secured_at == found.secured_at
+        or (found.secured_at is none and saved.secured_at == some(now)))
+      and (saved.released_at == found.released_at
+        or (found.released_at is none and saved.released_at == some(now)))
+  }
+}
+
 // No route saves a period that clashes with what the same transaction found to be approved.
 claim before permits.save_period(_, _, wanted, _, _) inside db.change {
   any rules.load returned in_force {

@@ -88,6 +88,17 @@ data Extension is Json { ends_at: Minute }
 
 // An open permit's isolations can't have been released, so they need no check.
 fn extend(in_charge: InCharge, edit tx: Tx, new: Extension) -> Detail {
+  // What's checked and saved is this permit's own job, for minutes that it doesn't have yet.
+  claim before save_period(_, _, wanted, _, _) {
+    any permit_rows.find(_, id) returned permit {
+      id == in_charge.permit_id
+        and wanted.permit_id == permit.id
+        and wanted.job == Job { area_id: permit.area.id, kind_id: permit.kind.id }
+        and wanted.period.ends_at == new.ends_at
+        and every period in permit.term.periods { period.ends_at <= wanted.period.starts_at }
+    }
+  }
+
   now = minutes.now(edit tx)
   permit = permit_rows.find(edit tx, in_charge.permit_id)
   period = permit.term.extension(new.ends_at, now) catch e { fail refusal(e) }
