@@ -85,6 +85,21 @@ fn show(_: SignedIn<Text>, edit tx: Tx, wanted: Wanted) -> Handover {
     }
   }
 
+  // It's all judged as of now, and by the air tests of the shift that the list names.
+  claim before entries(_, air_logs, shift, as_of) {
+    (any minutes.now returned now { as_of == now })
+      and (any load_open(_, listed) returned _ { listed == shift })
+      and any load_air(_, _, window) returned loaded {
+        window == shift and identical(air_logs, loaded)
+      }
+  }
+
+  claim if succeeds {
+    any minutes.now returned now {
+      every report in result.isolations { report.is_right(now) }
+    }
+  }
+
   now = minutes.now(edit tx)
   rota = settings.Given<Rota>.get()
   shift = error.check_field("at", wanted.shift(rota, now), "is out of range")
