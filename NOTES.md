@@ -19,6 +19,14 @@ The spec is silent on these. Each has the answer that the service gives today.
   change, and stays with the crew that asked for it. A supervisor can extend or close it for them.
 - **Is there a longest permit, or a longest life for an air test?** No. The crew and the technician
   choose them.
+- **Is the minute in which an isolation is secured usable?** Yes. Securing, releasing and closing
+  take effect from the start of the minute in which they're recorded, so a valve that's secured at
+  09:00:58 counts from 09:00. It could count from 09:01 instead.
+- **May a late air test make past minutes usable?** Yes, however late it's recorded, and even for a
+  closed permit, since it counts from when it was taken. A pass could count from its recording.
+- **Are `V-101`, `V 101` and `V101` the same equipment?** No, and nor are names with look-alike
+  letters from different alphabets. Each can have its own isolation, and be released while the other
+  is held. A register of equipment, kept by supervisors, would rule that out.
 
 ## Rules that must always hold
 
@@ -33,15 +41,13 @@ The spec is silent on these. Each has the answer that the service gives today.
    that hasn't been released.
 6. Only a technician records an isolation or an air test, only a supervisor sets the rules, and no
    crew changes another's permit.
-7. The records that these rules rest on are never rewritten. A permit keeps its area, kind,
-   isolations and periods, an air test is never changed or deleted, and an isolation keeps the times
-   at which it was secured and released.
+7. The records that these rules rest on are never rewritten. No permit, period, isolation or air
+   test is deleted, no value in one is changed once it's set, and a permit keeps its isolations.
+8. A record's time doesn't depend on which copy of the server took it.
 
 ## Other rules
 
-- Securing, releasing and closing take effect from the start of the minute in which they're recorded.
-- Future minutes are judged by the records so far, so a new air test can change them. An air test may
-  be recorded late, and counts from when it was taken, so it can change past minutes too.
+- Future minutes are judged by the records so far, so a new air test can change them.
 - An air test covers its own area alone. Of tests taken in the same minute, the most cautious counts.
 - An area is adjacent to itself, but not to its neighbor's neighbor. A kind of work can be made
   incompatible with itself.

@@ -73,7 +73,7 @@ post $tess /isolations/1/release
 | | `GET /isolations`, `/isolations/:id` | `released?` |
 | | `GET /handover` | `at?`, a time in the shift. By default, it's the next shift |
 | | `GET /areas`, `/areas/:id/air-tests`, `/work-kinds`, `/rules` | |
-| Anyone | `GET /healthz` | |
+| Anyone | `GET /healthz`, which doesn't try the database | |
 
 - Times are whole minutes in RFC 3339. A period includes its start but not its end.
 - A list has `items` and `next`. Pass that as `after` for the next page, with a `limit` if you like.
@@ -96,39 +96,51 @@ find, and finding the right ones is only tested.
 - **Releases.** An isolation is saved as released only if the same transaction looked for open
   permits on it, and found none. It's shown as `free` just when it's unreleased and none were found.
   Otherwise `held_by` has them all, and its earliest release time is the last of their planned ends,
-  or null if one is overdue.
+  or null if one is overdue. It's only ever saved as secured or released at the current minute.
 - **Clashes.** A requested period or an extension is saved only if it shares no minute with the
   incompatible work that the same transaction found in its own or an adjacent area. The check names
   just those permits. A new rule is accepted only if the permits that are then found don't clash,
   and otherwise each permit that the check names clashes with another that it names.
 - **Past time.** A period that's saved never begins before the current minute, by the database's
   clock, and an extension never approves a minute twice.
-- **Usable minutes.** A timeline covers each of its minutes once, and calls a minute usable exactly
-  when it's approved, the permit isn't closed, its isolations are in place and its area's air is
-  safe, if that's needed. `usable_minutes` is the number of them. Every other minute has the first
-  reason that applies, so a failed air test is never shown as expired, and it stands until a later
-  test.
-- **Handover lists.** A list has every open permit and unreleased isolation that was found. For the
-  shift and the time that it's given, each permit's `standing` and timeline are right, and no permit
-  is `due` or `overdue` if it has an approved minute still to come in that shift.
+- **Usable minutes.** A permit has just the periods and isolations that were found for it. A timeline
+  covers each of its minutes once, and calls a minute usable exactly when it's approved, the permit
+  isn't closed, its isolations are in place and its area's air is safe, if that's needed.
+  `usable_minutes` is the number of them. Every other minute has the first reason that applies, so a
+  failed air test is never shown as expired, and it stands until a later test.
+- **Handover lists.** A list has every open permit and unreleased isolation that was found. For its
+  shift and the current minute, each permit's `standing` and timeline are right, and no permit is
+  `due` or `overdue` if it has an approved minute still to come in that shift.
 
 Those proofs stop at the functions that save a release or a period, and at the records that replies
 are made from. The compiler limits who may call the functions in src/access.stet that give out
 isolations, periods and rules for writing. A new function there, or another statement in one of
 those callers, would be outside the proofs.
 
-These are **checked at run time** by Postgres, whichever program writes:
+These are **checked at run time** by Postgres, whichever program writes. It takes that program's word
+for when each thing was done.
 
 - No held isolation is released, and no new period or rule makes approved jobs clash.
 - No period begins before its approval, or overlaps another of the same permit.
-- A permit has a period, and keeps its area, kind, isolations and periods. It isn't reopened.
-- A rule or a kind of work isn't edited, an air test isn't edited or deleted, and an isolation's
-  times aren't changed once they're set.
+- A permit has a period, and keeps its isolations. It isn't reopened.
+- No permit, period, isolation or air test is deleted, and no value in one is changed once it's set.
+  A rule or a kind of work isn't edited.
+- Each new time in those records is a whole minute from 1970 to 9999.
 
-The rest is **only tested**: the SQL, that the routes pass on the right job, time and shift, that a
-valid request is accepted, what a refusal says, reading and writing times and JSON, and who may do
-what. The tests try each route in each role, send the database writes that it has to refuse, inject
-faults, race requests and two real copies, and send the largest permits that are allowed. They also
+The rest is **only tested**: the SQL, that a new permit's route passes on the right job, that a
+permit's own reply is as of now, that a valid request is accepted, what a refusal says, which names
+count as the same, reading and writing times and JSON, and who may do what. The tests try each route
+in each role, send the database writes that it has to refuse, inject faults, race requests and two
+real copies, give a copy a slow clock, and send the largest permits that are allowed. They also
 compare the server with a minute-by-minute model, as permits, rules, isolations and air tests come
 and go. After each step, that checks any refusal's status, `code` and `permit_ids`, and the
 standings, timelines, holds and release times in two shifts' handover lists.
+
+## Known limits
+
+Two replies have no pages, and fail if they grow too large.
+
+- A handover list works with 2,000 open permits that each name 100 isolations, all with the longest
+  names. With 2,500 it gets 507. A list of 8,000 small permits takes about 0.1 s.
+- A permit can be read and extended with 200,000 air tests in its term. With 500,000 those get 500,
+  but it's still on the handover list.

@@ -13,6 +13,7 @@
 //    proved to drop nothing that it reads.
 // 6. Each role keeps to its job: a statement gets a table that it can write only from access.stet.
 // 7. Records aren't rewritten: rules in the database.
+// 8. There's one clock: `minutes.now` reads the database's, and package.stet forbids the machine's.
 
 import cores
 import keys
