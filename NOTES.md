@@ -2,31 +2,7 @@
 
 ## Open questions
 
-The spec is silent on these. Each has the answer that the service gives today.
-
-- **Does a person approve a permit?** No. The service approves a request that passes its checks, and
-  otherwise refuses it and saves nothing.
-- **Must the prerequisites hold before a permit is approved?** No, since tomorrow's job can't have
-  its air test today. The permit is approved, and its minutes become usable as the records come in.
-  So approved doesn't mean usable.
-- **Does an overdue permit keep incompatible work away?** No. It has no usable minutes after its
-  planned end, so a neighbor may be approved then. It still holds its isolations, and is on every
-  handover list until it's closed.
-- **What if a supervisor adds a rule that approved permits would break?** The rule is refused, and
-  the reply names the permits in one clash. The supervisor closes one and adds the rule again, which
-  may bring up the next clash. The service doesn't choose which job to stop.
-- **Must the incoming shift accept a permit?** No. A permit may run or be extended across a shift
-  change, and stays with the crew that asked for it. A supervisor can extend or close it for them.
-- **Is there a longest permit, or a longest life for an air test?** No. The crew and the technician
-  choose them.
-- **Is the minute in which an isolation is secured usable?** Yes. Securing, releasing and closing
-  take effect from the start of the minute in which they're recorded, so a valve that's secured at
-  09:00:58 counts from 09:00. It could count from 09:01 instead.
-- **May a late air test make past minutes usable?** Yes, however late it's recorded, and even for a
-  closed permit, since it counts from when it was taken. A pass could count from its recording.
-- **Are `V-101`, `V 101` and `V101` the same equipment?** No, and nor are names with look-alike
-  letters from different alphabets. Each can have its own isolation, and be released while the other
-  is held. A register of equipment, kept by supervisors, would rule that out.
+None.
 
 ## Rules that must always hold
 
@@ -34,8 +10,9 @@ The spec is silent on these. Each has the answer that the service gives today.
 2. Incompatible jobs are never approved for overlapping times in the same or adjacent areas, whether
    by a request, an extension or a change to the rules.
 3. A permit's usable minutes are exactly those when it's approved and not closed, each of its
-   isolations is secured, and, if its kind of work needs one, the area's newest air test has passed
-   and hasn't expired.
+   isolations is secured, no incompatible job in the same or an adjacent area overruns, and, if its
+   kind of work needs one, the area's newest air test that counts by then has passed and hasn't
+   expired.
 4. Time that has gone by is never approved afterward.
 5. A handover list leaves out no open permit that begins before the shift ends, and no isolation
    that hasn't been released.
@@ -44,9 +21,28 @@ The spec is silent on these. Each has the answer that the service gives today.
 7. The records that these rules rest on are never rewritten. No permit, period, isolation or air
    test is deleted, no value in one is changed once it's set, and a permit keeps its isolations.
 8. A record's time doesn't depend on which copy of the server took it.
+9. A minute that has gone by unusable never becomes usable, whatever is recorded, closed, extended
+   or deleted afterward.
 
 ## Other rules
 
+- No person approves a permit. The service approves a request that passes its checks, and otherwise
+  refuses it and saves nothing. The prerequisites needn't hold yet.
+- A permit overruns in each minute so far in which it has begun, isn't approved and isn't closed, so
+  a gap before a late extension stays an overrun. One that's overdue is taken to overrun in every
+  future minute, and any other to finish on time.
+- An overrun doesn't stop a request, an extension or a new rule from being accepted.
+- For overruns, a rule counts from the start of the minute in which it's added to the start of the
+  one in which it's deleted. One that was deleted before the service kept them doesn't count.
+- A new rule that approved permits would break is refused, and the reply names the permits in one
+  clash. The supervisor chooses which to close.
+- A permit may run or be extended across a shift change, and stays with the crew that asked for it.
+  The incoming shift doesn't have to accept it.
+- There's no longest permit, and no longest life for an air test.
+- Securing, releasing and closing take effect from the start of the minute in which they're
+  recorded, so a valve that's secured at 09:00:58 counts from 09:00.
+- A passing air test counts from the minute in which it's recorded, and a failure from when it was
+  taken. Of those that count, the newest is the last one taken. Recording late moves no expiry.
 - Future minutes are judged by the records so far, so a new air test can change them.
 - An air test covers its own area alone. Of tests taken in the same minute, the most cautious counts.
 - An area is adjacent to itself, but not to its neighbor's neighbor. A kind of work can be made
@@ -59,7 +55,8 @@ The spec is silent on these. Each has the answer that the service gives today.
 - While an overdue permit holds an isolation, its earliest release time is null.
 - A handover list shows what's open now, so there's none for a shift that has ended.
 - Names of areas, kinds and equipment are compared without regard to case, extra spaces, invisible
-  characters, the kind of dash or space, or a character's form, so `²` is `2`.
+  characters, the kind of dash or space, or a character's form, so `²` is `2`. For equipment, all
+  spaces and dashes are ignored too. Twins that are already stored stay usable.
 - Only a rule can be deleted, and nothing can be renamed.
 - Each account has one role, and a supervisor can't act in the others. But supervisors issue every
   token, so they're trusted not to use someone else's. A new token ends the account's last one, but
