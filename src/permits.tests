@@ -52,6 +52,20 @@ test "a request that can't be met saves nothing" {
   })
 }
 
+test "a request has to say what the job is" {
+  with_server(() => {
+    ann = set_up_platform().ann
+    for blank in ["", "   ", "\u{200b}"] {
+      refused = ask(ann, painting, wellbay, "10:00", "12:00", description: blank)
+      expect refused.status() == 400 and refused.text_at("field") == "description"
+    }
+
+    expect ann.get("/permits").int_at("items.size") == 0
+    expect ask(ann, painting, wellbay, "10:00", "12:00", description: "Fit flange 2").status()
+      == 201
+  })
+}
+
 test "only its crew or a supervisor closes a permit, and only once" {
   with_server(() => {
     Staff { ann, bo, tess } = set_up_platform()

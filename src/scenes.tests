@@ -69,11 +69,19 @@ pub fn set_up_platform() -> Staff {
   }
 }
 
-pub fn ask(crew: TestClient, kind: Int, area: Int, from: Str, to: Str, needs: [Int] = []) -> Reply {
+pub fn ask(
+  crew: TestClient,
+  kind: Int,
+  area: Int,
+  from: Str,
+  to: Str,
+  needs: [Int] = [],
+  description: Str = "Repair the flange",
+) -> Reply {
   body = json.object()
     .put("area_id", area)
     .put("kind_id", kind)
-    .put("description", "Repair the flange")
+    .put("description", description)
     .put("isolation_ids", needs)
     .put("starts_at", at(from))
     .put("ends_at", at(to))
