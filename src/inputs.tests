@@ -4,7 +4,9 @@ import sim
 import tasks
 import server/scenarios { Reply, TestClient }
 import ./main { with_server }
-import ./scenes { admin, is_conflict, new_account, test_keys }
+import ./scenes {
+  Staff, admin, ask, is_conflict, new_account, painting, set_up_platform, test_keys, wellbay,
+}
 
 with scenarios
 with Keys, KeyChecks = test_keys()
@@ -62,6 +64,34 @@ test "a name has to have something that can be seen" {
     tess = new_account("tess", "technician")
     for what in Named.all {
       for name in unseen + spaces { expect add(tess, what, name).status() == 400 }
+    }
+  })
+}
+
+// These show nothing, though Unicode calls them neither spaces nor ignorable.
+const other_blanks: List<Text> = ["\u{2800}", "\u{fff9}", "\u{13430}"]
+
+// Sends the text to each route that takes one.
+fn send_everywhere(staff: Staff, text: Str) -> List<Reply> {
+  Named.all.map(what => add(staff.tess, what, text)) + [
+    admin().post("/accounts", json.object().put("name", text).put("role", "crew").finish()),
+    ask(staff.ann, painting, wellbay, "10:00", "12:00", description: text),
+  ]
+}
+
+fn random_blank() -> Text {
+  List.filled_by(Sim.below(4), _ => sim.one_of(spaces + unseen + other_blanks)).join("")
+}
+
+test "a name or a description is accepted just when something in it can be seen" (_seed: sim.Seed) {
+  with_server(() => {
+    staff = set_up_platform()
+    for spellings in letters {
+      (before, after) = (random_blank(), random_blank())
+      for reply in send_everywhere(staff, before + after) { expect reply.status() == 400 }
+      for reply in send_everywhere(staff, before + sim.one_of(spellings) + after) {
+        expect reply.status() == 201
+      }
     }
   })
 }
