@@ -62,4 +62,4 @@ None.
   token, so they're trusted not to use someone else's. A new token ends the account's last one, but
   `ADMIN_TOKEN` works until that setting is changed.
 - A crew can have 500 open permits, and a permit 100 isolations and 100 extensions. A name can have
-  100 characters, and a description 1,000.
+  100 characters, and a description 1,000. Each new one has to have something visible in it.

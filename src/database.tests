@@ -13,7 +13,7 @@ import ./scenes {
 with scenarios
 with Keys, KeyChecks = test_keys()
 
-fn send(statement: sql.Statement) {
+pub fn send(statement: sql.Statement) {
   with db.Pool = db.new_pool(), db.Db = test_db.of_scene() {
     db.transaction(tx => tx.execute(statement))
   }

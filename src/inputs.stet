@@ -3,7 +3,20 @@ import unicode
 import server/owned
 
 pub type Name = Text
-  where it.char_count() <= 100 and not as_read(it).is_empty(), "must have 1 to 100 characters"
+  where it.char_count() <= 100 and it.chars.any(is_visible), "must have 1 to 100 characters"
+
+pub type Description = Text
+  where it.char_count() <= 1_000 and it.chars.any(is_visible), "must have 1 to 1000 characters"
+
+fn is_ignorable(c: Char) -> Bool {
+  unicode.is_default_ignorable(c) or (unicode.category(c) is :control and not c.is_space())
+}
+
+fn is_visible(c: Char) -> Bool {
+  // These are the empty Braille cell, and the marks that lay out annotations and hieroglyphs.
+  is_blank = c is '\u{2800}' | '\u{fff9}'..='\u{fffb}' | '\u{13430}'..='\u{1343f}'
+  not (c.is_space() or is_ignorable(c) or is_blank)
+}
 
 const minus_sign: Char = '\u{2212}'
 
@@ -11,9 +24,10 @@ const minus_sign: Char = '\u{2212}'
 fn as_read(name: Str) -> Text {
   var seen = ""
   for c in unicode.nfkc(name).chars {
-    category = unicode.category(c)
-    if unicode.is_default_ignorable(c) or (category is :control and not c.is_space()) { continue }
-    seen.push_char(if category is :dash_punctuation or c == minus_sign { '-' } else { c })
+    if is_ignorable(c) { continue }
+    seen.push_char(
+      if unicode.category(c) is :dash_punctuation or c == minus_sign { '-' } else { c }
+    )
   }
 
   unicode.name_key(unicode.words(seen).join(" "))

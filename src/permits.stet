@@ -8,7 +8,7 @@ import server/row
 import server/verbs { Verbs }
 import ./access { AreaId, Crew, InCharge, IsolationId, KindId, Periods, PermitId }
 import ./clashes { Job, Slot }
-import ./inputs { Paging }
+import ./inputs { Description, Paging }
 import ./minutes { Minute, Period }
 import ./permit_rows { Detail, PermitRow, Summary }
 import ./site { Area, WorkKind }
@@ -47,7 +47,6 @@ fn show(_: SignedIn<Text>, edit tx: Tx, id: PermitId) -> Detail {
   permit_rows.find_detail(edit tx, id, now)
 }
 
-type Description = Text where 1 <= it.char_count() <= 1_000
 type IsolationIds = List<IsolationId> where it.size <= 100
 
 // `isolation_ids` has no default, so a crew that needs none has to say so.

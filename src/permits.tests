@@ -1,6 +1,7 @@
 import keys { KeyChecks }
 import tasks
 import server/scenarios { move_clock }
+import ./database { send }
 import ./main { with_server }
 import ./scenes {
   Staff, admin, ask, ask_for_more, deck, at, is_conflict, new_isolation, painting, set_up_platform,
@@ -63,6 +64,25 @@ test "a request has to say what the job is" {
     expect ann.get("/permits").int_at("items.size") == 0
     expect ask(ann, painting, wellbay, "10:00", "12:00", description: "Fit flange 2").status()
       == 201
+  })
+}
+
+test "a permit that was stored with a blank description is still shown, extended and closed" {
+  with_server(() => {
+    ann = set_up_platform().ann
+    send("""
+      with added as (
+        insert into permit (crew_id, area_id, kind_id, description)
+        values (2, 1, 2, '   ') returning id)
+      insert into period (permit_id, starts_at, ends_at, approved_at, requested_by)
+      select id, '2027-03-01 10:00Z', '2027-03-01 12:00Z', '2027-03-01 09:00Z', 2 from added
+      """)
+
+    expect ann.get("/permits/1").text_at("description") == "   "
+    expect ann.get("/permits").text_at("items.0.description") == "   "
+    expect ann.get("/handover").text_at("permits.0.description") == "   "
+    expect ask_for_more(ann, 1, "13:00").status() == 200
+    expect ann.post("/permits/1/close", "").status() == 200
   })
 }
 
