@@ -144,3 +144,7 @@ Two replies have no pages, and fail if they grow too large.
   names. With 2,500 it gets 507. A list of 8,000 small permits takes about 0.1 s.
 - A permit can be read and extended with 200,000 air tests in its term. With 500,000 those get 500,
   but it's still on the handover list.
+
+Equipment names are compared without their spaces and dashes, so `V-101`, `V 101` and `V101` share
+one isolation. But `V-1-11` and `V-11-1` count as one too, and other spellings of a tag aren't
+caught, such as `Valve 101`, `V-0101` or a look-alike letter from another alphabet.

@@ -39,5 +39,13 @@ pub fn is_taken(name: Str, names: [Text]) -> Bool {
   names.any(other => as_read(other) == wanted)
 }
 
+// A tag is written with or without its spaces and dashes.
+fn as_tag(name: Str) -> Text { unicode.nfc(as_read(name).replace(" ", "").replace("-", "")) }
+
+pub fn is_tag_taken(equipment: Str, others: [Text]) -> Bool {
+  wanted = as_tag(equipment)
+  others.any(other => as_tag(other) == wanted)
+}
+
 // A list's `after` and `limit`, from the query string.
 pub type Paging = owned.Wanted<100>

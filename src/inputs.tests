@@ -32,6 +32,8 @@ fn random_spelling(a: Int, b: Int, c: Int) -> Text {
     .join("")
 }
 
+const dash = 5  // Its place in `letters`.
+
 type Named = area | kind | equipment
 
 fn add(tess: TestClient, what: Named, name: Str) -> Reply {
@@ -46,14 +48,33 @@ fn add(tess: TestClient, what: Named, name: Str) -> Reply {
 test "a name is taken just when it reads the same as another" (_seed: sim.Seed) {
   with_server(() => {
     tess = new_account("tess", "technician")
-    var taken = Set<(Named, Int, Int, Int)>()
+    var taken = Set<(Named, List<Int>)>()
     for _ in 0..10 {
       what = sim.one_of(Named.all)
       (a, b, c) = (Sim.below(letters.size), Sim.below(letters.size), Sim.below(letters.size))
       for _ in 0..2 {
         reply = add(tess, what, random_spelling(a, b, c))
-        is_new = taken.add((what, a, b, c))
+        counted = [a, b, c].filter(letter => what is not :equipment or letter != dash)
+        is_new = taken.add((what, counted))
         expect if is_new { reply.status() == 201 } else { is_conflict(reply, "name_taken") }
+      }
+    }
+  })
+}
+
+test "spaces and dashes tell areas and kinds apart, but not equipment" (_seed: sim.Seed) {
+  with_server(() => {
+    tess = new_account("tess", "technician")
+    for what in Named.all {
+      for tag in ["V101", "V1010", "PSV7A"] {
+        expect add(tess, what, tag).status() == 201
+        cut = 1 + Sim.below(tag.size - 1)
+        twin = add(tess, what, "{tag[..cut]}{sim.one_of(spaces + letters[dash])}{tag[cut..]}")
+        expect if what is :equipment {
+          is_conflict(twin, "name_taken")
+        } else {
+          twin.status() == 201
+        }
       }
     }
   })

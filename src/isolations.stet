@@ -10,7 +10,7 @@ import server/http { Created, SignedIn }
 import server/verbs { Verbs }
 import ./access { IsolationId, Technician }
 import ./holds { Hold }
-import ./inputs { Name, Paging, is_taken }
+import ./inputs { Name, Paging, is_tag_taken }
 import ./minutes { Minute }
 import ./refusals
 
@@ -163,7 +163,7 @@ data NewIsolation is Json { equipment: Name }
 fn plan(technician: Technician, edit tx: Tx, new: NewIsolation) -> Created<Isolation> {
   refusal = error.conflict("That equipment has an isolation.", code: "name_taken")
   isolated = tx.all<Text>("select equipment from {access.isolations()} where released_at is null")
-  if is_taken(new.equipment, isolated) { fail refusal }
+  if is_tag_taken(new.equipment, isolated) { fail refusal }
   added = tx.execute_one<Isolation>("""
     insert into {access.isolations_for(technician)} (equipment, equipment_key)
     values ({new.equipment}, {unicode.name_key(new.equipment)})
