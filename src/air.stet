@@ -3,12 +3,18 @@ import sql { Row }
 import ./minutes { Minute }
 
 // An air test. One that failed has no expiry.
-pub data Reading is Row { taken_at: Minute, expires_at: Minute? }
+pub data Reading is Row { taken_at: Minute, expires_at: Minute?, recorded_at: Minute }
+  where taken_at <= recorded_at
 
-// The air has been tested, and the newest test passed and hasn't expired. If several were taken in
+// A failure counts from when it was taken, but a pass only from when it's recorded.
+spec fn counts(reading: Reading, minute: Minute) -> Bool {
+  reading.taken_at <= minute and (reading.expires_at is none or reading.recorded_at <= minute)
+}
+
+// Some test counts, and the newest that does passed and hasn't expired. If several were taken in
 // that minute, this has to be true of them all.
 pub spec fn is_safe(readings: [Reading], minute: Minute) -> Bool {
-  (any reading in readings { reading.taken_at <= minute }) and every reading in readings {
+  (any reading in readings { counts(reading, minute) }) and every reading in readings {
     if is_newest(reading, readings, minute) {
       reading.expires_at is some(expiry) and minute < expiry
     }
@@ -16,8 +22,8 @@ pub spec fn is_safe(readings: [Reading], minute: Minute) -> Bool {
 }
 
 spec fn is_newest(reading: Reading, readings: [Reading], minute: Minute) -> Bool {
-  reading.taken_at <= minute
-    and not any other in readings { reading.taken_at < other.taken_at <= minute }
+  counts(reading, minute)
+    and not any other in readings { counts(other, minute) and reading.taken_at < other.taken_at }
 }
 
 pub type Verdict = safe | untested | failed | expired
@@ -26,7 +32,7 @@ pub type Verdict = safe | untested | failed | expired
 pub spec fn deserves(readings: [Reading], minute: Minute, verdict: Verdict) -> Bool {
   match verdict {
     :safe => is_safe(readings, minute)
-    :untested => not any reading in readings { reading.taken_at <= minute }
+    :untested => not any reading in readings { counts(reading, minute) }
     :failed => has_failed(readings, minute)
     :expired => has_expired(readings, minute) and not has_failed(readings, minute)
   }
@@ -52,16 +58,63 @@ pub proof fn failure_stands(readings: [Reading], failed: Reading, minute: Minute
   }
 }
 
+// Recording a test clears no earlier minute, and a pass changes nothing about one.
+pub proof fn past_is_not_cleared(
+  readings: [Reading],
+  late: Reading,
+  minute: Minute,
+  verdict: Verdict,
+) {
+  require minute < late.recorded_at
+  claim if is_safe(readings + [late], minute) { is_safe(readings, minute) }
+  claim if late.expires_at is not none {
+    deserves(readings + [late], minute, verdict) == deserves(readings, minute, verdict)
+  }
+}
+
+fn Reading.counts_from(self) -> Minute {
+  if @expires_at is none { @taken_at } else { @recorded_at }
+}
+
 // Among tests of the same minute, the most cautious has the highest rank.
 fn Reading.rank(self) -> (Int, Int) {
   (Int(@taken_at), if @expires_at is some(expiry) { -Int(expiry) } else { 1 })
 }
 
-// One area's tests, sorted so that the last one taken by any minute is the one that decides it.
+// One area's tests, sorted so that the last one to count by any minute is the one that decides it.
 pub type Log { pub readonly readings: List<Reading> }
-  claim every j in 0..@readings.size {
-    every i in 0..j { @readings[i].rank() <= @readings[j].rank() }
+  claim is_in_order(@readings)
+
+spec fn is_in_order(readings: [Reading]) -> Bool {
+  every j in 0..readings.size {
+    every i in 0..j {
+      readings[i].rank() <= readings[j].rank()
+        and readings[i].counts_from() <= readings[j].counts_from()
+    }
   }
+}
+
+// One of `kept` counts at least as early as this test, and ranks at least as high.
+spec fn is_covered(reading: Reading, kept: [Reading]) -> Bool {
+  any other in kept {
+    other.counts_from() <= reading.counts_from() and reading.rank() <= other.rank()
+  }
+}
+
+proof fn covered_tests_add_nothing(kept: [Reading], readings: [Reading], minute: Minute) {
+  require every reading in kept { readings.has(reading) }
+  require every reading in readings { is_covered(reading, kept) }
+  claim every verdict: Verdict {
+    deserves(kept, minute, verdict) == deserves(readings, minute, verdict)
+  }
+
+  prove every reading in kept {
+    is_newest(reading, kept, minute) == is_newest(reading, readings, minute)
+  }
+
+  prove is_safe(kept, minute) == is_safe(readings, minute)
+  prove has_failed(kept, minute) == has_failed(readings, minute)
+}
 
 pub fn Log.new(readings: [Reading]) -> Log {
   claim every minute: Minute {
@@ -70,23 +123,43 @@ pub fn Log.new(readings: [Reading]) -> Log {
     }
   }
 
-  Log { readings: readings.sorted_by(reading => reading.rank()) }
+  // A test that's already outranked when it begins to count never decides anything.
+  var deciding = List<Reading>()
+  in_order = readings.sorted_by(reading => reading.counts_from())
+  for i, reading in in_order {
+    invariant every kept in deciding { in_order[..i].has(kept) }
+    invariant every seen in in_order[..i] { is_covered(seen, deciding) }
+    invariant is_in_order(deciding)
+
+    if deciding.last() is some(last) and reading.rank() < last.rank() { continue }
+    deciding.push(reading)
+  }
+
+  prove every minute: Minute {
+    every verdict: Verdict {
+      deserves(deciding, minute, verdict) == deserves(readings, minute, verdict)
+    }
+  } by {
+    covered_tests_add_nothing(deciding, readings, minute)
+  }
+
+  Log { readings: deciding }
 }
 
-fn Log.count_taken_by(self, minute: Minute) -> Int {
+fn Log.count_by(self, minute: Minute) -> Int {
   claim 0 <= result <= @readings.size
-  claim every i in 0..@readings.size { (i < result) == (@readings[i].taken_at <= minute) }
+  claim every i in 0..@readings.size { (i < result) == (@readings[i].counts_from() <= minute) }
 
-  @readings.partition_point(reading => reading.taken_at <= minute)
+  @readings.partition_point(reading => reading.counts_from() <= minute)
 }
 
 pub fn Log.verdict(self, minute: Minute) -> Verdict {
   claim (result is :safe) == is_safe(@readings, minute)
   claim every verdict: Verdict { (result == verdict) == deserves(@readings, minute, verdict) }
 
-  taken = @count_taken_by(minute)
-  if taken == 0 { return :untested }
-  expiry = @readings[taken - 1].expires_at else return :failed
+  counted = @count_by(minute)
+  if counted == 0 { return :untested }
+  expiry = @readings[counted - 1].expires_at else return :failed
   if minute < expiry { :safe } else { :expired }
 }
 
@@ -98,9 +171,14 @@ pub fn Log.next_change(self, minute: Minute, limit: Minute) -> Minute {
     if minute <= later < result { @verdict(later) == @verdict(minute) }
   }
 
-  taken = @count_taken_by(minute)
-  next_test = if taken < @readings.size { min(@readings[taken].taken_at, limit) } else { limit }
-  if taken > 0 and @readings[taken - 1].expires_at is some(expiry) and expiry > minute {
+  counted = @count_by(minute)
+  next_test = if counted < @readings.size {
+    min(@readings[counted].counts_from(), limit)
+  } else {
+    limit
+  }
+
+  if counted > 0 and @readings[counted - 1].expires_at is some(expiry) and expiry > minute {
     return min(expiry, next_test)
   }
 

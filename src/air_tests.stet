@@ -17,13 +17,15 @@ pub fn add_routes(edit router: http.Router<Text>) {
   router.change("POST /areas/:id/air-tests", record)
 }
 
-// Returns the tests that bear on a window, which are those taken during it, and the newest before.
+// Returns the tests that bear on a window, which are the newest that counts at its start, and any
+// taken from then until its end.
 pub fn load(edit tx: Tx, area_id: AreaId, window: Period) -> air.Log {
   air.Log(tx.all<Reading>("""
-    select taken_at, expires_at from {access.air_tests()}
+    select taken_at, expires_at, recorded_at from {access.air_tests()}
     where area_id = {area_id} and taken_at < {window.ends_at} and taken_at >= (
-      select coalesce(max(taken_at), {window.starts_at}) from {access.air_tests()} earlier
-      where earlier.area_id = {area_id} and earlier.taken_at <= {window.starts_at})
+      select coalesce(max(taken_at), '-infinity') from {access.air_tests()} earlier
+      where earlier.area_id = {area_id} and earlier.taken_at <= {window.starts_at}
+        and (not earlier.passed or earlier.recorded_at <= {window.starts_at}))
     """))
 }
 

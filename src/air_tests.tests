@@ -1,8 +1,11 @@
 import json
 import keys { KeyChecks }
-import server/scenarios
+import server/scenarios { move_clock }
 import ./main { with_server }
-import ./scenes { admin, at, new_account, new_area, test_keys }
+import ./scenes {
+  Staff, admin, ask, at, deck, new_account, new_area, set_up_platform, test_air, test_keys,
+  timeline_of, usable_minutes, welding,
+}
 
 with scenarios
 with Keys, KeyChecks = test_keys()
@@ -40,5 +43,45 @@ test "an air test that makes no sense is refused" {
     }
 
     expect tess.get(path).int_at("items.size") == 0
+  })
+}
+
+test "a late pass doesn't make earlier work look sound, but a late failure counts against it" {
+  with_server(() => {
+    Staff { ann, tess, .. } = set_up_platform()
+    for _ in 0..2 { _ = ask(ann, welding, deck, "09:00", "12:00") }
+    move_clock(45m)
+    _ = ann.post("/permits/2/close", "")
+
+    move_clock(15m)
+    test_air(tess, deck, "09:00", "11:00")
+    expect timeline_of(1) == "09:00 air_untested, 10:00 usable, 11:00 air_test_expired"
+    expect usable_minutes(2) == 0
+
+    move_clock(30m)
+    test_air(tess, deck, "10:15", none)
+    expect usable_minutes(1) == 15
+
+    move_clock(10m)
+    test_air(tess, deck, "10:10", "12:00")
+    expect timeline_of(1) == "09:00 air_untested, 10:00 usable, 10:15 air_test_failed"
+
+    move_clock(10m)
+    test_air(tess, deck, "10:20", "12:00")
+    expect timeline_of(1) == "09:00 air_untested, 10:00 usable, 10:15 air_test_failed, 10:50 usable"
+    expect usable_minutes(1) == 85
+  })
+}
+
+test "a pass from before a permit began doesn't hide an older test until it's recorded" {
+  with_server(() => {
+    Staff { ann, tess, .. } = set_up_platform()
+    _ = ask(ann, welding, deck, "09:00", "12:00")
+    before = each("air_untested", "air_test_failed")
+    if before == "air_test_failed" { test_air(tess, deck, "08:00", none) }
+
+    move_clock(1h)
+    test_air(tess, deck, "08:30", "12:00")
+    expect timeline_of(1) == "09:00 {before}, 10:00 usable"
   })
 }

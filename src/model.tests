@@ -22,7 +22,10 @@ const lifting = 3
 
 data Permit { kind: Int, area: Int, valves: List<Int>, minutes: List<Int>, closed_at: Int? = none }
 data Valve { equipment: Int, secured_at: Int? = none, is_released: Bool = false }
-data AirTest { area: Int, taken_at: Int, lasts: Int }  // One that failed lasts for no time.
+
+// One that failed lasts for no time.
+data AirTest { area: Int, taken_at: Int, recorded_at: Int, lasts: Int }
+
 type Rule = adjacent(Int, Int) | incompatible(Int, Int)
 
 data Platform {
@@ -70,7 +73,8 @@ fn Platform.is_safe(self) -> Bool {
 }
 
 fn Platform.air_state(self, area: Int, minute: Int) -> Text {
-  taken = @air_tests.filter(air => air.area == area and air.taken_at <= minute)
+  known = @air_tests.filter(air => air.lasts == 0 or air.recorded_at <= minute)
+  taken = known.filter(air => air.area == area and air.taken_at <= minute)
   latest = taken.map(air => air.taken_at).max() else return "air_untested"
   newest = taken.filter(air => air.taken_at == latest)
   if newest.any(air => air.lasts == 0) { return "air_test_failed" }
@@ -236,7 +240,10 @@ fn Platform.random_step(self) -> Step {
     12 => :plan(Sim.below(3))
     13..=14 => :secure(@random_valve())
     15..=16 => :release(@random_valve())
-    17..=20 => :record(AirTest { area, taken_at: @now - Sim.below(3), lasts: 4 * Sim.below(4) })
+    17..=20 => {
+      taken_at = @now - sim.one_of([0, 1, 2, 7])
+      :record(AirTest { area, taken_at, recorded_at: @now, lasts: 4 * Sim.below(4) })
+    }
     21..=22 => :add_rule(random_rule())
     23 => :remove_rule(random_rule())
     else => :wait(1 + Sim.below(3))

@@ -238,12 +238,12 @@ test "a permit becomes usable as its prerequisites are recorded, and stops as th
 
     move_clock(2h)
     test_air(tess, wellbay, "11:30", "15:00")
-    expect ask_for_more(ann, 1, "16:00").int_at("usable_minutes") == 60 + 210
+    expect ask_for_more(ann, 1, "16:00").int_at("usable_minutes") == 60 + 180
     test_air(tess, wellbay, "12:00", none)
-    expect ann.get("/permits/1").int_at("usable_minutes") == 60 + 30
+    expect ann.get("/permits/1").int_at("usable_minutes") == 60
 
     _ = ann.post("/permits/1/close", "")
     _ = tess.post("/isolations/{valve}/release", "")
-    expect ann.get("/permits/1").int_at("usable_minutes") == 60 + 30
+    expect ann.get("/permits/1").int_at("usable_minutes") == 60
   })
 }

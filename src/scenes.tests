@@ -99,3 +99,16 @@ pub fn test_air(technician: TestClient, area: Int, taken: Str, expires: Str?) {
   if expires is some(clock) { body = body.put("expires_at", at(clock)) }
   expect technician.post("/areas/{area}/air-tests", body.finish()).status() == 201
 }
+
+// A permit's timeline, by when each stretch begins, as in "09:00 usable, 10:00 closed".
+pub fn timeline_of(permit: Int) -> Text {
+  shown = json.parse(admin().get("/permits/{permit}").body)
+  shown.at("timeline")
+    .items()
+    .map(stretch => "{stretch.at("starts_at").text()[11..16]} {stretch.at("state").text()}")
+    .join(", ")
+}
+
+pub fn usable_minutes(permit: Int) -> Int {
+  admin().get("/permits/{permit}").int_at("usable_minutes")
+}

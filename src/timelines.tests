@@ -25,9 +25,9 @@ test "each stretch says what's missing, and neighbors that agree are joined" {
     isolations: [valve(secured_at: 5), valve(secured_at: 20)],
     needs_air_test: true,
     air_log: air.Log([
-      Reading { taken_at: 30, expires_at: 40 },
-      Reading { taken_at: 50, expires_at: none },
-      Reading { taken_at: 60, expires_at: 200 },
+      Reading { taken_at: 30, expires_at: 40, recorded_at: 30 },
+      Reading { taken_at: 50, expires_at: none, recorded_at: 50 },
+      Reading { taken_at: 60, expires_at: 200, recorded_at: 60 },
     ]),
   }
 
