@@ -20,6 +20,7 @@ None.
    crew changes another's permit.
 7. The records that these rules rest on are never rewritten. No permit, period, isolation or air
    test is deleted, no value in one is changed once it's set, and a permit keeps its isolations.
+   A rule that's deleted is remembered, with its times.
 8. A record's time doesn't depend on which copy of the server took it.
 9. A minute that has gone by unusable never becomes usable, whatever is recorded, closed, extended
    or deleted afterward.

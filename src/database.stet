@@ -346,5 +346,68 @@ pub Migrations is db.Schema {
         """,
     ).ignorable(),
     db_rules.on_delete("isolation_is_kept", "isolation", "false").ignorable(),
+    // Past minutes are judged by the rules of their time, so a rule is kept, whoever deletes it.
+    // These aren't ignorable, since an older build shows work as usable beside an overrun.
+    db.step(
+      "remember_adjacent_areas",
+      """
+        create table former_adjacent_areas (
+          low_id bigint not null references area,
+          high_id bigint not null references area,
+          added_at timestamptz not null,
+          deleted_at timestamptz not null);
+        create function remember_adjacent_areas() returns trigger language plpgsql as $$
+        begin
+          insert into former_adjacent_areas
+            values (old.low_id, old.high_id, old.added_at, date_trunc('minute', clock_timestamp()));
+          return null;
+        end $$;
+        create trigger remember after delete on adjacent_areas
+          for each row execute function remember_adjacent_areas()
+        """,
+    ),
+    db.step(
+      "remember_incompatible_kinds",
+      """
+        create table former_incompatible_kinds (
+          low_id bigint not null references work_kind,
+          high_id bigint not null references work_kind,
+          added_at timestamptz not null,
+          deleted_at timestamptz not null);
+        create function remember_incompatible_kinds() returns trigger language plpgsql as $$
+        begin
+          insert into former_incompatible_kinds
+            values (old.low_id, old.high_id, old.added_at, date_trunc('minute', clock_timestamp()));
+          return null;
+        end $$;
+        create trigger remember after delete on incompatible_kinds
+          for each row execute function remember_incompatible_kinds()
+        """,
+    ),
+    db_rules.on_update("former_adjacency_is_final", "former_adjacent_areas", "false").ignorable(),
+    db_rules.on_delete("former_adjacency_is_kept", "former_adjacent_areas", "false").ignorable(),
+    db_rules.on_update("former_incompatibility_is_final", "former_incompatible_kinds", "false")
+      .ignorable(),
+    db_rules.on_delete("former_incompatibility_is_kept", "former_incompatible_kinds", "false")
+      .ignorable(),
+    // These stop a `truncate`, which would skip those triggers.
+    db_rules.on_delete(
+      "adjacency_is_remembered",
+      "adjacent_areas",
+      """
+        exists (
+          select 1 from former_adjacent_areas
+          where low_id = old.low_id and high_id = old.high_id and added_at = old.added_at)
+        """,
+    ).ignorable(),
+    db_rules.on_delete(
+      "incompatibility_is_remembered",
+      "incompatible_kinds",
+      """
+        exists (
+          select 1 from former_incompatible_kinds
+          where low_id = old.low_id and high_id = old.high_id and added_at = old.added_at)
+        """,
+    ).ignorable(),
   ]
 }

@@ -274,3 +274,27 @@ test "no value in a record can be changed once it's set, and no record deleted" 
     expect test_db.rows("select distinct change from allowed order by change") == []
   })
 }
+
+test "the database keeps each rule that's deleted, by a route or by hand" {
+  with_server(() => {
+    _ = set_up_platform()
+    expect send("truncate adjacent_areas") fails _
+    expect send("truncate incompatible_kinds") fails _
+
+    move_clock(1h)
+    _ = admin().delete("/rules/adjacent-areas/1/2")
+    move_clock(1h)
+    send("delete from adjacent_areas")
+    send("delete from incompatible_kinds")
+    kept = test_db.rows("""
+      select low_id, high_id, (deleted_at - added_at)::text
+      from (table former_adjacent_areas union all table former_incompatible_kinds) former
+      """)
+    expect kept == [["1", "2", "01:00:00"], ["2", "3", "02:00:00"], ["1", "2", "02:00:00"]]
+
+    expect is_refused_by("is_final", "update former_adjacent_areas set deleted_at = added_at")
+    expect is_refused_by("is_final", "update former_incompatible_kinds set deleted_at = added_at")
+    expect is_refused_by("is_kept", "delete from former_adjacent_areas")
+    expect is_refused_by("is_kept", "delete from former_incompatible_kinds")
+  })
+}
