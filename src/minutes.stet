@@ -43,3 +43,14 @@ pub fn Period.overlaps(self, other: Period) -> Bool {
   later_start = max(@starts_at, other.starts_at)
   @has(later_start) and other.has(later_start)
 }
+
+// Returns as much of the period as lies between two times, of which the second may never come.
+pub fn Period.part(self, from: Minute, until: Minute?) -> Period? {
+  starts_at = max(@starts_at, from)
+  ends_at = min(@ends_at, until else @ends_at)
+  if starts_at < ends_at { Period { starts_at, ends_at } } else { none }
+}
+
+pub spec fn covers(periods: [Period], minute: Minute) -> Bool {
+  any period in periods { period.starts_at <= minute < period.ends_at }
+}

@@ -1,5 +1,5 @@
 // When a permit is approved.
-import ./minutes { Minute, Period }
+import ./minutes { Minute, Period, covers }
 
 // The periods are the one first requested, and then each extension.
 pub data Term { periods: List<Period>, closed_at: Minute? }
@@ -28,6 +28,31 @@ pub fn Term.status(self, now: Minute) -> Status {
     == (@closed_at is none and every period in @periods { period.ends_at <= now })
 
   if @closed_at is not none { :closed } else if now >= @ends_at() { :overdue } else { :open }
+}
+
+// It has begun, isn't approved and isn't closed. But one that isn't overdue yet is taken to finish
+// on time.
+pub spec fn Term.overruns_in(self, minute: Minute, now: Minute) -> Bool {
+  @starts_at() <= minute
+    and not covers(@periods, minute)
+    and not (@closed_at is some(closed_at) and closed_at <= minute)
+    and not (@status(now) is :open and minute >= @ends_at())
+}
+
+pub fn Term.overruns(self, window: Period, now: Minute) -> List<Period> {
+  claim every minute: Minute {
+    covers(result, minute) == (window.has(minute) and @overruns_in(minute, now))
+  }
+
+  finished_at: Minute? = if @status(now) is :open { @ends_at() } else { @closed_at }
+  under_way = window.part(@starts_at(), finished_at) else return []
+  var gaps = List<Period>()
+  for i, period in @periods {
+    resumed_at = @periods.get(i + 1)?.starts_at
+    if under_way.part(period.ends_at, resumed_at) is some(gap) { gaps.push(gap) }
+  }
+
+  gaps
 }
 
 pub type Refusal = closed | in_the_past | ends_too_soon

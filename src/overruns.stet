@@ -1,0 +1,75 @@
+// Decides when a job has to wait for an incompatible one nearby that has overrun.
+import sql { Row }
+import ./access { AreaId, KindId, PermitId }
+import ./clashes { Job }
+import ./minutes { Minute, Period, covers }
+import ./terms { Term }
+
+// One time that a rule was in force.
+pub data Tenure is Row { added_at: Minute, deleted_at: Minute? }
+
+spec fn is_in_force(rule: [Tenure], minute: Minute) -> Bool {
+  any tenure in rule {
+    tenure.added_at <= minute
+      and not (tenure.deleted_at is some(deleted_at) and deleted_at <= minute)
+  }
+}
+
+fn while_in_force(rule: [Tenure], window: Period) -> List<Period> {
+  claim every minute: Minute {
+    covers(result, minute) == (window.has(minute) and is_in_force(rule, minute))
+  }
+
+  rule.filter_map(tenure => window.part(tenure.added_at, tenure.deleted_at))
+}
+
+// The rules, past and present. Each pair has its lower id first.
+pub data History {
+  adjacent_areas: Map<(AreaId, AreaId), List<Tenure>>,
+  incompatible_kinds: Map<(KindId, KindId), List<Tenure>>,
+}
+
+fn History.adjacency(self, a: Job, b: Job) -> [Tenure] {
+  @adjacent_areas.get((min(a.area_id, b.area_id), max(a.area_id, b.area_id))) else []
+}
+
+fn History.incompatibility(self, a: Job, b: Job) -> [Tenure] {
+  @incompatible_kinds.get((min(a.kind_id, b.kind_id), max(a.kind_id, b.kind_id))) else []
+}
+
+spec fn History.keeps_apart(self, a: Job, b: Job, minute: Minute) -> Bool {
+  is_in_force(@incompatibility(a, b), minute)
+    and (a.area_id == b.area_id or is_in_force(@adjacency(a, b), minute))
+}
+
+fn History.while_kept_apart(self, a: Job, b: Job, window: Period) -> List<Period> {
+  claim every minute: Minute {
+    covers(result, minute) == (window.has(minute) and @keeps_apart(a, b, minute))
+  }
+
+  incompatible = while_in_force(@incompatibility(a, b), window)
+  if a.area_id == b.area_id { return incompatible }
+  incompatible.flat_map(part => while_in_force(@adjacency(a, b), part))
+}
+
+pub data Neighbor { permit_id: PermitId, job: Job, term: Term }
+
+// A permit may be among its own neighbors. That's harmless, since it isn't approved as it overruns.
+pub data Surroundings { rules: History, neighbors: List<Neighbor> }
+
+pub spec fn Surroundings.hold_up(self, job: Job, minute: Minute, now: Minute) -> Bool {
+  any neighbor in @neighbors {
+    @rules.keeps_apart(job, neighbor.job, minute) and neighbor.term.overruns_in(minute, now)
+  }
+}
+
+pub fn Surroundings.overruns_near(self, job: Job, window: Period, now: Minute) -> List<Period> {
+  claim every minute: Minute {
+    covers(result, minute) == (window.has(minute) and @hold_up(job, minute, now))
+  }
+
+  @neighbors.flat_map(neighbor => {
+    @rules.while_kept_apart(job, neighbor.job, window)
+      .flat_map(part => neighbor.term.overruns(part, now))
+  })
+}
