@@ -153,6 +153,21 @@ pub fn incompatible_kinds_for(_: Supervisor) -> sql.Writable<IncompatibleKinds, 
   IncompatibleKinds.rows()
 }
 
+// The database fills these two tables itself, as rules are deleted.
+pub type FormerAdjacentAreas {}
+FormerAdjacentAreas is tables.Shared { name = "former_adjacent_areas" }
+
+pub fn former_adjacent_areas() -> sql.Rows<FormerAdjacentAreas> {
+  FormerAdjacentAreas.rows().read_only()
+}
+
+pub type FormerIncompatibleKinds {}
+FormerIncompatibleKinds is tables.Shared { name = "former_incompatible_kinds" }
+
+pub fn former_incompatible_kinds() -> sql.Rows<FormerIncompatibleKinds> {
+  FormerIncompatibleKinds.rows().read_only()
+}
+
 pub type AirTests {}
 AirTests is tables.Shared { name = "air_test" }
 

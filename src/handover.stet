@@ -9,8 +9,11 @@ import server/verbs { Verbs }
 import ./access { AreaId }
 import ./air
 import ./air_tests
+import ./clashes { Job }
 import ./isolations { Isolation, Report }
 import ./minutes { Minute, Period }
+import ./neighbors
+import ./overruns { Delays }
 import ./permit_rows { Detail, Permit, PermitRow }
 import ./shifts { Rota }
 import ./terms { Term }
@@ -85,12 +88,15 @@ fn show(_: SignedIn<Text>, edit tx: Tx, wanted: Wanted) -> Handover {
     }
   }
 
-  // It's all judged as of now, and by the air tests of the shift that the list names.
-  claim before entries(_, air_logs, shift, as_of) {
+  // It's all judged as of now, and by the air tests and overruns of the shift that the list names.
+  claim before entries(_, air_logs, delays, shift, as_of) {
     (any minutes.now returned now { as_of == now })
       and (any load_open(_, listed) returned _ { listed == shift })
       and any load_air(_, _, window) returned loaded {
         window == shift and identical(air_logs, loaded)
+      }
+      and any neighbors.delays(_, _, window, at) returned loaded {
+        window == shift and at == as_of and identical(delays, loaded)
       }
   }
 
@@ -109,9 +115,10 @@ fn show(_: SignedIn<Text>, edit tx: Tx, wanted: Wanted) -> Handover {
 
   unreleased = load_unreleased(edit tx)
   open = permit_rows.complete(edit tx, load_open(edit tx, shift))
+  delays = neighbors.delays(edit tx, open.map(permit => permit.job()), shift, now)
   Handover {
     shift,
-    permits: entries(open, load_air(edit tx, open, shift), shift, now),
+    permits: entries(open, load_air(edit tx, open, shift), delays, shift, now),
     isolations: isolations.reports(edit tx, unreleased, now),
   }
 }
@@ -150,17 +157,19 @@ fn load_air(edit tx: Tx, permits: [Permit], shift: Period) -> Map<AreaId, air.Lo
 fn entries(
   open: [Permit],
   air_logs: Map<AreaId, air.Log>,
+  delays: Map<Job, Delays>,
   shift: Period,
   now: Minute,
 ) -> List<Entry> {
   claim result.size == open.size and every i, permit in open {
     result[i].standing == standing(permit.term, shift, now)
       and air_logs.get(permit.area.id) is some(air_log)
-      and permit.is_shown_by(result[i].permit.value, air_log, shift)
+      and delays.get(permit.job()) is some(own_delays)
+      and permit.is_shown_by(result[i].permit.value, air_log, own_delays, shift)
   }
 
   open.map(permit => Entry {
     standing: standing(permit.term, shift, now),
-    permit: Flat(permit.detail(air_logs[permit.area.id], shift, now)),
+    permit: Flat(permit.detail(air_logs[permit.area.id], delays[permit.job()], shift, now)),
   })
 }

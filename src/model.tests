@@ -35,6 +35,7 @@ data Platform {
   air_tests: List<AirTest> = [],
   // Each pair has its lower number first. These are the ones that `set_up_platform` adds.
   rules: Set<Rule> = Set.of([Rule.adjacent(1, 2), :adjacent(2, 3), :incompatible(1, 2)]),
+  past_rules: List<Set<Rule>> = [],  // The rules as each minute ended.
 }
 
 fn span(from: Int, to: Int) -> List<Int> { List.filled_by(max(to - from, 0), i => from + i) }
@@ -55,9 +56,14 @@ fn Platform.holders(self, valve: Int) -> List<Int> {
   @permits_where(permit => permit.closed_at is none and permit.valves.has(valve))
 }
 
+fn Platform.keeps_apart(self, a: Permit, b: Permit, minute: Int) -> Bool {
+  rules = if minute < @now { @past_rules[minute] } else { @rules }
+  rules.has(:incompatible(min(a.kind, b.kind), max(a.kind, b.kind)))
+    and (a.area == b.area or rules.has(:adjacent(min(a.area, b.area), max(a.area, b.area))))
+}
+
 fn Platform.clash(self, a: Permit, b: Permit) -> Bool {
-  @rules.has(:incompatible(min(a.kind, b.kind), max(a.kind, b.kind)))
-    and (a.area == b.area or @rules.has(:adjacent(min(a.area, b.area), max(a.area, b.area))))
+  @keeps_apart(a, b, @now)
     and a.minutes.any(minute => minute >= @now and a.is_approved(minute) and b.is_approved(minute))
 }
 
@@ -81,11 +87,22 @@ fn Platform.air_state(self, area: Int, minute: Int) -> Text {
   if newest.any(air => latest + air.lasts <= minute) { "air_test_expired" } else { "usable" }
 }
 
+fn Platform.overruns(self, permit: Permit, minute: Int) -> Bool {
+  if minute > @now { return @status(permit) == "overdue" }
+  permit.minutes[0] <= minute
+    and not permit.minutes.has(minute)
+    and not is_by(permit.closed_at, minute)
+}
+
 fn Platform.state(self, permit: Permit, minute: Int) -> Text {
   if is_by(permit.closed_at, minute) { return "closed" }
   if not permit.minutes.has(minute) { return "not_approved" }
   if permit.valves.any(i => not is_by(@valves[i].secured_at, minute)) { return "not_isolated" }
-  if permit.kind == welding { @air_state(permit.area, minute) } else { "usable" }
+  air = if permit.kind == welding { @air_state(permit.area, minute) } else { "usable" }
+  if air != "usable" { return air }
+  is_held_up =
+    @permits.any(other => @overruns(other, minute) and @keeps_apart(permit, other, minute))
+  if is_held_up { "neighbor_overdue" } else { "usable" }
 }
 
 fn Platform.status(self, permit: Permit) -> Text {
@@ -172,7 +189,10 @@ fn Platform.after(self, step: Step) -> Platform {
       refuse_if(not @rules.has(rule), no_code)
       next.rules.retain(other => other != rule)
     }
-    :wait(minutes) => next.now += minutes
+    :wait(minutes) => {
+      next.now += minutes
+      next.past_rules.grow_by(minutes, @rules)
+    }
   }
 
   next

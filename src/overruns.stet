@@ -2,6 +2,7 @@
 import sql { Row }
 import ./access { AreaId, KindId, PermitId }
 import ./clashes { Job }
+import ./minute_sets { MinuteSet }
 import ./minutes { Minute, Period, covers }
 import ./terms { Term }
 
@@ -57,13 +58,13 @@ pub data Neighbor { permit_id: PermitId, job: Job, term: Term }
 // A permit may be among its own neighbors. That's harmless, since it isn't approved as it overruns.
 pub data Surroundings { rules: History, neighbors: List<Neighbor> }
 
-pub spec fn Surroundings.hold_up(self, job: Job, minute: Minute, now: Minute) -> Bool {
+spec fn Surroundings.hold_up(self, job: Job, minute: Minute, now: Minute) -> Bool {
   any neighbor in @neighbors {
     @rules.keeps_apart(job, neighbor.job, minute) and neighbor.term.overruns_in(minute, now)
   }
 }
 
-pub fn Surroundings.overruns_near(self, job: Job, window: Period, now: Minute) -> List<Period> {
+fn Surroundings.overruns_near(self, job: Job, window: Period, now: Minute) -> List<Period> {
   claim every minute: Minute {
     covers(result, minute) == (window.has(minute) and @hold_up(job, minute, now))
   }
@@ -72,4 +73,25 @@ pub fn Surroundings.overruns_near(self, job: Job, window: Period, now: Minute) -
     @rules.while_kept_apart(job, neighbor.job, window)
       .flat_map(part => neighbor.term.overruns(part, now))
   })
+}
+
+// What a job's neighbors cost it.
+pub data Delays { held_up: MinuteSet }
+
+pub spec fn Surroundings.cause(
+  self,
+  delays: Delays,
+  job: Job,
+  window: Period,
+  now: Minute,
+) -> Bool {
+  every minute: Minute {
+    covers(delays.held_up.periods, minute) == (window.has(minute) and @hold_up(job, minute, now))
+  }
+}
+
+pub fn Surroundings.delays(self, job: Job, window: Period, now: Minute) -> Delays {
+  claim @cause(result, job, window, now)
+
+  Delays { held_up: MinuteSet(@overruns_near(job, window, now)) }
 }

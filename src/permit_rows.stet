@@ -7,9 +7,11 @@ import server/db { Tx }
 import ./access { AreaId, KindId, PermitId, Person, PersonId }
 import ./air
 import ./air_tests
-import ./clashes { Slot }
+import ./clashes { Job, Slot }
 import ./isolations { Isolation }
 import ./minutes { Minute, Period }
+import ./neighbors
+import ./overruns { Delays }
 import ./site { Area, WorkKind }
 import ./terms { Status, Term }
 import ./timelines { Prerequisites, Timeline }
@@ -23,6 +25,8 @@ pub data Permit {
   isolations: List<Isolation>,
   term: Term,
 }
+
+pub fn Permit.job(self) -> Job { Job { area_id: @area.id, kind_id: @kind.id } }
 
 pub data PermitRow is Row {
   id: PermitId,
@@ -167,23 +171,36 @@ pub fn Permit.summary(self, now: Minute) -> Summary {
 pub data Detail is Json { summary: Flat<Summary>, usable: Flat<Timeline> }
 
 // The timeline follows from this permit's own term, isolations and kind of work.
-pub spec fn Permit.is_shown_by(self, shown: Detail, air_log: air.Log, window: Period) -> Bool {
-  needs_air_test = @kind.needs_air_test
-  needs = Prerequisites { term: @term, isolations: @isolations, needs_air_test, air_log }
+pub spec fn Permit.is_shown_by(
+  self,
+  shown: Detail,
+  air_log: air.Log,
+  delays: Delays,
+  window: Period,
+) -> Bool {
+  (needs_air_test, held_up) = (@kind.needs_air_test, delays.held_up)
+  needs = Prerequisites { term: @term, isolations: @isolations, needs_air_test, air_log, held_up }
   shown.summary.value.id == @id and needs.are_shown_by(shown.usable.value, window)
 }
 
-pub fn Permit.detail(self, air_log: air.Log, window: Period, now: Minute) -> Detail {
-  claim @is_shown_by(result, air_log, window)
+pub fn Permit.detail(
+  self,
+  air_log: air.Log,
+  delays: Delays,
+  window: Period,
+  now: Minute,
+) -> Detail {
+  claim @is_shown_by(result, air_log, delays, window)
   claim result.summary.value.status == @term.status(now)
 
-  needs_air_test = @kind.needs_air_test
-  needs = Prerequisites { term: @term, isolations: @isolations, needs_air_test, air_log }
+  (needs_air_test, held_up) = (@kind.needs_air_test, delays.held_up)
+  needs = Prerequisites { term: @term, isolations: @isolations, needs_air_test, air_log, held_up }
   Detail { summary: Flat(@summary(now)), usable: Flat(needs.timeline(window)) }
 }
 
 pub fn find_detail(edit tx: Tx, id: PermitId, now: Minute) -> Detail {
-  // The timeline covers the permit's whole term, and goes by the air tests of its own area.
+  // The timeline covers the permit's whole term, and goes by the air tests of its own area and the
+  // neighbors of its own job.
   claim if succeeds {
     any find returned permit {
       any air_tests.load(_, area_id, window) returned air_log {
@@ -191,12 +208,19 @@ pub fn find_detail(edit tx: Tx, id: PermitId, now: Minute) -> Detail {
           and (every minute: Minute {
             if permit.term.approves(minute) { window.has(minute) }
           })
-          and permit.is_shown_by(result, air_log, window)
+          and any neighbors.delays(_, _, during, as_of) returned by_job {
+            during == window
+              and as_of == now
+              and by_job.get(permit.job()) is some(delays)
+              and permit.is_shown_by(result, air_log, delays, window)
+          }
       }
     }
   }
 
   permit = find(edit tx, id)
   window = Period { starts_at: permit.term.starts_at(), ends_at: permit.term.ends_at() }
-  permit.detail(air_tests.load(edit tx, permit.area.id, window), window, now)
+  air_log = air_tests.load(edit tx, permit.area.id, window)
+  delays = neighbors.delays(edit tx, [permit.job()], window, now)
+  permit.detail(air_log, delays[permit.job()], window, now)
 }

@@ -105,8 +105,7 @@ fn extend(in_charge: InCharge, edit tx: Tx, new: Extension) -> Detail {
     fail error.conflict("A permit can have {max_extensions} extensions.", code: "quota")
   }
 
-  job = Job { area_id: permit.area.id, kind_id: permit.kind.id }
-  wanted = Slot { permit_id: permit.id, job, period }
+  wanted = Slot { permit_id: permit.id, job: permit.job(), period }
   approve(edit tx, access.periods_of(in_charge), wanted, in_charge.id, now)
   permit_rows.find_detail(edit tx, permit.id, now)
 }

@@ -3,7 +3,8 @@
 import json { Json }
 import ./air
 import ./isolations { Isolation }
-import ./minutes { Minute, Period }
+import ./minute_sets { MinuteSet }
+import ./minutes { Minute, Period, covers }
 import ./terms { Term }
 
 pub data Prerequisites {
@@ -11,6 +12,7 @@ pub data Prerequisites {
   isolations: List<Isolation>,
   needs_air_test: Bool,
   air_log: air.Log,
+  held_up: MinuteSet,  // When an incompatible job nearby overruns.
 }
 
 spec fn Prerequisites.is_closed(self, minute: Minute) -> Bool {
@@ -28,12 +30,16 @@ spec fn Prerequisites.is_isolated(self, minute: Minute) -> Bool {
   }
 }
 
-// What it means for a minute to be usable.
-spec fn Prerequisites.all_hold(self, minute: Minute) -> Bool {
+spec fn Prerequisites.is_ready(self, minute: Minute) -> Bool {
   @is_in_a_period(minute)
     and not @is_closed(minute)
     and @is_isolated(minute)
     and (not @needs_air_test or air.is_safe(@air_log.readings, minute))
+}
+
+// What it means for a minute to be usable.
+spec fn Prerequisites.all_hold(self, minute: Minute) -> Bool {
+  @is_ready(minute) and not covers(@held_up.periods, minute)
 }
 
 // If several things are missing, the state is the first of them in this order.
@@ -45,6 +51,7 @@ pub type State =
   | air_untested
   | air_test_failed
   | air_test_expired
+  | neighbor_overdue
 
 // What each state means.
 spec fn Prerequisites.is_in_state(self, minute: Minute, state: State) -> Bool {
@@ -58,6 +65,7 @@ spec fn Prerequisites.is_in_state(self, minute: Minute, state: State) -> Bool {
     :air_untested => depends_on_air and air.deserves(@air_log.readings, minute, :untested)
     :air_test_failed => depends_on_air and air.deserves(@air_log.readings, minute, :failed)
     :air_test_expired => depends_on_air and air.deserves(@air_log.readings, minute, :expired)
+    :neighbor_overdue => @is_ready(minute) and covers(@held_up.periods, minute)
   }
 }
 
@@ -74,9 +82,9 @@ fn Prerequisites.state(self, minute: Minute) -> State {
   if has_happened(@term.closed_at, minute) { return :closed }
   if not @term.approves(minute) { return :not_approved }
   if not @isolations.all(isolation => is_in_place(isolation, minute)) { return :not_isolated }
-  if not @needs_air_test { return :usable }
-  match @air_log.verdict(minute) {
-    :safe => :usable
+  verdict: air.Verdict = if @needs_air_test { @air_log.verdict(minute) } else { :safe }
+  match verdict {
+    :safe => if @held_up.has(minute) { :neighbor_overdue } else { :usable }
     :untested => :air_untested
     :failed => :air_test_failed
     :expired => :air_test_expired
@@ -100,7 +108,8 @@ fn Prerequisites.next_change(self, minute: Minute, limit: Minute) -> Minute {
     if minute <= later < result { @state(later) == @state(minute) }
   }
 
-  var next = sooner(@term.closed_at, minute, @air_log.next_change(minute, limit))
+  var next = @held_up.next_change(minute, @air_log.next_change(minute, limit))
+  next = sooner(@term.closed_at, minute, next)
   for i, period in @term.periods {
     invariant every seen in @term.periods[..i] {
       not is_between(seen.starts_at, minute, next) and not is_between(seen.ends_at, minute, next)
