@@ -163,6 +163,7 @@ fn entries(
 ) -> List<Entry> {
   claim result.size == open.size and every i, permit in open {
     result[i].standing == standing(permit.term, shift, now)
+      and result[i].permit.value.summary.value.status == permit.term.status(now)
       and air_logs.get(permit.area.id) is some(air_log)
       and delays.get(permit.job()) is some(own_delays)
       and permit.is_shown_by(result[i].permit.value, air_log, own_delays, shift)

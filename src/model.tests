@@ -110,6 +110,11 @@ fn Platform.status(self, permit: Permit) -> Text {
   if permit.minutes.any(minute => minute >= @now) { "open" } else { "overdue" }
 }
 
+fn Platform.waiting_for(self, permit: Permit) -> List<Int> {
+  if @status(permit) != "open" { return [] }
+  @permits_where(other => @status(other) == "overdue" and @keeps_apart(permit, other, @now))
+}
+
 fn Platform.standing(self, permit: Permit, shift_start: Int) -> Text {
   if @status(permit) == "overdue" { return "overdue" }
   if permit.minutes.all(minute => minute < shift_start) { return "due" }
@@ -338,8 +343,10 @@ fn send(staff: Staff, step: Step, edit ids: Ids) -> Refusal? {
 fn timestamp(minute: Int) -> Text { at(clock(minute)) }
 
 // `shown` is the server's account of a permit, from one minute up to another.
-fn Platform.check_permit(self, permit: Permit, shown: json.Node, from: Int, to: Int) {
+fn Platform.check_permit(self, permit: Permit, shown: json.Node, from: Int, to: Int, ids: Ids) {
   expect shown.at("status").text() == @status(permit)
+  expect shown.at("waiting_for").items().map(id => id.int())
+    == @waiting_for(permit).map(i => ids.permits[i])
 
   states = span(from, to).map(minute => (minute, @state(permit, minute)))
   expect shown.at("usable_minutes").int() == states.count(((_, state)) => state == "usable")
@@ -382,7 +389,7 @@ fn Platform.check_handover(self, query: Str, minute: Int, ids: Ids) {
   for place, i in open {
     shown = list.at("permits").item(place)
     expect shown.at("standing").text() == @standing(@permits[i], from)
-    @check_permit(@permits[i], shown, from, to)
+    @check_permit(@permits[i], shown, from, to, ids)
   }
 
   unreleased = span(0, @valves.size).filter(valve => not @valves[valve].is_released)
@@ -393,7 +400,7 @@ fn Platform.check_handover(self, query: Str, minute: Int, ids: Ids) {
 fn Platform.check_history(self, ids: Ids) {
   for i, permit in @permits {
     shown = json.parse(admin().get("/permits/{ids.permits[i]}").body)
-    @check_permit(permit, shown.root(), permit.minutes[0], permit.end())
+    @check_permit(permit, shown.root(), permit.minutes[0], permit.end(), ids)
   }
 
   list = json.parse(admin().get("/isolations?limit=100").body)

@@ -75,8 +75,34 @@ fn Surroundings.overruns_near(self, job: Job, window: Period, now: Minute) -> Li
   })
 }
 
-// What a job's neighbors cost it.
-pub data Delays { held_up: MinuteSet }
+fn is_current(rule: [Tenure]) -> Bool { rule.any(tenure => tenure.deleted_at is none) }
+
+fn Surroundings.overdue_near(self, job: Job, now: Minute) -> List<PermitId> {
+  claim result.is_sorted()
+  claim every id: PermitId { result.has(id) == @keep_waiting(job, id, now) }
+
+  @neighbors
+    .filter_map(other => {
+      is_near = job.area_id == other.job.area_id or is_current(@rules.adjacency(job, other.job))
+      is_in_the_way = is_near and is_current(@rules.incompatibility(job, other.job))
+      if is_in_the_way and other.term.status(now) is :overdue { other.permit_id } else { none }
+    })
+    .sorted()
+}
+
+// That permit is overdue, and rules that haven't been deleted keep it apart from the job.
+spec fn Surroundings.keep_waiting(self, job: Job, id: PermitId, now: Minute) -> Bool {
+  any other in @neighbors {
+    other.permit_id == id
+      and other.term.status(now) is :overdue
+      and (any tenure in @rules.incompatibility(job, other.job) { tenure.deleted_at is none })
+      and (job.area_id == other.job.area_id
+        or any tenure in @rules.adjacency(job, other.job) { tenure.deleted_at is none })
+  }
+}
+
+// When a job is held up by overruns, and which permits it's waiting for now.
+pub data Delays { held_up: MinuteSet, waiting_for: List<PermitId> }
 
 pub spec fn Surroundings.cause(
   self,
@@ -85,13 +111,18 @@ pub spec fn Surroundings.cause(
   window: Period,
   now: Minute,
 ) -> Bool {
-  every minute: Minute {
+  (every minute: Minute {
     covers(delays.held_up.periods, minute) == (window.has(minute) and @hold_up(job, minute, now))
-  }
+  })
+    and delays.waiting_for.is_sorted()
+    and every id: PermitId { delays.waiting_for.has(id) == @keep_waiting(job, id, now) }
 }
 
 pub fn Surroundings.delays(self, job: Job, window: Period, now: Minute) -> Delays {
   claim @cause(result, job, window, now)
 
-  Delays { held_up: MinuteSet(@overruns_near(job, window, now)) }
+  Delays {
+    held_up: MinuteSet(@overruns_near(job, window, now)),
+    waiting_for: @overdue_near(job, now),
+  }
 }

@@ -168,7 +168,11 @@ pub fn Permit.summary(self, now: Minute) -> Summary {
 }
 
 // A permit, with the minutes of some window in which it's usable.
-pub data Detail is Json { summary: Flat<Summary>, usable: Flat<Timeline> }
+pub data Detail is Json {
+  summary: Flat<Summary>,
+  usable: Flat<Timeline>,
+  waiting_for: List<PermitId>,
+}
 
 // The timeline follows from this permit's own term, isolations and kind of work.
 pub spec fn Permit.is_shown_by(
@@ -180,7 +184,13 @@ pub spec fn Permit.is_shown_by(
 ) -> Bool {
   (needs_air_test, held_up) = (@kind.needs_air_test, delays.held_up)
   needs = Prerequisites { term: @term, isolations: @isolations, needs_air_test, air_log, held_up }
-  shown.summary.value.id == @id and needs.are_shown_by(shown.usable.value, window)
+  shown.summary.value.id == @id
+    and needs.are_shown_by(shown.usable.value, window)
+    and if shown.summary.value.status is :closed | :overdue {
+      shown.waiting_for.is_empty()
+    } else {
+      shown.waiting_for == delays.waiting_for
+    }
 }
 
 pub fn Permit.detail(
@@ -195,7 +205,11 @@ pub fn Permit.detail(
 
   (needs_air_test, held_up) = (@kind.needs_air_test, delays.held_up)
   needs = Prerequisites { term: @term, isolations: @isolations, needs_air_test, air_log, held_up }
-  Detail { summary: Flat(@summary(now)), usable: Flat(needs.timeline(window)) }
+  Detail {
+    summary: Flat(@summary(now)),
+    usable: Flat(needs.timeline(window)),
+    waiting_for: if @term.status(now) is :open { delays.waiting_for } else { [] },
+  }
 }
 
 pub fn find_detail(edit tx: Tx, id: PermitId, now: Minute) -> Detail {
