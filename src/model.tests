@@ -436,6 +436,59 @@ test "the server agrees with a plain model of the spec" (_seed: sim.Seed) {
   with_server(() => { _ = compare(60, (platform, _) => platform.random_step()) })
 }
 
+// These are short jobs that follow one another, while much time passes, so that many overrun.
+fn Platform.random_late_step(self) -> Step {
+  area = 1 + Sim.below(2)
+  if @permits.size < 5 {
+    from = 3 * @permits.size
+    return request(sim.one_of([welding, painting]), area, from, from + 3)
+  }
+
+  rule = sim.one_of([Rule.adjacent(1, 2), :incompatible(1, 2), :incompatible(2, 2)])
+  match Sim.below(13) {
+    0..=1 => :extend(@random_permit(), @now + 1 + Sim.below(3))
+    2 => :close(@random_permit())
+    3..=5 => {
+      taken_at = @now - Sim.below(6)
+      :record(AirTest { area, taken_at, recorded_at: @now, lasts: 4 * Sim.below(4) })
+    }
+    6..=8 => if @rules.has(rule) { :remove_rule(rule) } else { :add_rule(rule) }
+    else => :wait(1 + Sim.below(3))
+  }
+}
+
+fn is_shown_usable(shown: json.Node, minute: Int) -> Bool {
+  shown.at("timeline").items().any(stretch => {
+    stretch.at("state").text() == "usable"
+      and stretch.at("starts_at").text() <= timestamp(minute) < stretch.at("ends_at").text()
+  })
+}
+
+// The model could share a mistake in the rules, so this compares the server's own replies too.
+test "a minute that has gone by unusable never becomes usable" (_seed: sim.Seed) {
+  set_time_limit(2m)
+  with_server(() => {
+    staff = set_up_platform()
+    var platform = Platform {}, ids = Ids {}, lost = Set<(Int, Int)>()
+    for _ in 0..35 {
+      step = platform.random_late_step()
+      expect send(staff, step, edit ids) == platform.attempt(step)
+      for i, permit in platform.permits {
+        shown = json.parse(admin().get("/permits/{ids.permits[i]}").body)
+        for minute in 0..platform.now {
+          if is_shown_usable(shown.root(), minute) {
+            expect not lost.has((i, minute))
+          } else {
+            lost.add((i, minute))
+          }
+        }
+
+        platform.check_permit(permit, shown.root(), permit.minutes[0], permit.end(), ids)
+      }
+    }
+  })
+}
+
 // Random steps may miss these two stories, so every run has them.
 
 test "they agree as a kind of work is made incompatible with itself, and then isn't" {

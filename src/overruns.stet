@@ -16,6 +16,15 @@ spec fn is_in_force(rule: [Tenure], minute: Minute) -> Bool {
   }
 }
 
+// Adding or deleting a rule changes nothing about an earlier minute.
+pub proof fn past_is_settled(rule: [Tenure], added_at: Minute, minute: Minute, now: Minute) {
+  require minute < now
+  claim is_in_force(rule + [Tenure { added_at: now, deleted_at: none }], minute)
+    == is_in_force(rule, minute)
+  claim is_in_force(rule + [Tenure { added_at, deleted_at: now }], minute)
+    == is_in_force(rule + [Tenure { added_at, deleted_at: none }], minute)
+}
+
 fn while_in_force(rule: [Tenure], window: Period) -> List<Period> {
   claim every minute: Minute {
     covers(result, minute) == (window.has(minute) and is_in_force(rule, minute))

@@ -86,3 +86,23 @@ pub fn Term.extension(self, ends_at: Minute, now: Minute) -> Period {
   if @closed_at is not none { fail Refusal.closed }
   first_period(max(@ends_at(), now), ends_at, now)
 }
+
+// Closing or extending a permit changes nothing about an earlier minute, however much later it's
+// read.
+pub proof fn past_is_settled(
+  before: Term,
+  after: Term,
+  minute: Minute,
+  now: Minute,
+  later: Minute,
+) {
+  require minute < now <= later
+  require after.closed_at == before.closed_at
+    or (before.closed_at is none and after.closed_at == some(now))
+  require after.periods.size >= before.periods.size and every i, period in after.periods {
+    if i < before.periods.size { period == before.periods[i] } else { period.starts_at >= now }
+  }
+
+  claim after.approves(minute) == before.approves(minute)
+  claim after.overruns_in(minute, later) == before.overruns_in(minute, now)
+}
