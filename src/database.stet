@@ -409,5 +409,9 @@ pub Migrations is db.Schema {
           where low_id = old.low_id and high_id = old.high_id and added_at = old.added_at)
         """,
     ).ignorable(),
+    db.step(
+      "index_permit_by_closing",
+      "create index concurrently if not exists permit_by_closing on permit (closed_at)",
+    ),
   ]
 }

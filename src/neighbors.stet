@@ -84,7 +84,8 @@ fn load_rules(edit tx: Tx, areas: Set<AreaId>, kinds: Set<KindId>, window: Perio
 data PeriodRow is Row { permit_id: PermitId, job: Job, closed_at: Minute?, period: Period }
 
 // Returns the permits that may overrun in the window. Each had a period run out before it was
-// closed or extended.
+// closed or extended. Its term here goes back only to the last period begun by the window's start.
+// Periods are read for one permit at a time, since a join among them can get a very slow plan.
 fn load_late(
   edit tx: Tx,
   areas: Set<AreaId>,
@@ -94,16 +95,16 @@ fn load_late(
 ) -> List<Neighbor> {
   rows = tx.all<PeriodRow>("""
     select permit_id, area_id, kind_id, closed_at, starts_at, ends_at
-    from {access.permits()} join {access.periods()} on period.permit_id = permit.id
-    where area_id = any({areas}) and kind_id = any({kinds})
+    from {access.permits()}, lateral (
+      select *, bool_or(
+        ends_at <= {now} and ends_at < least(resumed_at, permit.closed_at, {window.ends_at})
+      ) over () as is_late
+      from (
+        select permit_id, starts_at, ends_at, lead(starts_at) over (order by starts_at) as resumed_at
+        from {access.periods()} where period.permit_id = permit.id) own
+      where resumed_at is null or resumed_at > {window.starts_at}) recent
+    where area_id = any({areas}) and kind_id = any({kinds}) and is_late
       and (closed_at is null or closed_at > {window.starts_at})
-      and exists (
-        select 1 from {access.periods()} lapsed
-        where lapsed.permit_id = permit.id and lapsed.ends_at < {window.ends_at}
-          and coalesce(lapsed.ends_at < permit.closed_at, lapsed.ends_at <= {now})
-          and not exists (
-            select 1 from {access.periods()} extension
-            where extension.permit_id = lapsed.permit_id and extension.starts_at = lapsed.ends_at))
     order by permit_id, starts_at
     """)
 

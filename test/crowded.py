@@ -1,5 +1,5 @@
 #!/usr/bin/env python3
-"""Has a supervisor add rules while several crews have all the permits that they may."""
+"""Adds rules, and plans beside overruns, while several crews have all the permits that they may."""
 import os
 import subprocess
 import time
@@ -20,7 +20,7 @@ def fill(server, crews, periods, area, kind, start, stagger):
         insert into permit (crew_id, area_id, kind_id, description)
         select crew, {area}, {kind}, 'x' from unnest(array{ids}) crew, generate_series(1, {PERMITS});
         insert into period (permit_id, starts_at, ends_at, approved_at, requested_by)
-        select id, starts_at, starts_at + '1 minute', '{at(0)}', crew_id
+        select id, starts_at, starts_at + '1 minute', '{at(min(start, 0))}', crew_id
         from (select *, rank() over (order by id) - 1 as place from permit
               where crew_id = any(array{ids})) added,
           generate_series(0, {periods - 1}) n,
@@ -56,7 +56,34 @@ def try_each_rule(server, crews, periods, stagger):
     add_rule(server, f"incompatible-kinds/{ours}/{ours}", expected=204 if stagger else 409)
 
 
+def plan_beside_overruns(server, crews, periods):
+    """Lets several crews' permits run out, beside another crew's quota of incompatible work."""
+    names = [f"{side} {crews} {periods}" for side in ["late", "waiting"]]
+    area = server.add(ADMIN, "/areas", name=names[0])
+    late, waiting = (
+        server.add(ADMIN, "/work-kinds", name=name, needs_air_test=False) for name in names
+    )
+    fill(server, crews, periods, area, late, start=-4 * 24 * 60, stagger=0)
+    fill(server, 1, 1, area, waiting, start=0, stagger=0)
+    add_rule(server, f"incompatible-kinds/{late}/{waiting}")
+
+    crew = server.account("bo", "crew")
+    job = {"area_id": area, "kind_id": waiting, "description": "x", "isolation_ids": []}
+    began = time.monotonic()
+    asked = server.ok(crew, "POST /permits", {**job, "starts_at": at(0), "ends_at": at(60)})
+    extended = server.ok(crew, f"POST /permits/{asked['id']}/extend", {"ends_at": at(120)})
+    listed = server.ok(crew, f"GET /handover?at={at(0)}")["permits"]
+    print(f"{time.monotonic() - began:6.2f} s  a request, an extension and a list", flush=True)
+
+    overdue = [permit["id"] for permit in listed if permit["kind"]["id"] == late]
+    held_up = [permit for permit in listed if permit["kind"]["id"] == waiting]
+    assert len(overdue) == crews * PERMITS and len(held_up) == PERMITS + 1
+    for permit in [asked, extended, *held_up]:
+        assert permit["waiting_for"] == overdue and permit["usable_minutes"] == 0
+
+
 with running() as server:
     for crews, periods in [(10, 1), (1, 101)]:
         for stagger in [0, periods]:
             try_each_rule(server, crews, periods, stagger)
+        plan_beside_overruns(server, crews, periods)
