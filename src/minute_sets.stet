@@ -14,7 +14,14 @@ pub fn MinuteSet.new(periods: [Period]) -> MinuteSet {
   claim every minute: Minute { covers(result.periods, minute) == covers(periods, minute) }
 
   var merged = List<Period>()
-  for period in periods.sorted_by(period => period.starts_at) {
+  in_order = periods.sorted_by(period => period.starts_at)
+  for i, period in in_order {
+    invariant are_apart(merged)
+    invariant every minute: Minute { covers(merged, minute) == covers(in_order[..i], minute) }
+    invariant every done in merged {
+      every later in in_order[i..] { done.starts_at <= later.starts_at }
+    }
+
     if merged.last() is some(last) and period.starts_at <= last.ends_at {
       merged[merged.size - 1] = Period { ..last, ends_at: max(last.ends_at, period.ends_at) }
     } else {

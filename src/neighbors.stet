@@ -14,7 +14,7 @@ pub fn delays(edit tx: Tx, jobs: [Job], window: Period, now: Minute) -> Map<Job,
       asked == jobs
         and during == window
         and as_of == now
-        and every job, found in result { around.cause(found, job, window, now) }
+        and every job, found in result { asked.has(job) and around.cause(found, job, window, now) }
     }
   }
 

@@ -64,13 +64,39 @@ fn History.while_kept_apart(self, a: Job, b: Job, window: Period) -> List<Period
 
 pub data Neighbor { permit_id: PermitId, job: Job, term: Term }
 
+spec fn Neighbor.holds_up(self, job: Job, rules: History, minute: Minute, now: Minute) -> Bool {
+  rules.keeps_apart(job, @job, minute) and @term.overruns_in(minute, now)
+}
+
+fn Neighbor.overruns_near(
+  self,
+  job: Job,
+  rules: History,
+  window: Period,
+  now: Minute,
+) -> List<Period> {
+  claim every minute: Minute {
+    covers(result, minute) == (window.has(minute) and @holds_up(job, rules, minute, now))
+  }
+
+  parts = rules.while_kept_apart(job, @job, window)
+  var found = List<Period>()
+  for i, part in parts {
+    invariant every minute: Minute {
+      covers(found, minute) == (covers(parts[..i], minute) and @term.overruns_in(minute, now))
+    }
+
+    found += @term.overruns(part, now)
+  }
+
+  found
+}
+
 // A permit may be among its own neighbors. That's harmless, since it isn't approved as it overruns.
 pub data Surroundings { rules: History, neighbors: List<Neighbor> }
 
 spec fn Surroundings.hold_up(self, job: Job, minute: Minute, now: Minute) -> Bool {
-  any neighbor in @neighbors {
-    @rules.keeps_apart(job, neighbor.job, minute) and neighbor.term.overruns_in(minute, now)
-  }
+  any neighbor in @neighbors { neighbor.holds_up(job, @rules, minute, now) }
 }
 
 fn Surroundings.overruns_near(self, job: Job, window: Period, now: Minute) -> List<Period> {
@@ -78,10 +104,7 @@ fn Surroundings.overruns_near(self, job: Job, window: Period, now: Minute) -> Li
     covers(result, minute) == (window.has(minute) and @hold_up(job, minute, now))
   }
 
-  @neighbors.flat_map(neighbor => {
-    @rules.while_kept_apart(job, neighbor.job, window)
-      .flat_map(part => neighbor.term.overruns(part, now))
-  })
+  @neighbors.flat_map(neighbor => neighbor.overruns_near(job, @rules, window, now))
 }
 
 fn is_current(rule: [Tenure]) -> Bool { rule.any(tenure => tenure.deleted_at is none) }

@@ -48,6 +48,13 @@ pub fn Term.overruns(self, window: Period, now: Minute) -> List<Period> {
   under_way = window.part(@starts_at(), finished_at) else return []
   var gaps = List<Period>()
   for i, period in @periods {
+    invariant every minute: Minute {
+      covers(gaps, minute)
+        == (under_way.has(minute)
+          and not covers(@periods, minute)
+          and (i == @periods.size or minute < @periods[i].starts_at))
+    }
+
     resumed_at = @periods.get(i + 1)?.starts_at
     if under_way.part(period.ends_at, resumed_at) is some(gap) { gaps.push(gap) }
   }
