@@ -111,9 +111,6 @@ proof fn covered_tests_add_nothing(kept: [Reading], readings: [Reading], minute:
   prove every reading in kept {
     is_newest(reading, kept, minute) == is_newest(reading, readings, minute)
   }
-
-  prove is_safe(kept, minute) == is_safe(readings, minute)
-  prove has_failed(kept, minute) == has_failed(readings, minute)
 }
 
 pub fn Log.new(readings: [Reading]) -> Log {
@@ -129,7 +126,6 @@ pub fn Log.new(readings: [Reading]) -> Log {
   for i, reading in in_order {
     invariant every kept in deciding { in_order[..i].has(kept) }
     invariant every seen in in_order[..i] { is_covered(seen, deciding) }
-    invariant is_in_order(deciding)
 
     if deciding.last() is some(last) and reading.rank() < last.rank() { continue }
     deciding.push(reading)

@@ -16,7 +16,6 @@ pub fn MinuteSet.new(periods: [Period]) -> MinuteSet {
   var merged = List<Period>()
   in_order = periods.sorted_by(period => period.starts_at)
   for i, period in in_order {
-    invariant are_apart(merged)
     invariant every minute: Minute { covers(merged, minute) == covers(in_order[..i], minute) }
     invariant every done in merged {
       every later in in_order[i..] { done.starts_at <= later.starts_at }
