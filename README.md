@@ -5,7 +5,7 @@ technicians record isolations and air tests, and supervisors say which kinds of 
 incompatible. The service refuses a permit that clashes with a job nearby, works out the minutes in
 which each permit is usable, says when each isolation can be released, and lists it all for the next
 shift. **An approved permit isn't always usable:** work may go on only where its timeline says
-`usable`. NOTES.md has the rules, and the questions that the spec left open.
+`usable`. NOTES.md has the rules.
 
 ## Running it
 
@@ -81,8 +81,11 @@ post $tess /isolations/1/release
   `permit_ids` if permits are in the way.
 - A write that repeats an `Idempotency-Key` header gets its first reply again.
 - A permit has `usable_minutes`, and a `timeline` of stretches that are each `usable`, `closed`,
-  `not_approved`, `not_isolated`, `air_untested`, `air_test_failed` or `air_test_expired`. If several
-  of those reasons apply, it gives the first.
+  `not_approved`, `not_isolated`, `air_untested`, `air_test_failed`, `air_test_expired` or
+  `neighbor_overdue`, which means that an incompatible job nearby overruns. If several of those
+  reasons apply, it gives the first. A passing air test only counts from when it's recorded.
+- With its timeline, a permit has `waiting_for`: the ids, ascending, of the incompatible permits
+  nearby that are overdue now. It's empty if the permit is closed, or is overdue itself.
 - An isolation has `earliest_release_at`, the permits that it's `held_by`, and a `release` of `free`,
   `held`, `overdue` or `released`.
 - In a handover list, a permit's timeline covers that shift. Its `standing` is `overdue`, `due` to
@@ -105,9 +108,16 @@ find, and finding the right ones is only tested.
   clock, and an extension never approves a minute twice.
 - **Usable minutes.** A permit has just the periods and isolations that were found for it. A timeline
   covers each of its minutes once, and calls a minute usable exactly when it's approved, the permit
-  isn't closed, its isolations are in place and its area's air is safe, if that's needed.
-  `usable_minutes` is the number of them. Every other minute has the first reason that applies, so a
-  failed air test is never shown as expired, and it stands until a later test.
+  isn't closed, its isolations are in place, no overrun holds it up, and its area's air is safe by
+  the tests that count then, if that's needed. `usable_minutes` is the number of them. Every other
+  minute has the first reason that applies, so a failed air test is never shown as expired, and it
+  stands until a later test.
+- **Overruns.** A job is held up in just the minutes in which a permit that was found overruns, while
+  the rules of that minute keep the two apart. Unless a permit is closed or overdue, `waiting_for`
+  has just those of them that are overdue and that the current rules keep apart from it, in order.
+- **Earlier minutes.** Recording an air test never makes an earlier minute's air safe, and a pass
+  changes nothing about it. Closing or extending a permit doesn't change whether it was approved or
+  overran in an earlier minute, and adding or deleting a rule doesn't change whether it was in force.
 - **Handover lists.** A list has every open permit and unreleased isolation that was found. For its
   shift and the current minute, each permit's `standing` and timeline are right, and no permit is
   `due` or `overdue` if it has an approved minute still to come in that shift.
@@ -126,15 +136,17 @@ for when each thing was done.
 - No permit, period, isolation or air test is deleted, and no value in one is changed once it's set.
   A rule or a kind of work isn't edited.
 - Each new time in those records is a whole minute from 1970 to 9999.
+- A rule that's deleted is kept for good, with the minute of its deletion.
 
 The rest is **only tested**: the SQL, that a new permit's route passes on the right job, that a
-permit's own reply is as of now, that a valid request is accepted, what a refusal says, which names
-count as the same, reading and writing times and JSON, and who may do what. The tests try each route
-in each role, send the database writes that it has to refuse, inject faults, race requests and two
-real copies, give a copy a slow clock, and send the largest permits that are allowed. They also
-compare the server with a minute-by-minute model, as permits, rules, isolations and air tests come
-and go. After each step, that checks any refusal's status, `code` and `permit_ids`, and the
-standings, timelines, holds and release times in two shifts' handover lists.
+permit's own reply is as of now, that a past unusable minute stays so from one reply to the next,
+that a valid request is accepted, what a refusal says, which names count as the same, which texts
+are blank, reading and writing times and JSON, and who may do what. The tests try each route in each
+role, send the database writes that it has to refuse, inject faults, race requests and two real
+copies, give a copy a slow clock, and send the largest permits that are allowed. They also compare
+the server with a minute-by-minute model, as permits, rules, isolations and air tests come and go.
+After each step, that checks any refusal's status, `code` and `permit_ids`, and the standings,
+timelines, `waiting_for`, holds and release times in two shifts' handover lists.
 
 ## Known limits
 
@@ -144,6 +156,13 @@ Two replies have no pages, and fail if they grow too large.
   names. With 2,500 it gets 507. A list of 8,000 small permits takes about 0.1 s.
 - A permit can be read and extended with 200,000 air tests in its term. With 500,000 those get 500,
   but it's still on the handover list.
+
+Overruns add to both. A list works with 4,000 permits that each wait for 4,000 others, and gets 507
+at 5,000 of each. A permit can be read with 100,000 incompatible overruns nearby in its term, and
+gets 500 with 500,000.
+
+A change is dated by the minute in which it reads the database's clock. If that minute ends before
+the change is committed, a reply in between shows the minute without it.
 
 Equipment names are compared without their spaces and dashes, so `V-101`, `V 101` and `V101` share
 one isolation. But `V-1-11` and `V-11-1` count as one too, and other spellings of a tag aren't

@@ -8,12 +8,16 @@
 // 2. Incompatible jobs don't overlap: `permits.approve` and `rules.check_no_clash` are proved to
 //    follow clashes.stet, and the database checks again.
 // 3. Usable minutes are exact: timelines.stet works them out for each reply, and none are stored.
+//    It goes by air.stet for the air, and by overruns.stet for the jobs nearby.
 // 4. The past isn't approved: terms.stet, a claim below, and the constraint never_backdated.
 // 5. A handover list is complete: handover.stet reads it from one snapshot, with no pages, and is
 //    proved to drop nothing that it reads.
 // 6. Each role keeps to its job: a statement gets a table that it can write only from access.stet.
 // 7. Records aren't rewritten: rules in the database.
 // 8. There's one clock: `minutes.now` reads the database's, and package.stet forbids the machine's.
+// 9. An unusable minute stays so: whatever could clear one counts only from its recording, by
+//    `air.past_is_not_cleared`, the two `past_is_settled` and the claims below, and the database
+//    remembers deleted rules.
 
 import cores
 import keys
