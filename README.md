@@ -115,6 +115,7 @@ find, and finding the right ones is only tested.
 - **Overruns.** A job is held up in just the minutes in which a permit that was found overruns, while
   the rules of that minute keep the two apart. Unless a permit is closed or overdue, `waiting_for`
   has just those of them that are overdue and that the current rules keep apart from it, in order.
+  Looking up the rules for a pair of areas or kinds is only tested.
 - **Earlier minutes.** Recording an air test never makes an earlier minute's air safe, and a pass
   changes nothing about it. Closing or extending a permit doesn't change whether it was approved or
   overran in an earlier minute, and adding or deleting a rule doesn't change whether it was in force.
