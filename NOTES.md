@@ -9,21 +9,24 @@ None.
 1. An isolation is never released while an open permit depends on it, even one past its planned end.
 2. Incompatible jobs are never approved for overlapping times in the same or adjacent areas, whether
    by a request, an extension or a change to the rules.
-3. A permit's usable minutes are exactly those when it's approved and not closed, each of its
-   isolations is secured, no incompatible job in the same or an adjacent area overruns, and, if its
-   kind of work needs one, the area's newest air test that counts by then has passed and hasn't
-   expired.
+3. A permit's usable minutes are exactly those when it's approved, not closed and not suspended,
+   each of its isolations is secured, no incompatible job in the same or an adjacent area overruns,
+   and, if its kind of work needs one, the area's newest air test that counts by then has passed and
+   hasn't expired.
 4. Time that has gone by is never approved afterward.
 5. A handover list leaves out no open permit that begins before the shift ends, and no isolation
    that hasn't been released.
-6. Only a technician records an isolation or an air test, only a supervisor sets the rules, and no
-   crew changes another's permit.
+6. Only a technician records an isolation or an air test, only a supervisor sets the rules or
+   resumes or closes a suspended permit, and no crew changes another's permit, except by accepting
+   an offer of it.
 7. The records that these rules rest on are never rewritten. No permit, period, isolation or air
    test is deleted, no value in one is changed once it's set, and a permit keeps its isolations.
    A rule that's deleted is remembered, with its times.
 8. A record's time doesn't depend on which copy of the server took it.
-9. A minute that has gone by unusable never becomes usable, whatever is recorded, closed, extended
-   or deleted afterward.
+9. A minute that has gone by unusable never becomes usable, whatever is recorded, closed, extended,
+   resumed or deleted afterward.
+10. A permit always has exactly one crew: the last to accept it, or else the one that requested it.
+11. Nothing in a permit's history is ever changed or removed.
 
 ## Other rules
 
@@ -37,8 +40,21 @@ None.
   one in which it's deleted. One that was deleted before the service kept them doesn't count.
 - A new rule that approved permits would break is refused, and the reply names the permits in one
   clash. The supervisor chooses which to close.
-- A permit may run or be extended across a shift change, and stays with the crew that asked for it.
-  The incoming shift doesn't have to accept it.
+- A permit may run or be extended across a shift change, and stays with its crew until another
+  accepts it. The incoming shift doesn't have to.
+- A permit that isn't closed can be suspended or handed over, even if it hasn't begun or is overdue.
+- A permit is suspended from the start of that minute to the start of the one in which it's resumed,
+  and until then in every future minute. Lost time isn't given back, and extending doesn't resume it.
+- A suspended permit still holds its isolations, clashes, falls overdue and overruns. Its `status`,
+  `standing` and `waiting_for` are unaffected.
+- Work that needs an air test is resumed only if its area's air is safe now, by a test that was taken
+  in a later minute than this suspension began.
+- A permit has one offer at most, to another crew, and a new one replaces it. An offer stands until
+  it's accepted, replaced or withdrawn, or the permit is closed. Only an accepted one is remembered.
+- A handover moves a permit to the new crew's quota, and leaves its times, isolations and any
+  suspension. A crew that's at its quota can't accept, and the offer stands.
+- When suspending, resuming or handing over, a 403 comes before a 400, and a 400 before any 409, of
+  which `permit_closed` is the first.
 - There's no longest permit, and no longest life for an air test.
 - Securing, releasing and closing take effect from the start of the minute in which they're
   recorded, so a valve that's secured at 09:00:58 counts from 09:00.
