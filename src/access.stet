@@ -226,3 +226,8 @@ Dependencies is tables.Shared { name = "dependency" }
 
 pub fn dependencies() -> sql.Rows<Dependencies> { Dependencies.rows().read_only() }
 pub fn dependencies_for(_: Crew) -> sql.Writable<Dependencies, sql.Everyone> { Dependencies.rows() }
+
+pub type PermitEvents {}
+PermitEvents is tables.Shared { name = "permit_event" }
+
+pub fn permit_events() -> sql.Rows<PermitEvents> { PermitEvents.rows().read_only() }

@@ -413,5 +413,26 @@ pub Migrations is db.Schema {
       "index_permit_by_closing",
       "create index concurrently if not exists permit_by_closing on permit (closed_at)",
     ),
+    // This isn't ignorable, since an older build shows a suspended permit as usable, and takes the
+    // crew that requested a permit for the one that has it.
+    db.step(
+      "create_permit_event",
+      """
+        create table permit_event (
+          id bigserial primary key,
+          permit_id bigint not null references permit,
+          event text not null check (event in ('suspended', 'resumed', 'handed_over')),
+          recorded_at timestamptz not null,
+          recorded_by bigint not null references account,
+          note text,
+          from_crew_id bigint references account,
+          check ((note is null) = (event = 'resumed')),
+          check ((from_crew_id is not null) = (event = 'handed_over')),
+          constraint in_whole_minutes check (is_minute(recorded_at)));
+        create index event_by_permit on permit_event (permit_id, id)
+        """,
+    ),
+    db_rules.on_update("permit_event_is_final", "permit_event", "false").ignorable(),
+    db_rules.on_delete("permit_event_is_kept", "permit_event", "false").ignorable(),
   ]
 }

@@ -182,7 +182,7 @@ test "the database only stores times that the server can read" {
   with_server(() => {
     Staff { ann, tess, .. } = set_up_platform()
     _ = (new_isolation(tess, "V-101"), ask(ann, painting, wellbay, "10:00", "12:00"))
-    column = each(0..9)
+    column = each(0..10)
     for bad in ["2027-03-01 09:30:01Z", "1969-12-31 23:59Z", "10000-01-01 00:00Z", "infinity"] {
       expect store_time(column, bad) fails _
     }
@@ -203,8 +203,16 @@ fn store_time(column: Int, time: Str) {
     5 => store_period("2027-03-01 12:00Z", last, time)
     6 => send("update permit set closed_at = {time}::text::timestamptz, closed_by = 1")
     7 => send("update isolation set secured_at = {time}::text::timestamptz, secured_by = 1")
-    else => send("update isolation set released_at = {time}::text::timestamptz, released_by = 1")
+    8 => send("update isolation set released_at = {time}::text::timestamptz, released_by = 1")
+    else => store_event(time)
   }
+}
+
+pub fn store_event(recorded_at: Str) {
+  send("""
+    insert into permit_event (permit_id, event, recorded_by, note, recorded_at)
+    values (1, 'suspended', 1, 'Alarm', {recorded_at}::text::timestamptz)
+    """)
 }
 
 fn store_air_test(taken_at: Str, expires_at: Str, recorded_at: Str) {
@@ -242,6 +250,7 @@ test "no value in a record can be changed once it's set, and no record deleted" 
     _ = ask(ann, welding, wellbay, "10:00", "12:00", [1])
     _ = ask(ann, welding, wellbay, "13:00", "15:00")
     test_air(tess, wellbay, "08:00", "12:00")
+    store_event("2027-03-01 09:00Z")
     _ = new_account("next", "technician")  // So that each id has one after it.
 
     send("""
@@ -257,7 +266,8 @@ test "no value in a record can be changed once it's set, and no record deleted" 
             format('update %I set %2$I = %2$I %s', table_name, column_name, case data_type
               when 'text' then '|| ''x''' when 'boolean' then '= false' when 'bigint' then '+ 1'
               else '+ interval ''1 minute''' end)]) action
-          where table_name in ('permit', 'period', 'dependency', 'isolation', 'air_test')
+          where table_name
+              in ('permit', 'period', 'dependency', 'isolation', 'air_test', 'permit_event')
             and column_name !~ '^(closed|released)_'
         loop
           begin
@@ -272,6 +282,7 @@ test "no value in a record can be changed once it's set, and no record deleted" 
       """)
 
     expect test_db.rows("select distinct change from allowed order by change") == []
+    expect send("truncate permit_event") fails _
   })
 }
 

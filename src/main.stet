@@ -18,6 +18,7 @@
 // 9. An unusable minute stays so: whatever could clear one counts only from its recording, by
 //    `air.past_is_not_cleared`, the two `past_is_settled` and the claims below, and the database
 //    remembers deleted rules.
+// 11. A permit's history isn't rewritten: rules in the database.
 
 import cores
 import keys
@@ -34,6 +35,7 @@ import ./database
 import ./handover
 import ./isolations
 import ./minutes
+import ./permit_events
 import ./permits
 import ./refusals
 import ./rules
@@ -92,6 +94,7 @@ fn add_routes(edit router: http.Router<Text>) {
   air_tests.add_routes(edit router)
   isolations.add_routes(edit router)
   permits.add_routes(edit router)
+  permit_events.add_routes(edit router)
   handover.add_routes(edit router)
   router.health("/healthz", () => true)
 }
