@@ -72,20 +72,34 @@ pub Crew is verbs.Caller<Text> {
 }
 
 // Someone who may change the permit in the path, which is its own crew or any supervisor.
-pub check InCharge { pub id: Int, pub permit_id: PermitId }
+pub check InCharge { pub id: Int, pub is_supervisor: Bool, pub permit_id: PermitId }
 
 pub data InPermit { id: PermitId }
+
+fn check_crew_or(roles: [Role], caller: SignedIn<Text>, edit tx: Tx, permit_id: PermitId) {
+  crew_id = error.found(tx.one<Int>("select crew_id from {permits()} where id = {permit_id}"))
+  if account_id(caller) != crew_id and not roles.any(role => caller.role == Int(role)) {
+    fail error.forbidden("That permit is another crew's.")
+  }
+}
 
 pub InCharge is verbs.Caller<Text> {
   checks = ["the permit's crew or a supervisor"]
   fn admit(take by: SignedIn<Text>, given: InPermit, edit tx: Tx) -> InCharge {
-    crew_id = error.found(tx.one<Int>("select crew_id from {permits()} where id = {given.id}"))
-    id = account_id(by)
-    if id != crew_id and by.role != Int(Role.supervisor) {
-      fail error.forbidden("That permit is another crew's.")
-    }
+    check_crew_or([:supervisor], by, edit tx, given.id)
+    is_supervisor = by.role == Int(Role.supervisor)
+    InCharge { id: account_id(by), is_supervisor, permit_id: given.id }
+  }
+}
 
-    InCharge { id, permit_id: given.id }
+// Someone who may suspend the permit in the path.
+pub check Suspender { pub id: Int, pub permit_id: PermitId }
+
+pub Suspender is verbs.Caller<Text> {
+  checks = ["the permit's crew, a technician or a supervisor"]
+  fn admit(take by: SignedIn<Text>, given: InPermit, edit tx: Tx) -> Suspender {
+    check_crew_or([:technician, :supervisor], by, edit tx, given.id)
+    Suspender { id: account_id(by), permit_id: given.id }
   }
 }
 
@@ -231,3 +245,7 @@ pub type PermitEvents {}
 PermitEvents is tables.Shared { name = "permit_event" }
 
 pub fn permit_events() -> sql.Rows<PermitEvents> { PermitEvents.rows().read_only() }
+
+pub fn suspensions_of(suspender: Suspender) -> sql.Writable<PermitEvents, sql.Everyone> {
+  PermitEvents.rows().restrict_to("event = 'suspended' and permit_id = {suspender.permit_id}")
+}

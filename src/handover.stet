@@ -6,16 +6,18 @@ import settings
 import server/db { Tx }
 import server/http { SignedIn }
 import server/verbs { Verbs }
-import ./access { AreaId }
+import ./access { AreaId, PermitId }
 import ./air
 import ./air_tests
 import ./clashes { Job }
 import ./isolations { Isolation, Report }
+import ./minute_sets { MinuteSet }
 import ./minutes { Minute, Period }
 import ./neighbors
 import ./overruns { Delays }
 import ./permit_rows { Detail, Permit, PermitRow }
 import ./shifts { Rota }
+import ./suspensions
 import ./terms { Term }
 
 // The list has to be complete as of one moment, so it has no pages, and gets more time instead.
@@ -88,8 +90,8 @@ fn show(_: SignedIn<Text>, edit tx: Tx, wanted: Wanted) -> Handover {
     }
   }
 
-  // It's all judged as of now, and by the air tests and overruns of the shift that the list names.
-  claim before entries(_, air_logs, delays, shift, as_of) {
+  // It's all judged as of now, and by the air tests, overruns and suspensions of the list's shift.
+  claim before entries(_, air_logs, delays, suspended, shift, as_of) {
     (any minutes.now returned now { as_of == now })
       and (any load_open(_, listed) returned _ { listed == shift })
       and any load_air(_, _, window) returned loaded {
@@ -97,6 +99,9 @@ fn show(_: SignedIn<Text>, edit tx: Tx, wanted: Wanted) -> Handover {
       }
       and any neighbors.delays(_, _, window, at) returned loaded {
         window == shift and at == as_of and identical(delays, loaded)
+      }
+      and any suspensions.suspended_minutes(_, _, window) returned loaded {
+        window == shift and identical(suspended, loaded)
       }
   }
 
@@ -116,9 +121,10 @@ fn show(_: SignedIn<Text>, edit tx: Tx, wanted: Wanted) -> Handover {
   unreleased = load_unreleased(edit tx)
   open = permit_rows.complete(edit tx, load_open(edit tx, shift))
   delays = neighbors.delays(edit tx, open.map(permit => permit.job()), shift, now)
+  suspended = suspensions.suspended_minutes(edit tx, open.map(permit => permit.id), shift)
   Handover {
     shift,
-    permits: entries(open, load_air(edit tx, open, shift), delays, shift, now),
+    permits: entries(open, load_air(edit tx, open, shift), delays, suspended, shift, now),
     isolations: isolations.reports(edit tx, unreleased, now),
   }
 }
@@ -158,6 +164,7 @@ fn entries(
   open: [Permit],
   air_logs: Map<AreaId, air.Log>,
   delays: Map<Job, Delays>,
+  suspended: Map<PermitId, MinuteSet>,
   shift: Period,
   now: Minute,
 ) -> List<Entry> {
@@ -166,11 +173,20 @@ fn entries(
       and result[i].permit.value.summary.value.status == permit.term.status(now)
       and air_logs.get(permit.area.id) is some(air_log)
       and delays.get(permit.job()) is some(own_delays)
-      and permit.is_shown_by(result[i].permit.value, air_log, own_delays, shift)
+      and suspended.get(permit.id) is some(own_minutes)
+      and permit.is_shown_by(result[i].permit.value, air_log, own_delays, own_minutes, shift)
   }
 
   open.map(permit => Entry {
     standing: standing(permit.term, shift, now),
-    permit: Flat(permit.detail(air_logs[permit.area.id], delays[permit.job()], shift, now)),
+    permit: Flat(
+      permit.detail(
+        air_logs[permit.area.id],
+        delays[permit.job()],
+        suspended[permit.id],
+        shift,
+        now,
+      )
+    ),
   })
 }

@@ -8,7 +8,7 @@
 // 2. Incompatible jobs don't overlap: `permits.approve` and `rules.check_no_clash` are proved to
 //    follow clashes.stet, and the database checks again.
 // 3. Usable minutes are exact: timelines.stet works them out for each reply, and none are stored.
-//    It goes by air.stet for the air, and by overruns.stet for the jobs nearby.
+//    It goes by air.stet for the air, overruns.stet for the jobs nearby, and suspensions.stet.
 // 4. The past isn't approved: terms.stet, a claim below, and the constraint never_backdated.
 // 5. A handover list is complete: handover.stet reads it from one snapshot, with no pages, and is
 //    proved to drop nothing that it reads.
@@ -41,6 +41,7 @@ import ./refusals
 import ./rules
 import ./shifts { Rota }
 import ./site
+import ./suspensions
 
 // No route saves an isolation as released, unless the same transaction has looked for the permits
 // that hold it and found none.
@@ -94,6 +95,7 @@ fn add_routes(edit router: http.Router<Text>) {
   air_tests.add_routes(edit router)
   isolations.add_routes(edit router)
   permits.add_routes(edit router)
+  suspensions.add_routes(edit router)
   permit_events.add_routes(edit router)
   handover.add_routes(edit router)
   router.health("/healthz", () => true)

@@ -5,7 +5,7 @@ import sql { Row }
 import server/db { Page, Tx }
 import server/http { SignedIn }
 import server/verbs { Verbs }
-import ./access { PermitId, PersonId }
+import ./access { PermitEvents, PermitId, PersonId }
 import ./inputs { Paging }
 import ./minutes { Minute }
 
@@ -20,6 +20,18 @@ pub Entry is Json { writes_null = true }
 pub Entry is Row {
   at as "recorded_at"
   by as "recorded_by"
+}
+
+pub fn add(
+  edit tx: Tx,
+  events: sql.Writable<PermitEvents, sql.Everyone>,
+  permit_id: PermitId,
+  entry: Entry,
+) {
+  tx.execute("""
+    insert into {events} (permit_id, event, recorded_at, recorded_by, note, from_crew_id)
+    values ({permit_id}, {entry.event}, {entry.at}, {entry.by}, {entry.note}, {entry.from_crew_id})
+    """)
 }
 
 // Several things can happen in one minute, so it's their ids that give the order.

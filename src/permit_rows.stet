@@ -9,10 +9,12 @@ import ./air
 import ./air_tests
 import ./clashes { Job, Slot }
 import ./isolations { Isolation }
+import ./minute_sets { MinuteSet }
 import ./minutes { Minute, Period }
 import ./neighbors
 import ./overruns { Delays }
 import ./site { Area, WorkKind }
+import ./suspensions { Suspension }
 import ./terms { Status, Term }
 import ./timelines { Prerequisites, Timeline }
 
@@ -24,6 +26,7 @@ pub data Permit {
   description: Text,
   isolations: List<Isolation>,
   term: Term,
+  suspension: Suspension?,
 }
 
 pub fn Permit.job(self) -> Job { Job { area_id: @area.id, kind_id: @kind.id } }
@@ -59,7 +62,7 @@ pub fn find(edit tx: Tx, id: PermitId) -> Permit {
   complete(edit tx, [found])[0]
 }
 
-// This sends five statements, however many permits there are.
+// This sends six statements, however many permits there are.
 pub fn complete(edit tx: Tx, rows: [PermitRow]) -> List<Permit> {
   claim if succeeds {
     result.size == rows.size and every i, permit in result {
@@ -104,6 +107,7 @@ pub fn complete(edit tx: Tx, rows: [PermitRow]) -> List<Permit> {
   ids = rows.map(permit => permit.id)
   periods = load_periods(edit tx, ids).group_by(period => period.permit_id)
   dependencies = load_dependencies(edit tx, ids).group_by(dependency => dependency.permit_id)
+  unresumed = suspensions.load_unresumed(edit tx, ids).group_by(row => row.permit_id)
 
   rows.map(permit => Permit {
     id: permit.id,
@@ -116,6 +120,7 @@ pub fn complete(edit tx: Tx, rows: [PermitRow]) -> List<Permit> {
       periods: periods[permit.id].map(each => each.period),
       closed_at: permit.closed_at,
     },
+    suspension: unresumed.get(permit.id).map(own => own[0].suspension),
   })
 }
 
@@ -145,6 +150,7 @@ pub data Summary {
   ends_at: Minute,
   periods: List<Period>,
   closed_at: Minute?,
+  suspension: Suspension?,
 }
 
 pub Summary is Json { writes_null = true }
@@ -152,6 +158,7 @@ pub Summary is Json { writes_null = true }
 pub fn Permit.summary(self, now: Minute) -> Summary {
   claim result.status == @term.status(now)
 
+  is_open = @term.closed_at is none
   Summary {
     id: @id,
     status: @term.status(now),
@@ -164,6 +171,7 @@ pub fn Permit.summary(self, now: Minute) -> Summary {
     ends_at: @term.ends_at(),
     periods: @term.periods,
     closed_at: @term.closed_at,
+    suspension: if is_open { @suspension } else { none },
   }
 }
 
@@ -180,10 +188,19 @@ pub spec fn Permit.is_shown_by(
   shown: Detail,
   air_log: air.Log,
   delays: Delays,
+  suspended: MinuteSet,
   window: Period,
 ) -> Bool {
   (needs_air_test, held_up) = (@kind.needs_air_test, delays.held_up)
-  needs = Prerequisites { term: @term, isolations: @isolations, needs_air_test, air_log, held_up }
+  needs = Prerequisites {
+    term: @term,
+    suspended,
+    isolations: @isolations,
+    needs_air_test,
+    air_log,
+    held_up,
+  }
+
   shown.summary.value.id == @id
     and needs.are_shown_by(shown.usable.value, window)
     and if shown.summary.value.status is :closed | :overdue {
@@ -197,14 +214,23 @@ pub fn Permit.detail(
   self,
   air_log: air.Log,
   delays: Delays,
+  suspended: MinuteSet,
   window: Period,
   now: Minute,
 ) -> Detail {
-  claim @is_shown_by(result, air_log, delays, window)
+  claim @is_shown_by(result, air_log, delays, suspended, window)
   claim result.summary.value.status == @term.status(now)
 
   (needs_air_test, held_up) = (@kind.needs_air_test, delays.held_up)
-  needs = Prerequisites { term: @term, isolations: @isolations, needs_air_test, air_log, held_up }
+  needs = Prerequisites {
+    term: @term,
+    suspended,
+    isolations: @isolations,
+    needs_air_test,
+    air_log,
+    held_up,
+  }
+
   Detail {
     summary: Flat(@summary(now)),
     usable: Flat(needs.timeline(window)),
@@ -213,8 +239,8 @@ pub fn Permit.detail(
 }
 
 pub fn find_detail(edit tx: Tx, id: PermitId, now: Minute) -> Detail {
-  // The timeline covers the permit's whole term, and goes by the air tests of its own area and the
-  // neighbors of its own job.
+  // The timeline covers the permit's whole term, and goes by the air tests of its own area, the
+  // neighbors of its own job and its own suspensions.
   claim if succeeds {
     any find returned permit {
       any air_tests.load(_, area_id, window) returned air_log {
@@ -226,7 +252,11 @@ pub fn find_detail(edit tx: Tx, id: PermitId, now: Minute) -> Detail {
             during == window
               and as_of == now
               and by_job.get(permit.job()) is some(delays)
-              and permit.is_shown_by(result, air_log, delays, window)
+              and any suspensions.suspended_minutes(_, _, span) returned by_permit {
+                span == window
+                  and by_permit.get(permit.id) is some(suspended)
+                  and permit.is_shown_by(result, air_log, delays, suspended, window)
+              }
           }
       }
     }
@@ -236,5 +266,6 @@ pub fn find_detail(edit tx: Tx, id: PermitId, now: Minute) -> Detail {
   window = Period { starts_at: permit.term.starts_at(), ends_at: permit.term.ends_at() }
   air_log = air_tests.load(edit tx, permit.area.id, window)
   delays = neighbors.delays(edit tx, [permit.job()], window, now)
-  permit.detail(air_log, delays[permit.job()], window, now)
+  suspended = suspensions.suspended_minutes(edit tx, [permit.id], window)
+  permit.detail(air_log, delays[permit.job()], suspended[permit.id], window, now)
 }

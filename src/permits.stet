@@ -10,7 +10,7 @@ import ./access { AreaId, Crew, InCharge, IsolationId, KindId, Periods, PermitId
 import ./clashes { Job, Slot }
 import ./inputs { Description, Paging }
 import ./minutes { Minute, Period }
-import ./permit_rows { Detail, PermitRow, Summary }
+import ./permit_rows { Detail, Permit, PermitRow, Summary }
 import ./site { Area, WorkKind }
 import ./terms
 import ./isolations
@@ -168,7 +168,21 @@ fn close(in_charge: InCharge, edit tx: Tx) -> Summary {
     """)
 
   if changed == 0 { fail refusal(:closed) }
-  permit_rows.find(edit tx, in_charge.permit_id).summary(now)
+  permit = permit_rows.find(edit tx, in_charge.permit_id)
+
+  // This rolls the update back.
+  if permit.suspension is not none and not in_charge.is_supervisor {
+    fail error.conflict("Only a supervisor can close a suspended permit.", code: "permit_suspended")
+  }
+
+  permit.summary(now)
+}
+
+// An overdue permit is still open.
+pub fn find_open(edit tx: Tx, id: PermitId) -> Permit {
+  permit = permit_rows.find(edit tx, id)
+  if permit.term.closed_at is not none { fail refusal(:closed) }
+  permit
 }
 
 fn refusal(reason: terms.Refusal) -> error.Error {

@@ -2,7 +2,8 @@
 // clock.
 import json
 import keys { FakeKeys }
-import server/scenarios { Reply, TestClient, as_user }
+import time
+import server/scenarios { Reply, TestClient, as_user, move_clock }
 
 const admin_token: Str = "the admin's token for tests"
 
@@ -43,6 +44,11 @@ pub fn is_conflict(reply: Reply, code: Str) -> Bool {
 // A time on the day that every scene begins, which it does at 09:00.
 pub fn at(clock: Str) -> Text { "2027-03-01T{clock}:00Z" }
 
+pub fn move_to(clock: Str) {
+  wanted = time.parse(at(clock)) else panic("that isn't a time of day")
+  move_clock(wanted + 1s - Clock.now())
+}
+
 // The wellbay is next to the deck, and the deck to the stores. Welding needs an air test, and is
 // incompatible with painting.
 pub const wellbay = 1
@@ -53,6 +59,11 @@ pub const painting = 2
 
 // Ann and Bo are crews, and Tess is a technician.
 pub data Staff { ann: TestClient, bo: TestClient, tess: TestClient }
+
+pub const admin_id = 1
+pub const ann_id = 2
+pub const bo_id = 3
+pub const tess_id = 4
 
 pub fn set_up_platform() -> Staff {
   for name in ["Wellbay", "Deck", "Stores"] { _ = new_area(name) }
@@ -93,6 +104,19 @@ pub fn ask_for_more(client: TestClient, permit: Int, to: Str) -> Reply {
   client.post("/permits/{permit}/extend", json.object().put("ends_at", at(to)).finish())
 }
 
+// Permit 1 is then Ann's welding in the wellbay, on isolation 1. It's usable from 09:00 to 20:00.
+pub fn set_up_welding() -> Staff {
+  staff = set_up_platform()
+  test_air(staff.tess, wellbay, "09:00", "23:00")
+  _ = staff.tess.post("/isolations/{new_isolation(staff.tess, "V-101")}/secure", "")
+  expect ask(staff.ann, welding, wellbay, "09:00", "20:00", [1]).int_at("usable_minutes") == 660
+  staff
+}
+
+pub fn ask_to_suspend(client: TestClient, permit: Int, note: Str = "Gas alarm") -> Reply {
+  client.post("/permits/{permit}/suspend", json.object().put("note", note).finish())
+}
+
 // With no expiry, the test has failed.
 pub fn test_air(technician: TestClient, area: Int, taken: Str, expires: Str?) {
   var body = json.object().put("passed", expires is not none).put("taken_at", at(taken))
@@ -111,4 +135,13 @@ pub fn timeline_of(permit: Int) -> Text {
 
 pub fn usable_minutes(permit: Int) -> Int {
   admin().get("/permits/{permit}").int_at("usable_minutes")
+}
+
+// A permit's history, as in "10:00 suspended, 10:45 resumed".
+pub fn history_of(permit: Int) -> Text {
+  shown = json.parse(admin().get("/permits/{permit}/history").body)
+  shown.at("items")
+    .items()
+    .map(entry => "{entry.at("at").text()[11..16]} {entry.at("event").text()}")
+    .join(", ")
 }

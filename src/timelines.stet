@@ -9,6 +9,7 @@ import ./terms { Term }
 
 pub data Prerequisites {
   term: Term,
+  suspended: MinuteSet,
   isolations: List<Isolation>,
   needs_air_test: Bool,
   air_log: air.Log,
@@ -33,6 +34,7 @@ spec fn Prerequisites.is_isolated(self, minute: Minute) -> Bool {
 spec fn Prerequisites.is_ready(self, minute: Minute) -> Bool {
   @is_in_a_period(minute)
     and not @is_closed(minute)
+    and not covers(@suspended.periods, minute)
     and @is_isolated(minute)
     and (not @needs_air_test or air.is_safe(@air_log.readings, minute))
 }
@@ -47,6 +49,7 @@ pub type State =
   | usable
   | closed
   | not_approved
+  | suspended
   | not_isolated
   | air_untested
   | air_test_failed
@@ -56,12 +59,14 @@ pub type State =
 // What each state means.
 spec fn Prerequisites.is_in_state(self, minute: Minute, state: State) -> Bool {
   is_approved = @is_in_a_period(minute) and not @is_closed(minute)
-  depends_on_air = is_approved and @is_isolated(minute) and @needs_air_test
+  is_active = is_approved and not covers(@suspended.periods, minute)
+  depends_on_air = is_active and @is_isolated(minute) and @needs_air_test
   match state {
     :usable => @all_hold(minute)
     :closed => @is_closed(minute)
     :not_approved => not @is_closed(minute) and not @is_in_a_period(minute)
-    :not_isolated => is_approved and not @is_isolated(minute)
+    :suspended => is_approved and covers(@suspended.periods, minute)
+    :not_isolated => is_active and not @is_isolated(minute)
     :air_untested => depends_on_air and air.deserves(@air_log.readings, minute, :untested)
     :air_test_failed => depends_on_air and air.deserves(@air_log.readings, minute, :failed)
     :air_test_expired => depends_on_air and air.deserves(@air_log.readings, minute, :expired)
@@ -81,6 +86,7 @@ fn Prerequisites.state(self, minute: Minute) -> State {
 
   if has_happened(@term.closed_at, minute) { return :closed }
   if not @term.approves(minute) { return :not_approved }
+  if @suspended.has(minute) { return :suspended }
   if not @isolations.all(isolation => is_in_place(isolation, minute)) { return :not_isolated }
   verdict: air.Verdict = if @needs_air_test { @air_log.verdict(minute) } else { :safe }
   match verdict {
@@ -109,6 +115,7 @@ fn Prerequisites.next_change(self, minute: Minute, limit: Minute) -> Minute {
   }
 
   var next = @held_up.next_change(minute, @air_log.next_change(minute, limit))
+  next = @suspended.next_change(minute, next)
   next = sooner(@term.closed_at, minute, next)
   for i, period in @term.periods {
     invariant every seen in @term.periods[..i] {

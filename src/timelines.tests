@@ -22,6 +22,7 @@ fn sketch(needs: Prerequisites, window: Period) -> Text {
 test "each stretch says what's missing, and neighbors that agree are joined" {
   needs = Prerequisites {
     term: Term { periods: [period(10, 35), period(35, 70), period(80, 100)], closed_at: 90 },
+    suspended: MinuteSet([]),
     isolations: [valve(secured_at: 5), valve(secured_at: 20)],
     needs_air_test: true,
     air_log: air.Log([
@@ -44,6 +45,11 @@ test "each stretch says what's missing, and neighbors that agree are joined" {
     == "10 not_isolated, 20 air_untested, 30 neighbor_overdue, 33 usable, 40 air_test_expired, "
       + "50 air_test_failed, 60 usable, 65 neighbor_overdue, 70 not_approved, "
       + "80 neighbor_overdue, 85 usable, 90 closed"
+
+  suspended = MinuteSet([period(15, 86), period(88, 200)])
+  expect sketch(Prerequisites { ..needs, held_up, suspended }, period(10, 100))
+    == "10 not_isolated, 15 suspended, 70 not_approved, 80 suspended, 86 usable, 88 suspended, "
+      + "90 closed"
 }
 
 test "a permit of thousands of years takes one step" {
@@ -51,6 +57,7 @@ test "a permit of thousands of years takes one step" {
   term = Term { periods: [whole], closed_at: none }
   needs = Prerequisites {
     term,
+    suspended: MinuteSet([]),
     isolations: [],
     needs_air_test: false,
     air_log: air.Log([]),

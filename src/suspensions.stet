@@ -1,0 +1,74 @@
+// The routes that stop a job without closing its permit. Its history is the only record of that.
+import error
+import json { Json }
+import sql { Row }
+import server/db { Tx }
+import server/http
+import server/verbs { Verbs }
+import ./access { PermitId, PersonId, Suspender }
+import ./inputs { Description }
+import ./minute_sets { MinuteSet }
+import ./minutes { Minute, Period }
+import ./permit_events { Entry }
+import ./permit_rows { Detail }
+import ./permits
+
+pub fn add_routes(edit router: http.Router<Text>) {
+  router.change("POST /permits/:id/suspend", suspend)
+}
+
+pub data Suspension is Json, Row { note: Text, at: Minute, by: PersonId }
+pub data SuspensionRow is Row { permit_id: PermitId, suspension: Suspension }
+
+// A permit has one of these at most. Closing it doesn't resume it.
+pub fn load_unresumed(edit tx: Tx, ids: [PermitId]) -> List<SuspensionRow> {
+  tx.all<SuspensionRow>("""
+    select permit_id, note, recorded_at as at, recorded_by as by
+    from unnest({ids}::bigint[]) wanted (id), lateral (
+      select * from {access.permit_events()} where permit_id = wanted.id and event <> 'handed_over'
+      order by permit_event.id desc limit 1) latest
+    where event = 'suspended'
+    """)
+}
+
+// One time that a permit was suspended.
+data Pause is Row { permit_id: PermitId, suspended_at: Minute, resumed_at: Minute? }
+
+fn load_pauses(edit tx: Tx, ids: [PermitId], window: Period) -> List<Pause> {
+  tx.all<Pause>("""
+    select permit_id, recorded_at as suspended_at, resumed_at
+    from (
+      select permit_id, event, recorded_at,
+        lead(recorded_at) over (partition by permit_id order by id) as resumed_at
+      from {access.permit_events()} where permit_id = any({ids}) and event <> 'handed_over') own
+    where event = 'suspended'
+      and greatest(recorded_at, {window.starts_at}) < least(resumed_at, {window.ends_at})
+    """)
+}
+
+// Returns the minutes of the window in which each of these permits is suspended.
+pub fn suspended_minutes(edit tx: Tx, ids: [PermitId], window: Period) -> Map<PermitId, MinuteSet> {
+  pauses = load_pauses(edit tx, ids, window).group_by(pause => pause.permit_id)
+  var by_permit = Map<PermitId, MinuteSet>()
+  for id in ids { by_permit[id] = minutes_of(pauses.get(id) else [], window) }
+  by_permit
+}
+
+fn minutes_of(pauses: [Pause], window: Period) -> MinuteSet {
+  MinuteSet(pauses.filter_map(pause => window.part(pause.suspended_at, pause.resumed_at)))
+}
+
+data NewSuspension is Json { note: Description }
+
+fn suspend(suspender: Suspender, edit tx: Tx, new: NewSuspension) -> Detail {
+  now = minutes.now(edit tx)
+  permit = permits.find_open(edit tx, suspender.permit_id)
+  if permit.suspension is not none {
+    fail error.conflict("That permit is already suspended.", code: "permit_suspended")
+  }
+
+  by = PersonId(suspender.id)
+  entry = Entry { event: :suspended, at: now, by, note: new.note, from_crew_id: none }
+  permit_events.add(edit tx, access.suspensions_of(suspender), permit.id, entry)
+  permit_rows.find_detail(edit tx, permit.id, now)
+}
