@@ -19,8 +19,8 @@ pub type Role = crew | technician | supervisor
 pub Role is Json
 pub Role is Row
 
-fn account_id(caller: SignedIn<Text>) -> Int {
-  caller.id.to_int() else panic("sign_in names each caller by their account's number")
+pub fn account_id(caller_id: Str) -> Int {
+  caller_id.to_int() else panic("sign_in names each caller by their account's number")
 }
 
 // The duties are separate, so a supervisor can't stand in for the other roles.
@@ -36,7 +36,7 @@ pub Technician is verbs.Caller<Text> {
   checks = ["technician"]
   fn admit(take by: SignedIn<Text>, _given: (), edit _tx: NoDatabase) -> Technician {
     check_role(by, :technician)
-    Technician { id: account_id(by) }
+    Technician { id: account_id(by.id) }
   }
 }
 
@@ -67,7 +67,7 @@ pub Crew is verbs.Caller<Text> {
   checks = ["crew"]
   fn admit(take by: SignedIn<Text>, _given: (), edit _tx: NoDatabase) -> Crew {
     check_role(by, :crew)
-    Crew { id: account_id(by) }
+    Crew { id: account_id(by.id) }
   }
 }
 
@@ -78,7 +78,7 @@ pub data InPermit { id: PermitId }
 
 fn check_crew_or(roles: [Role], caller: SignedIn<Text>, edit tx: Tx, permit_id: PermitId) {
   crew_id = error.found(tx.one<Int>("select crew_id from {permits()} where id = {permit_id}"))
-  if account_id(caller) != crew_id and not roles.any(role => caller.role == Int(role)) {
+  if account_id(caller.id) != crew_id and not roles.any(role => caller.role == Int(role)) {
     fail error.forbidden("That permit is another crew's.")
   }
 }
@@ -88,7 +88,7 @@ pub InCharge is verbs.Caller<Text> {
   fn admit(take by: SignedIn<Text>, given: InPermit, edit tx: Tx) -> InCharge {
     check_crew_or([:supervisor], by, edit tx, given.id)
     is_supervisor = by.role == Int(Role.supervisor)
-    InCharge { id: account_id(by), is_supervisor, permit_id: given.id }
+    InCharge { id: account_id(by.id), is_supervisor, permit_id: given.id }
   }
 }
 
@@ -99,7 +99,7 @@ pub Suspender is verbs.Caller<Text> {
   checks = ["the permit's crew, a technician or a supervisor"]
   fn admit(take by: SignedIn<Text>, given: InPermit, edit tx: Tx) -> Suspender {
     check_crew_or([:technician, :supervisor], by, edit tx, given.id)
-    Suspender { id: account_id(by), permit_id: given.id }
+    Suspender { id: account_id(by.id), permit_id: given.id }
   }
 }
 
@@ -248,4 +248,8 @@ pub fn permit_events() -> sql.Rows<PermitEvents> { PermitEvents.rows().read_only
 
 pub fn suspensions_of(suspender: Suspender) -> sql.Writable<PermitEvents, sql.Everyone> {
   PermitEvents.rows().restrict_to("event = 'suspended' and permit_id = {suspender.permit_id}")
+}
+
+pub fn resumptions_for(_: Supervisor) -> sql.Writable<PermitEvents, sql.Everyone> {
+  PermitEvents.rows().restrict_to("event = 'resumed'")
 }

@@ -6,8 +6,8 @@ import server/scenarios
 import server/test_db
 import ./main { with_server }
 import ./scenes {
-  admin, ask, ask_for_more, at, new_account, new_area, new_isolation, new_kind, painting,
-  set_up_platform, test_air, test_keys, wellbay,
+  admin, ask, ask_for_more, ask_to_suspend, at, new_account, new_area, new_isolation, new_kind,
+  painting, set_up_platform, test_air, test_keys, wellbay,
 }
 
 with scenarios
@@ -39,8 +39,13 @@ fn set_up_team(name: Str) -> Customer {
   _ = ask_for_more(crew, permit.int_at("id"), "13:00")
   crew_id = permit.int_at("crew.id")
 
+  cold_work = new_kind("{name} painting", needs_air_test: false)
+  job = ask(crew, cold_work, area, "10:00", "12:00").int_at("id")
+  _ = ask_to_suspend(technician, job, "{name} alarm")
+  _ = supervisor.post("/permits/{job}/resume", "")
+
   _ = crew.get("/handover?at={at("12:00")}")
-  for list in ["/isolations", "/areas/{area}/air-tests"] {
+  for list in ["/isolations", "/areas/{area}/air-tests", "/permits/{job}/history"] {
     _ = crew.get("{list}?after={crew.get("{list}?limit=1").text_at("next")}")
   }
 
@@ -59,6 +64,8 @@ fn set_up_team(name: Str) -> Customer {
         [other_crew, technician],
         "select * from permit join period on permit_id = id where crew_id = {crew_id}",
       ),
+      ([other_crew], "select * from permit_event where permit_id = {job}"),
+      (crews + [technician], "select * from permit_event where event = 'resumed'"),
     ],
   }
 }

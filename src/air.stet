@@ -26,6 +26,13 @@ spec fn is_newest(reading: Reading, readings: [Reading], minute: Minute) -> Bool
     and not any other in readings { counts(other, minute) and reading.taken_at < other.taken_at }
 }
 
+// The air is safe, and each test that this rests on was taken in a later minute than `since`.
+pub spec fn is_cleared(readings: [Reading], since: Minute, minute: Minute) -> Bool {
+  is_safe(readings, minute) and every reading in readings {
+    if is_newest(reading, readings, minute) { since < reading.taken_at }
+  }
+}
+
 pub type Verdict = safe | untested | failed | expired
 
 // What each verdict means. Of tests in the same minute, a failure counts before an expiry.
@@ -157,6 +164,12 @@ pub fn Log.verdict(self, minute: Minute) -> Verdict {
   if counted == 0 { return :untested }
   expiry = @readings[counted - 1].expires_at else return :failed
   if minute < expiry { :safe } else { :expired }
+}
+
+pub fn Log.has_passed_retest(self, since: Minute, minute: Minute) -> Bool {
+  claim result == is_cleared(@readings, since, minute)
+
+  @verdict(minute) is :safe and since < @readings[@count_by(minute) - 1].taken_at
 }
 
 // Returns the next minute at which the verdict may change, or `limit` if that's sooner.

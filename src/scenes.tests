@@ -117,6 +117,8 @@ pub fn ask_to_suspend(client: TestClient, permit: Int, note: Str = "Gas alarm") 
   client.post("/permits/{permit}/suspend", json.object().put("note", note).finish())
 }
 
+pub fn ask_to_resume(permit: Int) -> Reply { admin().post("/permits/{permit}/resume", "") }
+
 // With no expiry, the test has failed.
 pub fn test_air(technician: TestClient, area: Int, taken: Str, expires: Str?) {
   var body = json.object().put("passed", expires is not none).put("taken_at", at(taken))

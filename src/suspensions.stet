@@ -5,7 +5,8 @@ import sql { Row }
 import server/db { Tx }
 import server/http
 import server/verbs { Verbs }
-import ./access { PermitId, PersonId, Suspender }
+import ./access { PermitId, PersonId, Supervisor, Suspender }
+import ./air_tests
 import ./inputs { Description }
 import ./minute_sets { MinuteSet }
 import ./minutes { Minute, Period }
@@ -15,6 +16,7 @@ import ./permits
 
 pub fn add_routes(edit router: http.Router<Text>) {
   router.change("POST /permits/:id/suspend", suspend)
+  router.change("POST /permits/:id/resume", resume)
 }
 
 pub data Suspension is Json, Row { note: Text, at: Minute, by: PersonId }
@@ -70,5 +72,23 @@ fn suspend(suspender: Suspender, edit tx: Tx, new: NewSuspension) -> Detail {
   by = PersonId(suspender.id)
   entry = Entry { event: :suspended, at: now, by, note: new.note, from_crew_id: none }
   permit_events.add(edit tx, access.suspensions_of(suspender), permit.id, entry)
+  permit_rows.find_detail(edit tx, permit.id, now)
+}
+
+fn resume(supervisor: Supervisor, edit tx: Tx, id: PermitId) -> Detail {
+  now = minutes.now(edit tx)
+  permit = permits.find_open(edit tx, id)
+  suspension = permit.suspension
+    else fail error.conflict("That permit isn't suspended.", code: "not_suspended")
+  if permit.kind.needs_air_test {
+    air_log = air_tests.load(edit tx, permit.area.id, Period { starts_at: now, ends_at: now + 1 })
+    if not air_log.has_passed_retest(suspension.at, now) {
+      fail error.conflict("The air has to pass a new test first.", code: "retest_needed")
+    }
+  }
+
+  by = PersonId(access.account_id(supervisor.id))
+  entry = Entry { event: :resumed, at: now, by, note: none, from_crew_id: none }
+  permit_events.add(edit tx, access.resumptions_for(supervisor), permit.id, entry)
   permit_rows.find_detail(edit tx, permit.id, now)
 }

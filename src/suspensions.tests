@@ -3,8 +3,9 @@ import tasks
 import server/scenarios
 import ./main { with_server }
 import ./scenes {
-  Staff, admin, ask, ask_for_more, ask_to_suspend, at, deck, history_of, is_conflict, move_to,
-  painting, set_up_welding, test_keys, timeline_of, usable_minutes, welding, wellbay,
+  Staff, admin, ask, ask_for_more, ask_to_resume, ask_to_suspend, at, deck, history_of, is_conflict,
+  move_to, painting, set_up_welding, test_air, test_keys, timeline_of, usable_minutes, welding,
+  wellbay,
 }
 
 with scenarios
@@ -27,6 +28,7 @@ test "a suspended permit isn't usable, but still holds its isolations and its ti
 
     expect is_conflict(ask_to_suspend(ann, 1), "permit_suspended")
     expect is_conflict(ann.post("/permits/1/close", ""), "permit_suspended")
+    for other in [ann, tess] { expect other.post("/permits/1/resume", "").status() == 403 }
     expect is_conflict(tess.post("/isolations/1/release", ""), "isolation_held")
     expect tess.get("/isolations/1").text_at("earliest_release_at") == at("20:00")
     expect is_conflict(ask(bo, painting, deck, "11:00", "12:00"), "clash")
@@ -48,7 +50,8 @@ test "a permit can be suspended before it begins or when it's overdue, until it'
     expect admin().post("/permits/1/close", "").json_at("suspension") == "null"
     expect is_conflict(ask_to_suspend(ann, 1), "permit_closed")
     expect is_conflict(ann.post("/permits/1/close", ""), "permit_closed")
-    expect ask_to_suspend(admin(), 3).status() == 404
+    expect is_conflict(ask_to_resume(1), "permit_closed")
+    expect ask_to_suspend(admin(), 3).status() == 404 and ask_to_resume(3).status() == 404
   })
 }
 
@@ -76,5 +79,84 @@ test "when a permit is suspended twice and closed by its crew at once, just one 
 
     expect statuses.sorted() == [200, 409, 409]
     expect history_of(1) == if statuses[2] == 200 { "" } else { "09:00 suspended" }
+  })
+}
+
+test "welding is resumed only once the air has passed a later test" {
+  with_server(() => {
+    tess = set_up_welding().tess
+    move_to("10:00")
+    _ = ask_to_suspend(tess, 1)
+    test_air(tess, wellbay, "10:00", "23:00")
+    move_to("10:10")
+    expect is_conflict(ask_to_resume(1), "retest_needed")
+    move_to("10:20")
+    test_air(tess, wellbay, "10:20", none)
+    expect is_conflict(ask_to_resume(1), "retest_needed")
+    move_to("10:30")
+    test_air(tess, wellbay, "10:30", "19:00")
+
+    move_to("10:45")
+    resumed = ask_to_resume(1)
+    expect resumed.status() == 200 and resumed.int_at("usable_minutes") == 555
+    expect resumed.json_at("suspension") == "null"
+    expect timeline_of(1) == "09:00 usable, 10:00 suspended, 10:45 usable, 19:00 air_test_expired"
+    expect is_conflict(ask_to_resume(1), "not_suspended")
+    expect history_of(1) == "10:00 suspended, 10:45 resumed"
+    expect tess.get("/permits/1/history").json_at("items.1")
+      == `{"event":"resumed","at":"2027-03-01T10:45:00Z","by":1,"note":null,"from_crew_id":null}`
+  })
+}
+
+test "a retest has to be of this area, taken after this suspension, and still good" {
+  with_server(() => {
+    tess = set_up_welding().tess
+    move_to("10:00")
+    _ = ask_to_suspend(tess, 1)
+    move_to("10:01")
+    test_air(tess, wellbay, "10:00", "23:00")
+    test_air(tess, deck, "10:01", "23:00")
+    expect is_conflict(ask_to_resume(1), "retest_needed")
+    test_air(tess, wellbay, "10:01", "23:00")
+    expect ask_to_resume(1).status() == 200
+
+    _ = ask_to_suspend(tess, 1)
+    expect is_conflict(ask_to_resume(1), "retest_needed")
+
+    // The air is judged now, though that's outside the permit's term.
+    move_to("21:00")
+    test_air(tess, wellbay, "19:00", "21:00")
+    expect is_conflict(ask_to_resume(1), "retest_needed")
+    test_air(tess, wellbay, "20:59", none)
+    test_air(tess, wellbay, "20:59", "23:00")
+    expect is_conflict(ask_to_resume(1), "retest_needed")
+    test_air(tess, wellbay, "21:00", "21:01")
+    expect ask_to_resume(1).text_at("status") == "overdue"
+  })
+}
+
+test "a suspended permit still overruns, and extending it doesn't resume it" {
+  with_server(() => {
+    Staff { ann, bo, .. } = set_up_welding()
+    _ = ask(ann, painting, deck, "20:00", "21:00")
+    _ = ask(bo, welding, wellbay, "22:00", "23:00")
+    move_to("20:00")
+    _ = ann.post("/permits/1/close", "")
+    move_to("20:30")
+    _ = ask_to_suspend(ann, 2)
+
+    move_to("21:10")
+    expect ann.get("/permits/2").text_at("status") == "overdue"
+    expect usable_minutes(3) == 0 and bo.get("/permits/3").json_at("waiting_for") == "[2]"
+    _ = ask_for_more(ann, 2, "22:00")
+    expect timeline_of(2) == "20:00 usable, 20:30 suspended, 21:00 not_approved, 21:10 suspended"
+    expect usable_minutes(3) == 60
+
+    move_to("21:20")
+    expect ask_to_resume(2).int_at("usable_minutes") == 70
+    move_to("21:30")
+    _ = ask_to_suspend(ann, 2)
+    expect ask_to_resume(2).int_at("usable_minutes") == 70
+    expect history_of(2) == "20:30 suspended, 21:20 resumed, 21:30 suspended, 21:30 resumed"
   })
 }
