@@ -119,6 +119,8 @@ pub data Person is Json, Row { id: PersonId, name: Text }
 
 pub fn people() -> sql.Rows<Person> { "select id, name from {Accounts.rows()}" }
 
+pub fn crews() -> sql.Rows<Person> { "select id, name from {Accounts.rows()} where role = 'crew'" }
+
 pub fn accounts_for(supervisor: Supervisor) -> sql.Writable<Accounts, sql.Everyone> {
   Accounts.whole().for_staff(supervisor)
 }
@@ -252,4 +254,13 @@ pub fn suspensions_of(suspender: Suspender) -> sql.Writable<PermitEvents, sql.Ev
 
 pub fn resumptions_for(_: Supervisor) -> sql.Writable<PermitEvents, sql.Everyone> {
   PermitEvents.rows().restrict_to("event = 'resumed'")
+}
+
+pub type Offers {}
+Offers is tables.Shared { name = "offer" }
+
+pub fn offers() -> sql.Rows<Offers> { Offers.rows().read_only() }
+
+pub fn offer_of(in_charge: InCharge) -> sql.Writable<Offers, sql.Everyone> {
+  Offers.rows().restrict_to("permit_id = {in_charge.permit_id}")
 }

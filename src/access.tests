@@ -7,7 +7,7 @@ import server/test_db
 import ./main { with_server }
 import ./scenes {
   admin, ask, ask_for_more, ask_to_suspend, at, new_account, new_area, new_isolation, new_kind,
-  painting, set_up_platform, test_air, test_keys, wellbay,
+  offer_to, painting, set_up_platform, test_air, test_keys, wellbay,
 }
 
 with scenarios
@@ -44,6 +44,13 @@ fn set_up_team(name: Str) -> Customer {
   _ = ask_to_suspend(technician, job, "{name} alarm")
   _ = supervisor.post("/permits/{job}/resume", "")
 
+  // This crew sends none of the test's own requests, so it never takes up the offer.
+  relief = json.object().put("name", "{name} relief").put("role", "crew").finish()
+  relief_id = supervisor.post("/accounts", relief).int_at("id")
+  _ = offer_to(relief_id, crew, job, "{name} primer on")
+  _ = crew.delete("/permits/{job}/offer")
+  _ = offer_to(relief_id, crew, job, "{name} primer dry")
+
   _ = crew.get("/handover?at={at("12:00")}")
   for list in ["/isolations", "/areas/{area}/air-tests", "/permits/{job}/history"] {
     _ = crew.get("{list}?after={crew.get("{list}?limit=1").text_at("next")}")
@@ -65,6 +72,7 @@ fn set_up_team(name: Str) -> Customer {
         "select * from permit join period on permit_id = id where crew_id = {crew_id}",
       ),
       ([other_crew], "select * from permit_event where permit_id = {job}"),
+      ([other_crew, technician], "select * from offer where permit_id = {job}"),
       (crews + [technician], "select * from permit_event where event = 'resumed'"),
     ],
   }

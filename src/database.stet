@@ -434,5 +434,19 @@ pub Migrations is db.Schema {
     ),
     db_rules.on_update("permit_event_is_final", "permit_event", "false").ignorable(),
     db_rules.on_delete("permit_event_is_kept", "permit_event", "false").ignorable(),
+    // An offer isn't part of a permit's history, so it can be replaced or deleted.
+    db.step(
+      "create_offer",
+      """
+        create table offer (
+          permit_id bigint primary key references permit,
+          crew_id bigint not null references account,
+          note text not null,
+          offered_at timestamptz not null,
+          offered_by bigint not null references account,
+          constraint in_whole_minutes check (is_minute(offered_at)));
+        create index offer_by_crew on offer (crew_id)
+        """,
+    ).ignorable(),
   ]
 }

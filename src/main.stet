@@ -35,6 +35,7 @@ import ./database
 import ./handover
 import ./isolations
 import ./minutes
+import ./offers
 import ./permit_events
 import ./permits
 import ./refusals
@@ -96,6 +97,7 @@ fn add_routes(edit router: http.Router<Text>) {
   isolations.add_routes(edit router)
   permits.add_routes(edit router)
   suspensions.add_routes(edit router)
+  offers.add_routes(edit router)
   permit_events.add_routes(edit router)
   handover.add_routes(edit router)
   router.health("/healthz", () => true)

@@ -12,6 +12,7 @@ import ./isolations { Isolation }
 import ./minute_sets { MinuteSet }
 import ./minutes { Minute, Period }
 import ./neighbors
+import ./offers { Offer }
 import ./overruns { Delays }
 import ./site { Area, WorkKind }
 import ./suspensions { Suspension }
@@ -27,6 +28,7 @@ pub data Permit {
   isolations: List<Isolation>,
   term: Term,
   suspension: Suspension?,
+  offer: Offer?,
 }
 
 pub fn Permit.job(self) -> Job { Job { area_id: @area.id, kind_id: @kind.id } }
@@ -62,7 +64,7 @@ pub fn find(edit tx: Tx, id: PermitId) -> Permit {
   complete(edit tx, [found])[0]
 }
 
-// This sends six statements, however many permits there are.
+// This sends seven statements, however many permits there are.
 pub fn complete(edit tx: Tx, rows: [PermitRow]) -> List<Permit> {
   claim if succeeds {
     result.size == rows.size and every i, permit in result {
@@ -108,6 +110,7 @@ pub fn complete(edit tx: Tx, rows: [PermitRow]) -> List<Permit> {
   periods = load_periods(edit tx, ids).group_by(period => period.permit_id)
   dependencies = load_dependencies(edit tx, ids).group_by(dependency => dependency.permit_id)
   unresumed = suspensions.load_unresumed(edit tx, ids).group_by(row => row.permit_id)
+  offered = offers.load(edit tx, ids).group_by(row => row.permit_id)
 
   rows.map(permit => Permit {
     id: permit.id,
@@ -121,6 +124,7 @@ pub fn complete(edit tx: Tx, rows: [PermitRow]) -> List<Permit> {
       closed_at: permit.closed_at,
     },
     suspension: unresumed.get(permit.id).map(own => own[0].suspension),
+    offer: offered.get(permit.id).map(own => own[0].offer),
   })
 }
 
@@ -151,6 +155,7 @@ pub data Summary {
   periods: List<Period>,
   closed_at: Minute?,
   suspension: Suspension?,
+  offer: Offer?,
 }
 
 pub Summary is Json { writes_null = true }
@@ -172,6 +177,7 @@ pub fn Permit.summary(self, now: Minute) -> Summary {
     periods: @term.periods,
     closed_at: @term.closed_at,
     suspension: if is_open { @suspension } else { none },
+    offer: if is_open { @offer } else { none },
   }
 }
 

@@ -28,13 +28,24 @@ pub fn add_routes(edit router: http.Router<Text>) {
 const max_open_permits_per_crew = 500
 const max_extensions = 100
 
-data Filter is http.Query { closed: Bool? = none, crew_id: Int? = none, area_id: AreaId? = none }
+data Filter is http.Query {
+  closed: Bool? = none,
+  crew_id: Int? = none,
+  area_id: AreaId? = none,
+  offered_to: Int? = none,
+}
 
 fn list(_: SignedIn<Text>, edit tx: Tx, filter: Filter, paging: Paging) -> Page<Summary> {
   var rows = access.permits()
   if filter.closed is some(wanted) { rows = rows.where("(closed_at is not null) = {wanted}") }
   if filter.crew_id is some(id) { rows = rows.where("crew_id = {id}") }
   if filter.area_id is some(id) { rows = rows.where("area_id = {id}") }
+  if filter.offered_to is some(id) {
+    rows = rows.where("""
+      closed_at is null
+        and id in (select offer.permit_id from {access.offers()} where offer.crew_id = {id})
+      """)
+  }
 
   page = tx.page<PermitRow>(rows, "id", paging.page())
   now = minutes.now(edit tx)
@@ -179,9 +190,13 @@ fn close(in_charge: InCharge, edit tx: Tx) -> Summary {
 }
 
 // An overdue permit is still open.
+pub fn check_open(permit: Permit) {
+  if permit.term.closed_at is not none { fail refusal(:closed) }
+}
+
 pub fn find_open(edit tx: Tx, id: PermitId) -> Permit {
   permit = permit_rows.find(edit tx, id)
-  if permit.term.closed_at is not none { fail refusal(:closed) }
+  check_open(permit)
   permit
 }
 

@@ -119,6 +119,16 @@ pub fn ask_to_suspend(client: TestClient, permit: Int, note: Str = "Gas alarm") 
 
 pub fn ask_to_resume(permit: Int) -> Reply { admin().post("/permits/{permit}/resume", "") }
 
+pub fn offer_to(
+  crew_id: Int,
+  client: TestClient,
+  permit: Int,
+  note: Str = "Root pass done",
+) -> Reply {
+  body = json.object().put("crew_id", crew_id).put("note", note).finish()
+  client.post("/permits/{permit}/offer", body)
+}
+
 // With no expiry, the test has failed.
 pub fn test_air(technician: TestClient, area: Int, taken: Str, expires: Str?) {
   var body = json.object().put("passed", expires is not none).put("taken_at", at(taken))
