@@ -11,6 +11,7 @@ import server/http { SignedIn, Staff }
 import server/row_ids { Id }
 import server/tables
 import server/verbs { NoDatabase }
+import ./permit_rows
 
 // ## Callers
 
@@ -77,7 +78,9 @@ pub check InCharge { pub id: Int, pub is_supervisor: Bool, pub permit_id: Permit
 pub data InPermit { id: PermitId }
 
 fn check_crew_or(roles: [Role], caller: SignedIn<Text>, edit tx: Tx, permit_id: PermitId) {
-  crew_id = error.found(tx.one<Int>("select crew_id from {permits()} where id = {permit_id}"))
+  crew_id = error.found(
+    tx.one<Int>("select current_crew_id from {permit_rows.all()} permit where id = {permit_id}")
+  )
   if account_id(caller.id) != crew_id and not roles.any(role => caller.role == Int(role)) {
     fail error.forbidden("That permit is another crew's.")
   }
@@ -256,6 +259,10 @@ pub fn resumptions_for(_: Supervisor) -> sql.Writable<PermitEvents, sql.Everyone
   PermitEvents.rows().restrict_to("event = 'resumed'")
 }
 
+pub fn handovers_to(crew: Crew) -> sql.Writable<PermitEvents, sql.Everyone> {
+  PermitEvents.rows().restrict_to("event = 'handed_over' and recorded_by = {crew.id}")
+}
+
 pub type Offers {}
 Offers is tables.Shared { name = "offer" }
 
@@ -263,4 +270,8 @@ pub fn offers() -> sql.Rows<Offers> { Offers.rows().read_only() }
 
 pub fn offer_of(in_charge: InCharge) -> sql.Writable<Offers, sql.Everyone> {
   Offers.rows().restrict_to("permit_id = {in_charge.permit_id}")
+}
+
+pub fn offers_to(crew: Crew) -> sql.Writable<Offers, sql.Everyone> {
+  Offers.rows().where("crew_id = {crew.id}")
 }

@@ -7,7 +7,7 @@ import server/test_db
 import ./main { with_server }
 import ./scenes {
   admin, ask, ask_for_more, ask_to_suspend, at, new_account, new_area, new_isolation, new_kind,
-  offer_to, painting, set_up_platform, test_air, test_keys, wellbay,
+  offer_to, painting, set_up_platform, sign_for, test_air, test_keys, wellbay,
 }
 
 with scenarios
@@ -40,7 +40,9 @@ fn set_up_team(name: Str) -> Customer {
   crew_id = permit.int_at("crew.id")
 
   cold_work = new_kind("{name} painting", needs_air_test: false)
-  job = ask(crew, cold_work, area, "10:00", "12:00").int_at("id")
+  job = ask(other_crew, cold_work, area, "10:00", "12:00").int_at("id")
+  _ = offer_to(crew_id, other_crew, job, "{name} sanded")
+  _ = sign_for(crew, job)
   _ = ask_to_suspend(technician, job, "{name} alarm")
   _ = supervisor.post("/permits/{job}/resume", "")
 

@@ -448,5 +448,27 @@ pub Migrations is db.Schema {
         create index offer_by_crew on offer (crew_id)
         """,
     ).ignorable(),
+    db.step(
+      "index_handovers",
+      """
+        create index handover_by_permit on permit_event (permit_id, id) where event = 'handed_over';
+        create index handover_by_crew on permit_event (recorded_by, permit_id)
+          where event = 'handed_over'
+        """,
+    ),
+    db_rules.on_insert(
+      "handover_is_between_crews",
+      "permit_event",
+      """
+        new.event <> 'handed_over' or (
+          new.recorded_by <> new.from_crew_id
+            and exists (select 1 from account where id = new.recorded_by and role = 'crew')
+            and new.from_crew_id = coalesce(
+              (select recorded_by from permit_event
+                where permit_id = new.permit_id and event = 'handed_over' and id < new.id
+                order by id desc limit 1),
+              (select crew_id from permit where id = new.permit_id)))
+        """,
+    ).ignorable(),
   ]
 }

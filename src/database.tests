@@ -6,8 +6,8 @@ import server/scenarios { move_clock }
 import server/test_db
 import ./main { with_server }
 import ./scenes {
-  Staff, admin, ask, deck, is_conflict, new_account, new_isolation, painting, set_up_platform,
-  stores, test_air, test_keys, welding, wellbay,
+  Staff, admin, ann_id, ask, bo_id, deck, is_conflict, new_account, new_isolation, painting,
+  set_up_platform, stores, tess_id, test_air, test_keys, welding, wellbay,
 }
 
 with scenarios
@@ -308,4 +308,25 @@ test "the database keeps each rule that's deleted, by a route or by hand" {
     expect is_refused_by("is_kept", "delete from former_adjacent_areas")
     expect is_refused_by("is_kept", "delete from former_incompatible_kinds")
   })
+}
+
+test "the database refuses a handover that isn't from the permit's crew to another" {
+  with_server(() => {
+    _ = ask(set_up_platform().ann, painting, wellbay, "10:00", "12:00")
+    rule = "handover_is_between_crews"
+    for (from, to) in [(bo_id, ann_id), (ann_id, ann_id), (ann_id, tess_id)] {
+      expect is_refused_by(rule, handover(from, to))
+    }
+
+    send(handover(ann_id, bo_id))
+    expect is_refused_by(rule, handover(ann_id, bo_id))
+    send(handover(bo_id, ann_id))
+  })
+}
+
+fn handover(from: Int, to: Int) -> sql.Statement {
+  """
+    insert into permit_event (permit_id, event, recorded_at, recorded_by, note, from_crew_id)
+    values (1, 'handed_over', '2027-03-01 09:00Z', {to}, 'x', {from})
+    """
 }

@@ -135,7 +135,7 @@ fn load_unreleased(edit tx: Tx) -> List<Isolation> {
 
 fn load_open(edit tx: Tx, shift: Period) -> List<PermitRow> {
   tx.all<PermitRow>("""
-    select * from {access.permits()} where closed_at is null and exists (
+    select * from {permit_rows.all()} permit where closed_at is null and exists (
       select 1 from {access.periods()}
       where period.permit_id = permit.id and period.starts_at < {shift.ends_at})
     order by id

@@ -18,6 +18,8 @@
 // 9. An unusable minute stays so: whatever could clear one counts only from its recording, by
 //    `air.past_is_not_cleared`, the two `past_is_settled` and the claims below, and the database
 //    remembers deleted rules.
+// 10. A permit has one crew: `permit_rows.all` reads it from the permit's history, and the
+//     database checks that each handover is from that crew to another.
 // 11. A permit's history isn't rewritten: rules in the database.
 
 import cores

@@ -5,15 +5,17 @@ import sql { Row }
 import server/db { Tx }
 import server/http
 import server/verbs { Verbs }
-import ./access { InCharge, PermitId, Person, PersonId }
+import ./access { Crew, InCharge, PermitId, Person, PersonId }
 import ./inputs { Description }
 import ./minutes { Minute }
+import ./permit_events { Entry }
 import ./permit_rows { Detail }
 import ./permits
 
 pub fn add_routes(edit router: http.Router<Text>) {
   router.change("POST /permits/:id/offer", make)
   router.change("DELETE /permits/:id/offer", withdraw)
+  router.change("POST /permits/:id/accept", accept)
 }
 
 pub data Offer is Json, Row { note: Text, at: Minute, by: PersonId, crew: Person }
@@ -54,5 +56,20 @@ fn withdraw(in_charge: InCharge, edit tx: Tx) -> Detail {
   }
 
   tx.execute("delete from {access.offer_of(in_charge)}")
+  permit_rows.find_detail(edit tx, permit.id, now)
+}
+
+fn accept(crew: Crew, edit tx: Tx, id: PermitId) -> Detail {
+  now = minutes.now(edit tx)
+  permit = permits.find_open(edit tx, id)
+  refusal = error.conflict("That permit isn't on offer to your crew.", code: "not_offered")
+  offer = permit.offer else fail refusal
+  by = PersonId(crew.id)
+  if offer.crew.id != by { fail refusal }
+  permits.check_quota(edit tx, crew)
+
+  tx.execute("delete from {access.offers_to(crew)} where permit_id = {permit.id}")
+  entry = Entry { event: :handed_over, at: now, by, note: offer.note, from_crew_id: permit.crew.id }
+  permit_events.add(edit tx, access.handovers_to(crew), permit.id, entry)
   permit_rows.find_detail(edit tx, permit.id, now)
 }

@@ -35,11 +35,34 @@ pub fn Permit.job(self) -> Job { Job { area_id: @area.id, kind_id: @kind.id } }
 
 pub data PermitRow is Row {
   id: PermitId,
-  crew_id: PersonId,
+  crew_id: PersonId,  // The crew that requested it, which never changes.
+  current_crew_id: PersonId,
   area_id: AreaId,
   kind_id: KindId,
   description: Text,
   closed_at: Minute?,
+}
+
+// A permit's crew is the last to accept it, or else the one that requested it.
+pub fn all() -> sql.Rows<PermitRow> {
+  """
+    select *, coalesce(
+      (select recorded_by from {access.permit_events()}
+        where permit_id = permit.id and event = 'handed_over' order by permit_event.id desc limit 1),
+      crew_id) as current_crew_id
+    from {access.permits()}
+    """
+}
+
+// The first condition is for speed. It skips that lookup for permits that the crew never had.
+pub fn of_crew(id: Int) -> sql.Rows<PermitRow> {
+  """
+    select * from {all()} permit
+    where (crew_id = {id} or exists (
+        select 1 from {access.permit_events()}
+        where permit_id = permit.id and event = 'handed_over' and recorded_by = {id}))
+      and current_crew_id = {id}
+    """
 }
 
 data PeriodRow is Row { permit_id: PermitId, period: Period }
@@ -60,7 +83,7 @@ fn load_dependencies(edit tx: Tx, ids: [PermitId]) -> List<DependencyRow> {
 }
 
 pub fn find(edit tx: Tx, id: PermitId) -> Permit {
-  found = error.found(tx.find<PermitRow>(access.permits(), id))
+  found = error.found(tx.find<PermitRow>(all(), id))
   complete(edit tx, [found])[0]
 }
 
@@ -69,7 +92,7 @@ pub fn complete(edit tx: Tx, rows: [PermitRow]) -> List<Permit> {
   claim if succeeds {
     result.size == rows.size and every i, permit in result {
       permit.id == rows[i].id
-        and permit.crew.id == rows[i].crew_id
+        and permit.crew.id == rows[i].current_crew_id
         and permit.area.id == rows[i].area_id
         and permit.kind.id == rows[i].kind_id
         and permit.term.closed_at == rows[i].closed_at
@@ -98,7 +121,7 @@ pub fn complete(edit tx: Tx, rows: [PermitRow]) -> List<Permit> {
   }
 
   crews = tx.all<Person>(
-    "select * from {access.people()} where id = any({rows.map(r => r.crew_id)})"
+    "select * from {access.people()} where id = any({rows.map(r => r.current_crew_id)})"
   ).group_by(crew => crew.id)
   areas = tx.all<Area>("select * from {access.areas()} where id = any({rows.map(r => r.area_id)})")
     .group_by(area => area.id)
@@ -114,7 +137,7 @@ pub fn complete(edit tx: Tx, rows: [PermitRow]) -> List<Permit> {
 
   rows.map(permit => Permit {
     id: permit.id,
-    crew: crews[permit.crew_id][0],
+    crew: crews[permit.current_crew_id][0],
     area: areas[permit.area_id][0],
     kind: kinds[permit.kind_id][0],
     description: permit.description,

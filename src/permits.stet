@@ -36,9 +36,8 @@ data Filter is http.Query {
 }
 
 fn list(_: SignedIn<Text>, edit tx: Tx, filter: Filter, paging: Paging) -> Page<Summary> {
-  var rows = access.permits()
+  var rows = if filter.crew_id is some(id) { permit_rows.of_crew(id) } else { permit_rows.all() }
   if filter.closed is some(wanted) { rows = rows.where("(closed_at is not null) = {wanted}") }
-  if filter.crew_id is some(id) { rows = rows.where("crew_id = {id}") }
   if filter.area_id is some(id) { rows = rows.where("area_id = {id}") }
   if filter.offered_to is some(id) {
     rows = rows.where("""
@@ -160,9 +159,9 @@ fn save_period(
     """)
 }
 
-fn check_quota(edit tx: Tx, crew: Crew) {
+pub fn check_quota(edit tx: Tx, crew: Crew) {
   count = row.required(tx.one<Int>("""
-    select count(*) from {access.permits()} where crew_id = {crew.id} and closed_at is null
+    select count(*) from {permit_rows.of_crew(crew.id)} permit where closed_at is null
     """))
 
   if count >= max_open_permits_per_crew {

@@ -129,6 +129,10 @@ pub fn offer_to(
   client.post("/permits/{permit}/offer", body)
 }
 
+pub fn sign_for(crew: TestClient, permit: Int) -> Reply {
+  crew.post("/permits/{permit}/accept", "")
+}
+
 // With no expiry, the test has failed.
 pub fn test_air(technician: TestClient, area: Int, taken: Str, expires: Str?) {
   var body = json.object().put("passed", expires is not none).put("taken_at", at(taken))
