@@ -4,11 +4,11 @@
 import json
 import keys { KeyChecks }
 import sim
-import server/scenarios { kill, move_clock, start }
+import server/scenarios { TestClient, kill, move_clock, start }
 import ./main { with_server }
 import ./scenes {
-  Staff, admin, ask, ask_for_more, at, new_kind, painting, set_up_platform, test_air, test_keys,
-  welding,
+  Staff, admin, ann_id, ask, ask_for_more, ask_to_resume, ask_to_suspend, at, bo_id, history_of,
+  new_kind, offer_to, painting, set_up_platform, sign_for, test_air, test_keys, welding,
 }
 
 with scenarios
@@ -20,7 +20,19 @@ with Keys, KeyChecks = test_keys()
 const shift_length = 5
 const lifting = 3
 
-data Permit { kind: Int, area: Int, valves: List<Int>, minutes: List<Int>, closed_at: Int? = none }
+data Permit {
+  kind: Int,
+  area: Int,
+  valves: List<Int>,
+  minutes: List<Int>,
+  closed_at: Int? = none,
+  crew: Int = ann_id,
+  offered_to: Int? = none,
+  suspended_at: Int? = none,
+  lost_minutes: List<Int> = [],  // Those of the suspensions that have ended.
+  history: List<Text> = [],
+}
+
 data Valve { equipment: Int, secured_at: Int? = none, is_released: Bool = false }
 
 // One that failed lasts for no time.
@@ -87,6 +99,12 @@ fn Platform.air_state(self, area: Int, minute: Int) -> Text {
   if newest.any(air => latest + air.lasts <= minute) { "air_test_expired" } else { "usable" }
 }
 
+// The air would be safe now even if there had been no test up to that minute.
+fn Platform.is_retested(self, area: Int, since: Int) -> Bool {
+  later = Platform { air_tests: @air_tests.filter(air => air.taken_at > since) }
+  later.air_state(area, @now) == "usable"
+}
+
 fn Platform.overruns(self, permit: Permit, minute: Int) -> Bool {
   if minute > @now { return @status(permit) == "overdue" }
   permit.minutes[0] <= minute
@@ -97,6 +115,7 @@ fn Platform.overruns(self, permit: Permit, minute: Int) -> Bool {
 fn Platform.state(self, permit: Permit, minute: Int) -> Text {
   if is_by(permit.closed_at, minute) { return "closed" }
   if not permit.minutes.has(minute) { return "not_approved" }
+  if permit.lost_minutes.has(minute) or is_by(permit.suspended_at, minute) { return "suspended" }
   if permit.valves.any(i => not is_by(@valves[i].secured_at, minute)) { return "not_isolated" }
   air = if permit.kind == welding { @air_state(permit.area, minute) } else { "usable" }
   if air != "usable" { return air }
@@ -136,6 +155,12 @@ type Step =
   | request(Permit)
   | extend(permit: Int, until: Int)
   | close(permit: Int)
+  | close_as_supervisor(permit: Int)
+  | suspend(permit: Int)
+  | resume(permit: Int)
+  | offer(permit: Int, crew: Int)
+  | withdraw(permit: Int)
+  | accept(permit: Int, crew: Int)
   | plan(equipment: Int)
   | secure(valve: Int)
   | release(valve: Int)
@@ -172,7 +197,43 @@ fn Platform.after(self, step: Step) -> Platform {
     }
     :close(i) => {
       refuse_if(@permits[i].closed_at is not none, "permit_closed")
+      refuse_if(@permits[i].suspended_at is not none, "permit_suspended")
       next.permits[i].closed_at = @now
+    }
+    :close_as_supervisor(i) => {
+      refuse_if(@permits[i].closed_at is not none, "permit_closed")
+      next.permits[i].closed_at = @now
+    }
+    :suspend(i) => {
+      refuse_if(@permits[i].closed_at is not none, "permit_closed")
+      refuse_if(@permits[i].suspended_at is not none, "permit_suspended")
+      next.permits[i].suspended_at = @now
+      next.permits[i].history.push("{clock(@now)} suspended")
+    }
+    :resume(i) => {
+      permit = @permits[i]
+      refuse_if(permit.closed_at is not none, "permit_closed")
+      since = permit.suspended_at else fail Refusal { code: "not_suspended" }
+      refuse_if(permit.kind == welding and not @is_retested(permit.area, since), "retest_needed")
+      next.permits[i].suspended_at = none
+      next.permits[i].lost_minutes += span(since, @now)
+      next.permits[i].history.push("{clock(@now)} resumed")
+    }
+    :offer(i, crew) => {
+      refuse_if(@permits[i].closed_at is not none, "permit_closed")
+      next.permits[i].offered_to = crew
+    }
+    :withdraw(i) => {
+      refuse_if(@permits[i].closed_at is not none, "permit_closed")
+      refuse_if(@permits[i].offered_to is none, "not_offered")
+      next.permits[i].offered_to = none
+    }
+    :accept(i, crew) => {
+      refuse_if(@permits[i].closed_at is not none, "permit_closed")
+      refuse_if(@permits[i].offered_to != some(crew), "not_offered")
+      next.permits[i].offered_to = none
+      next.permits[i].crew = crew
+      next.permits[i].history.push("{clock(@now)} handed_over")
     }
     :plan(equipment) => {
       is_taken = @valves.any(valve => valve.equipment == equipment and not valve.is_released)
@@ -275,6 +336,31 @@ fn Platform.random_step(self) -> Step {
   }
 }
 
+// These stop and hand over a few long jobs, among steps of the other kinds.
+fn Platform.random_stoppage_step(self) -> Step {
+  if @permits.size < 3 {
+    return request(sim.one_of([welding, lifting]), 1, @now + Sim.below(3), @now + 4 + Sim.below(20))
+  }
+
+  i = @random_permit()
+  (crew, area) = (@permits[i].crew, @permits[i].area)
+  other_crew = if crew == ann_id { bo_id } else { ann_id }
+  match Sim.below(32) {
+    0..=3 => :suspend(i)
+    4..=9 => :resume(i)
+    10..=12 => :offer(i, other_crew)
+    13 => :withdraw(i)
+    14..=17 => :accept(i, sim.one_of([other_crew, other_crew, crew]))
+    18 => sim.one_of([Step.close(i), :close_as_supervisor(i)])
+    19..=22 => {
+      taken_at = @now - Sim.below(3)
+      :record(AirTest { area, taken_at, recorded_at: @now, lasts: 4 * Sim.below(4) })
+    }
+    23..=27 => :wait(1 + Sim.below(2))
+    else => @random_step()
+  }
+}
+
 // ## The server
 
 fn clock(minute: Int) -> Text {
@@ -299,8 +385,12 @@ fn Rule.path(self) -> Text {
 // The server's id for each of the model's rows.
 data Ids { permits: List<Int> = [], valves: List<Int> = [] }
 
+fn client(staff: Staff, crew: Int) -> TestClient {
+  if crew == ann_id { staff.ann } else { staff.bo }
+}
+
 // Returns none if the step was accepted.
-fn send(staff: Staff, step: Step, edit ids: Ids) -> Refusal? {
+fn Platform.send(self, staff: Staff, step: Step, edit ids: Ids) -> Refusal? {
   reply = match step {
     :request(permit) => {
       (from, to) = (clock(permit.minutes[0]), clock(permit.end()))
@@ -309,8 +399,14 @@ fn send(staff: Staff, step: Step, edit ids: Ids) -> Refusal? {
       if asked.status() == 201 { ids.permits.push(asked.int_at("id")) }
       asked
     }
-    :extend(i, until) => ask_for_more(staff.ann, ids.permits[i], clock(until))
-    :close(i) => staff.ann.post("/permits/{ids.permits[i]}/close", "")
+    :extend(i, until) => ask_for_more(client(staff, @permits[i].crew), ids.permits[i], clock(until))
+    :close(i) => client(staff, @permits[i].crew).post("/permits/{ids.permits[i]}/close", "")
+    :close_as_supervisor(i) => admin().post("/permits/{ids.permits[i]}/close", "")
+    :suspend(i) => ask_to_suspend(client(staff, @permits[i].crew), ids.permits[i])
+    :resume(i) => ask_to_resume(ids.permits[i])
+    :offer(i, crew) => offer_to(crew, client(staff, @permits[i].crew), ids.permits[i])
+    :withdraw(i) => client(staff, @permits[i].crew).delete("/permits/{ids.permits[i]}/offer")
+    :accept(i, crew) => sign_for(client(staff, crew), ids.permits[i])
     :plan(equipment) => {
       planned =
         staff.tess.post("/isolations", json.object().put("equipment", "V-{equipment}").finish())
@@ -347,6 +443,13 @@ fn Platform.check_permit(self, permit: Permit, shown: json.Node, from: Int, to: 
   expect shown.at("status").text() == @status(permit)
   expect shown.at("waiting_for").items().map(id => id.int())
     == @waiting_for(permit).map(i => ids.permits[i])
+
+  is_open = permit.closed_at is none
+  expect shown.at("crew").at("id").int() == permit.crew
+  expect shown.at("offer").at("crew").at("id").opt_int()
+    == if is_open { permit.offered_to } else { none }
+  expect shown.at("suspension").at("at").opt_text()
+    == if is_open { permit.suspended_at.map(minute => timestamp(minute)) } else { none }
 
   states = span(from, to).map(minute => (minute, @state(permit, minute)))
   expect shown.at("usable_minutes").int() == states.count(((_, state)) => state == "usable")
@@ -401,6 +504,7 @@ fn Platform.check_history(self, ids: Ids) {
   for i, permit in @permits {
     shown = json.parse(admin().get("/permits/{ids.permits[i]}").body)
     @check_permit(permit, shown.root(), permit.minutes[0], permit.end(), ids)
+    expect history_of(ids.permits[i]) == permit.history.join(", ")
   }
 
   list = json.parse(admin().get("/isolations?limit=100").body)
@@ -417,7 +521,7 @@ fn compare(step_count: Int, choose_step: fn(Platform, Int) -> Step) -> List<Text
   var platform = Platform {}, ids = Ids {}, codes = List<Text>()
   for i in 0..step_count {
     step = choose_step(platform, i)
-    refusal = send(staff, step, edit ids)
+    refusal = platform.send(staff, step, edit ids)
     expected = platform.attempt(step)
     expect refusal == expected
     if refusal is some(refused) { codes.push(refused.code) }
@@ -434,6 +538,13 @@ fn compare(step_count: Int, choose_step: fn(Platform, Int) -> Step) -> List<Text
 test "the server agrees with a plain model of the spec" (_seed: sim.Seed) {
   set_time_limit(2m)
   with_server(() => { _ = compare(60, (platform, _) => platform.random_step()) })
+}
+
+test "they agree as jobs are suspended and handed over" (_seed: sim.Seed) {
+  set_time_limit(2m)
+  with_server(() => {
+    _ = compare(60, (platform, _) => platform.random_stoppage_step())
+  })
 }
 
 // These are short jobs that follow one another, while much time passes, so that many overrun.
@@ -465,14 +576,14 @@ fn is_shown_usable(shown: json.Node, minute: Int) -> Bool {
 }
 
 // The model could share a mistake in the rules, so this compares the server's own replies too.
-test "a minute that has gone by unusable never becomes usable" (_seed: sim.Seed) {
-  set_time_limit(2m)
+fn check_lost_minutes(choose_step: fn(Platform) -> Step) {
   with_server(() => {
     staff = set_up_platform()
+    expect new_kind("Lifting", needs_air_test: false) == lifting
     var platform = Platform {}, ids = Ids {}, lost = Set<(Int, Int)>()
     for _ in 0..35 {
-      step = platform.random_late_step()
-      expect send(staff, step, edit ids) == platform.attempt(step)
+      step = choose_step(platform)
+      expect platform.send(staff, step, edit ids) == platform.attempt(step)
       for i, permit in platform.permits {
         shown = json.parse(admin().get("/permits/{ids.permits[i]}").body)
         for minute in 0..platform.now {
@@ -487,6 +598,16 @@ test "a minute that has gone by unusable never becomes usable" (_seed: sim.Seed)
       }
     }
   })
+}
+
+test "a minute that has gone by unusable never becomes usable" (_seed: sim.Seed) {
+  set_time_limit(2m)
+  check_lost_minutes(platform => platform.random_late_step())
+}
+
+test "time that's lost to a suspension is never given back" (_seed: sim.Seed) {
+  set_time_limit(2m)
+  check_lost_minutes(platform => platform.random_stoppage_step())
 }
 
 // Random steps may miss these two stories, so every run has them.

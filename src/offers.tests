@@ -199,3 +199,18 @@ test "when an offer is accepted and withdrawn at once, just one succeeds" {
       or (outcome == (409, 200, ann_id) and is_conflict(accepted, "not_offered"))
   })
 }
+
+test "whatever fails, a retried acceptance hands the permit over once" {
+  set_time_limit(2m)
+  with_server(() => {
+    Staff { ann, bo, .. } = set_up_welding()
+    (giver, taker) =
+      (ann.with_header("idempotency-key", "a"), bo.with_header("idempotency-key", "b"))
+    _ = offer_to(bo_id, giver, 1)
+    _ = simulate(() => sign_for(taker, 1))
+
+    expect sign_for(taker, 1).int_at("crew.id") == bo_id
+    expect is_conflict(offer_to(bo_id, giver, 1), "already_done")
+    expect history_of(1).count("handed_over") == 1 and listed("offered_to={bo_id}") == []
+  })
+}
