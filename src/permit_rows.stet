@@ -54,14 +54,14 @@ pub fn all() -> sql.Rows<PermitRow> {
     """
 }
 
-// The first condition is for speed. It skips that lookup for permits that the crew never had.
+// The `case` is for speed. It skips that lookup for the permits that this crew never had.
 pub fn of_crew(id: Int) -> sql.Rows<PermitRow> {
   """
-    select * from {all()} permit
-    where (crew_id = {id} or exists (
-        select 1 from {access.permit_events()}
-        where permit_id = permit.id and event = 'handed_over' and recorded_by = {id}))
-      and current_crew_id = {id}
+    select * from {all()} permit where case
+      when crew_id = {id} or id in (
+        select distinct permit_id from {access.permit_events()}
+        where event = 'handed_over' and recorded_by = {id})
+      then current_crew_id = {id} else false end
     """
 }
 
