@@ -81,5 +81,32 @@ with running() as server:
     assert [permit["id"] for permit in handover["permits"]] == permits + [later["id"]]
     assert [isolation["id"] for isolation in handover["isolations"]] == valves + [spare]
 
-    timed(200, crew, f"POST {first}/close")
+    # The first permit is stopped and offered with the longest notes, and the others get copies.
+    note = {"note": request["description"]}
+    offer = {**note, "crew_id": later["crew"]["id"]}
+    crew_id = timed(200, technician, f"POST {first}/suspend", note)["crew"]["id"]
+    assert timed(409, ADMIN, f"POST {first}/resume")["code"] == "retest_needed"
+    timed(200, crew, f"POST {first}/offer", offer)
+    timed(200, crew, f"DELETE {first}/offer")
+    timed(200, crew, f"POST {first}/offer", offer)
+    copy_notes = f"""
+        insert into permit_event (permit_id, event, recorded_at, recorded_by, note)
+        select unnest(array{permits[1:]}), event, recorded_at, recorded_by, note from permit_event;
+        insert into offer (permit_id, crew_id, note, offered_at, offered_by)
+        select unnest(array{permits[1:]}), crew_id, note, offered_at, offered_by from offer"""
+    subprocess.run(["psql", "-Xq", os.environ["DATABASE_URL"], "-c", copy_notes], check=True)
+
+    offered = timed(200, crew, f"GET /permits?offered_to={offer['crew_id']}&limit=100")["items"]
+    assert [permit["id"] for permit in offered] == permits[:100]
+    for permit in timed(200, crew, f"GET /handover?at={at(0)}")["permits"][:PERMITS]:
+        assert permit["suspension"]["note"] == permit["offer"]["note"] == note["note"]
+        assert permit["usable_minutes"] == 0
+    timed(200, other_crew, f"POST {first}/accept")
+    timed(200, other_crew, f"POST {first}/offer", {**note, "crew_id": crew_id})
+    timed(200, crew, f"POST {first}/accept")
+    assert len(timed(200, crew, f"GET {first}/history")["items"]) == 3
+
+    timed(200, ADMIN, f"POST {first}/close")
+    last = timed(201, crew, "POST /permits", request)
+    timed(200, crew, f"POST /permits/{last['id']}/close")
     timed(201, crew, "POST /permits", request)

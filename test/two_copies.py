@@ -21,10 +21,14 @@ with running(0) as first, running(1) as second, ThreadPoolExecutor(2) as pool:
             "ends_at": at(end),
         }
 
-    def exactly_one_succeeds(call, rival):
+    def race(call, rival):
         calls = [pool.submit(first.call, *call), pool.submit(second.call, *rival)]
-        winner, loser = sorted(each.result()[0] for each in calls)
-        assert winner in (200, 201) and loser == 409, [each.result() for each in calls]
+        return [each.result() for each in calls]
+
+    def exactly_one_succeeds(call, rival):
+        replies = race(call, rival)
+        winner, loser = sorted(status for status, _ in replies)
+        assert winner in (200, 201) and loser == 409, replies
 
     for start in range(0, 700, 20):
         exactly_one_succeeds(request(wellbay, start, start + 5), request(deck, start, start + 5))
@@ -40,6 +44,19 @@ with running(0) as first, running(1) as second, ThreadPoolExecutor(2) as pool:
             request(deck, start + 15, start + 20, [valve]),
             (technician, f"POST /isolations/{valve}/release"),
         )
+
+    night_id = first.add(ADMIN, "/accounts", name="bo", role="crew")
+    night = first.ok(ADMIN, f"POST /accounts/{night_id}/token")["token"]
+    note = {"note": "The load is slung"}
+    for start in range(700, 770, 2):
+        path = f"/permits/{first.ok(*request(wellbay, start, start + 1))['id']}"
+        exactly_one_succeeds((crew, f"POST {path}/close"), (technician, f"POST {path}/suspend", note))
+
+        path = f"/permits/{first.ok(*request(wellbay, start + 1, start + 2))['id']}"
+        first.ok(crew, f"POST {path}/offer", {**note, "crew_id": night_id})
+        accepted, withdrawn = race((night, f"POST {path}/accept"), (crew, f"DELETE {path}/offer"))
+        outcome = accepted[0], withdrawn[0], first.ok(crew, f"GET {path}")["crew"]["name"]
+        assert outcome in [(200, 403, "bo"), (409, 200, "ann")], (accepted, withdrawn)
 
     handover = first.ok(crew, f"GET /handover?at={at(0)}")
     assert len(handover["permits"]) >= 70
