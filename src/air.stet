@@ -115,6 +115,10 @@ proof fn covered_tests_add_nothing(kept: [Reading], readings: [Reading], minute:
     deserves(kept, minute, verdict) == deserves(readings, minute, verdict)
   }
 
+  claim every since: Minute {
+    is_cleared(kept, since, minute) == is_cleared(readings, since, minute)
+  }
+
   prove every reading in kept {
     is_newest(reading, kept, minute) == is_newest(reading, readings, minute)
   }
@@ -124,6 +128,12 @@ pub fn Log.new(readings: [Reading]) -> Log {
   claim every minute: Minute {
     every verdict: Verdict {
       deserves(result.readings, minute, verdict) == deserves(readings, minute, verdict)
+    }
+  }
+
+  claim every minute: Minute {
+    every since: Minute {
+      is_cleared(result.readings, since, minute) == is_cleared(readings, since, minute)
     }
   }
 
@@ -139,9 +149,12 @@ pub fn Log.new(readings: [Reading]) -> Log {
   }
 
   prove every minute: Minute {
-    every verdict: Verdict {
+    (every verdict: Verdict {
       deserves(deciding, minute, verdict) == deserves(readings, minute, verdict)
-    }
+    })
+      and every since: Minute {
+        is_cleared(deciding, since, minute) == is_cleared(readings, since, minute)
+      }
   } by {
     covered_tests_add_nothing(deciding, readings, minute)
   }
@@ -168,6 +181,17 @@ pub fn Log.verdict(self, minute: Minute) -> Verdict {
 
 pub fn Log.has_passed_retest(self, since: Minute, minute: Minute) -> Bool {
   claim result == is_cleared(@readings, since, minute)
+
+  // Work never restarts on a test from before it stopped, or after a failure that nothing follows.
+  claim if result {
+    any retest in @readings {
+      since < retest.taken_at <= minute
+        and (retest.expires_at is some(expiry) and minute < expiry)
+        and every other in @readings {
+          if retest.taken_at <= other.taken_at <= minute { other.expires_at is not none }
+        }
+    }
+  }
 
   @verdict(minute) is :safe and since < @readings[@count_by(minute) - 1].taken_at
 }

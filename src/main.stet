@@ -13,10 +13,11 @@
 // 5. A handover list is complete: handover.stet reads it from one snapshot, with no pages, and is
 //    proved to drop nothing that it reads.
 // 6. Each role keeps to its job: a statement gets a table that it can write only from access.stet.
+//    `permits.close` is proved to refuse a suspended permit's crew.
 // 7. Records aren't rewritten: rules in the database.
 // 8. There's one clock: `minutes.now` reads the database's, and package.stet forbids the machine's.
 // 9. An unusable minute stays so: whatever could clear one counts only from its recording, by
-//    `air.past_is_not_cleared`, the two `past_is_settled` and the claims below, and the database
+//    `air.past_is_not_cleared`, the three `past_is_settled` and the claims below, and the database
 //    remembers deleted rules.
 // 10. A permit has one crew: `permit_rows.all` reads it from the permit's history, and the
 //     database checks that each handover is from that crew to another.
@@ -31,6 +32,7 @@ import server/db { Db }
 import server/http
 import ./access { Role }
 import ./accounts
+import ./air
 import ./air_tests
 import ./clashes
 import ./database
@@ -39,6 +41,7 @@ import ./isolations
 import ./minutes
 import ./offers
 import ./permit_events
+import ./permit_rows
 import ./permits
 import ./refusals
 import ./rules
@@ -79,11 +82,34 @@ claim before permits.save_period(_, _, wanted, _, approved_at) inside db.change 
   any minutes.now returned now { approved_at == now and now <= wanted.period.starts_at }
 }
 
+// No route adds to a permit's history unless it's open, and the event is dated now and follows from
+// how the same transaction found it. So no crew is given a job that it wasn't offered.
+claim before permit_events.add(_, _, id, entry) inside db.change {
+  (any minutes.now returned now { entry.at == now }) and any permit_rows.find returned permit {
+    permit.id == id and permit.term.closed_at is none and match entry.event {
+      :suspended => permit.suspension is none
+      :resumed => permit.suspension is some(suspension)
+        and (not permit.kind.needs_air_test or any air_tests.load(_, area_id, window) returned log {
+          area_id == permit.area.id
+            and window.has(entry.at)
+            and air.is_cleared(log.readings, suspension.at, entry.at)
+        })
+      :handed_over => permit.offer is some(offer)
+        and entry.by == offer.crew.id
+        and entry.note == some(offer.note)
+        and entry.from_crew_id == some(permit.crew.id)
+    }
+  }
+}
+
 // Only these functions get the tables that those checks guard. A proof can't see what a statement
 // does, so before you list another, make sure that it writes through the same check.
 claim never uses access.isolations_for except [isolations.plan, isolations.save]
 claim never uses access.periods_for except [permits.request]
 claim never uses access.periods_of except [permits.extend]
+claim never uses access.suspensions_of except [suspensions.suspend]
+claim never uses access.resumptions_for except [suspensions.resume]
+claim never uses access.handovers_to except [offers.accept]
 claim never uses access.adjacent_areas_for except [rules.add_adjacent, rules.remove_adjacent]
 
 claim never uses access.incompatible_kinds_for except [

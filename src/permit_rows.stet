@@ -120,6 +120,26 @@ pub fn complete(edit tx: Tx, rows: [PermitRow]) -> List<Permit> {
     }
   }
 
+  // So too with its suspension and its offer.
+  claim if succeeds {
+    any suspensions.load_unresumed(_, asked) returned found {
+      every permit in result {
+        asked.has(permit.id)
+          and permit.suspension
+            == found.filter(row => row.permit_id == permit.id).first()?.suspension
+      }
+    }
+  }
+
+  claim if succeeds {
+    any offers.load(_, asked) returned found {
+      every permit in result {
+        asked.has(permit.id)
+          and permit.offer == found.filter(row => row.permit_id == permit.id).first()?.offer
+      }
+    }
+  }
+
   crews = tx.all<Person>(
     "select * from {access.people()} where id = any({rows.map(r => r.current_crew_id)})"
   ).group_by(crew => crew.id)

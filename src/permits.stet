@@ -171,6 +171,13 @@ pub fn check_quota(edit tx: Tx, crew: Crew) {
 
 // This also withdraws a permit that hasn't begun.
 fn close(in_charge: InCharge, edit tx: Tx) -> Summary {
+  // A crew can't free the isolations of a job that's been stopped unfinished.
+  claim if succeeds and not in_charge.is_supervisor {
+    any permit_rows.find(_, id) returned permit {
+      id == in_charge.permit_id and permit.suspension is none
+    }
+  }
+
   now = minutes.now(edit tx)
   changed = tx.execute_and_count("""
     update {access.permit_of(in_charge)} set closed_at = {now}, closed_by = {in_charge.id}

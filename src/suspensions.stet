@@ -9,7 +9,7 @@ import ./access { PermitId, PersonId, Supervisor, Suspender }
 import ./air_tests
 import ./inputs { Description }
 import ./minute_sets { MinuteSet }
-import ./minutes { Minute, Period }
+import ./minutes { Minute, Period, covers }
 import ./permit_events { Entry }
 import ./permit_rows { Detail }
 import ./permits
@@ -34,7 +34,23 @@ pub fn load_unresumed(edit tx: Tx, ids: [PermitId]) -> List<SuspensionRow> {
 }
 
 // One time that a permit was suspended.
-data Pause is Row { permit_id: PermitId, suspended_at: Minute, resumed_at: Minute? }
+pub data Pause is Row { permit_id: PermitId, suspended_at: Minute, resumed_at: Minute? }
+
+spec fn is_suspended(pauses: [Pause], minute: Minute) -> Bool {
+  any pause in pauses {
+    pause.suspended_at <= minute
+      and not (pause.resumed_at is some(resumed_at) and resumed_at <= minute)
+  }
+}
+
+// Suspending or resuming a permit changes nothing about an earlier minute.
+pub proof fn past_is_settled(pauses: [Pause], last: Pause, minute: Minute, now: Minute) {
+  require minute < now and last.resumed_at is none
+  claim is_suspended(pauses + [Pause { ..last, suspended_at: now }], minute)
+    == is_suspended(pauses, minute)
+  claim is_suspended(pauses + [Pause { ..last, resumed_at: now }], minute)
+    == is_suspended(pauses + [last], minute)
+}
 
 fn load_pauses(edit tx: Tx, ids: [PermitId], window: Period) -> List<Pause> {
   tx.all<Pause>("""
@@ -50,13 +66,29 @@ fn load_pauses(edit tx: Tx, ids: [PermitId], window: Period) -> List<Pause> {
 
 // Returns the minutes of the window in which each of these permits is suspended.
 pub fn suspended_minutes(edit tx: Tx, ids: [PermitId], window: Period) -> Map<PermitId, MinuteSet> {
+  claim if succeeds {
+    any load_pauses(_, asked, during) returned found {
+      during == window and every id, own in result {
+        asked.has(id) and fit(own, found.filter(pause => pause.permit_id == id), window)
+      }
+    }
+  }
+
   pauses = load_pauses(edit tx, ids, window).group_by(pause => pause.permit_id)
   var by_permit = Map<PermitId, MinuteSet>()
   for id in ids { by_permit[id] = minutes_of(pauses.get(id) else [], window) }
   by_permit
 }
 
+spec fn fit(suspended: MinuteSet, pauses: [Pause], window: Period) -> Bool {
+  every minute: Minute {
+    covers(suspended.periods, minute) == (window.has(minute) and is_suspended(pauses, minute))
+  }
+}
+
 fn minutes_of(pauses: [Pause], window: Period) -> MinuteSet {
+  claim fit(result, pauses, window)
+
   MinuteSet(pauses.filter_map(pause => window.part(pause.suspended_at, pause.resumed_at)))
 }
 
