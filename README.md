@@ -7,6 +7,10 @@ which each permit is usable, says when each isolation can be released, and lists
 shift. **An approved permit isn't always usable:** work may go on only where its timeline says
 `usable`. NOTES.md has the rules.
 
+An unfinished job can be suspended, which keeps its isolations held, and handed to another crew.
+**A suspension stops just that permit.** Other jobs in the area go on, and new requests are judged as
+before, so in an alarm suspend each permit that has to stop.
+
 ## Running it
 
     stet build
@@ -63,13 +67,19 @@ post $tess /isolations/1/release
 | | `POST /work-kinds` | `name`, `needs_air_test` |
 | | `PUT` or `DELETE /rules/adjacent-areas/:a/:b` | |
 | | `PUT` or `DELETE /rules/incompatible-kinds/:a/:b` | |
+| | `POST /permits/:id/resume` | |
 | Technician | `POST /isolations` | `equipment` |
 | | `POST /isolations/:id/secure` or `/release` | |
 | | `POST /areas/:id/air-tests` | `passed`, `taken_at?`, and `expires_at` if it passed |
 | Crew | `POST /permits` | `area_id`, `kind_id`, `description`, `isolation_ids`, `starts_at?`, `ends_at` |
+| | `POST /permits/:id/accept`, if it's offered to them | |
 | Its crew, or a supervisor | `POST /permits/:id/extend` | `ends_at` |
-| | `POST /permits/:id/close` | |
-| Anyone signed in | `GET /permits`, `/permits/:id` | `closed?`, `crew_id?`, `area_id?` |
+| | `POST /permits/:id/close`, but only a supervisor if it's suspended | |
+| | `POST /permits/:id/offer` | another crew's `crew_id`, and a `note` on how the job stands |
+| | `DELETE /permits/:id/offer` | |
+| Its crew, a technician or a supervisor | `POST /permits/:id/suspend` | a `note` that says why |
+| Anyone signed in | `GET /permits`, `/permits/:id` | `closed?`, `crew_id?`, `area_id?`, `offered_to?` |
+| | `GET /permits/:id/history` | |
 | | `GET /isolations`, `/isolations/:id` | `released?` |
 | | `GET /handover` | `at?`, a time in the shift. By default, it's the next shift |
 | | `GET /areas`, `/areas/:id/air-tests`, `/work-kinds`, `/rules` | |
@@ -79,13 +89,20 @@ post $tess /isolations/1/release
 - A list has `items` and `next`. Pass that as `after` for the next page, with a `limit` if you like.
 - A refusal has an `error`. If it's for a conflict or a permit's times it also has a `code`, and
   `permit_ids` if permits are in the way.
-- A write that repeats an `Idempotency-Key` header gets its first reply again.
+- A write that repeats an `Idempotency-Key` header gets its first reply again, or 409 `already_done`
+  if its crew has since handed the permit over and may no longer send it.
 - A permit has `usable_minutes`, and a `timeline` of stretches that are each `usable`, `closed`,
-  `not_approved`, `not_isolated`, `air_untested`, `air_test_failed`, `air_test_expired` or
-  `neighbor_overdue`, which means that an incompatible job nearby overruns. If several of those
+  `not_approved`, `suspended`, `not_isolated`, `air_untested`, `air_test_failed`, `air_test_expired`
+  or `neighbor_overdue`, which means that an incompatible job nearby overruns. If several of those
   reasons apply, it gives the first. A passing air test only counts from when it's recorded.
 - With its timeline, a permit has `waiting_for`: the ids, ascending, of the incompatible permits
   nearby that are overdue now. It's empty if the permit is closed, or is overdue itself.
+- A permit's `suspension` has a `note`, `at` and `by`, which is an account's id. Its `offer` has
+  those and the `crew` that it names. Each is null if there's none now, or the permit is closed. A
+  note follows a description's rules.
+- A permit's history is in the order that things happened. Each item has an `event` of `suspended`,
+  `resumed` or `handed_over`, with `at`, `by`, `note` and `from_crew_id`, or null where one doesn't
+  apply. A handover has the time and the crew of its acceptance, and the offer's note.
 - An isolation has `earliest_release_at`, the permits that it's `held_by`, and a `release` of `free`,
   `held`, `overdue` or `released`.
 - In a handover list, a permit's timeline covers that shift. Its `standing` is `overdue`, `due` to
@@ -106,27 +123,37 @@ find, and finding the right ones is only tested.
   and otherwise each permit that the check names clashes with another that it names.
 - **Past time.** A period that's saved never begins before the current minute, by the database's
   clock, and an extension never approves a minute twice.
-- **Usable minutes.** A permit has just the periods and isolations that were found for it. A timeline
-  covers each of its minutes once, and calls a minute usable exactly when it's approved, the permit
-  isn't closed, its isolations are in place, no overrun holds it up, and its area's air is safe by
-  the tests that count then, if that's needed. `usable_minutes` is the number of them. Every other
-  minute has the first reason that applies, so a failed air test is never shown as expired, and it
-  stands until a later test.
+- **Usable minutes.** A permit has just the periods, isolations and suspensions that were found for
+  it. A timeline covers each of its minutes once, and calls a minute usable exactly when it's
+  approved, the permit isn't closed or suspended, its isolations are in place, no overrun holds it
+  up, and its area's air is safe by the tests that count then, if that's needed. `usable_minutes` is
+  the number of them. Every other minute has the first reason that applies, so a failed air test is
+  never shown as expired, and it stands until a later test. Pairing each suspension with its
+  resumption is only tested.
+- **Suspending and resuming.** An event is only added to the history of a permit that was found not
+  to be closed, and has the current minute. A permit is suspended only if it wasn't, and resumed
+  only if it was. If its work needs an air test, it's resumed only if its own area's air is safe now,
+  by tests taken in a later minute than the suspension began. A crew's request to close a permit
+  fails if a suspension is found.
+- **Changing crews.** A handover is saved only to the crew that the permit's offer names, with that
+  offer's note. That it was that crew who asked, the quota, and working out a permit's crew from its
+  history are only tested.
 - **Overruns.** A job is held up in just the minutes in which a permit that was found overruns, while
   the rules of that minute keep the two apart. Unless a permit is closed or overdue, `waiting_for`
   has just those of them that are overdue and that the current rules keep apart from it, in order.
   Looking up the rules for a pair of areas or kinds is only tested.
 - **Earlier minutes.** Recording an air test never makes an earlier minute's air safe, and a pass
   changes nothing about it. Closing or extending a permit doesn't change whether it was approved or
-  overran in an earlier minute, and adding or deleting a rule doesn't change whether it was in force.
+  overran in an earlier minute, suspending or resuming it doesn't change whether it was suspended,
+  and adding or deleting a rule doesn't change whether it was in force.
 - **Handover lists.** A list has every open permit and unreleased isolation that was found. For its
   shift and the current minute, each permit's `standing` and timeline are right, and no permit is
   `due` or `overdue` if it has an approved minute still to come in that shift.
 
-Those proofs stop at the functions that save a release or a period, and at the records that replies
-are made from. The compiler limits who may call the functions in src/access.stet that give out
-isolations, periods and rules for writing. A new function there, or another statement in one of
-those callers, would be outside the proofs.
+Those proofs stop at the functions that save a release, a period or an event, and at the records that
+replies are made from. The compiler limits who may call the functions in src/access.stet that give
+out isolations, periods, rules and histories for writing. A new function there, or another statement
+in one of those callers, would be outside the proofs.
 
 These are **checked at run time** by Postgres, whichever program writes. It takes that program's word
 for when each thing was done.
@@ -136,6 +163,7 @@ for when each thing was done.
 - A permit has a period, and keeps its isolations. It isn't reopened.
 - No permit, period, isolation or air test is deleted, and no value in one is changed once it's set.
   A rule or a kind of work isn't edited.
+- Nothing in a permit's history is changed or removed, and each handover is from its crew to another.
 - Each new time in those records is a whole minute from 1970 to 9999.
 - A rule that's deleted is kept for good, with the minute of its deletion.
 
@@ -145,18 +173,21 @@ that a valid request is accepted, what a refusal says, which names count as the 
 are blank, reading and writing times and JSON, and who may do what. The tests try each route in each
 role, send the database writes that it has to refuse, inject faults, race requests and two real
 copies, give a copy a slow clock, and send the largest permits that are allowed. They also compare
-the server with a minute-by-minute model, as permits, rules, isolations and air tests come and go.
-After each step, that checks any refusal's status, `code` and `permit_ids`, and the standings,
-timelines, `waiting_for`, holds and release times in two shifts' handover lists.
+the server with a minute-by-minute model, as permits, rules, isolations and air tests come and go, and
+jobs are suspended and handed over. After each step, that checks any refusal's status, `code` and
+`permit_ids`, and the standings, timelines, `waiting_for`, crews, suspensions, offers, holds and
+release times in two shifts' handover lists.
 
 ## Known limits
 
 Two replies have no pages, and fail if they grow too large.
 
 - A handover list works with 2,000 open permits that each name 100 isolations, all with the longest
-  names. With 2,500 it gets 507. A list of 8,000 small permits takes about 0.1 s.
+  names. With 2,500 it gets 507. If each is also suspended and on offer, with the longest notes, it
+  works with 1,500 and gets 507 with 2,000. A list of 8,000 small permits takes about 0.1 s.
 - A permit can be read and extended with 200,000 air tests in its term. With 500,000 those get 500,
-  but it's still on the handover list.
+  but it's still on the handover list. The same numbers hold for suspensions. A permit that can't be
+  read can't be suspended, resumed or handed over either, but it can be closed.
 
 Overruns add to both. A list works with 4,000 permits that each wait for 4,000 others, and gets 507
 at 5,000 of each. A permit can be read with 100,000 incompatible overruns nearby in its term, and
