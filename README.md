@@ -173,9 +173,9 @@ that a valid request is accepted, what a refusal says, which names count as the 
 are blank, reading and writing times and JSON, and who may do what. The tests try each route in each
 role, send the database writes that it has to refuse, inject faults, race requests and two real
 copies, give a copy a slow clock, and send the largest permits that are allowed. They also compare
-the server with a minute-by-minute model, as permits, rules, isolations and air tests come and go, and
-jobs are suspended and handed over. After each step, that checks any refusal's status, `code` and
-`permit_ids`, and the standings, timelines, `waiting_for`, crews, suspensions, offers, holds and
+the server with a minute-by-minute model, as permits, rules, isolations and air tests come and go,
+and jobs are suspended and handed over. After each step, that checks any refusal's status, `code`
+and `permit_ids`, and the standings, timelines, `waiting_for`, crews, suspensions, offers, holds and
 release times in two shifts' handover lists.
 
 ## Known limits
