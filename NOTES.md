@@ -2,7 +2,10 @@
 
 ## Open questions
 
-None.
+- Should voiding an air test give back past minutes that it made unusable? The ticket on voiding
+  judges permits "as if it had never been recorded", but rule 9 forbids that for those minutes, and
+  the ticket doesn't name rule 9. So they stay unusable: a failure taken at 10:00 and voided at 10:20
+  still costs 10:00–10:20, even if it was only recorded at 10:20.
 
 ## Rules that must always hold
 
@@ -12,21 +15,23 @@ None.
 3. A permit's usable minutes are exactly those when it's approved, not closed and not suspended,
    each of its isolations is secured, no incompatible job in the same or an adjacent area overruns,
    and, if its kind of work needs one, the area's newest air test that counts by then has passed and
-   hasn't expired.
+   hasn't expired. A voided test doesn't count, but rule 9 keeps the past minutes that it cost.
 4. Time that has gone by is never approved afterward.
 5. A handover list leaves out no open permit that begins before the shift ends, and no isolation
    that hasn't been released.
-6. Only a technician records an isolation or an air test, only a supervisor sets the rules or
-   resumes or closes a suspended permit, and no crew changes another's permit, except by accepting
-   an offer of it.
+6. Only a technician records an isolation or records or voids an air test, only a supervisor sets
+   the rules or resumes or closes a suspended permit, and no crew changes another's permit, except
+   by accepting an offer of it.
 7. The records that these rules rest on are never rewritten. No permit, period, isolation or air
    test is deleted, no value in one is changed once it's set, and a permit keeps its isolations.
    A rule that's deleted is remembered, with its times.
 8. A record's time doesn't depend on which copy of the server took it.
 9. A minute that has gone by unusable never becomes usable, whatever is recorded, closed, extended,
-   resumed or deleted afterward.
+   resumed, voided or deleted afterward.
 10. A permit always has exactly one crew: the last to accept it, or else the one that requested it.
 11. Nothing in a permit's history is ever changed or removed.
+12. A voided pass is never taken to show that an area's air is safe.
+13. An air test is voided once at most, and always shows who voided it, when and why.
 
 ## Other rules
 
@@ -62,6 +67,12 @@ None.
   taken. Of those that count, the newest is the last one taken. Recording late moves no expiry.
 - Future minutes are judged by the records so far, so a new air test can change them.
 - An air test covers its own area alone. Of tests taken in the same minute, the most cautious counts.
+- Any technician can void any air test, however old, and that can't be undone. Permits and retests
+  then go by the area's other tests, in past minutes too. No permit is suspended, resumed or closed.
+- A minute stays unusable if it had gone by when a test was voided, and that test was its newest and
+  had failed or expired. It gets the reason that the other tests give. If they'd call it safe, it's
+  `air_test_failed` if it was lost to a failure, and otherwise `air_test_expired`.
+- When voiding, a 403 comes before a 400, and a 400 before a 404 or a 409.
 - An area is adjacent to itself, but not to its neighbor's neighbor. A kind of work can be made
   incompatible with itself.
 - Closing a permit frees the rest of its time, and is how to withdraw one. It can't be reopened.
