@@ -1,14 +1,26 @@
 // Decides when an area's air is known to be safe.
 import sql { Row }
-import ./minutes { Minute }
+import ./minute_sets { MinuteSet }
+import ./minutes { Minute, Period, covers }
 
 // An air test. One that failed has no expiry.
-pub data Reading is Row { taken_at: Minute, expires_at: Minute?, recorded_at: Minute }
-  where taken_at <= recorded_at
+pub data Reading is Row {
+  taken_at: Minute,
+  expires_at: Minute?,
+  recorded_at: Minute,
+  voided_at: Minute? = none,
+  // For a voided test, the first minute in which a newer one counted, as things stood at its
+  // voiding.
+  replaced_at: Minute? = none,
+} where taken_at <= recorded_at
 
 // A failure counts from when it was taken, but a pass only from when it's recorded.
-spec fn counts(reading: Reading, minute: Minute) -> Bool {
+spec fn has_begun(reading: Reading, minute: Minute) -> Bool {
   reading.taken_at <= minute and (reading.expires_at is none or reading.recorded_at <= minute)
+}
+
+spec fn counts(reading: Reading, minute: Minute) -> Bool {
+  reading.voided_at is none and has_begun(reading, minute)
 }
 
 // Some test counts, and the newest that does passed and hasn't expired. If several were taken in
@@ -60,6 +72,7 @@ spec fn has_expired(readings: [Reading], minute: Minute) -> Bool {
 // A test that has failed stands until a later one passes, whatever passed before it.
 pub proof fn failure_stands(readings: [Reading], failed: Reading, minute: Minute) {
   require readings.has(failed) and failed.expires_at is none and failed.taken_at <= minute
+  require failed.voided_at is none
   claim if is_safe(readings, minute) {
     any retest in readings { failed.taken_at < retest.taken_at <= minute }
   }
@@ -88,9 +101,35 @@ fn Reading.rank(self) -> (Int, Int) {
   (Int(@taken_at), if @expires_at is some(expiry) { -Int(expiry) } else { 1 })
 }
 
+fn Reading.lost_time(self) -> Period? {
+  voided_at = try @voided_at
+  starts_at = if @expires_at is some(expiry) { max(expiry, @recorded_at) } else { @taken_at }
+  ends_at = min(voided_at, @replaced_at else voided_at)
+  if starts_at < ends_at { Period { starts_at, ends_at } } else { none }
+}
+
 // One area's tests, sorted so that the last one to count by any minute is the one that decides it.
-pub type Log { pub readonly readings: List<Reading> }
+// Of those that are voided, it only has the minutes that they cost.
+pub type Log {
+  pub readonly readings: List<Reading>,
+  lost_to_failure: MinuteSet,
+  lost_to_expiry: MinuteSet,
+}
   claim is_in_order(@readings)
+  claim every reading in @readings { reading.voided_at is none }
+
+pub spec fn Log.allows_work(self, minute: Minute) -> Bool {
+  is_safe(@readings, minute)
+    and not covers(@lost_to_failure.periods, minute)
+    and not covers(@lost_to_expiry.periods, minute)
+}
+
+// A voided test only gives the reason for a minute that the others would call safe.
+pub spec fn Log.shows(self, minute: Minute, verdict: Verdict) -> Bool {
+  if not is_safe(@readings, minute) { return deserves(@readings, minute, verdict) }
+  if covers(@lost_to_failure.periods, minute) { return verdict is :failed }
+  if covers(@lost_to_expiry.periods, minute) { verdict is :expired } else { verdict is :safe }
+}
 
 spec fn is_in_order(readings: [Reading]) -> Bool {
   every j in 0..readings.size {
@@ -139,7 +178,9 @@ pub fn Log.new(readings: [Reading]) -> Log {
 
   // A test that's already outranked when it begins to count never decides anything.
   var deciding = List<Reading>()
-  in_order = readings.sorted_by(reading => reading.counts_from())
+  in_order = readings
+    .filter(reading => reading.voided_at is none)
+    .sorted_by(reading => reading.counts_from())
   for i, reading in in_order {
     invariant every kept in deciding { in_order[..i].has(kept) }
     invariant every seen in in_order[..i] { is_covered(seen, deciding) }
@@ -159,7 +200,17 @@ pub fn Log.new(readings: [Reading]) -> Log {
     covered_tests_add_nothing(deciding, readings, minute)
   }
 
-  Log { readings: deciding }
+  Log {
+    readings: deciding,
+    lost_to_failure: lost_minutes(readings, passed: false),
+    lost_to_expiry: lost_minutes(readings, passed: true),
+  }
+}
+
+fn lost_minutes(readings: [Reading], passed: Bool) -> MinuteSet {
+  MinuteSet(readings.filter_map(reading => {
+    if (reading.expires_at is not none) == passed { reading.lost_time() } else { none }
+  }))
 }
 
 fn Log.count_by(self, minute: Minute) -> Int {
@@ -169,7 +220,8 @@ fn Log.count_by(self, minute: Minute) -> Int {
   @readings.partition_point(reading => reading.counts_from() <= minute)
 }
 
-pub fn Log.verdict(self, minute: Minute) -> Verdict {
+// This is as if the voided tests had never been recorded.
+fn Log.verdict_of_tests(self, minute: Minute) -> Verdict {
   claim (result is :safe) == is_safe(@readings, minute)
   claim every verdict: Verdict { (result == verdict) == deserves(@readings, minute, verdict) }
 
@@ -177,6 +229,17 @@ pub fn Log.verdict(self, minute: Minute) -> Verdict {
   if counted == 0 { return :untested }
   expiry = @readings[counted - 1].expires_at else return :failed
   if minute < expiry { :safe } else { :expired }
+}
+
+pub fn Log.verdict(self, minute: Minute) -> Verdict {
+  claim (result is :safe) == @allows_work(minute)
+  claim every verdict: Verdict { (result == verdict) == @shows(minute, verdict) }
+
+  match @verdict_of_tests(minute) {
+    :safe if @lost_to_failure.has(minute) => :failed
+    :safe if @lost_to_expiry.has(minute) => :expired
+    verdict => verdict
+  }
 }
 
 pub fn Log.has_passed_retest(self, since: Minute, minute: Minute) -> Bool {
@@ -193,7 +256,7 @@ pub fn Log.has_passed_retest(self, since: Minute, minute: Minute) -> Bool {
     }
   }
 
-  @verdict(minute) is :safe and since < @readings[@count_by(minute) - 1].taken_at
+  @verdict_of_tests(minute) is :safe and since < @readings[@count_by(minute) - 1].taken_at
 }
 
 // Returns the next minute at which the verdict may change, or `limit` if that's sooner.
@@ -204,16 +267,12 @@ pub fn Log.next_change(self, minute: Minute, limit: Minute) -> Minute {
     if minute <= later < result { @verdict(later) == @verdict(minute) }
   }
 
+  var next = @lost_to_failure.next_change(minute, @lost_to_expiry.next_change(minute, limit))
   counted = @count_by(minute)
-  next_test = if counted < @readings.size {
-    min(@readings[counted].counts_from(), limit)
-  } else {
-    limit
-  }
-
+  if counted < @readings.size { next = min(@readings[counted].counts_from(), next) }
   if counted > 0 and @readings[counted - 1].expires_at is some(expiry) and expiry > minute {
-    return min(expiry, next_test)
+    return min(expiry, next)
   }
 
-  next_test
+  next
 }

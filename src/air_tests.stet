@@ -21,7 +21,8 @@ pub fn add_routes(edit router: http.Router<Text>) {
 // taken from then until its end.
 pub fn load(edit tx: Tx, area_id: AreaId, window: Period) -> air.Log {
   air.Log(tx.all<Reading>("""
-    select taken_at, expires_at, recorded_at from {access.air_tests()}
+    select taken_at, expires_at, recorded_at, null as voided_at, null as replaced_at
+    from {access.air_tests()}
     where area_id = {area_id} and taken_at < {window.ends_at} and taken_at >= (
       select coalesce(max(taken_at), '-infinity') from {access.air_tests()} earlier
       where earlier.area_id = {area_id} and earlier.taken_at <= {window.starts_at}

@@ -146,7 +146,7 @@ fn load_air(edit tx: Tx, permits: [Permit], shift: Period) -> Map<AreaId, air.Lo
   claim if succeeds {
     every area_id, air_log in result {
       any air_tests.load(_, area, window) returned loaded {
-        area == area_id and window == shift and loaded.readings == air_log.readings
+        area == area_id and window == shift and identical(loaded, air_log)
       }
     }
   }
