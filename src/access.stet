@@ -200,6 +200,15 @@ pub type AirTestId = Id<AirTests>
 pub fn air_tests() -> sql.Rows<AirTests> { AirTests.rows().read_only() }
 pub fn air_tests_for(_: Technician) -> sql.Writable<AirTests, sql.Everyone> { AirTests.rows() }
 
+pub type Voidings {}
+Voidings is tables.Shared { name = "voiding" }
+
+pub fn voidings() -> sql.Rows<Voidings> { Voidings.rows().read_only() }
+
+pub fn voidings_by(technician: Technician) -> sql.Writable<Voidings, sql.Everyone> {
+  Voidings.rows().restrict_to("voided_by = {technician.id}")
+}
+
 pub type Isolations {}
 Isolations is tables.Shared { name = "isolation" }
 

@@ -6,8 +6,8 @@ import server/scenarios
 import server/test_db
 import ./main { with_server }
 import ./scenes {
-  admin, ask, ask_for_more, ask_to_suspend, at, new_account, new_area, new_isolation, new_kind,
-  offer_to, painting, set_up_platform, sign_for, test_air, test_keys, wellbay,
+  admin, ask, ask_for_more, ask_to_suspend, ask_to_void, at, new_account, new_area, new_isolation,
+  new_kind, offer_to, painting, set_up_platform, sign_for, test_air, test_keys, wellbay,
 }
 
 with scenarios
@@ -34,6 +34,8 @@ fn set_up_team(name: Str) -> Customer {
   _ = new_isolation(technician, "{name} breaker")
   test_air(technician, area, "08:00", none)
   test_air(technician, area, "09:00", "11:00")
+  mistake = technician.post("/areas/{area}/air-tests", `{"passed":false}`).int_at("id")
+  _ = ask_to_void(technician, mistake, "{name} wrong area")
 
   permit = ask(crew, kind, area, "10:00", "12:00", [valve])
   _ = ask_for_more(crew, permit.int_at("id"), "13:00")
@@ -64,6 +66,7 @@ fn set_up_team(name: Str) -> Customer {
     never_changes: [
       (crews + [supervisor], "select * from isolation"),
       (crews + [supervisor], "select * from air_test"),
+      (crews + [supervisor], "select * from voiding"),
       (crews + [technician], "select id, name, role, token_hash::text from account"),
       (crews + [technician], "select * from area"),
       (crews + [technician], "select * from work_kind"),

@@ -1,4 +1,4 @@
-// The routes for air tests. A test is never changed. A newer one takes its place.
+// The routes for air tests. A test is never changed. A newer one takes its place, or it's voided.
 import error
 import json { Json }
 import sql { Row }
@@ -6,31 +6,57 @@ import server/db { Page, Tx }
 import server/http { Created, SignedIn }
 import server/row
 import server/verbs { Verbs }
-import ./access { AirTestId, AreaId, Technician }
+import ./access { AirTestId, AirTests, AreaId, PersonId, Technician }
 import ./air { Reading }
-import ./inputs { Paging }
+import ./inputs { Description, Paging }
 import ./minutes { Minute, Period }
 import ./site { Area }
 
 pub fn add_routes(edit router: http.Router<Text>) {
   router.query("GET /areas/:id/air-tests", list)
   router.change("POST /areas/:id/air-tests", record)
+  router.change("POST /air-tests/:id/void", void)
+}
+
+data AirTestRow is Row {
+  id: AirTestId,
+  area_id: AreaId,
+  passed: Bool,
+  reading: Reading,
+  recorded_by: Int,
+  note: Text?,
+  voided_by: PersonId?,
+}
+
+fn all() -> sql.Rows<AirTestRow> {
+  """
+    select * from {access.air_tests()}
+      left join {access.voidings()} on voiding.air_test_id = air_test.id
+    """
+}
+
+fn unvoided() -> sql.Rows<AirTests> {
+  access.air_tests()
+    .where("not exists (select 1 from {access.voidings()} where voiding.air_test_id = air_test.id)")
 }
 
 // Returns the tests that bear on a window, which are the newest that counts at its start, and any
 // taken from then until its end.
 pub fn load(edit tx: Tx, area_id: AreaId, window: Period) -> air.Log {
   air.Log(tx.all<Reading>("""
-    select taken_at, expires_at, recorded_at, null as voided_at, null as replaced_at
-    from {access.air_tests()}
-    where area_id = {area_id} and taken_at < {window.ends_at} and taken_at >= (
-      select coalesce(max(taken_at), '-infinity') from {access.air_tests()} earlier
-      where earlier.area_id = {area_id} and earlier.taken_at <= {window.starts_at}
-        and (not earlier.passed or earlier.recorded_at <= {window.starts_at}))
+    select taken_at, expires_at, recorded_at, voided_at, replaced_at from {all()} test
+    where area_id = {area_id} and taken_at < {window.ends_at} and taken_at >= coalesce(
+      (select taken_at from {unvoided()}
+        where air_test.area_id = {area_id} and air_test.taken_at <= {window.starts_at}
+          and (not air_test.passed or air_test.recorded_at <= {window.starts_at})
+        order by air_test.taken_at desc limit 1),
+      '-infinity')
     """))
 }
 
-data AirTest is Row {
+data Voiding is Json { note: Text, at: Minute, by: PersonId }
+
+data AirTest {
   id: AirTestId,
   area_id: AreaId,
   taken_at: Minute,
@@ -38,14 +64,35 @@ data AirTest is Row {
   expires_at: Minute?,
   recorded_at: Minute,
   recorded_by: Int,
+  voided: Voiding?,
 }
 
 AirTest is Json { writes_null = true }
 
+fn AirTestRow.voiding(self) -> Voiding? {
+  Voiding { note: try @note, at: try @reading.voided_at, by: try @voided_by }
+}
+
+fn AirTestRow.shown(self) -> AirTest {
+  AirTest {
+    id: @id,
+    area_id: @area_id,
+    taken_at: @reading.taken_at,
+    passed: @passed,
+    expires_at: @reading.expires_at,
+    recorded_at: @reading.recorded_at,
+    recorded_by: @recorded_by,
+    voided: @voiding(),
+  }
+}
+
+fn find(edit tx: Tx, id: AirTestId) -> AirTestRow { error.found(tx.find<AirTestRow>(all(), id)) }
+
 fn list(_: SignedIn<Text>, edit tx: Tx, id: AreaId, paging: Paging) -> Page<AirTest> {
   area = error.found(tx.find<Area>(access.areas(), id))
-  rows = access.air_tests().where("area_id = {area.id}")
-  tx.page<AirTest>(rows, "taken_at desc, id desc", paging.page())
+  rows = all().where("area_id = {area.id}")
+  page = tx.page<AirTestRow>(rows, "taken_at desc, id desc", paging.page())
+  Page { items: page.items.map(found => found.shown()), next: page.next }
 }
 
 data NewAirTest is Json { passed: Bool, taken_at: Minute?, expires_at: Minute? }
@@ -64,10 +111,36 @@ fn record(technician: Technician, edit tx: Tx, id: AreaId, new: NewAirTest) -> C
     error.check(new.expires_at is none, "A test that failed stands until the next, with no expiry.")
   }
 
-  Created(row.required(tx.execute_one<AirTest>("""
+  added = row.required(tx.execute_one<AirTestId>("""
     insert into {access.air_tests_for(technician)}
       (area_id, taken_at, passed, expires_at, recorded_at, recorded_by)
     values ({area.id}, {taken_at}, {new.passed}, {new.expires_at}, {now}, {technician.id})
-    returning *
-    """)))
+    returning id
+    """))
+
+  Created(find(edit tx, added).shown())
+}
+
+data NewVoiding is Json { note: Description }
+
+fn void(technician: Technician, edit tx: Tx, id: AirTestId, new: NewVoiding) -> AirTest {
+  now = minutes.now(edit tx)
+  mistake = find(edit tx, id)
+  if mistake.reading.voided_at is not none {
+    fail error.conflict("That test is already voided.", code: "already_voided")
+  }
+
+  save_voiding(edit tx, technician, mistake, new.note, now)
+  find(edit tx, id).shown()
+}
+
+// The newer tests may be voided later, so this keeps the minute in which the first of them counted.
+fn save_voiding(edit tx: Tx, technician: Technician, mistake: AirTestRow, note: Str, now: Minute) {
+  tx.execute("""
+    insert into {access.voidings_by(technician)}
+      (air_test_id, note, voided_at, voided_by, replaced_at)
+    values ({mistake.id}, {note}, {now}, {technician.id}, (
+      select min(case when passed then recorded_at else taken_at end) from {unvoided()}
+      where area_id = {mistake.area_id} and taken_at > {mistake.reading.taken_at}))
+    """)
 }

@@ -1,10 +1,12 @@
 import json
 import keys { KeyChecks }
+import tasks
 import server/scenarios { move_clock }
 import ./main { with_server }
 import ./scenes {
-  Staff, admin, ask, at, deck, new_account, new_area, set_up_platform, test_air, test_keys,
-  timeline_of, usable_minutes, welding,
+  Staff, admin, ask, ask_to_resume, ask_to_suspend, ask_to_void, at, deck, history_of, is_conflict,
+  move_to, new_account, new_area, set_up_platform, test_air, test_keys, timeline_of, usable_minutes,
+  welding, wellbay,
 }
 
 with scenarios
@@ -15,6 +17,7 @@ test "a technician records air tests, and the newest is listed first" {
     (tess, path) = (new_account("tess", "technician"), "/areas/{new_area("Wellbay")}/air-tests")
     failed = tess.post(path, `{"passed":false}`)
     expect failed.status() == 201 and failed.text_at("taken_at") == at("09:00")
+    expect failed.json_at("voided") == "null"
 
     earlier =
       `{"passed":true,"taken_at":"2027-03-01T09:30:00+01:00","expires_at":"2027-03-01T12:00:00Z"}`
@@ -83,5 +86,175 @@ test "a pass from before a permit began doesn't hide an older test until it's re
     move_clock(1h)
     test_air(tess, deck, "08:30", "12:00")
     expect timeline_of(1) == "09:00 {before}, 10:00 usable"
+  })
+}
+
+// ## Voiding
+
+// Permits 1 and 2 are then welding in the wellbay and on the deck. Test 1 is the wellbay's.
+fn set_up_two_welds() -> Staff {
+  staff = set_up_platform()
+  test_air(staff.tess, wellbay, "09:00", "12:00")
+  for area in [wellbay, deck] { _ = ask(staff.ann, welding, area, "09:00", "17:00") }
+  staff
+}
+
+test "any technician can void a pass, which stays in its list but no longer counts" {
+  with_server(() => {
+    (tess, theo) = (set_up_two_welds().tess, new_account("theo", "technician"))
+    move_to("10:00")
+    test_air(tess, deck, "10:00", "16:00")
+    expect usable_minutes(2) == 360
+    before = tess.get("/areas/{deck}/air-tests").json_at("items.0")
+
+    move_to("10:20")
+    voided = ask_to_void(theo, 2)
+    after = before.replace("null", `{"note":"Wrong area","at":"2027-03-01T10:20:00Z","by":5}`)
+    expect voided.status() == 200 and voided.body == after and after != before
+    expect tess.get("/areas/{deck}/air-tests").json_at("items") == "[{after}]"
+    expect usable_minutes(2) == 0 and timeline_of(2) == "09:00 air_untested"
+    expect usable_minutes(1) == 180
+    expect tess.get("/areas/{wellbay}/air-tests").json_at("items.0.voided") == "null"
+  })
+}
+
+test "once a pass is voided, the one before it decides" {
+  with_server(() => {
+    tess = set_up_two_welds().tess
+    move_to("10:00")
+    test_air(tess, wellbay, "10:00", "23:00")
+    expect usable_minutes(1) == 480
+
+    move_to("11:00")
+    _ = ask_to_void(tess, 2)
+    expect timeline_of(1) == "09:00 usable, 12:00 air_test_expired"
+    (own, list) = (tess.get("/permits/1"), tess.get("/handover?at={at("11:00")}"))
+    for i in 0..2 {
+      expect list.json_at("permits.0.timeline.{i + 1}") == own.json_at("timeline.{i}")
+    }
+
+    move_to("11:30")
+    test_air(tess, wellbay, "11:30", "15:00")
+    expect usable_minutes(1) == 360
+    expect tess.get("/areas/{wellbay}/air-tests").int_at("items.1.id") == 2
+  })
+}
+
+test "a failure stands again once the pass after it is voided" {
+  with_server(() => {
+    tess = set_up_two_welds().tess
+    move_to("10:00")
+    test_air(tess, wellbay, "10:00", none)
+    move_to("10:30")
+    test_air(tess, wellbay, "10:30", "16:00")
+    expect usable_minutes(1) == 390
+
+    move_to("10:40")
+    _ = ask_to_void(tess, 3)
+    expect usable_minutes(1) == 60 and timeline_of(1) == "09:00 usable, 10:00 air_test_failed"
+  })
+}
+
+test "a failure that's voided in its own minute costs nothing" {
+  with_server(() => {
+    tess = set_up_two_welds().tess
+    move_to("10:00")
+    test_air(tess, wellbay, "10:00", none)
+    expect usable_minutes(1) == 60
+    _ = ask_to_void(tess, 2)
+    expect usable_minutes(1) == 180
+  })
+}
+
+test "voiding gives back no minute that has gone by unusable" {
+  with_server(() => {
+    tess = set_up_two_welds().tess
+    move_to(each("10:00", "10:20"))
+    test_air(tess, wellbay, "10:00", none)
+    move_to("10:20")
+    _ = ask_to_void(tess, 2)
+
+    move_to("11:00")
+    test_air(tess, wellbay, "11:00", "11:10")
+    move_to("11:30")
+    _ = ask_to_void(tess, 3)
+    expect usable_minutes(1) == 140
+    expect timeline_of(1)
+      == "09:00 usable, 10:00 air_test_failed, 10:20 usable, 11:10 air_test_expired, "
+        + "11:30 usable, 12:00 air_test_expired"
+  })
+}
+
+test "a voided failure only costs the time after its retest if that was voided first" {
+  with_server(() => {
+    tess = set_up_two_welds().tess
+    move_to("10:30")
+    test_air(tess, wellbay, "10:00", none)
+    test_air(tess, wellbay, "10:25", "16:00")
+    test_air(tess, deck, "10:10", none)
+
+    move_to("10:40")
+    (first, second, usable_at) = each((2, 3, "10:30"), (3, 2, "10:40"))
+    for id in [first, second] { _ = ask_to_void(tess, id) }
+    expect timeline_of(1)
+      == "09:00 usable, 10:00 air_test_failed, {usable_at} usable, 12:00 air_test_expired"
+  })
+}
+
+test "a voided pass is no retest, but voiding one doesn't undo a resumption" {
+  with_server(() => {
+    tess = set_up_two_welds().tess
+    move_to("10:00")
+    _ = ask_to_suspend(tess, 1)
+    move_to("10:10")
+    test_air(tess, wellbay, "10:10", "16:00")
+    move_to("10:15")
+    _ = ask_to_void(tess, 2)
+    move_to("10:20")
+    expect is_conflict(ask_to_resume(1), "retest_needed")
+
+    move_to("10:30")
+    test_air(tess, wellbay, "10:30", "16:00")
+    expect ask_to_resume(1).status() == 200
+    move_to("10:40")
+    _ = ask_to_void(tess, 3)
+    expect tess.get("/permits/1").json_at("suspension") == "null" and usable_minutes(1) == 150
+    expect history_of(1) == "10:00 suspended, 10:30 resumed"
+  })
+}
+
+test "only a technician voids a test, and has to say why" {
+  with_server(() => {
+    Staff { ann, tess, .. } = set_up_two_welds()
+    is_voided = each(false, true)
+    if is_voided { _ = ask_to_void(tess, 1) }
+    before = tess.get("/areas/{wellbay}/air-tests").body
+
+    for other in [ann, admin()] {
+      for note in ["Misread", "   "] { expect ask_to_void(other, 1, note).status() == 403 }
+    }
+
+    expect ask_to_void(tess, 99).status() == 404 and ask_to_void(tess, 99, "").status() == 400
+    expect tess.post("/air-tests/1/void", `{}`).text_at("field") == "note"
+    for note in ["", "   ", "\u{200b}", "x".repeat(1_001)] {
+      refused = ask_to_void(tess, 1, note)
+      expect refused.status() == 400 and refused.text_at("field") == "note"
+    }
+
+    expect tess.get("/areas/{wellbay}/air-tests").body == before
+    expect usable_minutes(1) == if is_voided { 0 } else { 180 }
+  })
+}
+
+test "when two technicians void a test at once, just one succeeds" {
+  with_server(() => {
+    technicians = [set_up_two_welds().tess, new_account("theo", "technician")]
+    replies = tasks.map([0, 1], i => ask_to_void(technicians[i], 1, "Reason {i}"))
+    winner = if replies[0].status() == 200 { 0 } else { 1 }
+    expect replies[winner].status() == 200 and is_conflict(replies[1 - winner], "already_voided")
+
+    list = admin().get("/areas/{wellbay}/air-tests")
+    expect list.text_at("items.0.voided.note") == "Reason {winner}"
+    expect list.int_at("items.0.voided.by") == scenes.tess_id + winner
   })
 }

@@ -470,5 +470,22 @@ pub Migrations is db.Schema {
               (select crew_id from permit where id = new.permit_id)))
         """,
     ).ignorable(),
+    // An air test's own row never changes. `replaced_at` is the first minute in which a newer test
+    // counted, as things stood at the voiding. An older build mustn't start, since it would take a
+    // voided pass to show that the air is safe.
+    db.step(
+      "create_voiding",
+      """
+        create table voiding (
+          air_test_id bigint primary key references air_test,
+          note text not null,
+          voided_at timestamptz not null,
+          voided_by bigint not null references account,
+          replaced_at timestamptz,
+          constraint in_whole_minutes check (is_minute(voided_at) and is_minute(replaced_at)))
+        """,
+    ).block_rollback(),
+    db_rules.on_update("voiding_is_final", "voiding", "false").ignorable(),
+    db_rules.on_delete("voiding_is_kept", "voiding", "false").ignorable(),
   ]
 }

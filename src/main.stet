@@ -22,6 +22,9 @@
 // 10. A permit has one crew: `permit_rows.all` reads it from the permit's history, and the
 //     database checks that each handover is from that crew to another.
 // 11. A permit's history isn't rewritten: rules in the database.
+// 12. A voided pass never shows that the air is safe: all tests are judged through an `air.Log`,
+//     which leaves it out.
+// 13. A test is voided once, and keeps who, when and why: a key and rules in the database.
 
 import cores
 import keys

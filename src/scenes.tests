@@ -140,6 +140,10 @@ pub fn test_air(technician: TestClient, area: Int, taken: Str, expires: Str?) {
   expect technician.post("/areas/{area}/air-tests", body.finish()).status() == 201
 }
 
+pub fn ask_to_void(client: TestClient, air_test: Int, note: Str = "Wrong area") -> Reply {
+  client.post("/air-tests/{air_test}/void", json.object().put("note", note).finish())
+}
+
 // A permit's timeline, by when each stretch begins, as in "09:00 usable, 10:00 closed".
 pub fn timeline_of(permit: Int) -> Text {
   shown = json.parse(admin().get("/permits/{permit}").body)
