@@ -258,3 +258,17 @@ test "when two technicians void a test at once, just one succeeds" {
     expect list.int_at("items.0.voided.by") == scenes.tess_id + winner
   })
 }
+
+test "whatever fails, a retried voiding succeeds, and is the only one" {
+  set_time_limit(2m)
+  with_server(() => {
+    tess = new_account("tess", "technician")
+    test_air(tess, new_area("Wellbay"), "09:00", "12:00")
+    retrying = tess.with_header("idempotency-key", "a")
+    _ = simulate(() => ask_to_void(retrying, 1))
+
+    voided = ask_to_void(retrying, 1)
+    expect voided.status() == 200 and is_conflict(ask_to_void(tess, 1, "Again"), "already_voided")
+    expect tess.get("/areas/{wellbay}/air-tests").json_at("items") == "[{voided.body}]"
+  })
+}

@@ -6,8 +6,8 @@ import server/scenarios { move_clock }
 import server/test_db
 import ./main { with_server }
 import ./scenes {
-  Staff, admin, ann_id, ask, bo_id, deck, is_conflict, new_account, new_isolation, painting,
-  set_up_platform, stores, tess_id, test_air, test_keys, welding, wellbay,
+  Staff, admin, ann_id, ask, ask_to_void, bo_id, deck, is_conflict, new_account, new_isolation,
+  painting, set_up_platform, stores, tess_id, test_air, test_keys, welding, wellbay,
 }
 
 with scenarios
@@ -182,7 +182,8 @@ test "the database only stores times that the server can read" {
   with_server(() => {
     Staff { ann, tess, .. } = set_up_platform()
     _ = (new_isolation(tess, "V-101"), ask(ann, painting, wellbay, "10:00", "12:00"))
-    column = each(0..10)
+    test_air(tess, wellbay, "09:00", none)
+    column = each(0..12)
     for bad in ["2027-03-01 09:30:01Z", "1969-12-31 23:59Z", "10000-01-01 00:00Z", "infinity"] {
       expect store_time(column, bad) fails _
     }
@@ -204,7 +205,9 @@ fn store_time(column: Int, time: Str) {
     6 => send("update permit set closed_at = {time}::text::timestamptz, closed_by = 1")
     7 => send("update isolation set secured_at = {time}::text::timestamptz, secured_by = 1")
     8 => send("update isolation set released_at = {time}::text::timestamptz, released_by = 1")
-    else => store_event(time)
+    9 => store_event(time)
+    10 => store_voiding(time, first)
+    else => store_voiding(last, time)
   }
 }
 
@@ -220,6 +223,13 @@ fn store_air_test(taken_at: Str, expires_at: Str, recorded_at: Str) {
     insert into air_test (area_id, passed, recorded_by, taken_at, expires_at, recorded_at)
     values (1, true, 1, {taken_at}::text::timestamptz, {expires_at}::text::timestamptz,
       {recorded_at}::text::timestamptz)
+    """)
+}
+
+fn store_voiding(voided_at: Str, replaced_at: Str) {
+  send("""
+    insert into voiding (air_test_id, note, voided_by, voided_at, replaced_at)
+    values (1, 'Misread', 1, {voided_at}::text::timestamptz, {replaced_at}::text::timestamptz)
     """)
 }
 
@@ -250,6 +260,7 @@ test "no value in a record can be changed once it's set, and no record deleted" 
     _ = ask(ann, welding, wellbay, "10:00", "12:00", [1])
     _ = ask(ann, welding, wellbay, "13:00", "15:00")
     test_air(tess, wellbay, "08:00", "12:00")
+    _ = ask_to_void(tess, 1)
     store_event("2027-03-01 09:00Z")
     _ = new_account("next", "technician")  // So that each id has one after it.
 
@@ -266,8 +277,8 @@ test "no value in a record can be changed once it's set, and no record deleted" 
             format('update %I set %2$I = %2$I %s', table_name, column_name, case data_type
               when 'text' then '|| ''x''' when 'boolean' then '= false' when 'bigint' then '+ 1'
               else '+ interval ''1 minute''' end)]) action
-          where table_name
-              in ('permit', 'period', 'dependency', 'isolation', 'air_test', 'permit_event')
+          where table_name in (
+              'permit', 'period', 'dependency', 'isolation', 'air_test', 'voiding', 'permit_event')
             and column_name !~ '^(closed|released)_'
         loop
           begin
@@ -283,6 +294,8 @@ test "no value in a record can be changed once it's set, and no record deleted" 
 
     expect test_db.rows("select distinct change from allowed order by change") == []
     expect send("truncate permit_event") fails _
+    expect send("truncate voiding") fails _
+    expect store_voiding("2027-03-01 09:30Z", "2027-03-01 09:30Z") fails _
   })
 }
 

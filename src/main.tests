@@ -1,7 +1,8 @@
+import sql
 import server/db { Schema }
 import server/scenarios { anonymous }
 import server/test_db
-import ./scenes { new_account, admin, test_keys }
+import ./scenes { new_account, admin, ask_to_void, at, test_keys }
 
 with scenarios
 with Keys, KeyChecks = test_keys()
@@ -23,5 +24,22 @@ test "only supervisors list the accounts" {
     expect new_account("ann", "crew").get("/accounts").status() == 403
     expect admin().get("/accounts").json_at("items")
       == `[{"id":1,"name":"admin","role":"supervisor"},{"id":2,"name":"ann","role":"crew"}]`
+  })
+}
+
+test "an air test from before there was voiding isn't voided, and can be" {
+  older = database.Migrations.steps[..55]  // These end just before create_voiding.
+  inserts: [Sql] = [
+    "insert into area (name, name_key) values ('Wellbay', 'wellbay')",
+    """
+      insert into air_test (area_id, taken_at, passed, recorded_at, recorded_by)
+      values (1, '2020-01-01 09:00Z', false, '2020-01-01 09:00Z', 1)
+      """,
+  ]
+
+  test_db.run(main, older, inserts: inserts, () => {
+    tess = new_account("tess", "technician")
+    expect tess.get("/areas/1/air-tests").json_at("items.0.voided") == "null"
+    expect ask_to_void(tess, 1).text_at("voided.at") == at("09:00")
   })
 }
