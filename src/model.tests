@@ -7,8 +7,8 @@ import sim
 import server/scenarios { TestClient, kill, move_clock, start }
 import ./main { with_server }
 import ./scenes {
-  Staff, admin, ann_id, ask, ask_for_more, ask_to_resume, ask_to_suspend, at, bo_id, history_of,
-  new_kind, offer_to, painting, set_up_platform, sign_for, test_air, test_keys, welding,
+  Staff, admin, ann_id, ask, ask_for_more, ask_to_resume, ask_to_suspend, ask_to_void, at, bo_id,
+  history_of, new_kind, offer_to, painting, set_up_platform, sign_for, test_air, test_keys, welding,
 }
 
 with scenarios
@@ -36,7 +36,7 @@ data Permit {
 data Valve { equipment: Int, secured_at: Int? = none, is_released: Bool = false }
 
 // One that failed lasts for no time.
-data AirTest { area: Int, taken_at: Int, recorded_at: Int, lasts: Int }
+data AirTest { area: Int, taken_at: Int, recorded_at: Int, lasts: Int, is_voided: Bool = false }
 
 type Rule = adjacent(Int, Int) | incompatible(Int, Int)
 
@@ -45,6 +45,8 @@ data Platform {
   permits: List<Permit> = [],
   valves: List<Valve> = [],
   air_tests: List<AirTest> = [],
+  // Each state that an area's air had in a past minute, just before a test was voided.
+  past_air: Set<(Int, Int, Text)> = Set(),
   // Each pair has its lower number first. These are the ones that `set_up_platform` adds.
   rules: Set<Rule> = Set.of([Rule.adjacent(1, 2), :adjacent(2, 3), :incompatible(1, 2)]),
   past_rules: List<Set<Rule>> = [],  // The rules as each minute ended.
@@ -91,8 +93,16 @@ fn Platform.is_safe(self) -> Bool {
 }
 
 fn Platform.air_state(self, area: Int, minute: Int) -> Text {
+  state = @tested_state(area, minute)
+  if state != "usable" { return state }
+  ["air_untested", "air_test_failed", "air_test_expired"].first_where(
+    reason => @past_air.has((area, minute, reason))
+  ) else "usable"
+}
+
+fn Platform.tested_state(self, area: Int, minute: Int) -> Text {
   known = @air_tests.filter(air => air.lasts == 0 or air.recorded_at <= minute)
-  taken = known.filter(air => air.area == area and air.taken_at <= minute)
+  taken = known.filter(air => air.area == area and air.taken_at <= minute and not air.is_voided)
   latest = taken.map(air => air.taken_at).max() else return "air_untested"
   newest = taken.filter(air => air.taken_at == latest)
   if newest.any(air => air.lasts == 0) { return "air_test_failed" }
@@ -165,6 +175,7 @@ type Step =
   | secure(valve: Int)
   | release(valve: Int)
   | record(AirTest)
+  | void(air_test: Int)
   | add_rule(Rule)
   | remove_rule(Rule)
   | wait(minutes: Int)
@@ -250,6 +261,12 @@ fn Platform.after(self, step: Step) -> Platform {
       next.valves[i].is_released = true
     }
     :record(air) => next.air_tests.push(air)
+    :void(i) => {
+      refuse_if(@air_tests[i].is_voided, "already_voided")
+      next.air_tests[i].is_voided = true
+      area = @air_tests[i].area
+      for minute in 0..@now { next.past_air.add((area, minute, @air_state(area, minute))) }
+    }
     :add_rule(rule) => next.rules.add(rule)
     :remove_rule(rule) => {
       refuse_if(not @rules.has(rule), no_code)
@@ -361,6 +378,26 @@ fn Platform.random_stoppage_step(self) -> Step {
   }
 }
 
+// These record and void many tests, mostly in one area, under a long welding job in each of two.
+fn Platform.random_voiding_step(self) -> Step {
+  if @permits.size < 2 { return request(welding, 1 + @permits.size, Sim.below(3), 40) }
+  match if @air_tests.is_empty() { 0 } else { Sim.below(20) } {
+    0..=6 => {
+      (area, taken_at) = (sim.one_of([1, 1, 1, 1, 2]), @now - sim.one_of([0, 0, 1, 4]))
+      :record(AirTest {
+        area,
+        taken_at,
+        recorded_at: @now,
+        lasts: sim.one_of([40, 40, 0, 0, 1, 2]),
+      })
+    }
+    7..=11 => :void(choose_row(@air_tests.size, i => i > 0 and not @air_tests[i].is_voided))
+    12..=13 => if @permits[0].suspended_at is none { :suspend(0) } else { :resume(0) }
+    14 => request(welding, 1, @now, @now + 40)
+    else => :wait(1 + Sim.below(3))
+  }
+}
+
 // ## The server
 
 fn clock(minute: Int) -> Text {
@@ -422,6 +459,7 @@ fn Platform.send(self, staff: Staff, step: Step, edit ids: Ids) -> Refusal? {
       test_air(staff.tess, air.area, clock(air.taken_at), expiry)
       return none
     }
+    :void(i) => ask_to_void(staff.tess, i + 1)  // No test is refused, so their ids have no gaps.
     :wait(minutes) => {
       move_clock(1m * minutes)
       return none
@@ -547,6 +585,13 @@ test "they agree as jobs are suspended and handed over" (_seed: sim.Seed) {
   })
 }
 
+test "they agree as air tests are voided" (_seed: sim.Seed) {
+  set_time_limit(2m)
+  with_server(() => {
+    _ = compare(60, (platform, _) => platform.random_voiding_step())
+  })
+}
+
 // These are short jobs that follow one another, while much time passes, so that many overrun.
 fn Platform.random_late_step(self) -> Step {
   area = 1 + Sim.below(2)
@@ -608,6 +653,11 @@ test "a minute that has gone by unusable never becomes usable" (_seed: sim.Seed)
 test "time that's lost to a suspension is never given back" (_seed: sim.Seed) {
   set_time_limit(2m)
   check_lost_minutes(platform => platform.random_stoppage_step())
+}
+
+test "time that's lost to an air test is never given back" (_seed: sim.Seed) {
+  set_time_limit(2m)
+  check_lost_minutes(platform => platform.random_voiding_step())
 }
 
 // Random steps may miss these two stories, so every run has them.
