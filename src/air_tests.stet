@@ -41,7 +41,7 @@ fn unvoided() -> sql.Rows<AirTests> {
 }
 
 // Returns the tests that bear on a window, which are the newest that counts at its start, and any
-// taken from then until its end.
+// taken from then until its end. One that was voided by its start can't have cost any of it.
 pub fn load(edit tx: Tx, area_id: AreaId, window: Period) -> air.Log {
   air.Log(tx.all<Reading>("""
     select taken_at, expires_at, recorded_at, voided_at, replaced_at from {all()} test
@@ -51,6 +51,7 @@ pub fn load(edit tx: Tx, area_id: AreaId, window: Period) -> air.Log {
           and (not air_test.passed or air_test.recorded_at <= {window.starts_at})
         order by air_test.taken_at desc limit 1),
       '-infinity')
+      and (voided_at is null or voided_at > {window.starts_at})
     """))
 }
 

@@ -24,8 +24,10 @@ with running() as server:
     ]
     for valve in valves:
         server.ok(technician, f"POST /isolations/{valve}/secure")
-    for _ in range(AIR_TESTS):
+    air_tests = [
         server.add(technician, f"/areas/{area}/air-tests", passed=True, expires_at=at(60))
+        for _ in range(AIR_TESTS)
+    ]
 
     def timed(status, token, route, body=None):
         began = time.monotonic()
@@ -109,4 +111,13 @@ with running() as server:
     timed(200, ADMIN, f"POST {first}/close")
     last = timed(201, crew, "POST /permits", request)
     timed(200, crew, f"POST /permits/{last['id']}/close")
-    timed(201, crew, "POST /permits", request)
+    last = timed(201, crew, "POST /permits", request)
+
+    # Every test is voided with the longest note.
+    for air_test in air_tests[1:]:
+        server.ok(technician, f"POST /air-tests/{air_test}/void", note)
+    assert timed(200, crew, f"GET /permits/{last['id']}")["usable_minutes"] == 1
+    timed(200, technician, f"POST /air-tests/{air_tests[0]}/void", note)
+    assert timed(200, crew, f"GET /permits/{last['id']}")["usable_minutes"] == 0
+    voided = timed(200, crew, f"GET /areas/{area}/air-tests?limit=100")["items"]
+    assert [air_test["voided"]["note"] for air_test in voided] == [note["note"]] * AIR_TESTS

@@ -58,6 +58,12 @@ with running(0) as first, running(1) as second, ThreadPoolExecutor(2) as pool:
         outcome = accepted[0], withdrawn[0], first.ok(crew, f"GET {path}")["crew"]["name"]
         assert outcome in [(200, 403, "bo"), (409, 200, "ann")], (accepted, withdrawn)
 
+    other_technician = first.account("theo", "technician")
+    for _ in range(35):
+        air_test = first.add(technician, f"/areas/{deck}/air-tests", passed=False)
+        void = f"POST /air-tests/{air_test}/void", {"note": "Wrong area"}
+        exactly_one_succeeds((technician, *void), (other_technician, *void))
+
     handover = first.ok(crew, f"GET /handover?at={at(0)}")
     assert len(handover["permits"]) >= 70
 
