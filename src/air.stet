@@ -9,8 +9,7 @@ pub data Reading is Row {
   expires_at: Minute?,
   recorded_at: Minute,
   voided_at: Minute? = none,
-  // For a voided test, the first minute in which a newer one counted, as things stood at its
-  // voiding.
+  // If it's voided, the first minute in which a newer test counted, as things stood then.
   replaced_at: Minute? = none,
 } where taken_at <= recorded_at
 
@@ -69,7 +68,20 @@ spec fn has_expired(readings: [Reading], minute: Minute) -> Bool {
   }
 }
 
-// A test that has failed stands until a later one passes, whatever passed before it.
+// When this test was voided, the minute had gone by, and this was its newest test and had failed or
+// expired. Such a minute stays unusable, whatever the other tests say.
+spec fn has_cost(reading: Reading, minute: Minute) -> Bool {
+  (reading.voided_at is some(voided_at) and minute < voided_at)
+    and has_begun(reading, minute)
+    and not (reading.replaced_at is some(replaced_at) and replaced_at <= minute)
+    and not (reading.expires_at is some(expiry) and minute < expiry)
+}
+
+spec fn allow_work(readings: [Reading], minute: Minute) -> Bool {
+  is_safe(readings, minute) and not any reading in readings { has_cost(reading, minute) }
+}
+
+// Unless it's voided, a failure stands until a later test passes, whatever passed before it.
 pub proof fn failure_stands(readings: [Reading], failed: Reading, minute: Minute) {
   require readings.has(failed) and failed.expires_at is none and failed.taken_at <= minute
   require failed.voided_at is none
@@ -87,9 +99,25 @@ pub proof fn past_is_not_cleared(
 ) {
   require minute < late.recorded_at
   claim if is_safe(readings + [late], minute) { is_safe(readings, minute) }
+  claim if allow_work(readings + [late], minute) { allow_work(readings, minute) }
   claim if late.expires_at is not none {
     deserves(readings + [late], minute, verdict) == deserves(readings, minute, verdict)
   }
+}
+
+// Voiding a test is the same as never recording it, except that it clears no earlier minute.
+pub proof fn voiding_clears_no_past(
+  others: [Reading],
+  mistake: Reading,
+  replaced_at: Minute?,
+  minute: Minute,
+  now: Minute,
+) {
+  require mistake.voided_at is none
+  require (replaced_at is some(at) and at <= minute)
+    == any other in others { counts(other, minute) and mistake.taken_at < other.taken_at }
+  claim allow_work(others + [Reading { ..mistake, voided_at: now, replaced_at }], minute)
+    == (allow_work(others, minute) and (now <= minute or allow_work(others + [mistake], minute)))
 }
 
 fn Reading.counts_from(self) -> Minute {
@@ -140,10 +168,12 @@ spec fn is_in_order(readings: [Reading]) -> Bool {
   }
 }
 
-// One of `kept` counts at least as early as this test, and ranks at least as high.
+// This test is voided, or one of `kept` counts at least as early, and ranks at least as high.
 spec fn is_covered(reading: Reading, kept: [Reading]) -> Bool {
-  any other in kept {
-    other.counts_from() <= reading.counts_from() and reading.rank() <= other.rank()
+  reading.voided_at is not none or any other in kept {
+    other.voided_at is none
+      and other.counts_from() <= reading.counts_from()
+      and reading.rank() <= other.rank()
   }
 }
 
@@ -164,6 +194,25 @@ proof fn covered_tests_add_nothing(kept: [Reading], readings: [Reading], minute:
 }
 
 pub fn Log.new(readings: [Reading]) -> Log {
+  claim every minute: Minute { result.allows_work(minute) == allow_work(readings, minute) }
+  claim are_lost_to(result.lost_to_failure, readings, passed: false)
+  claim are_lost_to(result.lost_to_expiry, readings, passed: true)
+
+  // Nobody is told that the air is safe on the strength of a voided pass.
+  claim every minute: Minute {
+    if is_safe(result.readings, minute) {
+      any pass in readings {
+        pass.voided_at is none
+          and (pass.expires_at is some(expiry) and pass.recorded_at <= minute < expiry)
+          and every other in readings {
+            if other.voided_at is none and pass.taken_at <= other.taken_at <= minute {
+              other.expires_at is not none
+            }
+          }
+      }
+    }
+  }
+
   claim every minute: Minute {
     every verdict: Verdict {
       deserves(result.readings, minute, verdict) == deserves(readings, minute, verdict)
@@ -207,7 +256,17 @@ pub fn Log.new(readings: [Reading]) -> Log {
   }
 }
 
+spec fn are_lost_to(lost: MinuteSet, readings: [Reading], passed: Bool) -> Bool {
+  every minute: Minute {
+    covers(lost.periods, minute) == any reading in readings {
+      (reading.expires_at is not none) == passed and has_cost(reading, minute)
+    }
+  }
+}
+
 fn lost_minutes(readings: [Reading], passed: Bool) -> MinuteSet {
+  claim are_lost_to(result, readings, passed)
+
   MinuteSet(readings.filter_map(reading => {
     if (reading.expires_at is not none) == passed { reading.lost_time() } else { none }
   }))

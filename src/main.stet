@@ -17,13 +17,13 @@
 // 7. Records aren't rewritten: rules in the database.
 // 8. There's one clock: `minutes.now` reads the database's, and package.stet forbids the machine's.
 // 9. An unusable minute stays so: whatever could clear one counts only from its recording, by
-//    `air.past_is_not_cleared`, the three `past_is_settled` and the claims below, and the database
-//    remembers deleted rules.
+//    `air.past_is_not_cleared`, `air.voiding_clears_no_past`, the three `past_is_settled` and the
+//    claims below, and the database remembers deleted rules.
 // 10. A permit has one crew: `permit_rows.all` reads it from the permit's history, and the
 //     database checks that each handover is from that crew to another.
 // 11. A permit's history isn't rewritten: rules in the database.
 // 12. A voided pass never shows that the air is safe: all tests are judged through an `air.Log`,
-//     which leaves it out.
+//     which is proved to leave it out.
 // 13. A test is voided once, and keeps who, when and why: a key and rules in the database.
 
 import cores
@@ -105,6 +105,12 @@ claim before permit_events.add(_, _, id, entry) inside db.change {
   }
 }
 
+// No route voids a test that was found to be voided already, or dates a voiding other than now.
+claim before air_tests.save_voiding(_, _, mistake, _, voided_at) inside db.change {
+  (any minutes.now returned now { voided_at == now })
+    and any air_tests.find returned found { found == mistake and found.reading.voided_at is none }
+}
+
 // Only these functions get the tables that those checks guard. A proof can't see what a statement
 // does, so before you list another, make sure that it writes through the same check.
 claim never uses access.isolations_for except [isolations.plan, isolations.save]
@@ -113,6 +119,7 @@ claim never uses access.periods_of except [permits.extend]
 claim never uses access.suspensions_of except [suspensions.suspend]
 claim never uses access.resumptions_for except [suspensions.resume]
 claim never uses access.handovers_to except [offers.accept]
+claim never uses access.voidings_by except [air_tests.save_voiding]
 claim never uses access.adjacent_areas_for except [rules.add_adjacent, rules.remove_adjacent]
 
 claim never uses access.incompatible_kinds_for except [
