@@ -11,6 +11,11 @@ An unfinished job can be suspended, which keeps its isolations held, and handed 
 **A suspension stops just that permit.** Other jobs in the area go on, and new requests are judged as
 before, so in an alarm suspend each permit that has to stop.
 
+An air test that was recorded by mistake can be voided, and permits then go by the area's other
+tests. But a minute that has gone by unusable stays so, even if that was the voided test's doing.
+**Voiding suspends nothing,** so a permit that was resumed on a mistaken pass has to be suspended
+again.
+
 ## Running it
 
     stet build
@@ -19,7 +24,8 @@ before, so in an alarm suspend each permit that has to stop.
 
 That starts a development database too, for which Postgres 14 or later has to be installed. To use
 your own, set `DATABASE_URL` and run `tmp/main`. Any number of copies can share one. They all go by
-the database's clock, so keep that right.
+the database's clock, so keep that right. A build from before voiding would count a voided pass, so
+stop any such copy before a test is voided. It won't start again on an upgraded database.
 
 | Setting | Meaning |
 |-|-|
@@ -71,6 +77,7 @@ post $tess /isolations/1/release
 | Technician | `POST /isolations` | `equipment` |
 | | `POST /isolations/:id/secure` or `/release` | |
 | | `POST /areas/:id/air-tests` | `passed`, `taken_at?`, and `expires_at` if it passed |
+| | `POST /air-tests/:id/void` | a `note` that says why |
 | Crew | `POST /permits` | `area_id`, `kind_id`, `description`, `isolation_ids`, `starts_at?`, `ends_at` |
 | | `POST /permits/:id/accept`, if it's offered to them | |
 | Its crew, or a supervisor | `POST /permits/:id/extend` | `ends_at` |
@@ -103,6 +110,8 @@ post $tess /isolations/1/release
 - A permit's history is in the order that things happened. Each item has an `event` of `suspended`,
   `resumed` or `handed_over`, with `at`, `by`, `note` and `from_crew_id`, or null where one doesn't
   apply. A handover has the time and the crew of its acceptance, and the offer's note.
+- An air test's `voided` is null, or has a `note`, `at` and `by`. A voided test keeps its place in
+  its area's list, and voiding it again gets 409 `already_voided`.
 - An isolation has `earliest_release_at`, the permits that it's `held_by`, and a `release` of `free`,
   `held`, `overdue` or `released`.
 - In a handover list, a permit's timeline covers that shift. Its `standing` is `overdue`, `due` to
@@ -126,10 +135,14 @@ find, and finding the right ones is only tested.
 - **Usable minutes.** A permit has just the periods, isolations and suspensions that were found for
   it. A timeline covers each of its minutes once, and calls a minute usable exactly when it's
   approved, the permit isn't closed or suspended, its isolations are in place, no overrun holds it
-  up, and its area's air is safe by the tests that count then, if that's needed. `usable_minutes` is
-  the number of them. Every other minute has the first reason that applies, so a failed air test is
-  never shown as expired, and it stands until a later test. Pairing each suspension with its
-  resumption is only tested.
+  up, and, if it needs an air test, its area's air is safe by the tests that count then and the
+  minute wasn't lost to a voided one. `usable_minutes` is the number of them. Every other minute has
+  the first reason that applies, so unless it's voided, a failed air test is never shown as expired,
+  and it stands until a later test. Pairing each suspension with its resumption is only tested.
+- **Voiding.** A timeline or a retest only takes the air to be safe on a pass that isn't voided,
+  hasn't expired, and has no unvoided failure since. A voiding is saved only for a test that was
+  found not to be voided, and has the current minute. That it has the right note and technician is
+  only tested.
 - **Suspending and resuming.** An event is only added to the history of a permit that was found not
   to be closed, and has the current minute. A permit is suspended only if it wasn't, and resumed
   only if it was. If its work needs an air test, it's resumed only if its own area's air is safe now,
@@ -145,15 +158,17 @@ find, and finding the right ones is only tested.
 - **Earlier minutes.** Recording an air test never makes an earlier minute's air safe, and a pass
   changes nothing about it. Closing or extending a permit doesn't change whether it was approved or
   overran in an earlier minute, suspending or resuming it doesn't change whether it was suspended,
-  and adding or deleting a rule doesn't change whether it was in force.
+  and adding or deleting a rule doesn't change whether it was in force. Voiding a test leaves the
+  air safe in the same minutes as never recording it, except that no earlier minute becomes safe.
+  That rests on a query for when a newer test first counted, which is only tested.
 - **Handover lists.** A list has every open permit and unreleased isolation that was found. For its
   shift and the current minute, each permit's `standing` and timeline are right, and no permit is
   `due` or `overdue` if it has an approved minute still to come in that shift.
 
-Those proofs stop at the functions that save a release, a period or an event, and at the records that
-replies are made from. The compiler limits who may call the functions in src/access.stet that give
-out isolations, periods, rules and histories for writing. A new function there, or another statement
-in one of those callers, would be outside the proofs.
+Those proofs stop at the functions that save a release, a period or an event, and at the records
+that replies are made from. The compiler limits who may call the functions in src/access.stet that
+give out isolations, periods, rules, voidings and histories for writing. A new function there, or
+another statement in one of those callers, would be outside the proofs.
 
 These are **checked at run time** by Postgres, whichever program writes. It takes that program's word
 for when each thing was done.
@@ -164,6 +179,7 @@ for when each thing was done.
 - No permit, period, isolation or air test is deleted, and no value in one is changed once it's set.
   A rule or a kind of work isn't edited.
 - Nothing in a permit's history is changed or removed, and each handover is from its crew to another.
+- An air test is voided once at most, and who voided it, when and why is never changed or removed.
 - Each new time in those records is a whole minute from 1970 to 9999.
 - A rule that's deleted is kept for good, with the minute of its deletion.
 
@@ -174,9 +190,9 @@ are blank, reading and writing times and JSON, and who may do what. The tests tr
 role, send the database writes that it has to refuse, inject faults, race requests and two real
 copies, give a copy a slow clock, and send the largest permits that are allowed. They also compare
 the server with a minute-by-minute model, as permits, rules, isolations and air tests come and go,
-and jobs are suspended and handed over. After each step, that checks any refusal's status, `code`
-and `permit_ids`, and the standings, timelines, `waiting_for`, crews, suspensions, offers, holds and
-release times in two shifts' handover lists.
+tests are voided, and jobs are suspended and handed over. After each step, that checks any refusal's
+status, `code` and `permit_ids`, and the standings, timelines, `waiting_for`, crews, suspensions,
+offers, holds and release times in two shifts' handover lists.
 
 ## Known limits
 
