@@ -209,6 +209,9 @@ Overruns add to both. A list works with 4,000 permits that each wait for 4,000 o
 at 5,000 of each. A permit can be read with 100,000 incompatible overruns nearby in its term, and
 gets 500 with 500,000.
 
+Voided tests count among a term's air tests. With 200,000 of them in one area, a handover list of 50
+areas takes about 0.6 s.
+
 A change is dated by the minute in which it reads the database's clock. If that minute ends before
 the change is committed, a reply in between shows the minute without it.
 
