@@ -120,7 +120,7 @@ post $tess /isolations/1/release
 ## What's proved, and what's tested
 
 A proof can't see what an SQL statement does. So these are **proved** of whatever records the queries
-find, and finding the right ones is only tested.
+find. Finding the right ones, and saving each change as it was asked for, are only tested.
 
 - **Releases.** An isolation is saved as released only if the same transaction looked for open
   permits on it, and found none. It's shown as `free` just when it's unreleased and none were found.
@@ -128,39 +128,43 @@ find, and finding the right ones is only tested.
   or null if one is overdue. It's only ever saved as secured or released at the current minute.
 - **Clashes.** A requested period or an extension is saved only if it shares no minute with the
   incompatible work that the same transaction found in its own or an adjacent area. The check names
-  just those permits. A new rule is accepted only if the permits that are then found don't clash,
-  and otherwise each permit that the check names clashes with another that it names.
+  just the permits that are in the way. A new rule is accepted only if the permits that are then
+  found don't clash. Otherwise, each permit that the check names clashes with another that it names.
 - **Past time.** A period that's saved never begins before the current minute, by the database's
   clock, and an extension never approves a minute twice.
 - **Usable minutes.** A permit has just the periods, isolations and suspensions that were found for
-  it. A timeline covers each of its minutes once, and calls a minute usable exactly when it's
-  approved, the permit isn't closed or suspended, its isolations are in place, no overrun holds it
-  up, and, if it needs an air test, its area's air is safe by the tests that count then and the
-  minute wasn't lost to a voided one. `usable_minutes` is the number of them. Every other minute has
-  the first reason that applies, so unless it's voided, a failed air test is never shown as expired,
-  and it stands until a later test. Pairing each suspension with its resumption is only tested.
-- **Voiding.** A timeline or a retest only takes the air to be safe on a pass that isn't voided,
-  hasn't expired, and has no unvoided failure since. A voiding is saved only for a test that was
-  found not to be voided, and has the current minute. That it has the right note and technician is
-  only tested.
+  it. Its timeline has no gaps or overlaps, and `usable_minutes` counts the usable minutes in it. A
+  minute is usable exactly when all of these hold, and otherwise has the first reason that applies:
+  - It's approved, and the permit isn't closed or suspended. Pairing each suspension with its
+    resumption is only tested.
+  - The permit's isolations are in place, and no overrun holds it up.
+  - If the work needs an air test, the newest one that counts in its area has passed and hasn't
+    expired, and the minute wasn't already lost to a test that's now voided.
+- **Air tests and voiding.** A timeline or a retest only takes the air to be safe on a pass that
+  isn't voided and hasn't expired. A failure stands until there's a later test, or it's voided. A
+  test is voided only if it was found not to be already, and its voiding has the current minute.
 - **Suspending and resuming.** An event is only added to the history of a permit that was found not
   to be closed, and has the current minute. A permit is suspended only if it wasn't, and resumed
   only if it was. If its work needs an air test, it's resumed only if its own area's air is safe now,
   by tests taken in a later minute than the suspension began. A crew's request to close a permit
   fails if a suspension is found.
 - **Changing crews.** A handover is saved only to the crew that the permit's offer names, with that
-  offer's note. That it was that crew who asked, the quota, and working out a permit's crew from its
-  history are only tested.
+  offer's note. Three things are only tested: that no other crew can accept for them, their quota,
+  and working out a permit's crew from its history.
 - **Overruns.** A job is held up in just the minutes in which a permit that was found overruns, while
   the rules of that minute keep the two apart. Unless a permit is closed or overdue, `waiting_for`
   has just those of them that are overdue and that the current rules keep apart from it, in order.
   Looking up the rules for a pair of areas or kinds is only tested.
-- **Earlier minutes.** Recording an air test never makes an earlier minute's air safe, and a pass
-  changes nothing about it. Closing or extending a permit doesn't change whether it was approved or
-  overran in an earlier minute, suspending or resuming it doesn't change whether it was suspended,
-  and adding or deleting a rule doesn't change whether it was in force. Voiding a test leaves the
-  air safe in the same minutes as never recording it, except that no earlier minute becomes safe.
-  That rests on a query for when a newer test first counted, which is only tested.
+- **Earlier minutes.** These hold if the change is dated with the current minute. That date is only
+  tested for recording an air test, closing a permit, and adding or deleting a rule.
+  - Recording an air test never makes an earlier minute's air safe, and a pass changes nothing
+    about it.
+  - Voiding a test never makes an earlier minute's air safe. Apart from that, the air is safe just
+    when the other tests say so, less any minutes lost to other voided tests. This rests on a query
+    for when a newer test first counted, which is only tested.
+  - Closing or extending a permit doesn't change whether it was approved or overran in an earlier
+    minute. Suspending or resuming it doesn't change whether it was suspended then.
+  - Adding or deleting a rule doesn't change whether it was in force in an earlier minute.
 - **Handover lists.** A list has every open permit and unreleased isolation that was found. For its
   shift and the current minute, each permit's `standing` and timeline are right, and no permit is
   `due` or `overdue` if it has an approved minute still to come in that shift.
