@@ -8,7 +8,7 @@ import server/scenarios { TestClient, kill, move_clock, start }
 import ./main { with_server }
 import ./scenes {
   Staff, admin, ann_id, ask, ask_for_more, ask_to_resume, ask_to_suspend, ask_to_void, at, bo_id,
-  history_of, new_kind, offer_to, painting, set_up_platform, sign_for, test_air, test_keys, welding,
+  history_of, lifting, new_kind, offer_to, painting, set_up_platform, sign_for, test_air, test_keys, welding,
 }
 
 with scenarios
@@ -18,7 +18,6 @@ with Keys, KeyChecks = test_keys()
 // Its times are minutes after 09:00, and its rows are numbered from 0.
 
 const shift_length = 5
-const lifting = 3
 
 data Permit {
   kind: Int,

@@ -113,6 +113,18 @@ pub fn set_up_welding() -> Staff {
   staff
 }
 
+pub const lifting = 3
+
+// Lifting needs no air test, and may go on beside anything. Permit 1 is then Ann's welding in the
+// wellbay until 17:00, with no isolations. It's usable until its air test expires, at 16:00.
+pub fn set_up_day_shift() -> Staff {
+  staff = set_up_platform()
+  expect new_kind("Lifting", needs_air_test: false) == lifting
+  test_air(staff.tess, wellbay, "09:00", "16:00")
+  expect ask(staff.ann, welding, wellbay, "09:00", "17:00").int_at("usable_minutes") == 420
+  staff
+}
+
 pub fn ask_to_suspend(client: TestClient, permit: Int, note: Str = "Gas alarm") -> Reply {
   client.post("/permits/{permit}/suspend", json.object().put("note", note).finish())
 }

@@ -1,11 +1,11 @@
 import keys { KeyChecks }
 import tasks
-import server/scenarios
+import server/scenarios { Reply }
 import ./main { with_server }
 import ./scenes {
   Staff, admin, ask, ask_for_more, ask_to_resume, ask_to_suspend, at, deck, history_of, is_conflict,
-  move_to, painting, set_up_welding, test_air, test_keys, timeline_of, usable_minutes, welding,
-  wellbay,
+  lifting, move_to, new_isolation, painting, set_up_day_shift, set_up_welding, test_air, test_keys,
+  timeline_of, usable_minutes, welding, wellbay,
 }
 
 with scenarios
@@ -33,9 +33,6 @@ test "a suspended permit isn't usable, but still holds its isolations and its ti
     expect tess.get("/isolations/1").text_at("earliest_release_at") == at("20:00")
     expect is_conflict(ask(bo, painting, deck, "11:00", "12:00"), "clash")
     expect history_of(1) == "10:00 suspended"
-
-    // It stops just that permit.
-    expect ask(ann, welding, wellbay, "11:00", "12:00", [1]).int_at("usable_minutes") == 60
   })
 }
 
@@ -158,5 +155,71 @@ test "a suspended permit still overruns, and extending it doesn't resume it" {
     _ = ask_to_suspend(ann, 2)
     expect ask_to_resume(2).int_at("usable_minutes") == 70
     expect history_of(2) == "20:30 suspended, 21:20 resumed, 21:30 suspended, 21:30 resumed"
+  })
+}
+
+// ## Asking again
+
+fn is_stopped_by(reply: Reply, permit_ids: Str) -> Bool {
+  is_conflict(reply, "work_suspended") and reply.json_at("permit_ids") == permit_ids
+}
+
+test "no crew gets a new permit for suspended work, at any time, until it's resumed" {
+  with_server(() => {
+    Staff { ann, bo, tess } = set_up_day_shift()
+    move_to("10:00")
+    _ = ask_to_suspend(tess, 1)
+    for crew in [ann, bo] {
+      expect is_stopped_by(ask(crew, welding, wellbay, "10:00", "17:00"), "[1]")
+    }
+
+    tomorrow = """
+      \{"area_id": {wellbay}, "kind_id": {welding}, "description": "x", "isolation_ids": [],
+        "starts_at": "2027-03-02T09:00:00Z", "ends_at": "2027-03-02T17:00:00Z"}
+      """
+    expect is_stopped_by(ann.post("/permits", tomorrow), "[1]")
+    expect ann.get("/permits").int_at("items.size") == 1
+    expect ask(ann, lifting, wellbay, "10:00", "17:00").status() == 201
+    expect ask(ann, welding, deck, "10:00", "17:00").status() == 201
+
+    move_to("10:10")
+    test_air(tess, wellbay, "10:10", "16:00")
+    expect is_stopped_by(ask(ann, welding, wellbay, "10:10", "17:00"), "[1]")
+    expect ask_to_resume(1).status() == 200
+    asked = ask(ann, welding, wellbay, "10:10", "17:00")
+    expect asked.status() == 201 and asked.int_at("usable_minutes") == 350
+  })
+}
+
+test "approved work goes on beside a suspension, and a refusal names each open one" {
+  with_server(() => {
+    Staff { ann, bo, tess } = set_up_day_shift()
+    _ = ask(bo, welding, wellbay, "09:00", "12:00")
+    move_to("10:00")
+    _ = ask_to_suspend(tess, 1)
+    expect usable_minutes(2) == 180 and ask_for_more(bo, 2, "13:00").int_at("usable_minutes") == 240
+    move_to("10:30")
+    _ = ask_to_suspend(tess, 2)
+
+    move_to("18:00")
+    expect is_stopped_by(ask(ann, welding, wellbay, "18:00", "19:00"), "[1,2]")
+    _ = admin().post("/permits/1/close", "")
+    expect is_stopped_by(ask(ann, welding, wellbay, "18:00", "19:00"), "[2]")
+    _ = admin().post("/permits/2/close", "")
+    expect ask(ann, welding, wellbay, "18:00", "19:00").status() == 201
+  })
+}
+
+test "any other reason to refuse a request comes before a suspension" {
+  with_server(() => {
+    Staff { ann, bo, tess } = set_up_day_shift()
+    _ = ask(bo, painting, deck, "17:00", "18:00")
+    _ = tess.post("/isolations/{new_isolation(tess, "V-101")}/release", "")
+    _ = ask_to_suspend(tess, 1)
+
+    expect ask(ann, welding, wellbay, "08:59", "17:00").text_at("code") == "in_the_past"
+    expect is_conflict(ask(ann, welding, wellbay, "09:00", "17:00", [1]), "isolation_released")
+    expect is_conflict(ask(ann, welding, wellbay, "09:00", "17:01"), "clash")
+    expect is_stopped_by(ask(ann, welding, wellbay, "09:00", "17:00"), "[1]")
   })
 }
