@@ -114,6 +114,7 @@ claim before air_tests.save_voiding(_, _, mistake, _, voided_at) inside db.chang
 // Only these functions get the tables that those checks guard. A proof can't see what a statement
 // does, so before you list another, make sure that it writes through the same check.
 claim never uses access.isolations_for except [isolations.plan, isolations.save]
+claim never uses access.permits_for except [permits.request]
 claim never uses access.periods_for except [permits.request]
 claim never uses access.periods_of except [permits.extend]
 claim never uses access.suspensions_of except [suspensions.suspend]

@@ -8,7 +8,8 @@ import server/scenarios { TestClient, kill, move_clock, start }
 import ./main { with_server }
 import ./scenes {
   Staff, admin, ann_id, ask, ask_for_more, ask_to_resume, ask_to_suspend, ask_to_void, at, bo_id,
-  history_of, lifting, new_kind, offer_to, painting, set_up_platform, sign_for, test_air, test_keys, welding,
+  history_of, lifting, new_kind, offer_to, painting, set_up_platform, sign_for, test_air, test_keys,
+  welding,
 }
 
 with scenarios
@@ -61,6 +62,10 @@ fn Permit.is_approved(self, minute: Int) -> Bool {
   @minutes.has(minute) and not is_by(@closed_at, minute)
 }
 
+fn Permit.stops(self, wanted: Permit) -> Bool {
+  @closed_at is none and @suspended_at is not none and @kind == wanted.kind and @area == wanted.area
+}
+
 fn Platform.permits_where(self, fits: fn(Permit) -> Bool) -> List<Int> {
   span(0, @permits.size).filter(i => fits(@permits[i]))
 }
@@ -84,7 +89,7 @@ fn Platform.rivals(self, i: Int) -> List<Int> {
   @permits_where(other => @clash(@permits[i], other)).filter(other => other != i)
 }
 
-// Of the steps that make sense, the server has to refuse just those that would make this false.
+// The server has to refuse any step that would make this false.
 fn Platform.is_safe(self) -> Bool {
   span(0, @permits.size).all(i => @rivals(i).is_empty())
     and span(0, @valves.size)
@@ -306,6 +311,11 @@ fn Platform.first_clash(self) -> List<Int> {
 fn Platform.attempt(edit self, step: Step) -> Refusal? {
   next = @after(step) catch refusal { return refusal }
   if not next.is_safe() { return next.objection(step) }
+  if step is :request(wanted) {
+    permits = @permits_where(other => other.stops(wanted))
+    if not permits.is_empty() { return Refusal { code: "work_suspended", permits } }
+  }
+
   self = next
   none
 }
@@ -361,7 +371,7 @@ fn Platform.random_stoppage_step(self) -> Step {
   i = @random_permit()
   (crew, area) = (@permits[i].crew, @permits[i].area)
   other_crew = if crew == ann_id { bo_id } else { ann_id }
-  match Sim.below(32) {
+  match Sim.below(35) {
     0..=3 => :suspend(i)
     4..=9 => :resume(i)
     10..=12 => :offer(i, other_crew)
@@ -373,6 +383,10 @@ fn Platform.random_stoppage_step(self) -> Step {
       :record(AirTest { area, taken_at, recorded_at: @now, lasts: 4 * Sim.below(4) })
     }
     23..=27 => :wait(1 + Sim.below(2))
+    28..=30 => {
+      from = @now + sim.one_of([0, 30])
+      request(@permits[i].kind, sim.one_of([area, area, 2]), from, from + 10)
+    }
     else => @random_step()
   }
 }

@@ -12,6 +12,7 @@ import ./inputs { Description, Paging }
 import ./minutes { Minute, Period }
 import ./permit_rows { Detail, Permit, PermitRow, Summary }
 import ./site { Area, WorkKind }
+import ./suspensions
 import ./terms
 import ./isolations
 import ./rules
@@ -70,6 +71,13 @@ data NewPermit is Json {
 }
 
 fn request(crew: Crew, edit tx: Tx, new: NewPermit) -> Created<Detail> {
+  // No crew gets around a suspension by asking again.
+  claim if succeeds {
+    any suspensions.load_suspended(_, job) returned suspended {
+      job.area_id == new.area_id and job.kind_id == new.kind_id and suspended.is_empty()
+    }
+  }
+
   now = minutes.now(edit tx)
   period = terms.first_period(new.starts_at, new.ends_at, now) catch e { fail refusal(e) }
   area = error.check_field("area_id", tx.find<Area>(access.areas(), new.area_id), "is unknown")

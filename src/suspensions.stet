@@ -7,6 +7,7 @@ import server/http
 import server/verbs { Verbs }
 import ./access { PermitId, PersonId, Supervisor, Suspender }
 import ./air_tests
+import ./clashes { Job }
 import ./inputs { Description }
 import ./minute_sets { MinuteSet }
 import ./minutes { Minute, Period, covers }
@@ -30,6 +31,18 @@ pub fn load_unresumed(edit tx: Tx, ids: [PermitId]) -> List<SuspensionRow> {
       select * from {access.permit_events()} where permit_id = wanted.id and event <> 'handed_over'
       order by permit_event.id desc limit 1) latest
     where event = 'suspended'
+    """)
+}
+
+// Returns the open permits for this job that are suspended, in order.
+pub fn load_suspended(edit tx: Tx, job: Job) -> List<PermitId> {
+  tx.all<PermitId>("""
+    select id from {access.permits()}
+    where area_id = {job.area_id} and kind_id = {job.kind_id} and closed_at is null
+      and 'suspended' = (
+        select event from {access.permit_events()}
+        where permit_id = permit.id and event <> 'handed_over' order by permit_event.id desc limit 1)
+    order by id
     """)
 }
 
