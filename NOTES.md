@@ -32,6 +32,8 @@
 11. Nothing in a permit's history is ever changed or removed.
 12. A voided pass is never taken to show that an area's air is safe.
 13. An air test is voided once at most, and always shows who voided it, when and why.
+14. No new permit is approved while an open one for the same kind of work in the same area is
+    suspended.
 
 ## Other rules
 
@@ -52,6 +54,8 @@
   and until then in every future minute. Lost time isn't given back, and extending doesn't resume it.
 - A suspended permit still holds its isolations, clashes, falls overdue and overruns. Its `status`,
   `standing` and `waiting_for` are unaffected.
+- A request for suspended work is refused whatever its crew or its times, but any other refusal
+  comes first.
 - Work that needs an air test is resumed only if its area's air is safe now, by a test that was taken
   in a later minute than this suspension began.
 - A permit has one offer at most, to another crew, and a new one replaces it. An offer stands until

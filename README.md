@@ -8,8 +8,9 @@ shift. **An approved permit isn't always usable:** work may go on only where its
 `usable`. NOTES.md has the rules.
 
 An unfinished job can be suspended, which keeps its isolations held, and handed to another crew.
-**A suspension stops just that permit.** Other jobs in the area go on, and new requests are judged as
-before, so in an alarm suspend each permit that has to stop.
+Until it's resumed or closed, a new request for its kind of work in its own area gets 409
+`work_suspended`. **Other permits that were already approved go on,** and can be extended, so in an
+alarm suspend each permit that has to stop.
 
 An air test that was recorded by mistake can be voided, and permits then go by the area's other
 tests. But a minute that has gone by unusable stays so, even if that was the voided test's doing.
@@ -95,7 +96,7 @@ post $tess /isolations/1/release
 - Times are whole minutes in RFC 3339. A period includes its start but not its end.
 - A list has `items` and `next`. Pass that as `after` for the next page, with a `limit` if you like.
 - A refusal has an `error`. If it's for a conflict or a permit's times it also has a `code`, and
-  `permit_ids` if permits are in the way.
+  `permit_ids`, ascending, if permits are in the way.
 - A write that repeats an `Idempotency-Key` header gets its first reply again, or 409 `already_done`
   if its crew has since handed the permit over and may no longer send it.
 - A permit has `usable_minutes`, and a `timeline` of stretches that are each `usable`, `closed`,

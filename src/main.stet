@@ -25,6 +25,7 @@
 // 12. A voided pass never shows that the air is safe: all tests are judged through an `air.Log`,
 //     which is proved to leave it out.
 // 13. A test is voided once, and keeps who, when and why: a key and rules in the database.
+// 14. Suspended work gets no new permit: only `permits.request` adds one, and it's proved to check.
 
 import cores
 import keys

@@ -96,8 +96,16 @@ fn request(crew: Crew, edit tx: Tx, new: NewPermit) -> Created<Detail> {
     select {id}, unnest({isolation_ids}::bigint[])
     """)
 
-  wanted = Slot { permit_id: id, job: Job { area_id: area.id, kind_id: kind.id }, period }
-  approve(edit tx, access.periods_for(crew), wanted, crew.id, now)
+  job = Job { area_id: new.area_id, kind_id: new.kind_id }
+  approve(edit tx, access.periods_for(crew), Slot { permit_id: id, job, period }, crew.id, now)
+
+  // Any other refusal comes first, so this one rolls the permit back.
+  suspended = suspensions.load_suspended(edit tx, job)
+  if not suspended.is_empty() {
+    reason = error.conflict("That kind of work is suspended in that area.", code: "work_suspended")
+    fail refusals.because_of(suspended, reason)
+  }
+
   Created(permit_rows.find_detail(edit tx, id, now))
 }
 

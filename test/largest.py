@@ -108,7 +108,11 @@ with running() as server:
     timed(200, crew, f"POST {first}/accept")
     assert len(timed(200, crew, f"GET {first}/history")["items"]) == 3
 
+    assert timed(409, crew, "POST /permits", request)["code"] == "quota"
     timed(200, ADMIN, f"POST {first}/close")
+    assert timed(409, crew, "POST /permits", request)["permit_ids"] == permits[1:]
+
+    request["kind_id"] = server.add(ADMIN, "/work-kinds", name=longest_name(2), needs_air_test=True)
     last = timed(201, crew, "POST /permits", request)
     timed(200, crew, f"POST /permits/{last['id']}/close")
     last = timed(201, crew, "POST /permits", request)

@@ -51,12 +51,21 @@ with running(0) as first, running(1) as second, ThreadPoolExecutor(2) as pool:
     for start in range(700, 770, 2):
         path = f"/permits/{first.ok(*request(wellbay, start, start + 1))['id']}"
         exactly_one_succeeds((crew, f"POST {path}/close"), (technician, f"POST {path}/suspend", note))
+        first.call(ADMIN, f"POST {path}/close")  # If it's suspended, it would stop the next lift.
 
         path = f"/permits/{first.ok(*request(wellbay, start + 1, start + 2))['id']}"
         first.ok(crew, f"POST {path}/offer", {**note, "crew_id": night_id})
         accepted, withdrawn = race((night, f"POST {path}/accept"), (crew, f"DELETE {path}/offer"))
         outcome = accepted[0], withdrawn[0], first.ok(crew, f"GET {path}")["crew"]["name"]
         assert outcome in [(200, 403, "bo"), (409, 200, "ann")], (accepted, withdrawn)
+
+    for start in range(770, 875, 3):
+        permit = first.ok(*request(wellbay, start, start + 1))["id"]
+        suspend = technician, f"POST /permits/{permit}/suspend", note
+        (status, asked), suspended = race(request(wellbay, start + 1, start + 2), suspend)
+        assert suspended[0] == 200 and (status == 201 or asked["permit_ids"] == [permit]), asked
+        assert first.call(*request(wellbay, start + 2, start + 3))[1]["code"] == "work_suspended"
+        first.ok(ADMIN, f"POST /permits/{permit}/close")
 
     other_technician = first.account("theo", "technician")
     for _ in range(35):
