@@ -158,6 +158,31 @@ test "a suspended permit still overruns, and extending it doesn't resume it" {
   })
 }
 
+test "a second reason to stop is kept, and needs its own retest" {
+  with_server(() => {
+    Staff { ann, tess, .. } = set_up_day_shift()
+    move_to("10:00")
+    _ = ask_to_suspend(ann, 1, "Wind")
+    move_to("10:10")
+    test_air(tess, wellbay, "10:10", "16:00")
+    move_to("10:20")
+    again = ask_to_suspend(tess, 1, "Gas")
+    expect again.status() == 200
+    expect again.json_at("suspension") == `{"note":"Gas","at":"2027-03-01T10:20:00Z","by":4}`
+    move_to("10:30")
+    expect is_conflict(ask_to_resume(1), "retest_needed")
+
+    move_to("10:40")
+    test_air(tess, wellbay, "10:40", "16:00")
+    expect ask_to_resume(1).int_at("usable_minutes") == 380
+    expect timeline_of(1) == "09:00 usable, 10:00 suspended, 10:40 usable, 16:00 air_test_expired"
+    expect history_of(1) == "10:00 suspended, 10:20 suspended, 10:40 resumed"
+    history = ann.get("/permits/1/history")
+    expect history.text_at("items.0.note") == "Wind" and history.text_at("items.1.note") == "Gas"
+    expect is_conflict(ask_to_resume(1), "not_suspended")
+  })
+}
+
 // ## Asking again
 
 fn is_stopped_by(reply: Reply, permit_ids: Str) -> Bool {
