@@ -28,8 +28,8 @@ data Permit {
   closed_at: Int? = none,
   crew: Int = ann_id,
   offered_to: Int? = none,
-  suspended_at: Int? = none,
-  lost_minutes: List<Int> = [],  // Those of the suspensions that have ended.
+  suspended_at: Int? = none,     // The last time that anyone asked, since it was last resumed.
+  lost_minutes: List<Int> = [],  // Those that ended while it was suspended.
   history: List<Text> = [],
 }
 
@@ -221,7 +221,6 @@ fn Platform.after(self, step: Step) -> Platform {
     }
     :suspend(i) => {
       refuse_if(@permits[i].closed_at is not none, "permit_closed")
-      refuse_if(@permits[i].suspended_at is not none, "permit_suspended")
       next.permits[i].suspended_at = @now
       next.permits[i].history.push("{clock(@now)} suspended")
     }
@@ -231,7 +230,6 @@ fn Platform.after(self, step: Step) -> Platform {
       since = permit.suspended_at else fail Refusal { code: "not_suspended" }
       refuse_if(permit.kind == welding and not @is_retested(permit.area, since), "retest_needed")
       next.permits[i].suspended_at = none
-      next.permits[i].lost_minutes += span(since, @now)
       next.permits[i].history.push("{clock(@now)} resumed")
     }
     :offer(i, crew) => {
@@ -279,6 +277,9 @@ fn Platform.after(self, step: Step) -> Platform {
     :wait(minutes) => {
       next.now += minutes
       next.past_rules.grow_by(minutes, @rules)
+      for edit permit in next.permits {
+        if permit.suspended_at is not none { permit.lost_minutes += span(@now, @now + minutes) }
+      }
     }
   }
 

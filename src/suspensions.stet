@@ -108,6 +108,12 @@ fn minutes_of(pauses: [Pause], window: Period) -> MinuteSet {
 data NewSuspension is Json { note: Description }
 
 fn suspend(suspender: Suspender, edit tx: Tx, new: NewSuspension) -> Detail {
+  // No reason to stop an open permit is turned away, however that permit stands.
+  claim after permits.find_open returned permit { permit_events.add(permit_id: permit.id) called }
+  claim before permit_events.add(_, _, _, entry) {
+    entry.event is :suspended and entry.note == some(new.note)
+  }
+
   now = minutes.now(edit tx)
   permit = permits.find_open(edit tx, suspender.permit_id)
   if permit.suspension is not none {
