@@ -34,6 +34,7 @@
 13. An air test is voided once at most, and always shows who voided it, when and why.
 14. No new permit is approved while an open one for the same kind of work in the same area is
     suspended.
+15. Work that needs an air test is resumed only on a test taken after its latest suspension.
 
 ## Other rules
 
@@ -52,12 +53,14 @@
 - A permit that isn't closed can be suspended or handed over, even if it hasn't begun or is overdue.
 - A permit is suspended from the start of that minute to the start of the one in which it's resumed,
   and until then in every future minute. Lost time isn't given back, and extending doesn't resume it.
+- A suspended permit can be suspended again, which adds to its history. It stays suspended without a
+  break from the first, and one resume ends them all.
 - A suspended permit still holds its isolations, clashes, falls overdue and overruns. Its `status`,
   `standing` and `waiting_for` are unaffected.
 - A request for suspended work is refused whatever its crew or its times, but any other refusal
   comes first.
 - Work that needs an air test is resumed only if its area's air is safe now, by a test that was taken
-  in a later minute than this suspension began.
+  in a later minute than its latest suspension.
 - A permit has one offer at most, to another crew, and a new one replaces it. An offer stands until
   it's accepted, replaced or withdrawn, or the permit is closed. Only an accepted one is remembered.
 - A handover moves a permit to the new crew's quota, and leaves its times, isolations and any

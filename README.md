@@ -105,9 +105,9 @@ post $tess /isolations/1/release
   reasons apply, it gives the first. A passing air test only counts from when it's recorded.
 - With its timeline, a permit has `waiting_for`: the ids, ascending, of the incompatible permits
   nearby that are overdue now. It's empty if the permit is closed, or is overdue itself.
-- A permit's `suspension` has a `note`, `at` and `by`, which is an account's id. Its `offer` has
-  those and the `crew` that it names. Each is null if there's none now, or the permit is closed. A
-  note follows a description's rules.
+- A permit's `suspension` is its latest, with a `note`, `at` and `by`, which is an account's id. Its
+  `offer` has those and the `crew` that it names. Each is null if there's none now, or the permit is
+  closed. A note follows a description's rules.
 - A permit's history is in the order that things happened. Each item has an `event` of `suspended`,
   `resumed` or `handed_over`, with `at`, `by`, `note` and `from_crew_id`, or null where one doesn't
   apply. A handover has the time and the crew of its acceptance, and the offer's note.

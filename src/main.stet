@@ -26,6 +26,8 @@
 //     which is proved to leave it out.
 // 13. A test is voided once, and keeps who, when and why: a key and rules in the database.
 // 14. Suspended work gets no new permit: only `permits.request` adds one, and it's proved to check.
+// 15. A retest follows the latest suspension: `suspensions.suspend` is proved to turn none away,
+//     and a claim below covers each resumption.
 
 import cores
 import keys
@@ -91,7 +93,7 @@ claim before permits.save_period(_, _, wanted, _, approved_at) inside db.change 
 claim before permit_events.add(_, _, id, entry) inside db.change {
   (any minutes.now returned now { entry.at == now }) and any permit_rows.find returned permit {
     permit.id == id and permit.term.closed_at is none and match entry.event {
-      :suspended => permit.suspension is none
+      :suspended => true
       :resumed => permit.suspension is some(suspension)
         and (not permit.kind.needs_air_test or any air_tests.load(_, area_id, window) returned log {
           area_id == permit.area.id

@@ -23,7 +23,7 @@ pub fn add_routes(edit router: http.Router<Text>) {
 pub data Suspension is Json, Row { note: Text, at: Minute, by: PersonId }
 pub data SuspensionRow is Row { permit_id: PermitId, suspension: Suspension }
 
-// A permit has one of these at most. Closing it doesn't resume it.
+// Returns the latest suspension of each of these that's suspended. Closing one doesn't resume it.
 pub fn load_unresumed(edit tx: Tx, ids: [PermitId]) -> List<SuspensionRow> {
   tx.all<SuspensionRow>("""
     select permit_id, note, recorded_at as at, recorded_by as by
@@ -46,34 +46,33 @@ pub fn load_suspended(edit tx: Tx, job: Job) -> List<PermitId> {
     """)
 }
 
-// One time that a permit was suspended.
-pub data Pause is Row { permit_id: PermitId, suspended_at: Minute, resumed_at: Minute? }
+// One time that a permit was suspended. It ends when the permit is resumed, or as the next begins.
+pub data Pause is Row { permit_id: PermitId, suspended_at: Minute, ended_at: Minute? }
 
 spec fn is_suspended(pauses: [Pause], minute: Minute) -> Bool {
   any pause in pauses {
-    pause.suspended_at <= minute
-      and not (pause.resumed_at is some(resumed_at) and resumed_at <= minute)
+    pause.suspended_at <= minute and not (pause.ended_at is some(ended_at) and ended_at <= minute)
   }
 }
 
 // Suspending or resuming a permit changes nothing about an earlier minute.
 pub proof fn past_is_settled(pauses: [Pause], last: Pause, minute: Minute, now: Minute) {
-  require minute < now and last.resumed_at is none
+  require minute < now and last.ended_at is none
   claim is_suspended(pauses + [Pause { ..last, suspended_at: now }], minute)
     == is_suspended(pauses, minute)
-  claim is_suspended(pauses + [Pause { ..last, resumed_at: now }], minute)
+  claim is_suspended(pauses + [Pause { ..last, ended_at: now }], minute)
     == is_suspended(pauses + [last], minute)
 }
 
 fn load_pauses(edit tx: Tx, ids: [PermitId], window: Period) -> List<Pause> {
   tx.all<Pause>("""
-    select permit_id, recorded_at as suspended_at, resumed_at
+    select permit_id, recorded_at as suspended_at, ended_at
     from (
       select permit_id, event, recorded_at,
-        lead(recorded_at) over (partition by permit_id order by id) as resumed_at
+        lead(recorded_at) over (partition by permit_id order by id) as ended_at
       from {access.permit_events()} where permit_id = any({ids}) and event <> 'handed_over') own
     where event = 'suspended'
-      and greatest(recorded_at, {window.starts_at}) < least(resumed_at, {window.ends_at})
+      and greatest(recorded_at, {window.starts_at}) < least(ended_at, {window.ends_at})
     """)
 }
 
@@ -102,7 +101,7 @@ spec fn fit(suspended: MinuteSet, pauses: [Pause], window: Period) -> Bool {
 fn minutes_of(pauses: [Pause], window: Period) -> MinuteSet {
   claim fit(result, pauses, window)
 
-  MinuteSet(pauses.filter_map(pause => window.part(pause.suspended_at, pause.resumed_at)))
+  MinuteSet(pauses.filter_map(pause => window.part(pause.suspended_at, pause.ended_at)))
 }
 
 data NewSuspension is Json { note: Description }
@@ -116,10 +115,6 @@ fn suspend(suspender: Suspender, edit tx: Tx, new: NewSuspension) -> Detail {
 
   now = minutes.now(edit tx)
   permit = permits.find_open(edit tx, suspender.permit_id)
-  if permit.suspension is not none {
-    fail error.conflict("That permit is already suspended.", code: "permit_suspended")
-  }
-
   by = PersonId(suspender.id)
   entry = Entry { event: :suspended, at: now, by, note: new.note, from_crew_id: none }
   permit_events.add(edit tx, access.suspensions_of(suspender), permit.id, entry)

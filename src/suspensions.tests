@@ -26,7 +26,6 @@ test "a suspended permit isn't usable, but still holds its isolations and its ti
     expect bo.get("/permits").json_at("items.0.suspension") == shown
     expect bo.get("/handover").json_at("permits.0.suspension") == shown
 
-    expect is_conflict(ask_to_suspend(ann, 1), "permit_suspended")
     expect is_conflict(ann.post("/permits/1/close", ""), "permit_suspended")
     for other in [ann, tess] { expect other.post("/permits/1/resume", "").status() == 403 }
     expect is_conflict(tess.post("/isolations/1/release", ""), "isolation_held")
@@ -65,7 +64,7 @@ test "a suspension has to say why" {
   })
 }
 
-test "when a permit is suspended twice and closed by its crew at once, just one succeeds" {
+test "when a permit is suspended twice and closed by its crew at once, it keeps both or neither" {
   with_server(() => {
     Staff { ann, tess, .. } = set_up_welding()
     statuses = tasks.map([0, 1, 2], i => match i {
@@ -74,8 +73,9 @@ test "when a permit is suspended twice and closed by its crew at once, just one 
       else => ann.post("/permits/1/close", "").status()
     })
 
-    expect statuses.sorted() == [200, 409, 409]
-    expect history_of(1) == if statuses[2] == 200 { "" } else { "09:00 suspended" }
+    is_closed = statuses[2] == 200
+    expect statuses == if is_closed { [409, 409, 200] } else { [200, 200, 409] }
+    expect history_of(1) == if is_closed { "" } else { "09:00 suspended, 09:00 suspended" }
   })
 }
 
