@@ -2,10 +2,12 @@ import json
 import keys { KeyChecks }
 import sim
 import tasks
-import server/scenarios { Reply, TestClient }
+import server/scenarios { BodyType, Reply, TestClient }
 import ./main { with_server }
 import ./scenes {
-  Staff, admin, ask, is_conflict, new_account, painting, set_up_platform, test_keys, wellbay,
+  Staff, admin, ask, ask_to_suspend, at, bo_id, deck, is_bad_field, is_conflict, lifting,
+  new_account, new_isolation, offer_to, painting, set_up_day_shift, set_up_platform, test_keys,
+  usable_minutes, wellbay,
 }
 
 with scenarios
@@ -123,4 +125,66 @@ test "when two spellings of a name are added at once, only one is accepted" {
     statuses = tasks.map(["V-1", "V\u{2011}1"], name => add(tess, what, name).status())
     expect statuses.sorted() == [201, 409]
   })
+}
+
+// ## Writes that take no body
+
+test "a time that's sent with a securing, a closing or a release is refused" {
+  with_server(() => {
+    Staff { ann, tess, .. } = set_up_day_shift()
+    _ = ask(ann, lifting, deck, "09:00", "17:00", [new_isolation(tess, "V-101")])
+    securing = json.object().put("secured_at", at("11:00")).finish()
+    expect is_bad_field(tess.post("/isolations/1/secure", securing), "secured_at")
+    expect ann.post("/isolations/1/secure", securing).status() == 403 and usable_minutes(2) == 0
+    expect tess.post("/isolations/1/secure", `{}`).status() == 200 and usable_minutes(2) == 480
+
+    closing = json.object().put("closed_at", at("12:00")).finish()
+    expect is_bad_field(ann.post("/permits/2/close", closing), "closed_at")
+    for body in ["[]", "junk"] { expect ann.post("/permits/2/close", body).status() == 400 }
+    expect ann.get("/permits/2").text_at("status") == "open"
+    expect ann.get("/isolations/1").text_at("release") == "held"
+
+    // This would otherwise get 409.
+    release = json.object().put("released_at", at("12:00")).finish()
+    expect is_bad_field(tess.post("/isolations/1/release", release), "released_at")
+    expect ann.post("/permits/2/close", "").status() == 200
+  })
+}
+
+test "a write that takes no body accepts none or an empty object, and nothing else" {
+  with_server(() => {
+    Staff { ann, bo, tess } = set_up_day_shift()
+    _ = new_isolation(tess, "V-101")
+    _ = ask(ann, lifting, deck, "09:00", "17:00")
+    _ = ask_to_suspend(ann, 2)
+    for permit in [1, 2] { _ = offer_to(bo_id, ann, permit) }
+
+    (empty, body_type) = (each("", `{}`, " \{ }\n"), each(BodyType.json, :form, :text))
+    for (client, method, path) in [
+      (tess, "POST", "/isolations/1/secure"),
+      (tess, "POST", "/isolations/1/release"),
+      (admin(), "POST", "/permits/2/resume"),
+      (bo, "POST", "/permits/2/accept"),
+      (ann, "DELETE", "/permits/1/offer"),
+      (ann, "POST", "/permits/1/close"),
+      (admin(), "PUT", "/rules/adjacent-areas/1/3"),
+      (admin(), "DELETE", "/rules/adjacent-areas/1/3"),
+      (admin(), "PUT", "/rules/incompatible-kinds/2/3"),
+      (admin(), "DELETE", "/rules/incompatible-kinds/2/3"),
+      (admin(), "POST", "/accounts/{bo_id}/token"),
+    ] {
+      before = seen_by(bo)
+      expect is_bad_field(client.call(method, path, `{"x": 1}`, body_type), "x")
+      for body in ["[]", "null", "junk", "x=1", " ", `{}{"x":1}`] {
+        expect client.call(method, path, body, body_type).status() == 400
+      }
+
+      expect seen_by(bo) == before
+      expect client.call(method, path, empty, body_type).status() < 300 and seen_by(bo) != before
+    }
+  })
+}
+
+fn seen_by(client: TestClient) -> List<Text> {
+  ["/permits", "/isolations", "/rules"].map(path => client.get(path).body)
 }

@@ -41,6 +41,10 @@ pub fn is_conflict(reply: Reply, code: Str) -> Bool {
   reply.status() == 409 and reply.text_at("code") == code
 }
 
+pub fn is_bad_field(reply: Reply, field: Str) -> Bool {
+  reply.status() == 400 and reply.text_at("field") == field
+}
+
 // A time on the day that every scene begins, which it does at 09:00.
 pub fn at(clock: Str) -> Text { "2027-03-01T{clock}:00Z" }
 
