@@ -188,3 +188,19 @@ test "a write that takes no body accepts none or an empty object, and nothing el
 fn seen_by(client: TestClient) -> List<Text> {
   ["/permits", "/isolations", "/rules"].map(path => client.get(path).body)
 }
+
+// This finds each route by itself, including any that are added later.
+test "every write refuses a field that it doesn't know, unless it refuses the caller" {
+  with_server(() => {
+    Staff { ann, bo, tess } = set_up_day_shift()
+    for (method, pattern) in scenarios.served_routes() {
+      if method == "GET" { continue }
+      path = scenarios.fill_in_path(pattern, ["1"])[0]
+      for body in [`{"x": 1}`, `{"x": null}`] {
+        replies = [ann, bo, tess, admin()].map(client => client.call(method, path, body))
+        admitted = replies.filter(reply => reply.status() != 403)
+        expect not admitted.is_empty() and admitted.all(reply => is_bad_field(reply, "x"))
+      }
+    }
+  })
+}
