@@ -35,6 +35,7 @@
 14. No new permit is approved while an open one for the same kind of work in the same area is
     suspended.
 15. Work that needs an air test is resumed only on a test taken after its latest suspension.
+16. No write succeeds while ignoring a field in its body.
 
 ## Other rules
 
@@ -92,6 +93,7 @@
 - Names of areas, kinds and equipment are compared without regard to case, extra spaces, invisible
   characters, the kind of dash or space, or a character's form, so `²` is `2`. For equipment, all
   spaces and dashes are ignored too. Twins that are already stored stay usable.
+- When a write that takes no body is sent one, a 403 comes before its 400, and that before any 409.
 - Only a rule can be deleted, and nothing can be renamed.
 - Each account has one role, and a supervisor can't act in the others. But supervisors issue every
   token, so they're trusted not to use someone else's. A new token ends the account's last one, but

@@ -97,6 +97,8 @@ post $tess /isolations/1/release
 - A list has `items` and `next`. Pass that as `after` for the next page, with a `limit` if you like.
 - A refusal has an `error`. If it's for a conflict or a permit's times it also has a `code`, and
   `permit_ids`, ascending, if permits are in the way.
+- An unknown field in a write's body gets 400, and is named as the `field`. A write that has none in
+  the table takes no body, or `{}`, and acts at once. Any other body gets 400.
 - A write that repeats an `Idempotency-Key` header gets its first reply again, or 409 `already_done`
   if its crew has since handed the permit over and may no longer send it.
 - A permit has `usable_minutes`, and a `timeline` of stretches that are each `usable`, `closed`,

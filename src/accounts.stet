@@ -7,7 +7,7 @@ import server/http { Created }
 import server/row
 import server/verbs { Verbs }
 import ./access { Role, Supervisor }
-import ./inputs { Name, Paging }
+import ./inputs { Name, NoBody, Paging }
 
 pub fn add_routes(edit router: http.Router<Text>) {
   router.read("GET /accounts", list)
@@ -34,7 +34,7 @@ fn add_account(supervisor: Supervisor, edit tx: Tx, new: NewAccount) -> Created<
 }
 
 // The account's last token stops working. `must_change` fails with 404 if no row matches.
-fn replace_token(supervisor: Supervisor, edit tx: Tx, id: Int) -> http.Response {
+fn replace_token(supervisor: Supervisor, edit tx: Tx, id: Int, _body: NoBody) -> http.Response {
   token = auth.new_token()
   tx.must_change(
     "update {access.accounts_for(supervisor)} set token_hash = {token.hash} where id = {id}"

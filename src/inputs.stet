@@ -1,5 +1,7 @@
 // Types that several routes read from their requests.
+import json { Json }
 import unicode
+import server/http
 import server/owned
 
 pub type Name = Text
@@ -49,3 +51,17 @@ pub fn is_tag_taken(equipment: Str, others: [Text]) -> Bool {
 
 // A list's `after` and `limit`, from the query string.
 pub type Paging = owned.Wanted<100>
+
+// A write that has no fields takes this, since the library ignores a body that nothing reads.
+pub data NoBody {}
+
+data EmptyObject is Json {}
+
+pub NoBody is http.Input {
+  source = :body
+  fn read(request: http.Request, _name: Str) -> NoBody {
+    sent = request.any_sent()
+    if not sent.body().is_empty() { _ = sent.json_strict<EmptyObject>() }
+    NoBody {}
+  }
+}

@@ -10,7 +10,7 @@ import server/http { Created, SignedIn }
 import server/verbs { Verbs }
 import ./access { IsolationId, Technician }
 import ./holds { Hold }
-import ./inputs { Name, Paging, is_tag_taken }
+import ./inputs { Name, NoBody, Paging, is_tag_taken }
 import ./minutes { Minute }
 import ./refusals
 
@@ -173,7 +173,7 @@ fn plan(technician: Technician, edit tx: Tx, new: NewIsolation) -> Created<Isola
   Created(added else fail refusal)
 }
 
-fn secure(technician: Technician, edit tx: Tx, id: IsolationId) -> Isolation {
+fn secure(technician: Technician, edit tx: Tx, id: IsolationId, _body: NoBody) -> Isolation {
   planned = find_unreleased(edit tx, id)
   if planned.secured_at is not none {
     fail error.conflict("That isolation is already secured.", code: "already_secured")
@@ -185,7 +185,7 @@ fn secure(technician: Technician, edit tx: Tx, id: IsolationId) -> Isolation {
 }
 
 // This also drops an isolation that was planned and never secured.
-fn release(technician: Technician, edit tx: Tx, id: IsolationId) -> Isolation {
+fn release(technician: Technician, edit tx: Tx, id: IsolationId, _body: NoBody) -> Isolation {
   now = minutes.now(edit tx)
   isolation = find_unreleased(edit tx, id)
   report = reports(edit tx, [isolation], now)[0]

@@ -28,6 +28,8 @@
 // 14. Suspended work gets no new permit: only `permits.request` adds one, and it's proved to check.
 // 15. A retest follows the latest suspension: `suspensions.suspend` is proved to turn none away,
 //     and a claim below covers each resumption.
+// 16. No write ignores a field: each reads a record or an `inputs.NoBody`, and a test in
+//     inputs.tests tries them all.
 
 import cores
 import keys

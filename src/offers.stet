@@ -6,7 +6,7 @@ import server/db { Tx }
 import server/http
 import server/verbs { Verbs }
 import ./access { Crew, InCharge, PermitId, Person, PersonId }
-import ./inputs { Description }
+import ./inputs { Description, NoBody }
 import ./minutes { Minute }
 import ./permit_events { Entry }
 import ./permit_rows { Detail }
@@ -48,7 +48,7 @@ fn make(in_charge: InCharge, edit tx: Tx, new: NewOffer) -> Detail {
   permit_rows.find_detail(edit tx, permit.id, now)
 }
 
-fn withdraw(in_charge: InCharge, edit tx: Tx) -> Detail {
+fn withdraw(in_charge: InCharge, edit tx: Tx, _body: NoBody) -> Detail {
   now = minutes.now(edit tx)
   permit = permits.find_open(edit tx, in_charge.permit_id)
   if permit.offer is none {
@@ -59,7 +59,7 @@ fn withdraw(in_charge: InCharge, edit tx: Tx) -> Detail {
   permit_rows.find_detail(edit tx, permit.id, now)
 }
 
-fn accept(crew: Crew, edit tx: Tx, id: PermitId) -> Detail {
+fn accept(crew: Crew, edit tx: Tx, id: PermitId, _body: NoBody) -> Detail {
   now = minutes.now(edit tx)
   permit = permits.find_open(edit tx, id)
   refusal = error.conflict("That permit isn't on offer to your crew.", code: "not_offered")

@@ -8,7 +8,7 @@ import server/row
 import server/verbs { Verbs }
 import ./access { AreaId, Crew, InCharge, IsolationId, KindId, Periods, PermitId }
 import ./clashes { Job, Slot }
-import ./inputs { Description, Paging }
+import ./inputs { Description, NoBody, Paging }
 import ./minutes { Minute, Period }
 import ./permit_rows { Detail, Permit, PermitRow, Summary }
 import ./site { Area, WorkKind }
@@ -186,7 +186,7 @@ pub fn check_quota(edit tx: Tx, crew: Crew) {
 }
 
 // This also withdraws a permit that hasn't begun.
-fn close(in_charge: InCharge, edit tx: Tx) -> Summary {
+fn close(in_charge: InCharge, edit tx: Tx, _body: NoBody) -> Summary {
   // A crew can't free the isolations of a job that's been stopped unfinished.
   claim if succeeds and not in_charge.is_supervisor {
     any permit_rows.find(_, id) returned permit {

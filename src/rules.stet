@@ -7,6 +7,7 @@ import server/http { SignedIn }
 import server/verbs { Verbs }
 import ./access { AreaId, KindId, Supervisor }
 import ./clashes { Rules, Slot }
+import ./inputs { NoBody }
 import ./minutes
 import ./permit_rows
 import ./refusals
@@ -57,7 +58,7 @@ fn check_no_clash(edit tx: Tx, affected: sql.Rows<Slot>) {
   }
 }
 
-fn add_adjacent(supervisor: Supervisor, edit tx: Tx, a: AreaId, b: AreaId) {
+fn add_adjacent(supervisor: Supervisor, edit tx: Tx, a: AreaId, b: AreaId, _body: NoBody) {
   claim if succeeds {
     after Tx.execute returned _ { check_no_clash returned _ }
   }
@@ -73,7 +74,7 @@ fn add_adjacent(supervisor: Supervisor, edit tx: Tx, a: AreaId, b: AreaId) {
   check_no_clash(edit tx, permit_rows.slots(since: now).where("area_id in ({a}, {b})"))
 }
 
-fn remove_adjacent(supervisor: Supervisor, edit tx: Tx, a: AreaId, b: AreaId) {
+fn remove_adjacent(supervisor: Supervisor, edit tx: Tx, a: AreaId, b: AreaId, _body: NoBody) {
   tx.must_change("""
     delete from {access.adjacent_areas_for(supervisor)}
     where low_id = {min(a, b)} and high_id = {max(a, b)}
@@ -81,7 +82,7 @@ fn remove_adjacent(supervisor: Supervisor, edit tx: Tx, a: AreaId, b: AreaId) {
 }
 
 // A kind may be incompatible with itself, as two crane lifts are.
-fn add_incompatible(supervisor: Supervisor, edit tx: Tx, a: KindId, b: KindId) {
+fn add_incompatible(supervisor: Supervisor, edit tx: Tx, a: KindId, b: KindId, _body: NoBody) {
   claim if succeeds {
     after Tx.execute returned _ { check_no_clash returned _ }
   }
@@ -96,7 +97,7 @@ fn add_incompatible(supervisor: Supervisor, edit tx: Tx, a: KindId, b: KindId) {
   check_no_clash(edit tx, permit_rows.slots(since: now).where("kind_id in ({a}, {b})"))
 }
 
-fn remove_incompatible(supervisor: Supervisor, edit tx: Tx, a: KindId, b: KindId) {
+fn remove_incompatible(supervisor: Supervisor, edit tx: Tx, a: KindId, b: KindId, _body: NoBody) {
   tx.must_change("""
     delete from {access.incompatible_kinds_for(supervisor)}
     where low_id = {min(a, b)} and high_id = {max(a, b)}

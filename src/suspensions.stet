@@ -8,7 +8,7 @@ import server/verbs { Verbs }
 import ./access { PermitId, PersonId, Supervisor, Suspender }
 import ./air_tests
 import ./clashes { Job }
-import ./inputs { Description }
+import ./inputs { Description, NoBody }
 import ./minute_sets { MinuteSet }
 import ./minutes { Minute, Period, covers }
 import ./permit_events { Entry }
@@ -121,7 +121,7 @@ fn suspend(suspender: Suspender, edit tx: Tx, new: NewSuspension) -> Detail {
   permit_rows.find_detail(edit tx, permit.id, now)
 }
 
-fn resume(supervisor: Supervisor, edit tx: Tx, id: PermitId) -> Detail {
+fn resume(supervisor: Supervisor, edit tx: Tx, id: PermitId, _body: NoBody) -> Detail {
   now = minutes.now(edit tx)
   permit = permits.find_open(edit tx, id)
   suspension = permit.suspension
