@@ -112,14 +112,20 @@ fn record(technician: Technician, edit tx: Tx, id: AreaId, new: NewAirTest) -> C
     error.check(new.expires_at is none, "A test that failed stands until the next, with no expiry.")
   }
 
-  added = row.required(tx.execute_one<AirTestId>("""
+  reading = Reading { taken_at, expires_at: new.expires_at, recorded_at: now }
+  added = save(edit tx, technician, area.id, reading)
+  Created(find(edit tx, added).shown())
+}
+
+fn save(edit tx: Tx, technician: Technician, area_id: AreaId, reading: Reading) -> AirTestId {
+  Reading { taken_at, expires_at, recorded_at, .. } = reading
+  passed = expires_at is not none
+  row.required(tx.execute_one<AirTestId>("""
     insert into {access.air_tests_for(technician)}
       (area_id, taken_at, passed, expires_at, recorded_at, recorded_by)
-    values ({area.id}, {taken_at}, {new.passed}, {new.expires_at}, {now}, {technician.id})
+    values ({area_id}, {taken_at}, {passed}, {expires_at}, {recorded_at}, {technician.id})
     returning id
     """))
-
-  Created(find(edit tx, added).shown())
 }
 
 data NewVoiding is Json { note: Description }

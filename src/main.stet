@@ -110,6 +110,13 @@ claim before permit_events.add(_, _, id, entry) inside db.change {
   }
 }
 
+// No route saves an air test that's 24 hours old, or a pass that lasts longer than that.
+claim before air_tests.save(_, _, _, reading) inside db.change {
+  (any minutes.now returned now { reading.recorded_at == now })
+    and Int(reading.recorded_at) - Int(reading.taken_at) < 24 * 60
+    and if reading.expires_at is some(expiry) { Int(expiry) - Int(reading.taken_at) <= 24 * 60 }
+}
+
 // No route voids a test that was found to be voided already, or dates a voiding other than now.
 claim before air_tests.save_voiding(_, _, mistake, _, voided_at) inside db.change {
   (any minutes.now returned now { voided_at == now })
@@ -125,6 +132,7 @@ claim never uses access.periods_of except [permits.extend]
 claim never uses access.suspensions_of except [suspensions.suspend]
 claim never uses access.resumptions_for except [suspensions.resume]
 claim never uses access.handovers_to except [offers.accept]
+claim never uses access.air_tests_for except [air_tests.save]
 claim never uses access.voidings_by except [air_tests.save_voiding]
 claim never uses access.adjacent_areas_for except [rules.add_adjacent, rules.remove_adjacent]
 
