@@ -68,7 +68,10 @@
   suspension. A crew that's at its quota can't accept, and the offer stands.
 - When suspending, resuming or handing over, a 403 comes before a 400, and a 400 before any 409, of
   which `permit_closed` is the first.
-- There's no longest permit, and no longest life for an air test.
+- There's no longest permit.
+- A new air test has to have been taken less than 24 hours before the current minute, and a pass has
+  to expire at most 24 hours after it was taken. The 400 names `taken_at`, or else `expires_at`.
+  Tests that are already stored count whatever their dates.
 - Securing, releasing and closing take effect from the start of the minute in which they're
   recorded, so a valve that's secured at 09:00:58 counts from 09:00.
 - A passing air test counts from the minute in which it's recorded, and a failure from when it was

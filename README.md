@@ -17,6 +17,9 @@ tests. But a minute that has gone by unusable stays so, even if that was the voi
 **Voiding suspends nothing,** so a permit that was resumed on a mistaken pass has to be suspended
 again.
 
+A test that's 24 hours old is refused, and so is a pass that lasts longer than that. **Smaller slips
+in a date aren't caught,** so check the times in the reply.
+
 ## Running it
 
     stet build

@@ -98,10 +98,26 @@ fn list(_: SignedIn<Text>, edit tx: Tx, id: AreaId, paging: Paging) -> Page<AirT
 
 data NewAirTest is Json { passed: Bool, taken_at: Minute?, expires_at: Minute? }
 
+const minutes_per_day = 24 * 60
+
+// Refuses dates so far out that they must have been mistyped.
+fn check_no_slip(taken_at: Minute, new: NewAirTest, now: Minute) {
+  if Int(now) - Int(taken_at) >= minutes_per_day {
+    fail error.with_field(error.bad_request("must be less than 24 hours ago"), "taken_at")
+  }
+
+  if new.passed
+      and new.expires_at is some(expiry)
+      and Int(expiry) - Int(taken_at) > minutes_per_day {
+    fail error.with_field(error.bad_request("must be within 24 hours of the test"), "expires_at")
+  }
+}
+
 fn record(technician: Technician, edit tx: Tx, id: AreaId, new: NewAirTest) -> Created<AirTest> {
   area = error.found(tx.find<Area>(access.areas(), id))
   now = minutes.now(edit tx)
   taken_at = new.taken_at else now
+  check_no_slip(taken_at, new, now)
   error.check(taken_at <= now, "A test can't be recorded before it's taken.")
   if new.passed {
     error.check(

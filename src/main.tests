@@ -2,7 +2,7 @@ import sql
 import server/db { Schema }
 import server/scenarios { anonymous }
 import server/test_db
-import ./scenes { new_account, admin, ask_to_void, at, test_keys }
+import ./scenes { new_account, admin, ask, ask_to_void, at, new_kind, test_keys, usable_minutes }
 
 with scenarios
 with Keys, KeyChecks = test_keys()
@@ -41,5 +41,22 @@ test "an air test from before there was voiding isn't voided, and can be" {
     tess = new_account("tess", "technician")
     expect tess.get("/areas/1/air-tests").json_at("items.0.voided") == "null"
     expect ask_to_void(tess, 1).text_at("voided.at") == at("09:00")
+  })
+}
+
+test "a pass that was stored with a year's life still counts, and can be voided" {
+  inserts: [Sql] = [
+    "insert into area (name, name_key) values ('Wellbay', 'wellbay')",
+    """
+      insert into air_test (area_id, taken_at, passed, expires_at, recorded_at, recorded_by)
+      values (1, '2027-01-01 09:00Z', true, '2028-01-01 09:00Z', '2027-02-01 09:00Z', 1)
+      """,
+  ]
+
+  test_db.run(main, database.Migrations.steps, inserts: inserts, () => {
+    (ann, tess) = (new_account("ann", "crew"), new_account("tess", "technician"))
+    _ = ask(ann, new_kind("Welding", needs_air_test: true), 1, "09:00", "17:00")
+    expect usable_minutes(1) == 480
+    expect ask_to_void(tess, 1).status() == 200 and usable_minutes(1) == 0
   })
 }
