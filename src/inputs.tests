@@ -91,6 +91,31 @@ test "a name has to have something that can be seen" {
   })
 }
 
+test "a name can't have a control character, or turn its text around" {
+  with_server(() => {
+    tess = new_account("tess", "technician")
+    for name in ["V-7\nV-8", "V\t7", "V-7\u{1b}", "V-7\u{0}", "V-\u{202e}109"] {
+      expect is_bad_field(add(tess, :equipment, name), "equipment")
+      for what in [Named.area, :kind] { expect is_bad_field(add(tess, what, name), "name") }
+      account = json.object().put("name", name).put("role", "crew").finish()
+      expect is_bad_field(admin().post("/accounts", account), "name")
+    }
+  })
+}
+
+test "a note that's refused is told why, and one of two lines is accepted" {
+  with_server(() => {
+    tess = set_up_day_shift().tess
+    for (note, rule) in [("Gas\u{0}", "NUL"), ("  ", "something visible")] {
+      refused = ask_to_suspend(tess, 1, note)
+      expect is_bad_field(refused, "note") and refused.text_at("error").contains(rule)
+    }
+
+    note = "Gas alarm\nMuster on deck"
+    expect ask_to_suspend(tess, 1, note).text_at("suspension.note") == note
+  })
+}
+
 // These show nothing, though Unicode calls them neither spaces nor ignorable.
 const other_blanks: List<Text> = ["\u{2800}", "\u{fff9}", "\u{13430}"]
 
