@@ -5,9 +5,9 @@ import tasks
 import server/scenarios { BodyType, Reply, TestClient }
 import ./main { with_server }
 import ./scenes {
-  Staff, admin, ask, ask_to_suspend, at, bo_id, deck, is_bad_field, is_conflict, lifting,
-  new_account, new_isolation, offer_to, painting, set_up_day_shift, set_up_platform, test_keys,
-  usable_minutes, wellbay,
+  Staff, admin, ask, ask_to_suspend, ask_to_void, at, bo_id, deck, is_bad_field, is_conflict,
+  lifting, new_account, new_isolation, offer_to, painting, set_up_day_shift, set_up_platform,
+  test_keys, usable_minutes, wellbay,
 }
 
 with scenarios
@@ -119,29 +119,78 @@ test "a note that's refused is told why, and one of two lines is accepted" {
 // These show nothing, though Unicode calls them neither spaces nor ignorable.
 const other_blanks: List<Text> = ["\u{2800}", "\u{fff9}", "\u{13430}"]
 
-// Sends the text to each route that takes one.
-fn send_everywhere(staff: Staff, text: Str) -> List<Reply> {
-  Named.all.map(what => add(staff.tess, what, text)) + [
-    admin().post("/accounts", json.object().put("name", text).put("role", "crew").finish()),
-    ask(staff.ann, painting, wellbay, "10:00", "12:00", description: text),
+// Sends the text to each route that takes one. Each reply comes after the field's name.
+fn send_everywhere(staff: Staff, text: Str) -> List<(Text, Reply)> {
+  air_test = staff.tess.post("/areas/{deck}/air-tests", `{"passed":false}`).int_at("id")
+  account = json.object().put("name", text).put("role", "crew").finish()
+  [
+    ("name", add(staff.tess, :area, text)),
+    ("name", add(staff.tess, :kind, text)),
+    ("name", admin().post("/accounts", account)),
+    ("equipment", add(staff.tess, :equipment, text)),
+    ("description", ask(staff.ann, lifting, wellbay, "10:00", "12:00", description: text)),
+    ("note", ask_to_suspend(staff.ann, 1, text)),
+    ("note", offer_to(bo_id, staff.ann, 1, text)),
+    ("note", ask_to_void(staff.tess, air_test, text)),
   ]
 }
 
-fn random_blank() -> Text {
-  List.filled_by(Sim.below(4), _ => sim.one_of(spaces + unseen + other_blanks)).join("")
+fn is_barred_from_names(c: Char) -> Bool {
+  Int(c) is 0..=0x1f | 0x7f..=0x9f | 0x2028..=0x202e | 0x2066..=0x2069
 }
 
-test "a name or a description is accepted just when something in it can be seen" (_seed: sim.Seed) {
+// Returns some words from the message of each rule that the text breaks.
+fn broken_rules(field: Str, text: Str, is_seen: Bool) -> List<Text> {
+  is_name = field is "name" | "equipment"
+  limit = if is_name { 100 } else { 1_000 }
+  var broken = List<Text>()
+  if text.char_count() > limit { broken.push("at most {limit} characters") }
+  if not is_seen { broken.push("something visible") }
+  if is_name and text.chars.any(is_barred_from_names) { broken.push("control character") }
+  if not is_name and text.contains("\u{0}") { broken.push("NUL") }
+  broken
+}
+
+fn check_everywhere(staff: Staff, text: Str, is_seen: Bool) {
+  for (field, reply) in send_everywhere(staff, text) {
+    broken = broken_rules(field, text, is_seen)
+    if broken.is_empty() {
+      expect reply.status() == if field == "note" { 200 } else { 201 }
+    } else {
+      expect is_bad_field(reply, field)
+      expect broken.any(rule => reply.text_at("error").contains(rule))
+    }
+  }
+}
+
+const other_controls: List<Text> = ["\u{0}", "\u{1b}", "\u{85}", "\u{2028}", "\u{202e}", "\u{2066}"]
+
+fn random_blank() -> Text {
+  blanks = spaces + unseen + other_blanks + other_controls
+  List.filled_by(Sim.below(4), _ => sim.one_of(blanks)).join("")
+}
+
+test "a text is refused just when it breaks a rule, and is told which" (_seed: sim.Seed) {
   with_server(() => {
-    staff = set_up_platform()
+    staff = set_up_day_shift()
     for spellings in letters {
       (before, after) = (random_blank(), random_blank())
-      for reply in send_everywhere(staff, before + after) { expect reply.status() == 400 }
-      for reply in send_everywhere(staff, before + sim.one_of(spellings) + after) {
-        expect reply.status() == 201
-      }
+      check_everywhere(staff, before + after, is_seen: false)
+      check_everywhere(staff, before + sim.one_of(spellings) + after, is_seen: true)
+    }
+
+    for length in [100, 101, 1_000, 1_001] {
+      check_everywhere(staff, "\u{e9}".repeat(length), is_seen: true)
     }
   })
+}
+
+test "no other character is refused in a name or a description" {
+  for number in 0..=0x10ffff {
+    c = Char.of(u32(number)) else continue
+    expect (Name.of("V{c}") is none) == is_barred_from_names(c)
+    expect (Description.of("V{c}") is none) == (number == 0)
+  }
 }
 
 test "when two spellings of a name are added at once, only one is accepted" {
