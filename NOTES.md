@@ -103,3 +103,6 @@
   `ADMIN_TOKEN` works until that setting is changed.
 - A crew can have 500 open permits, and a permit 100 isolations and 100 extensions. A name can have
   100 characters, and a description 1,000. Each new one has to have something visible in it.
+- A new name can't have a control character, or one of U+2028 to U+202E or U+2066 to U+2069, but
+  stored names stay usable. A description or a note can have any character but NUL. A text that's
+  refused gets 400, with its `field` and a rule that it broke.

@@ -5,10 +5,21 @@ import server/http
 import server/owned
 
 pub type Name = Text
-  where it.char_count() <= 100 and it.chars.any(is_visible), "must have 1 to 100 characters"
+  where it.char_count() <= 100, "must have at most 100 characters",
+    not it.chars.any(is_control),
+    "can't have a control character, such as a line break or a change of direction",
+    it.chars.any(is_visible), "must have something visible in it"
 
 pub type Description = Text
-  where it.char_count() <= 1_000 and it.chars.any(is_visible), "must have 1 to 1000 characters"
+  where it.char_count() <= 1_000, "must have at most 1000 characters",
+    not it.contains("\u{0}"), "can't have a NUL character",  // Postgres can't store one.
+    it.chars.any(is_visible), "must have something visible in it"
+
+fn is_control(c: Char) -> Bool {
+  // These end a line or a paragraph, or set the direction in which text is displayed.
+  is_layout = c is '\u{2028}'..='\u{202e}' | '\u{2066}'..='\u{2069}'
+  is_layout or unicode.category(c) is :control
+}
 
 fn is_ignorable(c: Char) -> Bool {
   unicode.is_default_ignorable(c) or (unicode.category(c) is :control and not c.is_space())

@@ -3,6 +3,7 @@ import keys { KeyChecks }
 import sim
 import tasks
 import server/scenarios { BodyType, Reply, TestClient }
+import ./database { send }
 import ./main { with_server }
 import ./scenes {
   Staff, admin, ask, ask_to_suspend, ask_to_void, at, bo_id, deck, is_bad_field, is_conflict,
@@ -23,8 +24,21 @@ const letters: List<List<Text>> = [
   ["-", "\u{2010}", "\u{2011}", "\u{2013}", "\u{2014}", "\u{2212}", "\u{ff0d}"],
 ]
 
-const spaces: List<Text> = [" ", "  ", "\t", "\n", "\u{a0}", "\u{202f}", " \u{200b} "]
-const unseen: List<Text> = ["", "\u{200b}", "\u{feff}", "\u{ad}", "\u{200e}", "\u{fe0f}", "\u{7}"]
+const spaces: List<Text> = [" ", "  ", "\u{a0}", "\u{202f}", " \u{200b} "]
+const unseen: List<Text> = ["", "\u{200b}", "\u{feff}", "\u{ad}", "\u{200e}", "\u{fe0f}"]
+
+// A new name can't have these.
+const controls: List<Text> = [
+  "\t",
+  "\n",
+  "\u{0}",
+  "\u{7}",
+  "\u{1b}",
+  "\u{85}",
+  "\u{2028}",
+  "\u{202e}",
+  "\u{2066}",
+]
 
 // Types a name of two words in some way. Each number is a place in `letters`.
 fn random_spelling(a: Int, b: Int, c: Int) -> Text {
@@ -86,7 +100,7 @@ test "a name has to have something that can be seen" {
   with_server(() => {
     tess = new_account("tess", "technician")
     for what in Named.all {
-      for name in unseen + spaces { expect add(tess, what, name).status() == 400 }
+      for name in unseen + spaces + controls { expect add(tess, what, name).status() == 400 }
     }
   })
 }
@@ -100,6 +114,25 @@ test "a name can't have a control character, or turn its text around" {
       account = json.object().put("name", name).put("role", "crew").finish()
       expect is_bad_field(admin().post("/accounts", account), "name")
     }
+  })
+}
+
+test "a name that was stored with a control character is still taken, and still usable" {
+  with_server(() => {
+    Staff { ann, tess, .. } = set_up_platform()
+    name = each("V-7\nV-8", "V-7\tV-8", "V-7 \u{7}V-8", "V-7 \u{202e}V-8")
+    send("insert into area (name, name_key) values ({name}, {name})")
+    send("insert into work_kind (name, name_key, needs_air_test) values ({name}, {name}, false)")
+    send("insert into isolation (equipment, equipment_key) values ({name}, {name})")
+    for what in Named.all { expect is_conflict(add(tess, what, "V-7 V-8"), "name_taken") }
+
+    expect tess.get("/isolations").text_at("items.0.equipment") == name
+    expect tess.post("/isolations/1/secure", "").status() == 200
+    permit = ask(ann, kind: 3, area: 4, "09:00", "10:00", [1])
+    expect permit.text_at("kind.name") == name and permit.text_at("area.name") == name
+    expect permit.int_at("usable_minutes") == 60
+    _ = ann.post("/permits/1/close", "")
+    expect tess.post("/isolations/1/release", "").status() == 200
   })
 }
 
@@ -163,10 +196,8 @@ fn check_everywhere(staff: Staff, text: Str, is_seen: Bool) {
   }
 }
 
-const other_controls: List<Text> = ["\u{0}", "\u{1b}", "\u{85}", "\u{2028}", "\u{202e}", "\u{2066}"]
-
 fn random_blank() -> Text {
-  blanks = spaces + unseen + other_blanks + other_controls
+  blanks = spaces + unseen + other_blanks + controls
   List.filled_by(Sim.below(4), _ => sim.one_of(blanks)).join("")
 }
 
