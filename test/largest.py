@@ -107,6 +107,13 @@ with running() as server:
     timed(200, other_crew, f"POST {first}/offer", {**note, "crew_id": crew_id})
     timed(200, crew, f"POST {first}/accept")
     assert len(timed(200, crew, f"GET {first}/history")["items"]) == 3
+    assert timed(200, crew, f"POST {first}/suspend", note)["suspension"]["by"] == crew_id
+
+    # These are nearly as large as a body may be.
+    unknown_fields = {f"x{i}": 1 for i in range(5_000)}
+    assert timed(400, ADMIN, f"POST {first}/close", unknown_fields)["field"] == "x0"
+    assert timed(400, crew, f"POST {first}/suspend", {"note": "x" * 65_000})["field"] == "note"
+    assert timed(400, ADMIN, "POST /areas", {"name": "x" * 65_000})["field"] == "name"
 
     assert timed(409, crew, "POST /permits", request)["code"] == "quota"
     timed(200, ADMIN, f"POST {first}/close")

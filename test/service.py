@@ -10,12 +10,13 @@ import urllib.request
 from datetime import datetime, timedelta, timezone
 
 ADMIN = secrets.token_hex(16)
-MORNING = datetime.now(timezone.utc).replace(hour=6, minute=0) + timedelta(days=2)
+NOW = datetime.now(timezone.utc)
+NEXT_SHIFT = NOW + timedelta(hours=12)  # An air test that's taken now can last into this one.
 
 
 def at(minutes):
-    """A time that's counted from the start of a day shift, two days from now."""
-    return (MORNING + timedelta(minutes=minutes)).strftime("%Y-%m-%dT%H:%M:00Z")
+    """A time that's counted from the start of the next shift."""
+    return (NEXT_SHIFT + timedelta(minutes=minutes)).strftime("%Y-%m-%dT%H:%M:00Z")
 
 
 class Server:
@@ -61,7 +62,8 @@ class Server:
 def running(copy=0):
     """Runs a copy of the server, and kills it without warning at the end."""
     port = int(os.environ["PORT"]) + copy
-    settings = {**os.environ, "PORT": str(port), "ADMIN_TOKEN": ADMIN}
+    changes = f"{NOW:%H:%M},{NEXT_SHIFT:%H:%M}"
+    settings = {**os.environ, "PORT": str(port), "ADMIN_TOKEN": ADMIN, "SHIFT_CHANGES": changes}
     process = subprocess.Popen([os.environ["PROGRAM"]], env=settings)
     try:
         server, deadline = Server(port), time.monotonic() + 60
