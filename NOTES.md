@@ -2,10 +2,7 @@
 
 ## Open questions
 
-- Should voiding an air test give back past minutes that it made unusable? The ticket on voiding
-  judges permits "as if it had never been recorded", but rule 9 forbids that for those minutes, and
-  the ticket doesn't name rule 9. So they stay unusable: a failure taken at 10:00 and voided at 10:20
-  still costs 10:00–10:20, even if it was only recorded at 10:20.
+None.
 
 ## Rules that must always hold
 

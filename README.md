@@ -15,7 +15,7 @@ alarm suspend each permit that has to stop.
 An air test that was recorded by mistake can be voided, and permits then go by the area's other
 tests. But a minute that has gone by unusable stays so, even if that was the voided test's doing.
 **Voiding suspends nothing,** so a permit that was resumed on a mistaken pass has to be suspended
-again.
+again, and no reply says which those are.
 
 A test that's 24 hours old is refused, and so is a pass that lasts longer than that. **Smaller slips
 in a date aren't caught,** so check the times in the reply.
@@ -206,14 +206,33 @@ offers, holds and release times in two shifts' handover lists.
 
 ## Known limits
 
+- **Securing can't be undone,** even for the wrong isolation, and a secured valve can't be recorded
+  as having failed. Any permit that names it counts it as in place, even a new one, so suspend each.
+- **A failed air test that stops nothing gets no warning,** as when it's dated before the area's
+  newest pass, or recorded for the wrong area.
+- **The service doesn't notice the database's clock going back.** A pass can then count as newer than
+  a failure or a suspension that came after it.
+- **A kind of work can't be corrected or retired.** Crews can still choose one that has the wrong
+  `needs_air_test`.
+- **Accepting signs for the offer that stands then,** even if it replaced the one that the crew read.
+  After that, its note is only in the permit's history.
+- **Changing `ADMIN_TOKEN` doesn't end a token that was issued for account 1.** Issue another.
+- **From the minute of a shift change, `GET /handover` gives the shift after.** The incoming crew has
+  to pass `at`.
+- The order of two voidings can matter. A voided failure also costs the past minutes after its
+  retest, if that was voided first.
+- A reply of over 1 MB isn't kept, so repeating its `Idempotency-Key` gets 409 `already_done`.
+- A full page of `GET /isolations` gets 500 if 10,000 open permits each hold all 100. A `limit` of 10
+  works.
+
 Two replies have no pages, and fail if they grow too large.
 
 - A handover list works with 2,000 open permits that each name 100 isolations, all with the longest
   names. With 2,500 it gets 507. If each is also suspended and on offer, with the longest notes, it
   works with 1,500 and gets 507 with 2,000. A list of 8,000 small permits takes about 0.1 s.
-- A permit can be read and extended with 200,000 air tests in its term. With 500,000 those get 500,
-  but it's still on the handover list. The same numbers hold for suspensions. A permit that can't be
-  read can't be suspended, resumed or handed over either, but it can be closed.
+- A permit can be read and extended with 200,000 air tests in its term. From about 500,000 those may
+  get 500, but it's still on the handover list. The same numbers hold for suspensions. A permit that
+  can't be read can't be suspended, resumed or handed over either, but it can be closed.
 
 Overruns add to both. A list works with 4,000 permits that each wait for 4,000 others, and gets 507
 at 5,000 of each. A permit can be read with 100,000 incompatible overruns nearby in its term, and
