@@ -141,19 +141,24 @@ find. Finding the right ones, and saving each change as it was asked for, are on
 - **Usable minutes.** A permit has just the periods, isolations and suspensions that were found for
   it. Its timeline has no gaps or overlaps, and `usable_minutes` counts the usable minutes in it. A
   minute is usable exactly when all of these hold, and otherwise has the first reason that applies:
-  - It's approved, and the permit isn't closed or suspended. Pairing each suspension with its
-    resumption is only tested.
+  - It's approved, and the permit isn't closed or suspended. Finding when each suspension ended is
+    only tested.
   - The permit's isolations are in place, and no overrun holds it up.
   - If the work needs an air test, the newest one that counts in its area has passed and hasn't
     expired, and the minute wasn't already lost to a test that's now voided.
 - **Air tests and voiding.** A timeline or a retest only takes the air to be safe on a pass that
   isn't voided and hasn't expired. A failure stands until there's a later test, or it's voided. A
-  test is voided only if it was found not to be already, and its voiding has the current minute.
+  test is voided only if it was found not to be already, and its voiding has the current minute. A
+  new test is saved with the current minute, and only if it was taken less than 24 hours before that.
+  A new pass lasts 24 hours at most.
 - **Suspending and resuming.** An event is only added to the history of a permit that was found not
-  to be closed, and has the current minute. A permit is suspended only if it wasn't, and resumed
-  only if it was. If its work needs an air test, it's resumed only if its own area's air is safe now,
-  by tests taken in a later minute than the suspension began. A crew's request to close a permit
+  to be closed, and has the current minute. Once a permit is found to be open, a suspension always
+  goes on to be saved, with its note. A permit is resumed only if a suspension was found. If its work
+  needs an air test, its own area's air also has to be safe now, by tests taken in a later minute
+  than that suspension. That it's the latest one is only tested. A crew's request to close a permit
   fails if a suspension is found.
+- **Asking again.** A request for a permit succeeds only if it looked for suspended permits of that
+  kind of work in that area, and found none.
 - **Changing crews.** A handover is saved only to the crew that the permit's offer names, with that
   offer's note. Three things are only tested: that no other crew can accept for them, their quota,
   and working out a permit's crew from its history.
@@ -162,7 +167,7 @@ find. Finding the right ones, and saving each change as it was asked for, are on
   has just those of them that are overdue and that the current rules keep apart from it, in order.
   Looking up the rules for a pair of areas or kinds is only tested.
 - **Earlier minutes.** These hold if the change is dated with the current minute. That date is only
-  tested for recording an air test, closing a permit, and adding or deleting a rule.
+  tested for closing a permit, and for adding or deleting a rule.
   - Recording an air test never makes an earlier minute's air safe, and a pass changes nothing
     about it.
   - Voiding a test never makes an earlier minute's air safe. Apart from that, the air is safe just
@@ -175,10 +180,11 @@ find. Finding the right ones, and saving each change as it was asked for, are on
   shift and the current minute, each permit's `standing` and timeline are right, and no permit is
   `due` or `overdue` if it has an approved minute still to come in that shift.
 
-Those proofs stop at the functions that save a release, a period or an event, and at the records
-that replies are made from. The compiler limits who may call the functions in src/access.stet that
-give out isolations, periods, rules, voidings and histories for writing. A new function there, or
-another statement in one of those callers, would be outside the proofs.
+Those proofs stop at the functions that save a release, a period, an air test or an event, and at
+the records that replies are made from. The compiler limits who may call the functions in
+src/access.stet that give out isolations, new permits, periods, rules, air tests, voidings and
+histories for writing. A new function there, or another statement in one of those callers, would be
+outside the proofs.
 
 These are **checked at run time** by Postgres, whichever program writes. It takes that program's word
 for when each thing was done.
@@ -196,13 +202,14 @@ for when each thing was done.
 The rest is **only tested**: the SQL, that a new permit's route passes on the right job, that a
 permit's own reply is as of now, that a past unusable minute stays so from one reply to the next,
 that a valid request is accepted, what a refusal says, which names count as the same, which texts
-are blank, reading and writing times and JSON, and who may do what. The tests try each route in each
-role, send the database writes that it has to refuse, inject faults, race requests and two real
-copies, give a copy a slow clock, and send the largest permits that are allowed. They also compare
-the server with a minute-by-minute model, as permits, rules, isolations and air tests come and go,
-tests are voided, and jobs are suspended and handed over. After each step, that checks any refusal's
-status, `code` and `permit_ids`, and the standings, timelines, `waiting_for`, crews, suspensions,
-offers, holds and release times in two shifts' handover lists.
+are refused, that no write ignores a field, reading and writing times and JSON, and who may do what.
+The tests try each route in each role, send the database writes that it has to refuse, inject
+faults, race requests and two real copies, give a copy a slow clock, and send the largest permits
+that are allowed. They also compare the server with a minute-by-minute model, as permits, rules,
+isolations and air tests come and go, tests are voided, and jobs are suspended and handed over.
+After each step, that checks any refusal's status, `code` and `permit_ids`, and the standings,
+timelines, `waiting_for`, crews, suspensions, offers, holds and release times in two shifts'
+handover lists.
 
 ## Known limits
 
