@@ -50,10 +50,13 @@ with running() as server:
         server.ok(crew, f"POST {first}/extend", {"ends_at": at(2 + count)})
 
     # Asking for the other permits' extensions would take minutes, so they get copies of these.
+    # The database's checks of each copy would be slow too.
     copy_extensions = f"""
+        alter table period disable trigger user;
         insert into period (permit_id, starts_at, ends_at, approved_at, requested_by)
         select permit.id, starts_at, ends_at, approved_at, requested_by
-        from permit, period where period.permit_id = {permits[0]} on conflict do nothing"""
+        from permit, period where period.permit_id = {permits[0]} on conflict do nothing;
+        alter table period enable trigger user"""
     subprocess.run(["psql", "-Xq", os.environ["DATABASE_URL"], "-c", copy_extensions], check=True)
 
     assert timed(409, crew, "POST /permits", request)["code"] == "quota"
