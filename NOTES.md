@@ -68,7 +68,7 @@ None.
 - There's no longest permit.
 - A new air test has to have been taken less than 24 hours before the current minute, and a pass has
   to expire at most 24 hours after it was taken. The 400 names `taken_at`, or else `expires_at`.
-  Tests that are already stored count whatever their dates.
+  Those limits don't apply to tests that are already stored.
 - Securing, releasing and closing take effect from the start of the minute in which they're
   recorded, so a valve that's secured at 09:00:58 counts from 09:00.
 - A passing air test counts from the minute in which it's recorded, and a failure from when it was

@@ -29,7 +29,8 @@ in a date aren't caught,** so check the times in the reply.
 That starts a development database too, for which Postgres 14 or later has to be installed. To use
 your own, set `DATABASE_URL` and run `tmp/main`. Any number of copies can share one. They all go by
 the database's clock, so keep that right. A build from before voiding would count a voided pass, so
-stop any such copy before a test is voided. It won't start again on an upgraded database.
+stop any such copy before a test is voided. It won't start again on an upgraded database. Each
+copy makes its own checks of a request, so upgrade them all together.
 
 | Setting | Meaning |
 |-|-|
@@ -149,14 +150,14 @@ find. Finding the right ones, and saving each change as it was asked for, are on
 - **Air tests and voiding.** A timeline or a retest only takes the air to be safe on a pass that
   isn't voided and hasn't expired. A failure stands until there's a later test, or it's voided. A
   test is voided only if it was found not to be already, and its voiding has the current minute. A
-  new test is saved with the current minute, and only if it was taken less than 24 hours before that.
-  A new pass lasts 24 hours at most.
+  new test is saved with the current minute, and only if it was taken less than 24 hours before
+  that. A new pass lasts 24 hours at most.
 - **Suspending and resuming.** An event is only added to the history of a permit that was found not
   to be closed, and has the current minute. Once a permit is found to be open, a suspension always
-  goes on to be saved, with its note. A permit is resumed only if a suspension was found. If its work
-  needs an air test, its own area's air also has to be safe now, by tests taken in a later minute
-  than that suspension. That it's the latest one is only tested. A crew's request to close a permit
-  fails if a suspension is found.
+  goes on to be saved, with its note. A permit is resumed only if a suspension was found. If its
+  work needs an air test, its own area's air also has to be safe now, by tests taken in a later
+  minute than that suspension. That it's the latest one is only tested. A crew's request to close a
+  permit fails if a suspension is found.
 - **Asking again.** A request for a permit succeeds only if it looked for suspended permits of that
   kind of work in that area, and found none.
 - **Changing crews.** A handover is saved only to the crew that the permit's offer names, with that
@@ -217,8 +218,8 @@ handover lists.
   as having failed. Any permit that names it counts it as in place, even a new one, so suspend each.
 - **A failed air test that stops nothing gets no warning,** as when it's dated before the area's
   newest pass, or recorded for the wrong area.
-- **The service doesn't notice the database's clock going back.** A pass can then count as newer than
-  a failure or a suspension that came after it.
+- **The service doesn't notice the database's clock going back.** A pass can then count as newer
+  than a failure or a suspension that came after it.
 - **A kind of work can't be corrected or retired.** Crews can still choose one that has the wrong
   `needs_air_test`.
 - **Accepting signs for the offer that stands then,** even if it replaced the one that the crew read.
