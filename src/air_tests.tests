@@ -86,6 +86,29 @@ test "a pass that lasts more than 24 hours is refused" {
   })
 }
 
+test "of several faults in a test, its age is named first, and then a pass's length" {
+  with_server(() => {
+    (tess, path) = (set_up_day_shift().tess, "/areas/{wellbay}/air-tests")
+    (two_days_ago, in_two_days) = ("2027-02-27T09:00:00Z", "2027-03-03T09:00:00Z")
+    old = json.object().put("taken_at", two_days_ago)
+    early = json.object().put("passed", true).put("taken_at", at("10:00"))
+    cases: List<(Text, Text?)> = [
+      (old.put("passed", true).finish(), "taken_at"),
+      (old.put("passed", false).put("expires_at", at("12:00")).finish(), "taken_at"),
+      (early.put("expires_at", in_two_days).finish(), "expires_at"),
+      (early.put("expires_at", at("11:00")).finish(), none),
+      (json.object().put("passed", false).put("expires_at", in_two_days).finish(), none),
+    ]
+
+    for (body, field) in cases {
+      refused = tess.post(path, body)
+      expect refused.status() == 400 and json.parse(refused.body).at("field").opt_text() == field
+    }
+
+    expect tess.post("/areas/99/air-tests", old.put("passed", false).finish()).status() == 404
+  })
+}
+
 test "a late pass doesn't make earlier work look sound, but a late failure counts against it" {
   with_server(() => {
     Staff { ann, tess, .. } = set_up_platform()

@@ -2,8 +2,9 @@ import keys { KeyChecks }
 import server/scenarios { kill, move_clock, start }
 import ./main { with_server }
 import ./scenes {
-  Staff, admin, ask, ask_for_more, at, new_isolation, painting, set_up_platform, stores, test_air,
-  test_keys, welding, wellbay,
+  Staff, admin, ask, ask_for_more, ask_to_resume, ask_to_suspend, ask_to_void, at, deck, move_to,
+  new_isolation, painting, set_up_day_shift, set_up_platform, stores, test_air, test_keys,
+  timeline_in, timeline_of, usable_minutes, welding, wellbay,
 }
 
 with scenarios
@@ -61,6 +62,43 @@ test "a permit that's extended across the change is carried over, with its isola
     expect list.text_at("permits.0.timeline.1.state") == "air_test_expired"
     expect list.int_at("isolations.size") == 1
     expect list.text_at("isolations.0.earliest_release_at") == at("22:00")
+  })
+}
+
+test "each permit goes by its own air, neighbors and suspensions, alone or on the list" {
+  with_server(() => {
+    Staff { ann, tess, .. } = set_up_day_shift()
+    _ = ask(ann, painting, deck, "17:00", "18:00")
+    for area in [deck, wellbay] { _ = ask(ann, welding, area, "18:00", "23:00") }
+    move_to("17:00")
+    _ = ann.post("/permits/1/close", "")
+    move_to("18:00")
+    test_air(tess, deck, "18:00", "22:00")
+    move_to("18:30")
+    _ = ann.post("/permits/2/close", "")
+    move_to("19:00")
+    test_air(tess, deck, "19:00", none)
+    move_to("19:10")
+    _ = ask_to_void(tess, 3)
+    move_to("20:00")
+    _ = ask_to_suspend(tess, 3)
+    move_to("20:10")
+    test_air(tess, deck, "20:10", "22:00")
+    move_to("20:20")
+    _ = ask_to_resume(3)
+
+    on_deck = "18:00 neighbor_overdue, 18:30 usable, 19:00 air_test_failed, 19:10 usable, "
+      + "20:00 suspended, 20:20 usable, 22:00 air_test_expired"
+    expect usable_minutes(3) == 180 and timeline_of(3) == on_deck
+    expect usable_minutes(4) == 0 and timeline_of(4) == "18:00 air_test_expired"
+
+    list = tess.get("/handover?at={at("20:20")}")
+    listed = json.parse(list.body)
+    expect listed.at("permits").items().map(shown => (shown.at("id").int(), timeline_in(shown)))
+      == [(3, "{on_deck}, 23:00 not_approved"), (4, "18:00 air_test_expired, 23:00 not_approved")]
+    for last in ["permits.0.timeline.7", "permits.1.timeline.1"] {
+      expect list.text_at("{last}.ends_at") == "2027-03-02T06:00:00Z"
+    }
   })
 }
 

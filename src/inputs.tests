@@ -294,6 +294,22 @@ fn seen_by(client: TestClient) -> List<Text> {
   ["/permits", "/isolations", "/rules"].map(path => client.get(path).body)
 }
 
+test "a body is checked after its caller, but before any other row is looked for" {
+  with_server(() => {
+    Staff { ann, bo, tess } = set_up_day_shift()
+    expect is_bad_field(tess.post("/isolations/99/secure", `{"x": 1}`), "x")
+    expect ann.post("/permits/99/close", `{"x": 1}`).status() == 404
+    expect bo.post("/permits/1/close", `{"x": 1}`).status() == 403
+  })
+}
+
+test "a field that's sent twice is refused" {
+  with_server(() => {
+    twice = `{"equipment": "A", "equipment": "B"}`
+    expect is_bad_field(new_account("tess", "technician").post("/isolations", twice), "equipment")
+  })
+}
+
 // This finds each route by itself, including any that are added later.
 test "every write refuses a field that it doesn't know, unless it refuses the caller" {
   with_server(() => {

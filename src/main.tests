@@ -19,6 +19,17 @@ test "only supervisors hand out tokens, and a new token ends the last one" {
   })
 }
 
+test "an account is known by its id, and not by its name" {
+  with_server(() => {
+    _ = new_account("ann", "crew")
+    twin = admin().post("/accounts", `{"name":"ann","role":"crew"}`)
+    expect twin.status() == 201 and twin.int_at("id") == 3
+    for id in ["0", "-1", "99", "x"] {
+      expect admin().post("/accounts/{id}/token", "").status() == 404
+    }
+  })
+}
+
 test "only supervisors list the accounts" {
   with_server(() => {
     expect new_account("ann", "crew").get("/accounts").status() == 403

@@ -5,8 +5,8 @@ import ./database { send }
 import ./main { with_server }
 import ./scenes {
   Staff, admin, admin_id, ann_id, ask, ask_for_more, ask_to_suspend, at, bo_id, history_of,
-  is_conflict, move_to, new_account, offer_to, painting, set_up_welding, sign_for, stores, tess_id,
-  test_keys, timeline_of, usable_minutes,
+  is_bad_field, is_conflict, move_to, new_account, offer_to, painting, set_up_day_shift,
+  set_up_welding, sign_for, stores, tess_id, test_keys, timeline_of, usable_minutes,
 }
 
 with scenarios
@@ -141,6 +141,20 @@ test "a suspended permit is handed over as it is, and a supervisor can close it"
     expect timeline_of(1) == "09:00 usable, 17:00 suspended, 18:30 closed"
     expect history_of(1) == "17:00 suspended, 18:00 handed_over"
     expect tess.post("/isolations/1/release", "").status() == 200
+  })
+}
+
+test "a closed permit has no suspension or offer, and a wrong crew is refused before it is" {
+  with_server(() => {
+    ann = set_up_day_shift().ann
+    _ = ask_to_suspend(ann, 1)
+    _ = offer_to(bo_id, ann, 1)
+    for shown in [admin().post("/permits/1/close", ""), ann.get("/permits/1")] {
+      expect shown.json_at("suspension") == "null" and shown.json_at("offer") == "null"
+    }
+
+    expect is_bad_field(offer_to(tess_id, ann, 1), "crew_id")
+    expect is_conflict(offer_to(bo_id, ann, 1), "permit_closed")
   })
 }
 

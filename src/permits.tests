@@ -4,8 +4,8 @@ import server/scenarios { move_clock }
 import ./database { send }
 import ./main { with_server }
 import ./scenes {
-  Staff, admin, ask, ask_for_more, deck, at, is_conflict, new_isolation, painting, set_up_platform,
-  stores, test_air, test_keys, welding, wellbay,
+  Staff, admin, ask, ask_for_more, deck, at, is_bad_field, is_conflict, new_isolation, painting,
+  set_up_day_shift, set_up_platform, stores, test_air, test_keys, welding, wellbay,
 }
 
 with scenarios
@@ -50,6 +50,23 @@ test "a request that can't be met saves nothing" {
     expect tess.post("/isolations/{valve}/release", "").status() == 200
     expect is_conflict(ask(ann, painting, wellbay, "10:00", "12:00", [valve]), "isolation_released")
     expect ann.get("/permits/1").status() == 404
+  })
+}
+
+test "a request is refused for its times, area, kind and isolations in turn, and then a clash" {
+  with_server(() => {
+    Staff { ann, tess, .. } = set_up_day_shift()
+    _ = tess.post("/isolations/{new_isolation(tess, "V-101")}/release", "")
+    past = ask(ann, 99, 99, "08:59", "17:00", [99])
+    expect past.status() == 400 and past.text_at("code") == "in_the_past"
+    expect is_bad_field(ask(ann, 99, 99, "09:00", "17:00", [99]), "area_id")
+    expect is_bad_field(ask(ann, 99, wellbay, "09:00", "17:00", [99]), "kind_id")
+    expect ask(ann, painting, wellbay, "09:00", "17:00", [1, 99]).status() == 400
+    expect is_conflict(ask(ann, painting, wellbay, "09:00", "17:00", [1]), "isolation_released")
+    expect is_conflict(ask(ann, painting, wellbay, "09:00", "17:00"), "clash")
+
+    too_many = ask(ann, painting, wellbay, "09:00", "17:00", List.filled(101, 1))
+    expect is_bad_field(too_many, "isolation_ids")
   })
 }
 
@@ -120,6 +137,20 @@ test "permits are listed by crew, by area and by whether they're closed" {
     ] {
       page = json.parse(tess.get("/permits?{query}").body)
       expect page.at("items").items().map(item => "{item.at("id").int()}").join(" ") == expected
+    }
+  })
+}
+
+test "any number can be given as a crew's id in a list's filter, but nothing else" {
+  with_server(() => {
+    ann = set_up_day_shift().ann
+    for parameter in ["crew_id", "offered_to"] {
+      for id in [0, -1, 99] {
+        page = ann.get("/permits?{parameter}={id}")
+        expect page.status() == 200 and page.int_at("items.size") == 0
+      }
+
+      expect is_bad_field(ann.get("/permits?{parameter}=x"), parameter)
     }
   })
 }

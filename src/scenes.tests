@@ -162,7 +162,10 @@ pub fn ask_to_void(client: TestClient, air_test: Int, note: Str = "Wrong area") 
 
 // A permit's timeline, by when each stretch begins, as in "09:00 usable, 10:00 closed".
 pub fn timeline_of(permit: Int) -> Text {
-  shown = json.parse(admin().get("/permits/{permit}").body)
+  timeline_in(json.parse(admin().get("/permits/{permit}").body).root())
+}
+
+pub fn timeline_in(shown: json.Node) -> Text {
   shown.at("timeline")
     .items()
     .map(stretch => "{stretch.at("starts_at").text()[11..16]} {stretch.at("state").text()}")

@@ -3,9 +3,9 @@ import tasks
 import server/scenarios { Reply }
 import ./main { with_server }
 import ./scenes {
-  Staff, admin, ask, ask_for_more, ask_to_resume, ask_to_suspend, at, deck, history_of, is_conflict,
-  lifting, move_to, new_isolation, painting, set_up_day_shift, set_up_welding, test_air, test_keys,
-  timeline_of, usable_minutes, welding, wellbay,
+  Staff, admin, ann_id, ask, ask_for_more, ask_to_resume, ask_to_suspend, at, bo_id, deck,
+  history_of, is_conflict, lifting, move_to, new_isolation, offer_to, painting, set_up_day_shift,
+  set_up_welding, sign_for, test_air, test_keys, timeline_of, usable_minutes, welding, wellbay,
 }
 
 with scenarios
@@ -246,5 +246,27 @@ test "any other reason to refuse a request comes before a suspension" {
     expect is_conflict(ask(ann, welding, wellbay, "09:00", "17:00", [1]), "isolation_released")
     expect is_conflict(ask(ann, welding, wellbay, "09:00", "17:01"), "clash")
     expect is_stopped_by(ask(ann, welding, wellbay, "09:00", "17:00"), "[1]")
+  })
+}
+
+test "a handover neither ends a suspension nor begins one" {
+  with_server(() => {
+    Staff { ann, bo, tess } = set_up_day_shift()
+    move_to("10:00")
+    _ = ask_to_suspend(tess, 1)
+    move_to("10:10")
+    test_air(tess, wellbay, "10:10", "16:00")
+    move_to("10:20")
+    _ = offer_to(bo_id, ann, 1)
+    expect sign_for(bo, 1).text_at("suspension.at") == at("10:00")
+    expect is_stopped_by(ask(ann, welding, wellbay, "10:20", "17:00"), "[1]")
+
+    move_to("10:30")
+    expect ask_to_resume(1).int_at("usable_minutes") == 390
+    move_to("10:40")
+    _ = offer_to(ann_id, bo, 1)
+    returned = sign_for(ann, 1)
+    expect returned.int_at("usable_minutes") == 390 and returned.json_at("suspension") == "null"
+    expect history_of(1) == "10:00 suspended, 10:20 handed_over, 10:30 resumed, 10:40 handed_over"
   })
 }
