@@ -15,7 +15,8 @@ import ./minute_sets { MinuteSet }
 import ./minutes { Minute, Period }
 import ./neighbors
 import ./overruns { Delays }
-import ./permit_rows { Detail, Permit, PermitRow }
+import ./permit_replies { Detail }
+import ./permit_rows { Permit, PermitRow }
 import ./shifts { Rota }
 import ./suspensions
 import ./terms { Term }
@@ -174,13 +175,14 @@ fn entries(
       and air_logs.get(permit.area.id) is some(air_log)
       and delays.get(permit.job()) is some(own_delays)
       and suspended.get(permit.id) is some(own_minutes)
-      and permit.is_shown_by(result[i].permit.value, air_log, own_delays, own_minutes, shift)
+      and result[i].permit.value.shows(permit, air_log, own_delays, own_minutes, shift)
   }
 
   open.map(permit => Entry {
     standing: standing(permit.term, shift, now),
     permit: Flat(
-      permit.detail(
+      Detail(
+        permit,
         air_logs[permit.area.id],
         delays[permit.job()],
         suspended[permit.id],

@@ -42,6 +42,7 @@ import ./access { Role }
 import ./accounts
 import ./air
 import ./air_tests
+import ./approvals
 import ./clashes
 import ./database
 import ./handover
@@ -78,7 +79,7 @@ claim before isolations.save(_, _, found, saved) inside db.change {
 // No route saves a period that clashes with what the same transaction found to be approved.
 claim before permits.save_period(_, _, wanted, _, _) inside db.change {
   any rules.load returned in_force {
-    any permits.load_approved(_, during) returned approved {
+    any approvals.load(_, during) returned approved {
       during == wanted.period
         and every slot in approved { not clashes.clash(in_force, wanted, slot) }
     }

@@ -9,7 +9,8 @@ import ./access { Crew, InCharge, PermitId, Person, PersonId }
 import ./inputs { Description, NoBody }
 import ./minutes { Minute }
 import ./permit_events { Entry }
-import ./permit_rows { Detail }
+import ./permit_replies { Detail }
+import ./permit_rows
 import ./permits
 
 pub fn add_routes(edit router: http.Router<Text>) {
@@ -45,7 +46,7 @@ fn make(in_charge: InCharge, edit tx: Tx, new: NewOffer) -> Detail {
       offered_at = excluded.offered_at, offered_by = excluded.offered_by
     """)
 
-  permit_rows.find_detail(edit tx, permit.id, now)
+  permit_replies.find_detail(edit tx, permit.id, now)
 }
 
 fn withdraw(in_charge: InCharge, edit tx: Tx, _body: NoBody) -> Detail {
@@ -56,7 +57,7 @@ fn withdraw(in_charge: InCharge, edit tx: Tx, _body: NoBody) -> Detail {
   }
 
   tx.execute("delete from {access.offer_of(in_charge)}")
-  permit_rows.find_detail(edit tx, permit.id, now)
+  permit_replies.find_detail(edit tx, permit.id, now)
 }
 
 fn accept(crew: Crew, edit tx: Tx, id: PermitId, _body: NoBody) -> Detail {
@@ -71,5 +72,5 @@ fn accept(crew: Crew, edit tx: Tx, id: PermitId, _body: NoBody) -> Detail {
   tx.execute("delete from {access.offers_to(crew)} where permit_id = {permit.id}")
   entry = Entry { event: :handed_over, at: now, by, note: offer.note, from_crew_id: permit.crew.id }
   permit_events.add(edit tx, access.handovers_to(crew), permit.id, entry)
-  permit_rows.find_detail(edit tx, permit.id, now)
+  permit_replies.find_detail(edit tx, permit.id, now)
 }

@@ -1,23 +1,15 @@
 // Reads permits, with all that they refer to.
 import error
-import format { Flat }
-import json { Json }
 import sql { Row }
 import server/db { Tx }
 import ./access { AreaId, KindId, PermitId, Person, PersonId }
-import ./air
-import ./air_tests
-import ./clashes { Job, Slot }
+import ./clashes { Job }
 import ./isolations { Isolation }
-import ./minute_sets { MinuteSet }
 import ./minutes { Minute, Period }
-import ./neighbors
 import ./offers { Offer }
-import ./overruns { Delays }
 import ./site { Area, WorkKind }
 import ./suspensions { Suspension }
-import ./terms { Status, Term }
-import ./timelines { Prerequisites, Timeline }
+import ./terms { Term }
 
 pub data Permit {
   id: PermitId,
@@ -169,152 +161,4 @@ pub fn complete(edit tx: Tx, rows: [PermitRow]) -> List<Permit> {
     suspension: unresumed.get(permit.id).map(own => own[0].suspension),
     offer: offered.get(permit.id).map(own => own[0].offer),
   })
-}
-
-// Returns the time that's approved from `since` on, which mustn't be in the past. A permit gives up
-// the rest of its time when it's closed. Its periods are joined into one slot, since the only gap
-// that they can have is an overrun, which has already gone by.
-pub fn slots(since: Minute) -> sql.Rows<Slot> {
-  """
-    select permit_id, area_id, kind_id,
-      greatest(min(starts_at), {since}) as starts_at, least(max(ends_at), closed_at) as ends_at
-    from {access.periods()} join {access.permits()} on permit.id = period.permit_id
-    where ends_at > {since} and (closed_at is null or closed_at > greatest(starts_at, {since}))
-    group by permit_id, area_id, kind_id, closed_at
-    """
-}
-
-// A permit as replies show it.
-pub data Summary {
-  id: PermitId,
-  status: Status,
-  crew: Person,
-  area: Area,
-  kind: WorkKind,
-  description: Text,
-  isolations: List<Isolation>,
-  starts_at: Minute,
-  ends_at: Minute,
-  periods: List<Period>,
-  closed_at: Minute?,
-  suspension: Suspension?,
-  offer: Offer?,
-}
-
-pub Summary is Json { writes_null = true }
-
-pub fn Permit.summary(self, now: Minute) -> Summary {
-  claim result.status == @term.status(now)
-
-  is_open = @term.closed_at is none
-  Summary {
-    id: @id,
-    status: @term.status(now),
-    crew: @crew,
-    area: @area,
-    kind: @kind,
-    description: @description,
-    isolations: @isolations,
-    starts_at: @term.starts_at(),
-    ends_at: @term.ends_at(),
-    periods: @term.periods,
-    closed_at: @term.closed_at,
-    suspension: if is_open { @suspension } else { none },
-    offer: if is_open { @offer } else { none },
-  }
-}
-
-// A permit, with the minutes of some window in which it's usable.
-pub data Detail is Json {
-  summary: Flat<Summary>,
-  usable: Flat<Timeline>,
-  waiting_for: List<PermitId>,
-}
-
-// The timeline follows from this permit's own term, isolations and kind of work.
-pub spec fn Permit.is_shown_by(
-  self,
-  shown: Detail,
-  air_log: air.Log,
-  delays: Delays,
-  suspended: MinuteSet,
-  window: Period,
-) -> Bool {
-  (needs_air_test, held_up) = (@kind.needs_air_test, delays.held_up)
-  needs = Prerequisites {
-    term: @term,
-    suspended,
-    isolations: @isolations,
-    needs_air_test,
-    air_log,
-    held_up,
-  }
-
-  shown.summary.value.id == @id
-    and needs.are_shown_by(shown.usable.value, window)
-    and if shown.summary.value.status is :closed | :overdue {
-      shown.waiting_for.is_empty()
-    } else {
-      shown.waiting_for == delays.waiting_for
-    }
-}
-
-pub fn Permit.detail(
-  self,
-  air_log: air.Log,
-  delays: Delays,
-  suspended: MinuteSet,
-  window: Period,
-  now: Minute,
-) -> Detail {
-  claim @is_shown_by(result, air_log, delays, suspended, window)
-  claim result.summary.value.status == @term.status(now)
-
-  (needs_air_test, held_up) = (@kind.needs_air_test, delays.held_up)
-  needs = Prerequisites {
-    term: @term,
-    suspended,
-    isolations: @isolations,
-    needs_air_test,
-    air_log,
-    held_up,
-  }
-
-  Detail {
-    summary: Flat(@summary(now)),
-    usable: Flat(needs.timeline(window)),
-    waiting_for: if @term.status(now) is :open { delays.waiting_for } else { [] },
-  }
-}
-
-pub fn find_detail(edit tx: Tx, id: PermitId, now: Minute) -> Detail {
-  // The timeline covers the permit's whole term, and goes by the air tests of its own area, the
-  // neighbors of its own job and its own suspensions.
-  claim if succeeds {
-    any find returned permit {
-      any air_tests.load(_, area_id, window) returned air_log {
-        area_id == permit.area.id
-          and (every minute: Minute {
-            if permit.term.approves(minute) { window.has(minute) }
-          })
-          and any neighbors.delays(_, _, during, as_of) returned by_job {
-            during == window
-              and as_of == now
-              and by_job.get(permit.job()) is some(delays)
-              and any suspensions.suspended_minutes(_, _, span) returned by_permit {
-                span == window
-                  and by_permit.get(permit.id) is some(suspended)
-                  and permit.is_shown_by(result, air_log, delays, suspended, window)
-              }
-          }
-      }
-    }
-  }
-
-  permit = find(edit tx, id)
-  window = Period { starts_at: permit.term.starts_at(), ends_at: permit.term.ends_at() }
-  air_log = air_tests.load(edit tx, permit.area.id, window)
-  delays = neighbors.delays(edit tx, [permit.job()], window, now)
-  suspended = suspensions.suspended_minutes(edit tx, [permit.id], window)
-  permit.detail(air_log, delays[permit.job()], suspended[permit.id], window, now)
 }

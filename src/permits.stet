@@ -7,10 +7,12 @@ import server/http { Created, SignedIn }
 import server/row
 import server/verbs { Verbs }
 import ./access { AreaId, Crew, InCharge, IsolationId, KindId, Periods, PermitId }
+import ./approvals
 import ./clashes { Job, Slot }
 import ./inputs { Description, NoBody, Paging }
 import ./minutes { Minute, Period }
-import ./permit_rows { Detail, Permit, PermitRow, Summary }
+import ./permit_replies { Detail, Summary }
+import ./permit_rows { Permit, PermitRow }
 import ./site { Area, WorkKind }
 import ./suspensions
 import ./terms
@@ -49,13 +51,13 @@ fn list(_: SignedIn<Text>, edit tx: Tx, filter: Filter, paging: Paging) -> Page<
 
   page = tx.page<PermitRow>(rows, "id", paging.page())
   now = minutes.now(edit tx)
-  items = permit_rows.complete(edit tx, page.items).map(permit => permit.summary(now))
+  items = permit_rows.complete(edit tx, page.items).map(permit => Summary(permit, now))
   Page { items, next: page.next }
 }
 
 fn show(_: SignedIn<Text>, edit tx: Tx, id: PermitId) -> Detail {
   now = minutes.now(edit tx)
-  permit_rows.find_detail(edit tx, id, now)
+  permit_replies.find_detail(edit tx, id, now)
 }
 
 type IsolationIds = List<IsolationId> where it.size <= 100
@@ -106,7 +108,7 @@ fn request(crew: Crew, edit tx: Tx, new: NewPermit) -> Created<Detail> {
     fail refusals.because_of(suspended, reason)
   }
 
-  Created(permit_rows.find_detail(edit tx, id, now))
+  Created(permit_replies.find_detail(edit tx, id, now))
 }
 
 data Extension is Json { ends_at: Minute }
@@ -133,7 +135,7 @@ fn extend(in_charge: InCharge, edit tx: Tx, new: Extension) -> Detail {
 
   wanted = Slot { permit_id: permit.id, job: permit.job(), period }
   approve(edit tx, access.periods_of(in_charge), wanted, in_charge.id, now)
-  permit_rows.find_detail(edit tx, permit.id, now)
+  permit_replies.find_detail(edit tx, permit.id, now)
 }
 
 // All of a permit's time is approved here.
@@ -144,7 +146,7 @@ fn approve(
   requested_by: Int,
   now: Minute,
 ) {
-  approved = load_approved(edit tx, wanted.period)
+  approved = approvals.load(edit tx, wanted.period)
   obstacles = rules.load(edit tx).obstacles(wanted, approved)
   if not obstacles.is_empty() {
     reason = error.conflict("Incompatible work is approved nearby at that time.", code: "clash")
@@ -152,13 +154,6 @@ fn approve(
   }
 
   save_period(edit tx, periods, wanted, requested_by, now)
-}
-
-fn load_approved(edit tx: Tx, during: Period) -> List<Slot> {
-  tx.all<Slot>("""
-    select * from {permit_rows.slots(since: during.starts_at)} slot
-    where starts_at < {during.ends_at}
-    """)
 }
 
 fn save_period(
@@ -208,7 +203,7 @@ fn close(in_charge: InCharge, edit tx: Tx, _body: NoBody) -> Summary {
     fail error.conflict("Only a supervisor can close a suspended permit.", code: "permit_suspended")
   }
 
-  permit.summary(now)
+  Summary(permit, now)
 }
 
 // An overdue permit is still open.

@@ -6,10 +6,10 @@ import server/db { Tx }
 import server/http { SignedIn }
 import server/verbs { Verbs }
 import ./access { AreaId, KindId, Supervisor }
+import ./approvals
 import ./clashes { Rules, Slot }
 import ./inputs { NoBody }
 import ./minutes
-import ./permit_rows
 import ./refusals
 import ./site { Area, WorkKind }
 
@@ -71,7 +71,7 @@ fn add_adjacent(supervisor: Supervisor, edit tx: Tx, a: AreaId, b: AreaId, _body
     values ({min(a, b)}, {max(a, b)}, {now}) on conflict do nothing
     """)
 
-  check_no_clash(edit tx, permit_rows.slots(since: now).where("area_id in ({a}, {b})"))
+  check_no_clash(edit tx, approvals.slots(since: now).where("area_id in ({a}, {b})"))
 }
 
 fn remove_adjacent(supervisor: Supervisor, edit tx: Tx, a: AreaId, b: AreaId, _body: NoBody) {
@@ -94,7 +94,7 @@ fn add_incompatible(supervisor: Supervisor, edit tx: Tx, a: KindId, b: KindId, _
     values ({min(a, b)}, {max(a, b)}, {now}) on conflict do nothing
     """)
 
-  check_no_clash(edit tx, permit_rows.slots(since: now).where("kind_id in ({a}, {b})"))
+  check_no_clash(edit tx, approvals.slots(since: now).where("kind_id in ({a}, {b})"))
 }
 
 fn remove_incompatible(supervisor: Supervisor, edit tx: Tx, a: KindId, b: KindId, _body: NoBody) {

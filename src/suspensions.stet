@@ -12,7 +12,7 @@ import ./inputs { Description, NoBody }
 import ./minute_sets { MinuteSet }
 import ./minutes { Minute, Period, covers }
 import ./permit_events { Entry }
-import ./permit_rows { Detail }
+import ./permit_replies { Detail }
 import ./permits
 
 pub fn add_routes(edit router: http.Router<Text>) {
@@ -118,7 +118,7 @@ fn suspend(suspender: Suspender, edit tx: Tx, new: NewSuspension) -> Detail {
   by = PersonId(suspender.id)
   entry = Entry { event: :suspended, at: now, by, note: new.note, from_crew_id: none }
   permit_events.add(edit tx, access.suspensions_of(suspender), permit.id, entry)
-  permit_rows.find_detail(edit tx, permit.id, now)
+  permit_replies.find_detail(edit tx, permit.id, now)
 }
 
 fn resume(supervisor: Supervisor, edit tx: Tx, id: PermitId, _body: NoBody) -> Detail {
@@ -136,5 +136,5 @@ fn resume(supervisor: Supervisor, edit tx: Tx, id: PermitId, _body: NoBody) -> D
   by = PersonId(access.account_id(supervisor.id))
   entry = Entry { event: :resumed, at: now, by, note: none, from_crew_id: none }
   permit_events.add(edit tx, access.resumptions_for(supervisor), permit.id, entry)
-  permit_rows.find_detail(edit tx, permit.id, now)
+  permit_replies.find_detail(edit tx, permit.id, now)
 }
