@@ -6,19 +6,13 @@ import settings
 import server/db { Tx }
 import server/http { SignedIn }
 import server/verbs { Verbs }
-import ./access { AreaId, PermitId }
-import ./air
-import ./air_tests
-import ./clashes { Job }
+import ./access
+import ./circumstances { Circumstances }
 import ./isolations { Isolation, Report }
-import ./minute_sets { MinuteSet }
 import ./minutes { Minute, Period }
-import ./neighbors
-import ./overruns { Delays }
 import ./permit_replies { Detail }
 import ./permit_rows { Permit, PermitRow }
 import ./shifts { Rota }
-import ./suspensions
 import ./terms { Term }
 
 // The list has to be complete as of one moment, so it has no pages, and gets more time instead.
@@ -92,18 +86,10 @@ fn show(_: SignedIn<Text>, edit tx: Tx, wanted: Wanted) -> Handover {
   }
 
   // It's all judged as of now, and by the air tests, overruns and suspensions of the list's shift.
-  claim before entries(_, air_logs, delays, suspended, shift, as_of) {
-    (any minutes.now returned now { as_of == now })
-      and (any load_open(_, listed) returned _ { listed == shift })
-      and any load_air(_, _, window) returned loaded {
-        window == shift and identical(air_logs, loaded)
-      }
-      and any neighbors.delays(_, _, window, at) returned loaded {
-        window == shift and at == as_of and identical(delays, loaded)
-      }
-      and any suspensions.suspended_minutes(_, _, window) returned loaded {
-        window == shift and identical(suspended, loaded)
-      }
+  claim before entries(_, around) {
+    (any minutes.now returned now { around.now == now })
+      and (any load_open(_, shift) returned _ { around.window == shift })
+      and any circumstances.load returned loaded { identical(around, loaded) }
   }
 
   claim if succeeds {
@@ -121,11 +107,9 @@ fn show(_: SignedIn<Text>, edit tx: Tx, wanted: Wanted) -> Handover {
 
   unreleased = load_unreleased(edit tx)
   open = permit_rows.complete(edit tx, load_open(edit tx, shift))
-  delays = neighbors.delays(edit tx, open.map(permit => permit.job()), shift, now)
-  suspended = suspensions.suspended_minutes(edit tx, open.map(permit => permit.id), shift)
   Handover {
     shift,
-    permits: entries(open, load_air(edit tx, open, shift), delays, suspended, shift, now),
+    permits: entries(open, circumstances.load(edit tx, open, shift, now)),
     isolations: isolations.reports(edit tx, unreleased, now),
   }
 }
@@ -143,52 +127,15 @@ fn load_open(edit tx: Tx, shift: Period) -> List<PermitRow> {
     """)
 }
 
-fn load_air(edit tx: Tx, permits: [Permit], shift: Period) -> Map<AreaId, air.Log> {
-  claim if succeeds {
-    every area_id, air_log in result {
-      any air_tests.load(_, area, window) returned loaded {
-        area == area_id and window == shift and identical(loaded, air_log)
-      }
-    }
-  }
-
-  var air_logs = Map<AreaId, air.Log>()
-  for permit in permits {
-    area_id = permit.area.id
-    if not air_logs.has(area_id) { air_logs[area_id] = air_tests.load(edit tx, area_id, shift) }
-  }
-
-  air_logs
-}
-
-fn entries(
-  open: [Permit],
-  air_logs: Map<AreaId, air.Log>,
-  delays: Map<Job, Delays>,
-  suspended: Map<PermitId, MinuteSet>,
-  shift: Period,
-  now: Minute,
-) -> List<Entry> {
+// The window of the circumstances is the shift.
+fn entries(open: [Permit], around: Circumstances) -> List<Entry> {
   claim result.size == open.size and every i, permit in open {
-    result[i].standing == standing(permit.term, shift, now)
-      and result[i].permit.value.summary.value.status == permit.term.status(now)
-      and air_logs.get(permit.area.id) is some(air_log)
-      and delays.get(permit.job()) is some(own_delays)
-      and suspended.get(permit.id) is some(own_minutes)
-      and result[i].permit.value.shows(permit, air_log, own_delays, own_minutes, shift)
+    result[i].standing == standing(permit.term, around.window, around.now)
+      and result[i].permit.value.shows(permit, around)
   }
 
   open.map(permit => Entry {
-    standing: standing(permit.term, shift, now),
-    permit: Flat(
-      Detail(
-        permit,
-        air_logs[permit.area.id],
-        delays[permit.job()],
-        suspended[permit.id],
-        shift,
-        now,
-      )
-    ),
+    standing: standing(permit.term, around.window, around.now),
+    permit: Flat(Detail(permit, around)),
   })
 }

@@ -3,18 +3,14 @@ import format { Flat }
 import json { Json }
 import server/db { Tx }
 import ./access { PermitId, Person }
-import ./air
-import ./air_tests
+import ./circumstances { Circumstances }
 import ./isolations { Isolation }
-import ./minute_sets { MinuteSet }
 import ./minutes { Minute, Period }
-import ./neighbors
 import ./offers { Offer }
-import ./overruns { Delays }
 import ./permit_rows { Permit }
 import ./site { Area, WorkKind }
 import ./suspensions { Suspension }
-import ./terms { Status }
+import ./terms { Status, Term }
 import ./timelines { Prerequisites, Timeline }
 
 pub data Summary {
@@ -63,27 +59,24 @@ pub data Detail is Json {
   waiting_for: List<PermitId>,
 }
 
-// The timeline follows from this permit's own term, isolations and kind of work.
-pub spec fn Detail.shows(
-  self,
-  permit: Permit,
-  air_log: air.Log,
-  delays: Delays,
-  suspended: MinuteSet,
-  window: Period,
-) -> Bool {
-  (needs_air_test, held_up) = (permit.kind.needs_air_test, delays.held_up)
+// The timeline follows from this permit's own term, isolations, kind of work and suspensions, the
+// air tests of its own area, and the neighbors of its own job.
+pub spec fn Detail.shows(self, permit: Permit, around: Circumstances) -> Bool {
+  air_log = around.air_logs.get(permit.area.id) else return false
+  delays = around.delays.get(permit.job()) else return false
+  suspended = around.suspended.get(permit.id) else return false
   needs = Prerequisites {
     term: permit.term,
     suspended,
     isolations: permit.isolations,
-    needs_air_test,
+    needs_air_test: permit.kind.needs_air_test,
     air_log,
-    held_up,
+    held_up: delays.held_up,
   }
 
   @summary.value.id == permit.id
-    and needs.are_shown_by(@usable.value, window)
+    and @summary.value.status == permit.term.status(around.now)
+    and needs.are_shown_by(@usable.value, around.window)
     and if @summary.value.status is :closed | :overdue {
       @waiting_for.is_empty()
     } else {
@@ -91,62 +84,44 @@ pub spec fn Detail.shows(
     }
 }
 
-pub fn Detail.new(
-  permit: Permit,
-  air_log: air.Log,
-  delays: Delays,
-  suspended: MinuteSet,
-  window: Period,
-  now: Minute,
-) -> Detail {
-  claim result.shows(permit, air_log, delays, suspended, window)
-  claim result.summary.value.status == permit.term.status(now)
+// The circumstances have to have been loaded for this permit.
+pub fn Detail.new(permit: Permit, around: Circumstances) -> Detail {
+  claim result.shows(permit, around)
 
-  (needs_air_test, held_up) = (permit.kind.needs_air_test, delays.held_up)
+  delays = around.delays[permit.job()]
   needs = Prerequisites {
     term: permit.term,
-    suspended,
+    suspended: around.suspended[permit.id],
     isolations: permit.isolations,
-    needs_air_test,
-    air_log,
-    held_up,
+    needs_air_test: permit.kind.needs_air_test,
+    air_log: around.air_logs[permit.area.id],
+    held_up: delays.held_up,
   }
 
   Detail {
-    summary: Flat(Summary(permit, now)),
-    usable: Flat(needs.timeline(window)),
-    waiting_for: if permit.term.status(now) is :open { delays.waiting_for } else { [] },
+    summary: Flat(Summary(permit, around.now)),
+    usable: Flat(needs.timeline(around.window)),
+    waiting_for: if permit.term.status(around.now) is :open { delays.waiting_for } else { [] },
   }
 }
 
 pub fn find_detail(edit tx: Tx, id: PermitId, now: Minute) -> Detail {
-  // The timeline covers the permit's whole term, and goes by the air tests of its own area, the
-  // neighbors of its own job and its own suspensions.
+  // The timeline covers the permit's whole term.
   claim if succeeds {
     any permit_rows.find returned permit {
-      any air_tests.load(_, area_id, window) returned air_log {
-        area_id == permit.area.id
-          and (every minute: Minute {
-            if permit.term.approves(minute) { window.has(minute) }
-          })
-          and any neighbors.delays(_, _, during, as_of) returned by_job {
-            during == window
-              and as_of == now
-              and by_job.get(permit.job()) is some(delays)
-              and any suspensions.suspended_minutes(_, _, span) returned by_permit {
-                span == window
-                  and by_permit.get(permit.id) is some(suspended)
-                  and result.shows(permit, air_log, delays, suspended, window)
-              }
-          }
+      any circumstances.load returned around {
+        result.shows(permit, around) and around.now == now and is_within(permit.term, around.window)
       }
     }
   }
 
   permit = permit_rows.find(edit tx, id)
   window = Period { starts_at: permit.term.starts_at(), ends_at: permit.term.ends_at() }
-  air_log = air_tests.load(edit tx, permit.area.id, window)
-  delays = neighbors.delays(edit tx, [permit.job()], window, now)
-  suspended = suspensions.suspended_minutes(edit tx, [permit.id], window)
-  Detail(permit, air_log, delays[permit.job()], suspended[permit.id], window, now)
+  Detail(permit, circumstances.load(edit tx, [permit], window, now))
+}
+
+spec fn is_within(term: Term, window: Period) -> Bool {
+  every minute: Minute {
+    if term.approves(minute) { window.has(minute) }
+  }
 }
