@@ -97,12 +97,13 @@ fn load_late(
     select permit_id, area_id, kind_id, closed_at, starts_at, ends_at
     from {access.permits()}, lateral (
       select *, bool_or(
-        ends_at <= {now} and ends_at < least(resumed_at, permit.closed_at, {window.ends_at})
+        ends_at <= {now} and ends_at < least(next_starts_at, permit.closed_at, {window.ends_at})
       ) over () as is_late
       from (
-        select permit_id, starts_at, ends_at, lead(starts_at) over (order by starts_at) as resumed_at
+        select permit_id, starts_at, ends_at,
+          lead(starts_at) over (order by starts_at) as next_starts_at
         from {access.periods()} where period.permit_id = permit.id) own
-      where resumed_at is null or resumed_at > {window.starts_at}) recent
+      where next_starts_at is null or next_starts_at > {window.starts_at}) recent
     where area_id = any({areas}) and kind_id = any({kinds}) and is_late
       and (closed_at is null or closed_at > {window.starts_at})
     order by permit_id, starts_at

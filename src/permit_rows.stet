@@ -114,7 +114,7 @@ pub fn complete(edit tx: Tx, rows: [PermitRow]) -> List<Permit> {
 
   // So too with its suspension and its offer.
   claim if succeeds {
-    any suspensions.load_unresumed(_, asked) returned found {
+    any suspensions.load_current(_, asked) returned found {
       every permit in result {
         asked.has(permit.id)
           and permit.suspension
@@ -144,7 +144,7 @@ pub fn complete(edit tx: Tx, rows: [PermitRow]) -> List<Permit> {
   ids = rows.map(permit => permit.id)
   periods = load_periods(edit tx, ids).group_by(period => period.permit_id)
   dependencies = load_dependencies(edit tx, ids).group_by(dependency => dependency.permit_id)
-  unresumed = suspensions.load_unresumed(edit tx, ids).group_by(row => row.permit_id)
+  suspended = suspensions.load_current(edit tx, ids).group_by(row => row.permit_id)
   offered = offers.load(edit tx, ids).group_by(row => row.permit_id)
 
   rows.map(permit => Permit {
@@ -158,7 +158,7 @@ pub fn complete(edit tx: Tx, rows: [PermitRow]) -> List<Permit> {
       periods: periods[permit.id].map(each => each.period),
       closed_at: permit.closed_at,
     },
-    suspension: unresumed.get(permit.id).map(own => own[0].suspension),
+    suspension: suspended.get(permit.id).map(own => own[0].suspension),
     offer: offered.get(permit.id).map(own => own[0].offer),
   })
 }

@@ -75,7 +75,7 @@ data NewPermit is Json {
 fn request(crew: Crew, edit tx: Tx, new: NewPermit) -> Created<Detail> {
   // No crew gets around a suspension by asking again.
   claim if succeeds {
-    any suspensions.load_suspended(_, job) returned suspended {
+    any suspensions.load_permits_stopping(_, job) returned suspended {
       job.area_id == new.area_id and job.kind_id == new.kind_id and suspended.is_empty()
     }
   }
@@ -102,7 +102,7 @@ fn request(crew: Crew, edit tx: Tx, new: NewPermit) -> Created<Detail> {
   approve(edit tx, access.periods_for(crew), Slot { permit_id: id, job, period }, crew.id, now)
 
   // Any other refusal comes first, so this one rolls the permit back.
-  suspended = suspensions.load_suspended(edit tx, job)
+  suspended = suspensions.load_permits_stopping(edit tx, job)
   if not suspended.is_empty() {
     reason = error.conflict("That kind of work is suspended in that area.", code: "work_suspended")
     fail refusals.because_of(suspended, reason)

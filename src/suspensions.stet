@@ -5,7 +5,7 @@ import sql { Row }
 import server/db { Tx }
 import server/http
 import server/verbs { Verbs }
-import ./access { PermitId, PersonId, Supervisor, Suspender }
+import ./access { PermitEvents, PermitId, PersonId, Supervisor, Suspender }
 import ./air_tests
 import ./clashes { Job }
 import ./inputs { Description, NoBody }
@@ -20,57 +20,78 @@ pub fn add_routes(edit router: http.Router<Text>) {
   router.change("POST /permits/:id/resume", resume)
 }
 
+// The events that say whether a permit is suspended. It is from each `suspended` until the next of
+// these. A handover is left out, since it neither begins a suspension nor ends one.
+fn stops_and_starts() -> sql.Rows<PermitEvents> {
+  access.permit_events().where("permit_event.event <> 'handed_over'")
+}
+
+// ## Which permits are suspended now
+
+// The latest reason that a suspended permit was given to stop.
 pub data Suspension is Json, Row { note: Text, at: Minute, by: PersonId }
 pub data SuspensionRow is Row { permit_id: PermitId, suspension: Suspension }
 
-// Returns the latest suspension of each of these that's suspended. Closing one doesn't resume it.
-pub fn load_unresumed(edit tx: Tx, ids: [PermitId]) -> List<SuspensionRow> {
-  tx.all<SuspensionRow>("""
+data Candidate is Row { id: PermitId }
+
+// Has a row for each of these permits that's suspended. Closing one adds nothing to its history, so
+// it's for the caller to leave out those that are closed.
+fn current(permits: sql.Rows<Candidate>) -> sql.Rows<SuspensionRow> {
+  """
     select permit_id, note, recorded_at as at, recorded_by as by
-    from unnest({ids}::bigint[]) wanted (id), lateral (
-      select * from {access.permit_events()} where permit_id = wanted.id and event <> 'handed_over'
+    from {permits} candidate, lateral (
+      select * from {stops_and_starts()} where permit_id = candidate.id
       order by permit_event.id desc limit 1) latest
     where event = 'suspended'
-    """)
+    """
+}
+
+pub fn load_current(edit tx: Tx, ids: [PermitId]) -> List<SuspensionRow> {
+  permits: sql.Rows<Candidate> = "select unnest({ids}::bigint[]) as id"
+  tx.all<SuspensionRow>("select * from {current(permits)} suspension")
 }
 
 // Returns the open permits for this job that are suspended, in order.
-pub fn load_suspended(edit tx: Tx, job: Job) -> List<PermitId> {
-  tx.all<PermitId>("""
+pub fn load_permits_stopping(edit tx: Tx, job: Job) -> List<PermitId> {
+  open: sql.Rows<Candidate> = """
     select id from {access.permits()}
     where area_id = {job.area_id} and kind_id = {job.kind_id} and closed_at is null
-      and 'suspended' = (
-        select event from {access.permit_events()}
-        where permit_id = permit.id and event <> 'handed_over' order by permit_event.id desc limit 1)
-    order by id
-    """)
+    """
+  tx.all<PermitId>("select permit_id from {current(open)} suspension order by permit_id")
 }
 
-// One time that a permit was suspended. It ends when the permit is resumed, or as the next begins.
-pub data Pause is Row { permit_id: PermitId, suspended_at: Minute, ended_at: Minute? }
+// ## When a permit was suspended
 
-spec fn is_suspended(pauses: [Pause], minute: Minute) -> Bool {
-  any pause in pauses {
-    pause.suspended_at <= minute and not (pause.ended_at is some(ended_at) and ended_at <= minute)
+// The time that one suspension lasted. It ends when the permit is resumed, or as the next begins.
+pub data SuspendedSpan is Row { permit_id: PermitId, suspended_at: Minute, ended_at: Minute? }
+
+spec fn is_suspended(spans: [SuspendedSpan], minute: Minute) -> Bool {
+  any span in spans {
+    span.suspended_at <= minute and not (span.ended_at is some(ended_at) and ended_at <= minute)
   }
 }
 
 // Suspending or resuming a permit changes nothing about an earlier minute.
-pub proof fn past_is_settled(pauses: [Pause], last: Pause, minute: Minute, now: Minute) {
+pub proof fn past_is_settled(
+  spans: [SuspendedSpan],
+  last: SuspendedSpan,
+  minute: Minute,
+  now: Minute,
+) {
   require minute < now and last.ended_at is none
-  claim is_suspended(pauses + [Pause { ..last, suspended_at: now }], minute)
-    == is_suspended(pauses, minute)
-  claim is_suspended(pauses + [Pause { ..last, ended_at: now }], minute)
-    == is_suspended(pauses + [last], minute)
+  claim is_suspended(spans + [SuspendedSpan { ..last, suspended_at: now }], minute)
+    == is_suspended(spans, minute)
+  claim is_suspended(spans + [SuspendedSpan { ..last, ended_at: now }], minute)
+    == is_suspended(spans + [last], minute)
 }
 
-fn load_pauses(edit tx: Tx, ids: [PermitId], window: Period) -> List<Pause> {
-  tx.all<Pause>("""
+fn load_spans(edit tx: Tx, ids: [PermitId], window: Period) -> List<SuspendedSpan> {
+  tx.all<SuspendedSpan>("""
     select permit_id, recorded_at as suspended_at, ended_at
     from (
       select permit_id, event, recorded_at,
         lead(recorded_at) over (partition by permit_id order by id) as ended_at
-      from {access.permit_events()} where permit_id = any({ids}) and event <> 'handed_over') own
+      from {stops_and_starts()} where permit_id = any({ids})) own
     where event = 'suspended'
       and greatest(recorded_at, {window.starts_at}) < least(ended_at, {window.ends_at})
     """)
@@ -79,30 +100,32 @@ fn load_pauses(edit tx: Tx, ids: [PermitId], window: Period) -> List<Pause> {
 // Returns the minutes of the window in which each of these permits is suspended.
 pub fn suspended_minutes(edit tx: Tx, ids: [PermitId], window: Period) -> Map<PermitId, MinuteSet> {
   claim if succeeds {
-    any load_pauses(_, asked, during) returned found {
+    any load_spans(_, asked, during) returned found {
       during == window and every id, own in result {
-        asked.has(id) and fit(own, found.filter(pause => pause.permit_id == id), window)
+        asked.has(id) and are_minutes_of(own, found.filter(span => span.permit_id == id), window)
       }
     }
   }
 
-  pauses = load_pauses(edit tx, ids, window).group_by(pause => pause.permit_id)
+  spans = load_spans(edit tx, ids, window).group_by(span => span.permit_id)
   var by_permit = Map<PermitId, MinuteSet>()
-  for id in ids { by_permit[id] = minutes_of(pauses.get(id) else [], window) }
+  for id in ids { by_permit[id] = minutes_of(spans.get(id) else [], window) }
   by_permit
 }
 
-spec fn fit(suspended: MinuteSet, pauses: [Pause], window: Period) -> Bool {
+spec fn are_minutes_of(suspended: MinuteSet, spans: [SuspendedSpan], window: Period) -> Bool {
   every minute: Minute {
-    covers(suspended.periods, minute) == (window.has(minute) and is_suspended(pauses, minute))
+    covers(suspended.periods, minute) == (window.has(minute) and is_suspended(spans, minute))
   }
 }
 
-fn minutes_of(pauses: [Pause], window: Period) -> MinuteSet {
-  claim fit(result, pauses, window)
+fn minutes_of(spans: [SuspendedSpan], window: Period) -> MinuteSet {
+  claim are_minutes_of(result, spans, window)
 
-  MinuteSet(pauses.filter_map(pause => window.part(pause.suspended_at, pause.ended_at)))
+  MinuteSet(spans.filter_map(span => window.part(span.suspended_at, span.ended_at)))
 }
+
+// ## Suspending and resuming
 
 data NewSuspension is Json { note: Description }
 

@@ -55,8 +55,8 @@ pub fn Term.overruns(self, window: Period, now: Minute) -> List<Period> {
           and (i == @periods.size or minute < @periods[i].starts_at))
     }
 
-    resumed_at = @periods.get(i + 1)?.starts_at
-    if under_way.part(period.ends_at, resumed_at) is some(gap) { gaps.push(gap) }
+    next_starts_at = @periods.get(i + 1)?.starts_at
+    if under_way.part(period.ends_at, next_starts_at) is some(gap) { gaps.push(gap) }
   }
 
   gaps
