@@ -50,7 +50,6 @@ import ./isolations
 import ./minutes
 import ./offers
 import ./permit_events
-import ./permit_rows
 import ./permits
 import ./refusals
 import ./rules
@@ -94,7 +93,7 @@ claim before permits.save_period(_, _, wanted, _, approved_at) inside db.change 
 // No route adds to a permit's history unless it's open, and the event is dated now and follows from
 // how the same transaction found it. So no crew is given a job that it wasn't offered.
 claim before permit_events.add(_, _, id, entry) inside db.change {
-  (any minutes.now returned now { entry.at == now }) and any permit_rows.find returned permit {
+  (any minutes.now returned now { entry.at == now }) and any permits.find_open returned permit {
     permit.id == id and permit.term.closed_at is none and match entry.event {
       :suspended => true
       :resumed => permit.suspension is some(suspension)

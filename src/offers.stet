@@ -38,7 +38,7 @@ fn make(in_charge: InCharge, edit tx: Tx, new: NewOffer) -> Detail {
   permit = permit_rows.find(edit tx, in_charge.permit_id)
   named = tx.find<Person>(access.crews().where("id <> {permit.crew.id}"), new.crew_id)
   crew = error.check_field("crew_id", named, "must be another crew's id")
-  permits.check_open(permit)
+  permits.check_open(permit.term.closed_at)
   tx.execute("""
     insert into {access.offer_of(in_charge)} (permit_id, crew_id, note, offered_at, offered_by)
     values ({permit.id}, {crew.id}, {new.note}, {now}, {in_charge.id})

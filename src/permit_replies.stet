@@ -34,7 +34,6 @@ pub Summary is Json { writes_null = true }
 pub fn Summary.new(permit: Permit, now: Minute) -> Summary {
   claim result.status == permit.term.status(now)
 
-  is_open = permit.term.closed_at is none
   Summary {
     id: permit.id,
     status: permit.term.status(now),
@@ -47,8 +46,8 @@ pub fn Summary.new(permit: Permit, now: Minute) -> Summary {
     ends_at: permit.term.ends_at(),
     periods: permit.term.periods,
     closed_at: permit.term.closed_at,
-    suspension: if is_open { permit.suspension } else { none },
-    offer: if is_open { permit.offer } else { none },
+    suspension: permit.suspension,
+    offer: permit.offer,
   }
 }
 

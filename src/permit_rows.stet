@@ -11,6 +11,7 @@ import ./site { Area, WorkKind }
 import ./suspensions { Suspension }
 import ./terms { Term }
 
+// Closing a permit ends its suspension and its offer, though the rows for those are left.
 pub data Permit {
   id: PermitId,
   crew: Person,
@@ -21,9 +22,13 @@ pub data Permit {
   term: Term,
   suspension: Suspension?,
   offer: Offer?,
-}
+} where term.closed_at is none or (suspension is none and offer is none)
 
 pub fn Permit.job(self) -> Job { Job { area_id: @area.id, kind_id: @kind.id } }
+
+pub fn Permit.closed(take self, at: Minute) -> Permit {
+  Permit { ..self, term: Term { ..@term, closed_at: at }, suspension: none, offer: none }
+}
 
 pub data PermitRow is Row {
   id: PermitId,
@@ -74,8 +79,12 @@ fn load_dependencies(edit tx: Tx, ids: [PermitId]) -> List<DependencyRow> {
     """)
 }
 
+pub fn find_row(edit tx: Tx, id: PermitId) -> PermitRow {
+  error.found(tx.find<PermitRow>(all(), id))
+}
+
 pub fn find(edit tx: Tx, id: PermitId) -> Permit {
-  found = error.found(tx.find<PermitRow>(all(), id))
+  found = find_row(edit tx, id)
   complete(edit tx, [found])[0]
 }
 
@@ -112,13 +121,14 @@ pub fn complete(edit tx: Tx, rows: [PermitRow]) -> List<Permit> {
     }
   }
 
-  // So too with its suspension and its offer.
+  // So too with its suspension and its offer, unless it's closed.
   claim if succeeds {
     any suspensions.load_current(_, asked) returned found {
       every permit in result {
         asked.has(permit.id)
-          and permit.suspension
-            == found.filter(row => row.permit_id == permit.id).first()?.suspension
+          and if permit.term.closed_at is none {
+            permit.suspension == found.filter(row => row.permit_id == permit.id).first()?.suspension
+          }
       }
     }
   }
@@ -127,7 +137,9 @@ pub fn complete(edit tx: Tx, rows: [PermitRow]) -> List<Permit> {
     any offers.load(_, asked) returned found {
       every permit in result {
         asked.has(permit.id)
-          and permit.offer == found.filter(row => row.permit_id == permit.id).first()?.offer
+          and if permit.term.closed_at is none {
+            permit.offer == found.filter(row => row.permit_id == permit.id).first()?.offer
+          }
       }
     }
   }
@@ -147,18 +159,25 @@ pub fn complete(edit tx: Tx, rows: [PermitRow]) -> List<Permit> {
   suspended = suspensions.load_current(edit tx, ids).group_by(row => row.permit_id)
   offered = offers.load(edit tx, ids).group_by(row => row.permit_id)
 
-  rows.map(permit => Permit {
-    id: permit.id,
-    crew: crews[permit.current_crew_id][0],
-    area: areas[permit.area_id][0],
-    kind: kinds[permit.kind_id][0],
-    description: permit.description,
-    isolations: (dependencies.get(permit.id) else []).map(dependency => dependency.isolation),
-    term: Term {
-      periods: periods[permit.id].map(each => each.period),
-      closed_at: permit.closed_at,
-    },
-    suspension: suspended.get(permit.id).map(own => own[0].suspension),
-    offer: offered.get(permit.id).map(own => own[0].offer),
+  rows.map(permit => {
+    is_open = permit.closed_at is none
+    Permit {
+      id: permit.id,
+      crew: crews[permit.current_crew_id][0],
+      area: areas[permit.area_id][0],
+      kind: kinds[permit.kind_id][0],
+      description: permit.description,
+      isolations: (dependencies.get(permit.id) else []).map(dependency => dependency.isolation),
+      term: Term {
+        periods: periods[permit.id].map(each => each.period),
+        closed_at: permit.closed_at,
+      },
+      suspension: if is_open {
+        suspended.get(permit.id).map(own => own[0].suspension)
+      } else {
+        none
+      },
+      offer: if is_open { offered.get(permit.id).map(own => own[0].offer) } else { none },
+    }
   })
 }

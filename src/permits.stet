@@ -184,37 +184,37 @@ pub fn check_quota(edit tx: Tx, crew: Crew) {
 fn close(in_charge: InCharge, edit tx: Tx, _body: NoBody) -> Summary {
   // A crew can't free the isolations of a job that's been stopped unfinished.
   claim if succeeds and not in_charge.is_supervisor {
-    any permit_rows.find(_, id) returned permit {
-      id == in_charge.permit_id and permit.suspension is none
+    any find_open(_, id) returned permit {
+      id == in_charge.permit_id and permit.term.closed_at is none and permit.suspension is none
     }
   }
 
   now = minutes.now(edit tx)
-  changed = tx.execute_and_count("""
-    update {access.permit_of(in_charge)} set closed_at = {now}, closed_by = {in_charge.id}
-    where closed_at is null
-    """)
-
-  if changed == 0 { fail refusal(:closed) }
-  permit = permit_rows.find(edit tx, in_charge.permit_id)
-
-  // This rolls the update back.
+  permit = find_open(edit tx, in_charge.permit_id)
   if permit.suspension is not none and not in_charge.is_supervisor {
     fail error.conflict("Only a supervisor can close a suspended permit.", code: "permit_suspended")
   }
 
-  Summary(permit, now)
+  tx.execute(
+    "update {access.permit_of(in_charge)} set closed_at = {now}, closed_by = {in_charge.id}"
+  )
+  Summary(permit.closed(now), now)
 }
 
 // An overdue permit is still open.
-pub fn check_open(permit: Permit) {
-  if permit.term.closed_at is not none { fail refusal(:closed) }
+pub fn check_open(closed_at: Minute?) {
+  if closed_at is not none { fail refusal(:closed) }
 }
 
+// A closed permit is refused before the rest of it is read.
 pub fn find_open(edit tx: Tx, id: PermitId) -> Permit {
-  permit = permit_rows.find(edit tx, id)
-  check_open(permit)
-  permit
+  claim if succeeds {
+    any permit_rows.complete returned permits { permits.has(result) }
+  }
+
+  found = permit_rows.find_row(edit tx, id)
+  check_open(found.closed_at)
+  permit_rows.complete(edit tx, [found])[0]
 }
 
 fn refusal(reason: terms.Refusal) -> error.Error {
