@@ -5,11 +5,12 @@ import sql { Row }
 import server/db { Page, Tx }
 import server/http { Created, SignedIn }
 import server/row
+import server/row_ids
 import server/verbs { Verbs }
 import ./access { AirTestId, AirTests, AreaId, PersonId, Technician }
 import ./air { Reading }
 import ./inputs { Description, Paging }
-import ./minutes { Minute, Period }
+import ./minutes { Minute, Period, minutes_per_day }
 import ./site { Area }
 
 pub fn add_routes(edit router: http.Router<Text>) {
@@ -18,15 +19,34 @@ pub fn add_routes(edit router: http.Router<Text>) {
   router.change("POST /air-tests/:id/void", void)
 }
 
-data AirTestRow is Row {
+data Voiding is Json { note: Text, at: Minute, by: PersonId }
+
+// An air test as replies show it. Timelines go by an `air.Reading`, which has only its times.
+data AirTest {
   id: AirTestId,
   area_id: AreaId,
+  taken_at: Minute,
   passed: Bool,
-  reading: Reading,
+  expires_at: Minute?,
+  recorded_at: Minute,
   recorded_by: Int,
-  note: Text?,
-  voided_by: PersonId?,
+  voided: Voiding? = none,
 }
+
+AirTest is Json { writes_null = true }
+AirTest is Row { skip voided }
+AirTest is row_ids.Searchable
+
+// A row can't have an optional record, so these are all null unless the test is voided.
+data VoidingColumns is Row { note: Text?, voided_at: Minute?, voided_by: PersonId? }
+
+fn VoidingColumns.voiding(self) -> Voiding? {
+  Voiding { note: try @note, at: try @voided_at, by: try @voided_by }
+}
+
+data AirTestRow is Row { air_test: AirTest, joined: VoidingColumns }
+
+fn AirTestRow.shown(self) -> AirTest { AirTest { ..@air_test, voided: @joined.voiding() } }
 
 fn all() -> sql.Rows<AirTestRow> {
   """
@@ -44,7 +64,8 @@ fn unvoided() -> sql.Rows<AirTests> {
 // taken from then until its end. One that was voided by its start can't have cost any of it.
 pub fn load(edit tx: Tx, area_id: AreaId, window: Period) -> air.Log {
   air.Log(tx.all<Reading>("""
-    select taken_at, expires_at, recorded_at, voided_at, replaced_at from {all()} test
+    select taken_at, expires_at, recorded_at, voided_at, replaced_at
+    from {access.air_tests()} test left join {access.voidings()} on voiding.air_test_id = test.id
     where area_id = {area_id} and taken_at < {window.ends_at} and taken_at >= coalesce(
       (select taken_at from {unvoided()}
         where air_test.area_id = {area_id} and air_test.taken_at <= {window.starts_at}
@@ -55,39 +76,9 @@ pub fn load(edit tx: Tx, area_id: AreaId, window: Period) -> air.Log {
     """))
 }
 
-data Voiding is Json { note: Text, at: Minute, by: PersonId }
-
-data AirTest {
-  id: AirTestId,
-  area_id: AreaId,
-  taken_at: Minute,
-  passed: Bool,
-  expires_at: Minute?,
-  recorded_at: Minute,
-  recorded_by: Int,
-  voided: Voiding?,
+fn find(edit tx: Tx, id: AirTestId) -> AirTest {
+  error.found(tx.find<AirTestRow>(all(), id)).shown()
 }
-
-AirTest is Json { writes_null = true }
-
-fn AirTestRow.voiding(self) -> Voiding? {
-  Voiding { note: try @note, at: try @reading.voided_at, by: try @voided_by }
-}
-
-fn AirTestRow.shown(self) -> AirTest {
-  AirTest {
-    id: @id,
-    area_id: @area_id,
-    taken_at: @reading.taken_at,
-    passed: @passed,
-    expires_at: @reading.expires_at,
-    recorded_at: @reading.recorded_at,
-    recorded_by: @recorded_by,
-    voided: @voiding(),
-  }
-}
-
-fn find(edit tx: Tx, id: AirTestId) -> AirTestRow { error.found(tx.find<AirTestRow>(all(), id)) }
 
 fn list(_: SignedIn<Text>, edit tx: Tx, id: AreaId, paging: Paging) -> Page<AirTest> {
   area = error.found(tx.find<Area>(access.areas(), id))
@@ -98,39 +89,39 @@ fn list(_: SignedIn<Text>, edit tx: Tx, id: AreaId, paging: Paging) -> Page<AirT
 
 data NewAirTest is Json { passed: Bool, taken_at: Minute?, expires_at: Minute? }
 
-const minutes_per_day = 24 * 60
+type Refusal = too_old | lasts_too_long | not_yet_taken | pass_needs_expiry | failure_has_expiry
 
-// Refuses dates so far out that they must have been mistyped.
-fn check_no_slip(taken_at: Minute, new: NewAirTest, now: Minute) {
-  if Int(now) - Int(taken_at) >= minutes_per_day {
-    fail error.with_field(error.bad_request("must be less than 24 hours ago"), "taken_at")
-  }
+// Fails with the first thing that's wrong. The limits of a day catch a mistyped date.
+fn NewAirTest.reading(self, now: Minute) -> Reading {
+  taken_at = @taken_at else now
+  lasts = @expires_at.map(expiry => Int(expiry) - Int(taken_at))
+  if Int(now) - Int(taken_at) >= minutes_per_day { fail Refusal.too_old }
+  if @passed and lasts is some(length) and length > minutes_per_day { fail Refusal.lasts_too_long }
+  if taken_at > now { fail Refusal.not_yet_taken }
+  if @passed and not (lasts is some(length) and length > 0) { fail Refusal.pass_needs_expiry }
+  if not @passed and lasts is not none { fail Refusal.failure_has_expiry }
+  Reading { taken_at, expires_at: @expires_at, recorded_at: now }
+}
 
-  if new.passed
-      and new.expires_at is some(expiry)
-      and Int(expiry) - Int(taken_at) > minutes_per_day {
-    fail error.with_field(error.bad_request("must be within 24 hours of the test"), "expires_at")
+fn refusal(reason: Refusal) -> error.Error {
+  match reason {
+    :too_old => error.with_field(error.bad_request("must be less than 24 hours ago"), "taken_at")
+    :lasts_too_long =>
+      error.with_field(error.bad_request("must be within 24 hours of the test"), "expires_at")
+    :not_yet_taken => error.bad_request("A test can't be recorded before it's taken.")
+    :pass_needs_expiry =>
+      error.bad_request("A test that passed has to expire, and later than it was taken.")
+    :failure_has_expiry =>
+      error.bad_request("A test that failed stands until the next, with no expiry.")
   }
 }
 
 fn record(technician: Technician, edit tx: Tx, id: AreaId, new: NewAirTest) -> Created<AirTest> {
   area = error.found(tx.find<Area>(access.areas(), id))
   now = minutes.now(edit tx)
-  taken_at = new.taken_at else now
-  check_no_slip(taken_at, new, now)
-  error.check(taken_at <= now, "A test can't be recorded before it's taken.")
-  if new.passed {
-    error.check(
-      new.expires_at is some(expiry) and expiry > taken_at,
-      "A test that passed has to expire, and later than it was taken.",
-    )
-  } else {
-    error.check(new.expires_at is none, "A test that failed stands until the next, with no expiry.")
-  }
-
-  reading = Reading { taken_at, expires_at: new.expires_at, recorded_at: now }
+  reading = new.reading(now) catch e { fail refusal(e) }
   added = save(edit tx, technician, area.id, reading)
-  Created(find(edit tx, added).shown())
+  Created(find(edit tx, added))
 }
 
 fn save(edit tx: Tx, technician: Technician, area_id: AreaId, reading: Reading) -> AirTestId {
@@ -149,21 +140,21 @@ data NewVoiding is Json { note: Description }
 fn void(technician: Technician, edit tx: Tx, id: AirTestId, new: NewVoiding) -> AirTest {
   now = minutes.now(edit tx)
   mistake = find(edit tx, id)
-  if mistake.reading.voided_at is not none {
+  if mistake.voided is not none {
     fail error.conflict("That test is already voided.", code: "already_voided")
   }
 
   save_voiding(edit tx, technician, mistake, new.note, now)
-  find(edit tx, id).shown()
+  find(edit tx, id)
 }
 
 // The newer tests may be voided later, so this keeps the minute in which the first of them counted.
-fn save_voiding(edit tx: Tx, technician: Technician, mistake: AirTestRow, note: Str, now: Minute) {
+fn save_voiding(edit tx: Tx, technician: Technician, mistake: AirTest, note: Str, now: Minute) {
   tx.execute("""
     insert into {access.voidings_by(technician)}
       (air_test_id, note, voided_at, voided_by, replaced_at)
     values ({mistake.id}, {note}, {now}, {technician.id}, (
       select min(case when passed then recorded_at else taken_at end) from {unvoided()}
-      where area_id = {mistake.area_id} and taken_at > {mistake.reading.taken_at}))
+      where area_id = {mistake.area_id} and taken_at > {mistake.taken_at}))
     """)
 }

@@ -120,7 +120,7 @@ claim before air_tests.save(_, _, _, reading) inside db.change {
 // No route voids a test that was found to be voided already, or dates a voiding other than now.
 claim before air_tests.save_voiding(_, _, mistake, _, voided_at) inside db.change {
   (any minutes.now returned now { voided_at == now })
-    and any air_tests.find returned found { found == mistake and found.reading.voided_at is none }
+    and any air_tests.find returned found { found == mistake and found.voided is none }
 }
 
 // Only these functions get the tables that those checks guard. A proof can't see what a statement

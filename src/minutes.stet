@@ -8,6 +8,8 @@ import server/row
 // The last minute of the year 9999, after which RFC 3339 can't write a time.
 const last_minute = 4_223_371_679
 
+pub const minutes_per_day = 24 * 60
+
 // Minutes since the start of 1970, in UTC. In JSON and SQL it's a timestamp.
 pub type Minute = distinct Int where 0 <= Int(it) <= last_minute
 

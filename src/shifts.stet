@@ -1,8 +1,6 @@
 // When the shifts change.
 import time { TimeOfDay }
-import ./minutes { Minute, Period }
-
-const minutes_per_day = 24 * 60
+import ./minutes { Minute, Period, minutes_per_day }
 
 type MinuteOfDay = Int where 0 <= it < minutes_per_day
 
