@@ -1,4 +1,8 @@
 // Decides when an area's air is known to be safe.
+//
+// A test that's been voided no longer counts, but the past minutes that it made unusable stay lost.
+// So each question has two answers. One `ignoring_losses` is as if the voided tests had never been
+// recorded, which is what a retest goes by. One `counting_losses` is what a timeline shows.
 import sql { Row }
 import ./minute_sets { MinuteSet }
 import ./minutes { Minute, Period, covers }
@@ -24,7 +28,7 @@ spec fn counts(reading: Reading, minute: Minute) -> Bool {
 
 // Some test counts, and the newest that does passed and hasn't expired. If several were taken in
 // that minute, this has to be true of them all.
-pub spec fn is_safe(readings: [Reading], minute: Minute) -> Bool {
+pub spec fn is_safe_ignoring_losses(readings: [Reading], minute: Minute) -> Bool {
   (any reading in readings { counts(reading, minute) }) and every reading in readings {
     if is_newest(reading, readings, minute) {
       reading.expires_at is some(expiry) and minute < expiry
@@ -39,7 +43,7 @@ spec fn is_newest(reading: Reading, readings: [Reading], minute: Minute) -> Bool
 
 // The air is safe, and each test that this rests on was taken in a later minute than `since`.
 pub spec fn is_cleared(readings: [Reading], since: Minute, minute: Minute) -> Bool {
-  is_safe(readings, minute) and every reading in readings {
+  is_safe_ignoring_losses(readings, minute) and every reading in readings {
     if is_newest(reading, readings, minute) { since < reading.taken_at }
   }
 }
@@ -47,9 +51,13 @@ pub spec fn is_cleared(readings: [Reading], since: Minute, minute: Minute) -> Bo
 pub type Verdict = safe | untested | failed | expired
 
 // What each verdict means. Of tests in the same minute, a failure counts before an expiry.
-pub spec fn deserves(readings: [Reading], minute: Minute, verdict: Verdict) -> Bool {
+pub spec fn is_verdict_ignoring_losses(
+  readings: [Reading],
+  minute: Minute,
+  verdict: Verdict,
+) -> Bool {
   match verdict {
-    :safe => is_safe(readings, minute)
+    :safe => is_safe_ignoring_losses(readings, minute)
     :untested => not any reading in readings { counts(reading, minute) }
     :failed => has_failed(readings, minute)
     :expired => has_expired(readings, minute) and not has_failed(readings, minute)
@@ -77,15 +85,16 @@ spec fn has_cost(reading: Reading, minute: Minute) -> Bool {
     and not (reading.expires_at is some(expiry) and minute < expiry)
 }
 
-spec fn allow_work(readings: [Reading], minute: Minute) -> Bool {
-  is_safe(readings, minute) and not any reading in readings { has_cost(reading, minute) }
+spec fn is_safe_counting_losses(readings: [Reading], minute: Minute) -> Bool {
+  is_safe_ignoring_losses(readings, minute)
+    and not any reading in readings { has_cost(reading, minute) }
 }
 
 // Unless it's voided, a failure stands until a later test passes, whatever passed before it.
 pub proof fn failure_stands(readings: [Reading], failed: Reading, minute: Minute) {
   require readings.has(failed) and failed.expires_at is none and failed.taken_at <= minute
   require failed.voided_at is none
-  claim if is_safe(readings, minute) {
+  claim if is_safe_ignoring_losses(readings, minute) {
     any retest in readings { failed.taken_at < retest.taken_at <= minute }
   }
 }
@@ -98,10 +107,17 @@ pub proof fn past_is_not_cleared(
   verdict: Verdict,
 ) {
   require minute < late.recorded_at
-  claim if is_safe(readings + [late], minute) { is_safe(readings, minute) }
-  claim if allow_work(readings + [late], minute) { allow_work(readings, minute) }
+  claim if is_safe_ignoring_losses(readings + [late], minute) {
+    is_safe_ignoring_losses(readings, minute)
+  }
+
+  claim if is_safe_counting_losses(readings + [late], minute) {
+    is_safe_counting_losses(readings, minute)
+  }
+
   claim if late.expires_at is not none {
-    deserves(readings + [late], minute, verdict) == deserves(readings, minute, verdict)
+    is_verdict_ignoring_losses(readings + [late], minute, verdict)
+      == is_verdict_ignoring_losses(readings, minute, verdict)
   }
 }
 
@@ -116,17 +132,26 @@ pub proof fn voiding_clears_no_past(
   require mistake.voided_at is none
   require (replaced_at is some(at) and at <= minute)
     == any other in others { counts(other, minute) and mistake.taken_at < other.taken_at }
-  claim allow_work(others + [Reading { ..mistake, voided_at: now, replaced_at }], minute)
-    == (allow_work(others, minute) and (now <= minute or allow_work(others + [mistake], minute)))
+  claim is_safe_counting_losses(
+    others + [Reading { ..mistake, voided_at: now, replaced_at }],
+    minute,
+  )
+    == (is_safe_counting_losses(others, minute)
+      and (now <= minute or is_safe_counting_losses(others + [mistake], minute)))
 }
 
 fn Reading.counts_from(self) -> Minute {
   if @expires_at is none { @taken_at } else { @recorded_at }
 }
 
-// Among tests of the same minute, the most cautious has the highest rank.
-fn Reading.rank(self) -> (Int, Int) {
-  (Int(@taken_at), if @expires_at is some(expiry) { -Int(expiry) } else { 1 })
+// Of the tests that count, the one with the highest rank decides. That's the last to be taken, and
+// of several in that minute, the most cautious.
+fn Reading.rank(self) -> (Int, Int) { (Int(@taken_at), @caution()) }
+
+// The sooner a pass expires, the more cautious it is, so its expiry is negated. No expiry is
+// negative, so that gives each pass 0 at most, and a failure's 1 is above them all.
+fn Reading.caution(self) -> Int {
+  if @expires_at is some(expiry) { -Int(expiry) } else { 1 }
 }
 
 fn Reading.lost_time(self) -> Period? {
@@ -146,15 +171,20 @@ pub type Log {
   claim is_in_order(@readings)
   claim every reading in @readings { reading.voided_at is none }
 
-pub spec fn Log.allows_work(self, minute: Minute) -> Bool {
-  is_safe(@readings, minute)
+// A Log no longer has the voided tests, so this goes by the minutes that it kept in their place.
+// `Log.new` is proved to give the same answer as asking of all the readings.
+pub spec fn Log.is_safe_counting_losses(self, minute: Minute) -> Bool {
+  is_safe_ignoring_losses(@readings, minute)
     and not covers(@lost_to_failure.periods, minute)
     and not covers(@lost_to_expiry.periods, minute)
 }
 
 // A voided test only gives the reason for a minute that the others would call safe.
-pub spec fn Log.shows(self, minute: Minute, verdict: Verdict) -> Bool {
-  if not is_safe(@readings, minute) { return deserves(@readings, minute, verdict) }
+pub spec fn Log.is_verdict_counting_losses(self, minute: Minute, verdict: Verdict) -> Bool {
+  if not is_safe_ignoring_losses(@readings, minute) {
+    return is_verdict_ignoring_losses(@readings, minute, verdict)
+  }
+
   if covers(@lost_to_failure.periods, minute) { return verdict is :failed }
   if covers(@lost_to_expiry.periods, minute) { verdict is :expired } else { verdict is :safe }
 }
@@ -181,7 +211,8 @@ proof fn covered_tests_add_nothing(kept: [Reading], readings: [Reading], minute:
   require every reading in kept { readings.has(reading) }
   require every reading in readings { is_covered(reading, kept) }
   claim every verdict: Verdict {
-    deserves(kept, minute, verdict) == deserves(readings, minute, verdict)
+    is_verdict_ignoring_losses(kept, minute, verdict)
+      == is_verdict_ignoring_losses(readings, minute, verdict)
   }
 
   claim every since: Minute {
@@ -194,13 +225,16 @@ proof fn covered_tests_add_nothing(kept: [Reading], readings: [Reading], minute:
 }
 
 pub fn Log.new(readings: [Reading]) -> Log {
-  claim every minute: Minute { result.allows_work(minute) == allow_work(readings, minute) }
+  claim every minute: Minute {
+    result.is_safe_counting_losses(minute) == is_safe_counting_losses(readings, minute)
+  }
+
   claim are_lost_to(result.lost_to_failure, readings, passed: false)
   claim are_lost_to(result.lost_to_expiry, readings, passed: true)
 
   // Nobody is told that the air is safe on the strength of a voided pass.
   claim every minute: Minute {
-    if is_safe(result.readings, minute) {
+    if is_safe_ignoring_losses(result.readings, minute) {
       any pass in readings {
         pass.voided_at is none
           and (pass.expires_at is some(expiry) and pass.recorded_at <= minute < expiry)
@@ -215,7 +249,8 @@ pub fn Log.new(readings: [Reading]) -> Log {
 
   claim every minute: Minute {
     every verdict: Verdict {
-      deserves(result.readings, minute, verdict) == deserves(readings, minute, verdict)
+      is_verdict_ignoring_losses(result.readings, minute, verdict)
+        == is_verdict_ignoring_losses(readings, minute, verdict)
     }
   }
 
@@ -240,7 +275,8 @@ pub fn Log.new(readings: [Reading]) -> Log {
 
   prove every minute: Minute {
     (every verdict: Verdict {
-      deserves(deciding, minute, verdict) == deserves(readings, minute, verdict)
+      is_verdict_ignoring_losses(deciding, minute, verdict)
+        == is_verdict_ignoring_losses(readings, minute, verdict)
     })
       and every since: Minute {
         is_cleared(deciding, since, minute) == is_cleared(readings, since, minute)
@@ -279,10 +315,11 @@ fn Log.count_by(self, minute: Minute) -> Int {
   @readings.partition_point(reading => reading.counts_from() <= minute)
 }
 
-// This is as if the voided tests had never been recorded.
-fn Log.verdict_of_tests(self, minute: Minute) -> Verdict {
-  claim (result is :safe) == is_safe(@readings, minute)
-  claim every verdict: Verdict { (result == verdict) == deserves(@readings, minute, verdict) }
+fn Log.verdict_ignoring_losses(self, minute: Minute) -> Verdict {
+  claim (result is :safe) == is_safe_ignoring_losses(@readings, minute)
+  claim every verdict: Verdict {
+    (result == verdict) == is_verdict_ignoring_losses(@readings, minute, verdict)
+  }
 
   counted = @count_by(minute)
   if counted == 0 { return :untested }
@@ -290,11 +327,13 @@ fn Log.verdict_of_tests(self, minute: Minute) -> Verdict {
   if minute < expiry { :safe } else { :expired }
 }
 
-pub fn Log.verdict(self, minute: Minute) -> Verdict {
-  claim (result is :safe) == @allows_work(minute)
-  claim every verdict: Verdict { (result == verdict) == @shows(minute, verdict) }
+pub fn Log.verdict_counting_losses(self, minute: Minute) -> Verdict {
+  claim (result is :safe) == @is_safe_counting_losses(minute)
+  claim every verdict: Verdict {
+    (result == verdict) == @is_verdict_counting_losses(minute, verdict)
+  }
 
-  match @verdict_of_tests(minute) {
+  match @verdict_ignoring_losses(minute) {
     :safe if @lost_to_failure.has(minute) => :failed
     :safe if @lost_to_expiry.has(minute) => :expired
     verdict => verdict
@@ -315,7 +354,7 @@ pub fn Log.has_passed_retest(self, since: Minute, minute: Minute) -> Bool {
     }
   }
 
-  @verdict_of_tests(minute) is :safe and since < @readings[@count_by(minute) - 1].taken_at
+  @verdict_ignoring_losses(minute) is :safe and since < @readings[@count_by(minute) - 1].taken_at
 }
 
 // Returns the next minute at which the verdict may change, or `limit` if that's sooner.
@@ -323,7 +362,9 @@ pub fn Log.next_change(self, minute: Minute, limit: Minute) -> Minute {
   require minute < limit
   claim minute < result <= limit
   claim every later: Minute {
-    if minute <= later < result { @verdict(later) == @verdict(minute) }
+    if minute <= later < result {
+      @verdict_counting_losses(later) == @verdict_counting_losses(minute)
+    }
   }
 
   var next = @lost_to_failure.next_change(minute, @lost_to_expiry.next_change(minute, limit))

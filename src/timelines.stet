@@ -36,7 +36,7 @@ spec fn Prerequisites.is_ready(self, minute: Minute) -> Bool {
     and not @is_closed(minute)
     and not covers(@suspended.periods, minute)
     and @is_isolated(minute)
-    and (not @needs_air_test or @air_log.allows_work(minute))
+    and (not @needs_air_test or @air_log.is_safe_counting_losses(minute))
 }
 
 // What it means for a minute to be usable.
@@ -67,9 +67,9 @@ spec fn Prerequisites.is_in_state(self, minute: Minute, state: State) -> Bool {
     :not_approved => not @is_closed(minute) and not @is_in_a_period(minute)
     :suspended => is_approved and covers(@suspended.periods, minute)
     :not_isolated => is_active and not @is_isolated(minute)
-    :air_untested => depends_on_air and @air_log.shows(minute, :untested)
-    :air_test_failed => depends_on_air and @air_log.shows(minute, :failed)
-    :air_test_expired => depends_on_air and @air_log.shows(minute, :expired)
+    :air_untested => depends_on_air and @air_log.is_verdict_counting_losses(minute, :untested)
+    :air_test_failed => depends_on_air and @air_log.is_verdict_counting_losses(minute, :failed)
+    :air_test_expired => depends_on_air and @air_log.is_verdict_counting_losses(minute, :expired)
     :neighbor_overdue => @is_ready(minute) and covers(@held_up.periods, minute)
   }
 }
@@ -88,7 +88,12 @@ fn Prerequisites.state(self, minute: Minute) -> State {
   if not @term.approves(minute) { return :not_approved }
   if @suspended.has(minute) { return :suspended }
   if not @isolations.all(isolation => is_in_place(isolation, minute)) { return :not_isolated }
-  verdict: air.Verdict = if @needs_air_test { @air_log.verdict(minute) } else { :safe }
+  verdict: air.Verdict = if @needs_air_test {
+    @air_log.verdict_counting_losses(minute)
+  } else {
+    :safe
+  }
+
   match verdict {
     :safe => if @held_up.has(minute) { :neighbor_overdue } else { :usable }
     :untested => :air_untested
