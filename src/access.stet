@@ -20,89 +20,90 @@ pub type Role = crew | technician | supervisor
 pub Role is Json
 pub Role is Row
 
-pub fn account_id(caller_id: Str) -> Int {
-  caller_id.to_int() else panic("sign_in names each caller by their account's number")
-}
-
 // The duties are separate, so a supervisor can't stand in for the other roles.
-fn check_role(caller: SignedIn<Text>, role: Role) {
+fn check_role(caller: SignedIn<AccountId>, role: Role) {
   if caller.role != Int(role) { fail error.forbidden("That takes the {role} role.") }
 }
 
-pub type Supervisor = Staff<Text>
+pub type Supervisor = Staff<AccountId>
 
-pub check Technician { pub id: Int }
+pub check Technician { pub id: AccountId }
 
-pub Technician is verbs.Caller<Text> {
+pub Technician is verbs.Caller<AccountId> {
   checks = ["technician"]
-  fn admit(take by: SignedIn<Text>, _given: (), edit _tx: NoDatabase) -> Technician {
+  fn admit(take by: SignedIn<AccountId>, _given: (), edit _tx: NoDatabase) -> Technician {
     check_role(by, :technician)
-    Technician { id: account_id(by.id) }
+    Technician { id: by.id }
   }
 }
 
 // The first migration adds this account, which is a supervisor.
-const admin_id: Str = "1"
+const admin_id = AccountId(1)
 
-data TokenOwner is Row { id: Int, role: Role }
+data TokenOwner is Row { id: AccountId, role: Role }
 
 // The admin's token is a setting. Every other is stored, as its hash.
-pub fn sign_in(request: http.SignInRequest, admin_token: keys.Key) -> auth.SignIn<Text> {
+pub fn sign_in(request: http.SignInRequest, admin_token: keys.Key) -> auth.SignIn<AccountId> {
   proof = auth.verify_key("ADMIN_TOKEN", request.bearer(), admin_token) catch e {
     return auth.key_unavailable(e)
   }
 
   if proof is not none {
-    return auth.by_proof_lookup(proof, _ => :found(copy admin_id, Int(Role.supervisor)))
+    return auth.by_proof_lookup_with_id(proof, _ => :found(admin_id, Int(Role.supervisor)), as_text)
   }
 
-  auth.by_hash(request.bearer(), hash => {
-    owner = Accounts.whole().find_by_token<TokenOwner>("token_hash", hash) else return :unknown
-    :found("{owner.id}", Int(owner.role))
-  })
+  auth.by_hash_with_id(request.bearer(), hash => find_owner(hash), as_text)
 }
 
-pub check Crew { pub id: Int }
+fn find_owner(hash: [u8; 32]) -> auth.LookupResult<AccountId> {
+  owner = Accounts.whole().find_by_token<TokenOwner>("token_hash", hash) else return :unknown
+  :found(owner.id, Int(owner.role))
+}
 
-pub Crew is verbs.Caller<Text> {
+// The library stores each idempotency key under this, so it mustn't change.
+fn as_text(id: AccountId) -> Text { "{id.value}" }
+
+pub check Crew { pub id: AccountId }
+
+pub Crew is verbs.Caller<AccountId> {
   checks = ["crew"]
-  fn admit(take by: SignedIn<Text>, _given: (), edit _tx: NoDatabase) -> Crew {
+  fn admit(take by: SignedIn<AccountId>, _given: (), edit _tx: NoDatabase) -> Crew {
     check_role(by, :crew)
-    Crew { id: account_id(by.id) }
+    Crew { id: by.id }
   }
 }
 
 // Someone who may change the permit in the path, which is its own crew or any supervisor.
-pub check InCharge { pub id: Int, pub is_supervisor: Bool, pub permit_id: PermitId }
+pub check InCharge { pub id: AccountId, pub is_supervisor: Bool, pub permit_id: PermitId }
 
 pub data InPermit { id: PermitId }
 
-fn check_crew_or(roles: [Role], caller: SignedIn<Text>, edit tx: Tx, permit_id: PermitId) {
-  crew_id = error.found(
-    tx.one<Int>("select current_crew_id from {permit_rows.all()} permit where id = {permit_id}")
-  )
-  if account_id(caller.id) != crew_id and not roles.any(role => caller.role == Int(role)) {
+fn check_crew_or(roles: [Role], caller: SignedIn<AccountId>, edit tx: Tx, permit_id: PermitId) {
+  crew_id = error.found(tx.one<AccountId>("""
+    select current_crew_id from {permit_rows.all()} permit where id = {permit_id}
+    """))
+  if caller.id != crew_id and not roles.any(role => caller.role == Int(role)) {
     fail error.forbidden("That permit is another crew's.")
   }
 }
 
-pub InCharge is verbs.Caller<Text> {
+pub InCharge is verbs.Caller<AccountId> {
   checks = ["the permit's crew or a supervisor"]
-  fn admit(take by: SignedIn<Text>, given: InPermit, edit tx: Tx) -> InCharge {
+  fn admit(take by: SignedIn<AccountId>, given: InPermit, edit tx: Tx) -> InCharge {
     check_crew_or([:supervisor], by, edit tx, given.id)
     is_supervisor = by.role == Int(Role.supervisor)
-    InCharge { id: account_id(by.id), is_supervisor, permit_id: given.id }
+    InCharge { id: by.id, is_supervisor, permit_id: given.id }
   }
 }
 
 // Someone who may suspend the permit in the path.
-pub check Suspender { pub id: Int, pub permit_id: PermitId }
+pub check Suspender { pub id: AccountId, pub permit_id: PermitId }
 
-pub Suspender is verbs.Caller<Text> {
+pub Suspender is verbs.Caller<AccountId> {
   checks = ["the permit's crew, a technician or a supervisor"]
-  fn admit(take by: SignedIn<Text>, given: InPermit, edit tx: Tx) -> Suspender {
+  fn admit(take by: SignedIn<AccountId>, given: InPermit, edit tx: Tx) -> Suspender {
     check_crew_or([:technician, :supervisor], by, edit tx, given.id)
-    Suspender { id: account_id(by.id), permit_id: given.id }
+    Suspender { id: by.id, permit_id: given.id }
   }
 }
 
@@ -117,12 +118,14 @@ pub Accounts is row_ids.Table {
   fn column() -> row_ids.Column { Accounts.whole().ids_in("id") }
 }
 
-pub type PersonId = Id<Accounts>
-pub data Person is Json, Row { id: PersonId, name: Text }
+pub type AccountId = Id<Accounts>
+pub data NamedAccount is Json, Row { id: AccountId, name: Text }
 
-pub fn people() -> sql.Rows<Person> { "select id, name from {Accounts.rows()}" }
+pub fn named_accounts() -> sql.Rows<NamedAccount> { "select id, name from {Accounts.rows()}" }
 
-pub fn crews() -> sql.Rows<Person> { "select id, name from {Accounts.rows()} where role = 'crew'" }
+pub fn crews() -> sql.Rows<NamedAccount> {
+  "select id, name from {Accounts.rows()} where role = 'crew'"
+}
 
 pub fn accounts_for(supervisor: Supervisor) -> sql.Writable<Accounts, sql.Everyone> {
   Accounts.whole().for_staff(supervisor)

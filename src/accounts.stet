@@ -5,11 +5,12 @@ import server/auth
 import server/db { Page, Tx }
 import server/http { Created }
 import server/row
+import server/row_ids
 import server/verbs { Verbs }
-import ./access { Role, Supervisor }
+import ./access { AccountId, Role, Supervisor }
 import ./inputs { Name, NoBody, Paging }
 
-pub fn add_routes(edit router: http.Router<Text>) {
+pub fn add_routes(edit router: http.Router<AccountId>) {
   router.read("GET /accounts", list)
   router.change("POST /accounts", add_account)
 
@@ -17,14 +18,17 @@ pub fn add_routes(edit router: http.Router<Text>) {
   router.change("POST /accounts/:id/token", replace_token, key: :ignored)
 }
 
-data Account is Json, Row { id: Int, name: Text, role: Role }
+data Account is Json, Row { id: AccountId, name: Text, role: Role }
 
 fn list(supervisor: Supervisor, paging: Paging) -> Page<Account> {
   db.page<Account>(access.accounts_for(supervisor), "id", paging.page())
 }
 
 data NewAccount is Json { name: Name, role: Role }
-data Added is Json, Row { id: Int }
+data Added is Json, Row { id: AccountId }
+
+// No account is deleted, so repeating an Idempotency-Key needn't look for it.
+Added is row_ids.Searchable { skip id }
 
 fn add_account(supervisor: Supervisor, edit tx: Tx, new: NewAccount) -> Created<Added> {
   Created(row.required(tx.execute_one<Added>("""
@@ -34,7 +38,12 @@ fn add_account(supervisor: Supervisor, edit tx: Tx, new: NewAccount) -> Created<
 }
 
 // The account's last token stops working. `must_change` fails with 404 if no row matches.
-fn replace_token(supervisor: Supervisor, edit tx: Tx, id: Int, _body: NoBody) -> http.Response {
+fn replace_token(
+  supervisor: Supervisor,
+  edit tx: Tx,
+  id: AccountId,
+  _body: NoBody,
+) -> http.Response {
   token = auth.new_token()
   tx.must_change(
     "update {access.accounts_for(supervisor)} set token_hash = {token.hash} where id = {id}"

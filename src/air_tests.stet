@@ -7,19 +7,19 @@ import server/http { Created, SignedIn }
 import server/row
 import server/row_ids
 import server/verbs { Verbs }
-import ./access { AirTestId, AirTests, AreaId, PersonId, Technician }
+import ./access { AccountId, AirTestId, AirTests, AreaId, Technician }
 import ./air { Reading }
 import ./inputs { Description, Paging }
 import ./minutes { Minute, Period, minutes_per_day }
 import ./site { Area }
 
-pub fn add_routes(edit router: http.Router<Text>) {
+pub fn add_routes(edit router: http.Router<AccountId>) {
   router.query("GET /areas/:id/air-tests", list)
   router.change("POST /areas/:id/air-tests", record)
   router.change("POST /air-tests/:id/void", void)
 }
 
-data Voiding is Json { note: Text, at: Minute, by: PersonId }
+data Voiding is Json { note: Text, at: Minute, by: AccountId }
 
 // An air test as replies show it. Timelines go by an `air.Reading`, which has only its times.
 data AirTest {
@@ -29,7 +29,7 @@ data AirTest {
   passed: Bool,
   expires_at: Minute?,
   recorded_at: Minute,
-  recorded_by: Int,
+  recorded_by: AccountId,
   voided: Voiding? = none,
 }
 
@@ -38,7 +38,7 @@ AirTest is Row { skip voided }
 AirTest is row_ids.Searchable
 
 // A row can't have an optional record, so these are all null unless the test is voided.
-data VoidingColumns is Row { note: Text?, voided_at: Minute?, voided_by: PersonId? }
+data VoidingColumns is Row { note: Text?, voided_at: Minute?, voided_by: AccountId? }
 
 fn VoidingColumns.voiding(self) -> Voiding? {
   Voiding { note: try @note, at: try @voided_at, by: try @voided_by }
@@ -80,7 +80,7 @@ fn find(edit tx: Tx, id: AirTestId) -> AirTest {
   error.found(tx.find<AirTestRow>(all(), id)).shown()
 }
 
-fn list(_: SignedIn<Text>, edit tx: Tx, id: AreaId, paging: Paging) -> Page<AirTest> {
+fn list(_: SignedIn<AccountId>, edit tx: Tx, id: AreaId, paging: Paging) -> Page<AirTest> {
   area = error.found(tx.find<Area>(access.areas(), id))
   rows = all().where("area_id = {area.id}")
   page = tx.page<AirTestRow>(rows, "taken_at desc, id desc", paging.page())

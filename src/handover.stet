@@ -6,7 +6,7 @@ import settings
 import server/db { Tx }
 import server/http { SignedIn }
 import server/verbs { Verbs }
-import ./access
+import ./access { AccountId }
 import ./circumstances { Circumstances }
 import ./isolations { Isolation, Report }
 import ./minutes { Minute, Period }
@@ -16,7 +16,7 @@ import ./shifts { Rota }
 import ./terms { Term }
 
 // The list has to be complete as of one moment, so it has no pages, and gets more time instead.
-pub fn add_routes(edit router: http.Router<Text>) {
+pub fn add_routes(edit router: http.Router<AccountId>) {
   router.with(http.Options { cpu: 3s }, group => group.query("GET /handover", show))
 }
 
@@ -68,7 +68,7 @@ fn Wanted.shift(self, rota: Rota, now: Minute) -> Period? {
   rota.shift_at(@at else (try rota.shift_at(now)).ends_at)
 }
 
-fn show(_: SignedIn<Text>, edit tx: Tx, wanted: Wanted) -> Handover {
+fn show(_: SignedIn<AccountId>, edit tx: Tx, wanted: Wanted) -> Handover {
   // Nothing that the two queries find is left out.
   claim if succeeds {
     any load_open(_, shift) returned open {

@@ -7,14 +7,15 @@ import sql { Row }
 import unicode
 import server/db { Page, Tx }
 import server/http { Created, SignedIn }
+import server/row_ids
 import server/verbs { Verbs }
-import ./access { IsolationId, Technician }
+import ./access { AccountId, IsolationId, Technician }
 import ./holds { Hold }
 import ./inputs { Name, NoBody, Paging, is_tag_taken }
 import ./minutes { Minute }
 import ./refusals
 
-pub fn add_routes(edit router: http.Router<Text>) {
+pub fn add_routes(edit router: http.Router<AccountId>) {
   router.query("GET /isolations", list)
   router.query("GET /isolations/:id", show)
   router.change("POST /isolations", plan)
@@ -26,12 +27,18 @@ pub data Isolation is Row {
   id: IsolationId,
   equipment: Text,
   secured_at: Minute?,
-  secured_by: Int?,
+  secured_by: AccountId?,
   released_at: Minute?,
-  released_by: Int?,
+  released_by: AccountId?,
 }
 
 pub Isolation is Json { writes_null = true }
+
+// No account is deleted, so repeating an Idempotency-Key needn't look for these.
+pub Isolation is row_ids.Searchable {
+  skip secured_by
+  skip released_by
+}
 
 fn find(edit tx: Tx, id: IsolationId) -> Isolation {
   error.found(tx.find<Isolation>(access.isolations(), id))
@@ -142,7 +149,7 @@ pub fn reports(edit tx: Tx, isolations: [Isolation], now: Minute) -> List<Report
 
 data Filter is http.Query { released: Bool? = none }
 
-fn list(_: SignedIn<Text>, edit tx: Tx, filter: Filter, paging: Paging) -> Page<Report> {
+fn list(_: SignedIn<AccountId>, edit tx: Tx, filter: Filter, paging: Paging) -> Page<Report> {
   var rows = access.isolations()
   if filter.released is some(wanted) { rows = rows.where("(released_at is not null) = {wanted}") }
   page = tx.page<Isolation>(rows, "id", paging.page())
@@ -150,7 +157,7 @@ fn list(_: SignedIn<Text>, edit tx: Tx, filter: Filter, paging: Paging) -> Page<
   Page { items: reports(edit tx, page.items, now), next: page.next }
 }
 
-fn show(_: SignedIn<Text>, edit tx: Tx, id: IsolationId) -> Report {
+fn show(_: SignedIn<AccountId>, edit tx: Tx, id: IsolationId) -> Report {
   isolation = find(edit tx, id)
   now = minutes.now(edit tx)
   reports(edit tx, [isolation], now)[0]

@@ -38,7 +38,7 @@ import system
 import server/config
 import server/db { Db }
 import server/http
-import ./access { Role }
+import ./access { AccountId, Role }
 import ./accounts
 import ./air
 import ./air_tests
@@ -141,7 +141,7 @@ claim never uses access.incompatible_kinds_for except [
   rules.remove_incompatible,
 ]
 
-fn add_routes(edit router: http.Router<Text>) {
+fn add_routes(edit router: http.Router<AccountId>) {
   accounts.add_routes(edit router)
   site.add_routes(edit router)
   rules.add_routes(edit router)

@@ -5,16 +5,18 @@ import sql { Row }
 import server/db { Page, Tx }
 import server/http { SignedIn }
 import server/verbs { Verbs }
-import ./access { PermitEvents, PermitId, PersonId }
+import ./access { AccountId, PermitEvents, PermitId }
 import ./inputs { Paging }
 import ./minutes { Minute }
 
-pub fn add_routes(edit router: http.Router<Text>) { router.query("GET /permits/:id/history", list) }
+pub fn add_routes(edit router: http.Router<AccountId>) {
+  router.query("GET /permits/:id/history", list)
+}
 
 pub type Event = suspended | resumed | handed_over
 pub Event is Row
 
-pub data Entry { event: Event, at: Minute, by: PersonId, note: Text?, from_crew_id: PersonId? }
+pub data Entry { event: Event, at: Minute, by: AccountId, note: Text?, from_crew_id: AccountId? }
 pub Entry is Json { writes_null = true }
 
 pub Entry is Row {
@@ -37,7 +39,7 @@ pub fn add(
 // Several things can happen in one minute, so it's their ids that give the order.
 data Numbered is Row { id: Int, entry: Entry }
 
-fn list(_: SignedIn<Text>, edit tx: Tx, id: PermitId, paging: Paging) -> Page<Entry> {
+fn list(_: SignedIn<AccountId>, edit tx: Tx, id: PermitId, paging: Paging) -> Page<Entry> {
   _ = error.found(tx.one<PermitId>("select id from {access.permits()} where id = {id}"))
   page = tx.page<Numbered>(access.permit_events().where("permit_id = {id}"), "id", paging.page())
   Page { items: page.items.map(row => row.entry), next: page.next }

@@ -2,7 +2,7 @@
 import format { Flat }
 import json { Json }
 import server/db { Tx }
-import ./access { PermitId, Person }
+import ./access { PermitId, NamedAccount }
 import ./circumstances { Circumstances }
 import ./isolations { Isolation }
 import ./minutes { Minute, Period }
@@ -16,7 +16,7 @@ import ./timelines { Prerequisites, Timeline }
 pub data Summary {
   id: PermitId,
   status: Status,
-  crew: Person,
+  crew: NamedAccount,
   area: Area,
   kind: WorkKind,
   description: Text,

@@ -2,7 +2,7 @@
 import error
 import sql { Row }
 import server/db { Tx }
-import ./access { AreaId, KindId, PermitId, Person, PersonId }
+import ./access { AccountId, AreaId, KindId, PermitId, NamedAccount }
 import ./clashes { Job }
 import ./isolations { Isolation }
 import ./minutes { Minute, Period }
@@ -14,7 +14,7 @@ import ./terms { Term }
 // Closing a permit ends its suspension and its offer, though the rows for those are left.
 pub data Permit {
   id: PermitId,
-  crew: Person,
+  crew: NamedAccount,
   area: Area,
   kind: WorkKind,
   description: Text,
@@ -32,8 +32,8 @@ pub fn Permit.closed(take self, at: Minute) -> Permit {
 
 pub data PermitRow is Row {
   id: PermitId,
-  crew_id: PersonId,  // The crew that requested it, which never changes.
-  current_crew_id: PersonId,
+  crew_id: AccountId,  // The crew that requested it, which never changes.
+  current_crew_id: AccountId,
   area_id: AreaId,
   kind_id: KindId,
   description: Text,
@@ -52,7 +52,7 @@ pub fn all() -> sql.Rows<PermitRow> {
 }
 
 // The `case` is for speed. It skips that lookup for the permits that this crew never had.
-pub fn of_crew(id: Int) -> sql.Rows<PermitRow> {
+pub fn of_crew(id: AccountId) -> sql.Rows<PermitRow> {
   """
     select * from {all()} permit where case
       when crew_id = {id} or id in (
@@ -144,8 +144,8 @@ pub fn complete(edit tx: Tx, rows: [PermitRow]) -> List<Permit> {
     }
   }
 
-  crews = tx.all<Person>(
-    "select * from {access.people()} where id = any({rows.map(r => r.current_crew_id)})"
+  crews = tx.all<NamedAccount>(
+    "select * from {access.named_accounts()} where id = any({rows.map(r => r.current_crew_id)})"
   ).group_by(crew => crew.id)
   areas = tx.all<Area>("select * from {access.areas()} where id = any({rows.map(r => r.area_id)})")
     .group_by(area => area.id)

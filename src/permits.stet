@@ -6,7 +6,7 @@ import server/db { Page, Tx }
 import server/http { Created, SignedIn }
 import server/row
 import server/verbs { Verbs }
-import ./access { AreaId, Crew, InCharge, IsolationId, KindId, Periods, PermitId }
+import ./access { AccountId, AreaId, Crew, InCharge, IsolationId, KindId, Periods, PermitId }
 import ./approvals
 import ./clashes { Job, Slot }
 import ./inputs { Description, NoBody, Paging }
@@ -20,7 +20,7 @@ import ./isolations
 import ./rules
 import ./refusals
 
-pub fn add_routes(edit router: http.Router<Text>) {
+pub fn add_routes(edit router: http.Router<AccountId>) {
   router.query("GET /permits", list)
   router.query("GET /permits/:id", show)
   router.change("POST /permits", request)
@@ -33,12 +33,12 @@ const max_extensions = 100
 
 data Filter is http.Query {
   closed: Bool? = none,
-  crew_id: Int? = none,
+  crew_id: AccountId? = none,
   area_id: AreaId? = none,
-  offered_to: Int? = none,
+  offered_to: AccountId? = none,
 }
 
-fn list(_: SignedIn<Text>, edit tx: Tx, filter: Filter, paging: Paging) -> Page<Summary> {
+fn list(_: SignedIn<AccountId>, edit tx: Tx, filter: Filter, paging: Paging) -> Page<Summary> {
   var rows = if filter.crew_id is some(id) { permit_rows.of_crew(id) } else { permit_rows.all() }
   if filter.closed is some(wanted) { rows = rows.where("(closed_at is not null) = {wanted}") }
   if filter.area_id is some(id) { rows = rows.where("area_id = {id}") }
@@ -55,7 +55,7 @@ fn list(_: SignedIn<Text>, edit tx: Tx, filter: Filter, paging: Paging) -> Page<
   Page { items, next: page.next }
 }
 
-fn show(_: SignedIn<Text>, edit tx: Tx, id: PermitId) -> Detail {
+fn show(_: SignedIn<AccountId>, edit tx: Tx, id: PermitId) -> Detail {
   now = minutes.now(edit tx)
   permit_replies.find_detail(edit tx, id, now)
 }
@@ -143,7 +143,7 @@ fn approve(
   edit tx: Tx,
   periods: sql.Writable<Periods, sql.Everyone>,
   wanted: Slot,
-  requested_by: Int,
+  requested_by: AccountId,
   now: Minute,
 ) {
   approved = approvals.load(edit tx, wanted.period)
@@ -160,7 +160,7 @@ fn save_period(
   edit tx: Tx,
   periods: sql.Writable<Periods, sql.Everyone>,
   wanted: Slot,
-  requested_by: Int,
+  requested_by: AccountId,
   now: Minute,
 ) {
   Period { starts_at, ends_at } = wanted.period

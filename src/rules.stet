@@ -5,7 +5,7 @@ import sql { Row }
 import server/db { Tx }
 import server/http { SignedIn }
 import server/verbs { Verbs }
-import ./access { AreaId, KindId, Supervisor }
+import ./access { AccountId, AreaId, KindId, Supervisor }
 import ./approvals
 import ./clashes { Rules, Slot }
 import ./inputs { NoBody }
@@ -13,7 +13,7 @@ import ./minutes
 import ./refusals
 import ./site { Area, WorkKind }
 
-pub fn add_routes(edit router: http.Router<Text>) {
+pub fn add_routes(edit router: http.Router<AccountId>) {
   router.query("GET /rules", show)
   router.change("DELETE /rules/adjacent-areas/:a/:b", remove_adjacent)
   router.change("DELETE /rules/incompatible-kinds/:a/:b", remove_incompatible)
@@ -37,7 +37,7 @@ pub fn load(edit tx: Tx) -> Rules {
   }
 }
 
-fn show(_: SignedIn<Text>, edit tx: Tx) -> Rules { load(edit tx) }
+fn show(_: SignedIn<AccountId>, edit tx: Tx) -> Rules { load(edit tx) }
 
 fn load_slots(edit tx: Tx, rows: sql.Rows<Slot>) -> List<Slot> {
   tx.all<Slot>("select * from {rows} slot order by permit_id")

@@ -6,10 +6,10 @@ import unicode
 import server/db { Page, Tx }
 import server/http { Created, SignedIn }
 import server/verbs { Verbs }
-import ./access { AreaId, KindId, Supervisor }
+import ./access { AccountId, AreaId, KindId, Supervisor }
 import ./inputs { Name, Paging, is_taken }
 
-pub fn add_routes(edit router: http.Router<Text>) {
+pub fn add_routes(edit router: http.Router<AccountId>) {
   router.read("GET /areas", list_areas)
   router.change("POST /areas", add_area)
   router.read("GET /work-kinds", list_kinds)
@@ -18,7 +18,7 @@ pub fn add_routes(edit router: http.Router<Text>) {
 
 pub data Area is Json, Row { id: AreaId, name: Text }
 
-fn list_areas(_: SignedIn<Text>, paging: Paging) -> Page<Area> {
+fn list_areas(_: SignedIn<AccountId>, paging: Paging) -> Page<Area> {
   db.page<Area>(access.areas(), "id", paging.page())
 }
 
@@ -38,7 +38,7 @@ fn add_area(supervisor: Supervisor, edit tx: Tx, new: NewArea) -> Created<Area> 
 
 pub data WorkKind is Json, Row { id: KindId, name: Text, needs_air_test: Bool }
 
-fn list_kinds(_: SignedIn<Text>, paging: Paging) -> Page<WorkKind> {
+fn list_kinds(_: SignedIn<AccountId>, paging: Paging) -> Page<WorkKind> {
   db.page<WorkKind>(access.work_kinds(), "id", paging.page())
 }
 

@@ -5,7 +5,7 @@ import sql { Row }
 import server/db { Tx }
 import server/http
 import server/verbs { Verbs }
-import ./access { PermitEvents, PermitId, PersonId, Supervisor, Suspender }
+import ./access { AccountId, PermitEvents, PermitId, Supervisor, Suspender }
 import ./air_tests
 import ./clashes { Job }
 import ./inputs { Description, NoBody }
@@ -15,7 +15,7 @@ import ./permit_events { Entry }
 import ./permit_replies { Detail }
 import ./permits
 
-pub fn add_routes(edit router: http.Router<Text>) {
+pub fn add_routes(edit router: http.Router<AccountId>) {
   router.change("POST /permits/:id/suspend", suspend)
   router.change("POST /permits/:id/resume", resume)
 }
@@ -29,7 +29,7 @@ fn stops_and_starts() -> sql.Rows<PermitEvents> {
 // ## Which permits are suspended now
 
 // The latest reason that a suspended permit was given to stop.
-pub data Suspension is Json, Row { note: Text, at: Minute, by: PersonId }
+pub data Suspension is Json, Row { note: Text, at: Minute, by: AccountId }
 pub data SuspensionRow is Row { permit_id: PermitId, suspension: Suspension }
 
 data Candidate is Row { id: PermitId }
@@ -138,8 +138,7 @@ fn suspend(suspender: Suspender, edit tx: Tx, new: NewSuspension) -> Detail {
 
   now = minutes.now(edit tx)
   permit = permits.find_open(edit tx, suspender.permit_id)
-  by = PersonId(suspender.id)
-  entry = Entry { event: :suspended, at: now, by, note: new.note, from_crew_id: none }
+  entry = Entry { event: :suspended, at: now, by: suspender.id, note: new.note, from_crew_id: none }
   permit_events.add(edit tx, access.suspensions_of(suspender), permit.id, entry)
   permit_replies.find_detail(edit tx, permit.id, now)
 }
@@ -156,8 +155,7 @@ fn resume(supervisor: Supervisor, edit tx: Tx, id: PermitId, _body: NoBody) -> D
     }
   }
 
-  by = PersonId(access.account_id(supervisor.id))
-  entry = Entry { event: :resumed, at: now, by, note: none, from_crew_id: none }
+  entry = Entry { event: :resumed, at: now, by: supervisor.id, note: none, from_crew_id: none }
   permit_events.add(edit tx, access.resumptions_for(supervisor), permit.id, entry)
   permit_replies.find_detail(edit tx, permit.id, now)
 }
