@@ -6,8 +6,8 @@ import server/scenarios
 import server/test_db
 import ./main { with_server }
 import ./scenes {
-  admin, ask, ask_for_more, ask_to_suspend, ask_to_void, at, new_account, new_area, new_isolation,
-  new_kind, offer_to, painting, set_up_platform, sign_for, test_air, test_keys, wellbay,
+  admin, ask, ask_to_accept, ask_to_extend, ask_to_suspend, ask_to_void, at, new_account, new_area,
+  new_isolation, new_kind, offer_to, painting, set_up_platform, test_air, test_keys, wellbay,
 }
 
 with scenarios
@@ -38,13 +38,13 @@ fn set_up_team(name: Str) -> Customer {
   _ = ask_to_void(technician, mistake, "{name} wrong area")
 
   permit = ask(crew, kind, area, "10:00", "12:00", [valve])
-  _ = ask_for_more(crew, permit.int_at("id"), "13:00")
+  _ = ask_to_extend(crew, permit.int_at("id"), "13:00")
   crew_id = permit.int_at("crew.id")
 
   cold_work = new_kind("{name} painting", needs_air_test: false)
   job = ask(other_crew, cold_work, area, "10:00", "12:00").int_at("id")
   _ = offer_to(crew_id, other_crew, job, "{name} sanded")
-  _ = sign_for(crew, job)
+  _ = ask_to_accept(crew, job)
   _ = ask_to_suspend(technician, job, "{name} alarm")
   _ = supervisor.post("/permits/{job}/resume", "")
 
@@ -93,7 +93,7 @@ test "each record says who made it" {
     // The admin's account is 1, Ann's is 2 and Tess's is 4.
     scenes.Staff { ann, tess, .. } = set_up_platform()
     for _ in 0..2 { _ = ask(ann, painting, wellbay, "10:00", "12:00") }
-    _ = ask_for_more(admin(), 2, "13:00")
+    _ = ask_to_extend(admin(), 2, "13:00")
     _ = ann.post("/permits/1/close", "")
     _ = admin().post("/permits/2/close", "")
     expect test_db.rows("select requested_by from period order by starts_at")

@@ -1,12 +1,12 @@
 import json
 import keys { KeyChecks }
 import tasks
-import server/scenarios { Reply, TestClient, move_clock }
+import server/scenarios { move_clock }
 import ./main { with_server }
 import ./scenes {
   Staff, admin, ask, ask_to_resume, ask_to_suspend, ask_to_void, at, deck, history_of, is_bad_field,
-  is_conflict, move_to, new_account, new_area, set_up_day_shift, set_up_platform, test_air,
-  test_keys, timeline_of, usable_minutes, welding, wellbay,
+  is_conflict, move_to, new_account, new_area, send_air_test, set_up_day_shift, set_up_platform,
+  test_air, test_keys, timeline_of, usable_minutes, welding, wellbay,
 }
 
 with scenarios
@@ -49,25 +49,20 @@ test "an air test that makes no sense is refused" {
   })
 }
 
-// With no expiry, the test has failed.
-fn send_dated(technician: TestClient, area: Int, taken_at: Str?, expires_at: Str?) -> Reply {
-  var body = json.object().put("passed", expires_at is not none)
-  if taken_at is some(minute) { body = body.put("taken_at", "{minute}:00Z") }
-  if expires_at is some(minute) { body = body.put("expires_at", "{minute}:00Z") }
-  technician.post("/areas/{area}/air-tests", body.finish())
-}
-
 test "a test that was taken 24 hours ago or more is refused" {
   with_server(() => {
     tess = set_up_day_shift().tess
     move_to("09:30")
-    for taken_at in ["1970-01-01T00:00", "2026-03-01T09:30", "2027-02-28T09:30"] {
-      expect is_bad_field(send_dated(tess, wellbay, taken_at, none), "taken_at")
-      expect is_bad_field(send_dated(tess, wellbay, taken_at, "2027-03-01T16:00"), "taken_at")
+    for taken_at in ["1970-01-01T00:00:00Z", "2026-03-01T09:30:00Z", "2027-02-28T09:30:00Z"] {
+      expect is_bad_field(send_air_test(tess, wellbay, taken_at, none), "taken_at")
+      expect is_bad_field(
+        send_air_test(tess, wellbay, taken_at, "2027-03-01T16:00:00Z"),
+        "taken_at",
+      )
     }
 
     expect tess.get("/areas/{wellbay}/air-tests").int_at("items.size") == 1
-    expect send_dated(tess, wellbay, "2027-02-28T09:31", none).status() == 201
+    expect send_air_test(tess, wellbay, "2027-02-28T09:31:00Z", none).status() == 201
   })
 }
 
@@ -75,14 +70,17 @@ test "a pass that lasts more than 24 hours is refused" {
   with_server(() => {
     tess = set_up_day_shift().tess
     move_to("09:30")
-    for expires_at in ["2027-03-02T09:01", "2028-03-01T09:00", "9999-12-31T23:59"] {
-      expect is_bad_field(send_dated(tess, deck, "2027-03-01T09:00", expires_at), "expires_at")
+    for expires_at in ["2027-03-02T09:01:00Z", "2028-03-01T09:00:00Z", "9999-12-31T23:59:00Z"] {
+      expect is_bad_field(
+        send_air_test(tess, deck, "2027-03-01T09:00:00Z", expires_at),
+        "expires_at",
+      )
     }
 
-    expect is_bad_field(send_dated(tess, deck, none, "2027-03-02T09:31"), "expires_at")
+    expect is_bad_field(send_air_test(tess, deck, none, "2027-03-02T09:31:00Z"), "expires_at")
     expect tess.get("/areas/{deck}/air-tests").int_at("items.size") == 0
-    expect send_dated(tess, deck, "2027-03-01T09:00", "2027-03-02T09:00").status() == 201
-    expect send_dated(tess, deck, none, "2027-03-02T09:30").status() == 201
+    expect send_air_test(tess, deck, "2027-03-01T09:00:00Z", "2027-03-02T09:00:00Z").status() == 201
+    expect send_air_test(tess, deck, none, "2027-03-02T09:30:00Z").status() == 201
   })
 }
 
@@ -295,10 +293,9 @@ test "only a technician voids a test, and has to say why" {
     }
 
     expect ask_to_void(tess, 99).status() == 404 and ask_to_void(tess, 99, "").status() == 400
-    expect tess.post("/air-tests/1/void", `{}`).text_at("field") == "note"
+    expect is_bad_field(tess.post("/air-tests/1/void", `{}`), "note")
     for note in ["", "   ", "\u{200b}", "x".repeat(1_001)] {
-      refused = ask_to_void(tess, 1, note)
-      expect refused.status() == 400 and refused.text_at("field") == "note"
+      expect is_bad_field(ask_to_void(tess, 1, note), "note")
     }
 
     expect tess.get("/areas/{wellbay}/air-tests").body == before

@@ -1,4 +1,4 @@
-fn job(area: Int, kind: Int) -> Job { Job { area_id: AreaId(area), kind_id: KindId(kind) } }
+import ./samples { job }
 
 // Areas 1, 2 and 3 are in a row. Kind 1 is incompatible with kind 2, and kind 3 with itself.
 fn sample_rules() -> Rules {

@@ -2,7 +2,7 @@ import keys { KeyChecks }
 import server/scenarios { kill, move_clock, start }
 import ./main { with_server }
 import ./scenes {
-  Staff, admin, ask, ask_for_more, ask_to_resume, ask_to_suspend, ask_to_void, at, deck, move_to,
+  Staff, admin, ask, ask_to_extend, ask_to_resume, ask_to_suspend, ask_to_void, at, deck, move_to,
   new_isolation, painting, set_up_day_shift, set_up_platform, stores, test_air, test_keys,
   timeline_in, timeline_of, usable_minutes, welding, wellbay,
 }
@@ -55,7 +55,7 @@ test "a permit that's extended across the change is carried over, with its isola
     _ = ask(ann, welding, wellbay, "09:00", "17:00", [valve])
     expect standings() == "1 due"
 
-    _ = ask_for_more(ann, 1, "22:00")
+    _ = ask_to_extend(ann, 1, "22:00")
     list = tess.get("/handover")
     expect list.text_at("permits.0.standing") == "carried_over"
     expect list.int_at("permits.0.usable_minutes") == 90

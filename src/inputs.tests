@@ -7,8 +7,8 @@ import ./database { send }
 import ./main { with_server }
 import ./scenes {
   Staff, admin, ask, ask_to_suspend, ask_to_void, at, bo_id, deck, is_bad_field, is_conflict,
-  lifting, new_account, new_isolation, offer_to, painting, set_up_day_shift, set_up_platform,
-  test_keys, usable_minutes, wellbay,
+  lifting, new_account, new_isolation, offer_to, set_up_day_shift, set_up_platform, test_keys,
+  usable_minutes, wellbay,
 }
 
 with scenarios
@@ -128,7 +128,7 @@ test "a name that was stored with a control character is still taken, and still 
 
     expect tess.get("/isolations").text_at("items.0.equipment") == name
     expect tess.post("/isolations/1/secure", "").status() == 200
-    permit = ask(ann, kind: 3, area: 4, "09:00", "10:00", [1])
+    permit = ask(ann, kind: 4, area: 4, "09:00", "10:00", [1])
     expect permit.text_at("kind.name") == name and permit.text_at("area.name") == name
     expect permit.int_at("usable_minutes") == 60
     _ = ann.post("/permits/1/close", "")

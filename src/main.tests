@@ -2,7 +2,7 @@ import sql
 import server/db { Schema }
 import server/scenarios { anonymous }
 import server/test_db
-import ./scenes { new_account, admin, ask, ask_to_void, at, new_kind, test_keys, usable_minutes }
+import ./scenes { admin, ask, ask_to_void, at, new_account, new_kind, test_keys, usable_minutes }
 
 with scenarios
 with Keys, KeyChecks = test_keys()

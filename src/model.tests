@@ -7,9 +7,9 @@ import sim
 import server/scenarios { TestClient, kill, move_clock, start }
 import ./main { with_server }
 import ./scenes {
-  Staff, admin, ann_id, ask, ask_for_more, ask_to_resume, ask_to_suspend, ask_to_void, at, bo_id,
-  history_of, lifting, new_kind, offer_to, painting, set_up_platform, sign_for, test_air, test_keys,
-  welding,
+  Staff, admin, ann_id, ask, ask_to_accept, ask_to_extend, ask_to_resume, ask_to_suspend,
+  ask_to_void, at, bo_id, history_of, lifting, offer_to, painting, set_up_platform, test_air,
+  test_keys, welding,
 }
 
 with scenarios
@@ -450,14 +450,15 @@ fn Platform.send(self, staff: Staff, step: Step, edit ids: Ids) -> Refusal? {
       if asked.status() == 201 { ids.permits.push(asked.int_at("id")) }
       asked
     }
-    :extend(i, until) => ask_for_more(client(staff, @permits[i].crew), ids.permits[i], clock(until))
+    :extend(i, until) =>
+      ask_to_extend(client(staff, @permits[i].crew), ids.permits[i], clock(until))
     :close(i) => client(staff, @permits[i].crew).post("/permits/{ids.permits[i]}/close", "")
     :close_as_supervisor(i) => admin().post("/permits/{ids.permits[i]}/close", "")
     :suspend(i) => ask_to_suspend(client(staff, @permits[i].crew), ids.permits[i])
     :resume(i) => ask_to_resume(ids.permits[i])
     :offer(i, crew) => offer_to(crew, client(staff, @permits[i].crew), ids.permits[i])
     :withdraw(i) => client(staff, @permits[i].crew).delete("/permits/{ids.permits[i]}/offer")
-    :accept(i, crew) => sign_for(client(staff, crew), ids.permits[i])
+    :accept(i, crew) => ask_to_accept(client(staff, crew), ids.permits[i])
     :plan(equipment) => {
       planned =
         staff.tess.post("/isolations", json.object().put("equipment", "V-{equipment}").finish())
@@ -568,7 +569,6 @@ fn compare(step_count: Int, choose_step: fn(Platform, Int) -> Step) -> List<Text
   kill()
   start(["SHIFT_CHANGES={span(0, 48).map(i => clock(i * shift_length)).join(",")}"])
   staff = set_up_platform()
-  expect new_kind("Lifting", needs_air_test: false) == lifting
 
   var platform = Platform {}, ids = Ids {}, codes = List<Text>()
   for i in 0..step_count {
@@ -638,7 +638,6 @@ fn is_shown_usable(shown: json.Node, minute: Int) -> Bool {
 fn check_lost_minutes(choose_step: fn(Platform) -> Step) {
   with_server(() => {
     staff = set_up_platform()
-    expect new_kind("Lifting", needs_air_test: false) == lifting
     var platform = Platform {}, ids = Ids {}, lost = Set<(Int, Int)>()
     for _ in 0..35 {
       step = choose_step(platform)

@@ -4,7 +4,7 @@ import server/scenarios { move_clock }
 import ./database { send }
 import ./main { with_server }
 import ./scenes {
-  Staff, admin, ask, ask_for_more, at, deck, is_conflict, painting, set_up_platform, stores,
+  Staff, admin, ask, ask_to_extend, at, deck, is_conflict, painting, set_up_platform, stores,
   test_air, test_keys, timeline_of, usable_minutes, welding, wellbay,
 }
 
@@ -50,9 +50,9 @@ test "an overrun stops no request, and is the last reason that's given" {
     asked = ask(bo, welding, wellbay, "14:00", "15:00")
     expect asked.status() == 201 and asked.int_at("usable_minutes") == 0
     expect asked.json_at("waiting_for") == "[1]"
-    expect ask_for_more(bo, 3, "16:00").json_at("waiting_for") == "[1]"
+    expect ask_to_extend(bo, 3, "16:00").json_at("waiting_for") == "[1]"
 
-    refused = ask_for_more(ann, 1, "11:00")
+    refused = ask_to_extend(ann, 1, "11:00")
     expect is_conflict(refused, "clash") and refused.json_at("permit_ids") == "[2]"
 
     test_air(tess, wellbay, "10:30", none)
@@ -72,7 +72,7 @@ test "a late extension ends an overrun, but its gap stays one" {
     expect usable_minutes(3) == 0 and waiting_for(3) == "[1]"
     expect waiting_for(2) == "[]"  // It's overdue itself.
 
-    expect ask_for_more(ann, 1, "11:00").status() == 200
+    expect ask_to_extend(ann, 1, "11:00").status() == 200
     expect usable_minutes(3) == 60 and timeline_of(2) == "10:00 neighbor_overdue"
     expect waiting_for(2) == "[]" and waiting_for(3) == "[]" and waiting_for(1) == "[2]"
 

@@ -4,9 +4,9 @@ import server/scenarios
 import ./database { send }
 import ./main { with_server }
 import ./scenes {
-  Staff, admin, admin_id, ann_id, ask, ask_for_more, ask_to_suspend, at, bo_id, history_of,
-  is_bad_field, is_conflict, move_to, new_account, offer_to, painting, set_up_day_shift,
-  set_up_welding, sign_for, stores, tess_id, test_keys, timeline_of, usable_minutes,
+  Staff, admin, admin_id, ann_id, ask, ask_to_accept, ask_to_extend, ask_to_suspend, at, bo_id,
+  history_of, is_bad_field, is_conflict, move_to, new_account, offer_to, painting, set_up_day_shift,
+  set_up_welding, stores, tess_id, test_keys, timeline_of, usable_minutes,
 }
 
 with scenarios
@@ -24,17 +24,14 @@ test "an offer has to name another crew, and say how the job stands" {
     Staff { ann, bo, tess } = set_up_welding()
     caller = each(ann, admin())
     for id in [ann_id, tess_id, admin_id, 99] {
-      refused = offer_to(id, caller, 1)
-      expect refused.status() == 400 and refused.text_at("field") == "crew_id"
+      expect is_bad_field(offer_to(id, caller, 1), "crew_id")
     }
 
     for body in [`{"note":"x"}`, `{"note":"x","crew_id":null}`, `{"note":"x","crew_id":"bo"}`] {
-      refused = ann.post("/permits/1/offer", body)
-      expect refused.status() == 400 and refused.text_at("field") == "crew_id"
+      expect is_bad_field(ann.post("/permits/1/offer", body), "crew_id")
     }
 
-    blank = offer_to(bo_id, ann, 1, "   ")
-    expect blank.status() == 400 and blank.text_at("field") == "note"
+    expect is_bad_field(offer_to(bo_id, ann, 1, "   "), "note")
     for other in [bo, tess] { expect offer_to(bo_id, other, 1).status() == 403 }
     expect ann.get("/permits/1").json_at("offer") == "null"
   })
@@ -79,24 +76,24 @@ test "a permit stays with its crew until the next one signs for it" {
     expect list.json_at("permits.0.offer")
       == `{"note":"Root pass done","at":"2027-03-01T17:30:00Z","by":2,"crew":{"id":3,"name":"bo"}}`
     expect listed("offered_to={bo_id}") == [1] and listed("offered_to={relief_id}") == []
-    expect ask_for_more(bo, 1, "21:00").status() == 403
-    for other in [relief, ann] { expect is_conflict(sign_for(other, 1), "not_offered") }
+    expect ask_to_extend(bo, 1, "21:00").status() == 403
+    for other in [relief, ann] { expect is_conflict(ask_to_accept(other, 1), "not_offered") }
 
     move_to("17:50")
-    accepted = sign_for(bo, 1)
+    accepted = ask_to_accept(bo, 1)
     expect accepted.status() == 200 and accepted.text_at("crew.name") == "bo"
     expect accepted.json_at("offer") == "null" and accepted.int_at("usable_minutes") == 660
     expect listed("crew_id={bo_id}") == [1] and listed("crew_id={ann_id}") == []
-    expect ask_for_more(ann, 1, "21:00").status() == 403
+    expect ask_to_extend(ann, 1, "21:00").status() == 403
     expect ann.post("/permits/1/close", "").status() == 403
     expect ask_to_suspend(ann, 1).status() == 403 and offer_to(relief_id, ann, 1).status() == 403
-    expect ask_for_more(bo, 1, "21:00").int_at("usable_minutes") == 720
+    expect ask_to_extend(bo, 1, "21:00").int_at("usable_minutes") == 720
     expect ann.get("/permits/1/history").json_at("items")
       == `[{"event":"handed_over","at":"2027-03-01T17:50:00Z","by":3,"note":"Root pass done","from_crew_id":2}]`
 
-    expect offer_to(bo_id, bo, 1).text_at("field") == "crew_id"
+    expect is_bad_field(offer_to(bo_id, bo, 1), "crew_id")
     _ = offer_to(ann_id, bo, 1)
-    expect sign_for(ann, 1).int_at("crew.id") == ann_id
+    expect ask_to_accept(ann, 1).int_at("crew.id") == ann_id
     expect listed("crew_id={bo_id}") == [] and listed("crew_id={ann_id}") == [1]
   })
 }
@@ -106,15 +103,15 @@ test "an offer can't be accepted once it's replaced or withdrawn, or the permit 
     Staff { ann, bo, .. } = set_up_welding()
     relief = new_account("relief", "crew")
     for id in [bo_id, relief_id] { _ = offer_to(id, ann, 1) }
-    expect is_conflict(sign_for(bo, 1), "not_offered")
+    expect is_conflict(ask_to_accept(bo, 1), "not_offered")
     _ = ann.delete("/permits/1/offer")
-    expect is_conflict(sign_for(relief, 1), "not_offered")
+    expect is_conflict(ask_to_accept(relief, 1), "not_offered")
 
     _ = offer_to(bo_id, ann, 1)
     _ = ann.post("/permits/1/close", "")
     expect bo.get("/permits/1").json_at("offer") == "null" and listed("offered_to={bo_id}") == []
-    expect is_conflict(sign_for(bo, 1), "permit_closed") and history_of(1) == ""
-    expect sign_for(bo, 2).status() == 404
+    expect is_conflict(ask_to_accept(bo, 1), "permit_closed") and history_of(1) == ""
+    expect ask_to_accept(bo, 2).status() == 404
   })
 }
 
@@ -124,10 +121,10 @@ test "a suspended permit is handed over as it is, and a supervisor can close it"
     move_to("17:00")
     suspension = ask_to_suspend(ann, 1).json_at("suspension")
     _ = offer_to(bo_id, admin(), 1)
-    for other in [admin(), tess] { expect sign_for(other, 1).status() == 403 }
+    for other in [admin(), tess] { expect ask_to_accept(other, 1).status() == 403 }
 
     move_to("18:00")
-    _ = sign_for(bo, 1)
+    _ = ask_to_accept(bo, 1)
     list = bo.get("/handover?at={at("18:00")}")
     expect list.int_at("permits.0.crew.id") == bo_id
     expect list.json_at("permits.0.timeline.0")
@@ -175,10 +172,10 @@ test "a permit counts against the quota of the crew that has it now" {
     relief = new_account("relief", "crew")
     give_bo_permits(500)
     _ = offer_to(bo_id, ann, 1)
-    expect is_conflict(sign_for(bo, 1), "quota") and history_of(1) == ""
+    expect is_conflict(ask_to_accept(bo, 1), "quota") and history_of(1) == ""
 
     _ = offer_to(relief_id, bo, 2)
-    expect sign_for(relief, 2).status() == 200 and sign_for(bo, 1).status() == 200
+    expect ask_to_accept(relief, 2).status() == 200 and ask_to_accept(bo, 1).status() == 200
     expect is_conflict(ask(bo, painting, stores, "10:00", "12:00"), "quota")
   })
 }
@@ -190,7 +187,7 @@ test "when a crew with room for one permit accepts two and requests one at once,
     for permit in [1, 2] { _ = offer_to(bo_id, ann, permit) }
     give_bo_permits(499)
     replies = tasks.map([1, 2, 3], i => {
-      if i < 3 { sign_for(bo, i) } else { ask(bo, painting, stores, "10:00", "12:00") }
+      if i < 3 { ask_to_accept(bo, i) } else { ask(bo, painting, stores, "10:00", "12:00") }
     })
 
     expect replies.count(reply => reply.status() < 300) == 1
@@ -204,7 +201,7 @@ test "when an offer is accepted and withdrawn at once, just one succeeds" {
     _ = offer_to(bo_id, ann, 1)
     place = each(0, 1)
     replies = tasks.map([0, 1], i => {
-      if i == place { sign_for(bo, 1) } else { ann.delete("/permits/1/offer") }
+      if i == place { ask_to_accept(bo, 1) } else { ann.delete("/permits/1/offer") }
     })
 
     (accepted, withdrawn) = (replies[place], replies[1 - place])
@@ -221,9 +218,9 @@ test "whatever fails, a retried acceptance hands the permit over once" {
     (giver, taker) =
       (ann.with_header("idempotency-key", "a"), bo.with_header("idempotency-key", "b"))
     _ = offer_to(bo_id, giver, 1)
-    _ = simulate(() => sign_for(taker, 1))
+    _ = simulate(() => ask_to_accept(taker, 1))
 
-    expect sign_for(taker, 1).int_at("crew.id") == bo_id
+    expect ask_to_accept(taker, 1).int_at("crew.id") == bo_id
     expect is_conflict(offer_to(bo_id, giver, 1), "already_done")
     expect history_of(1).count("handed_over") == 1 and listed("offered_to={bo_id}") == []
   })

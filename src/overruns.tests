@@ -1,5 +1,5 @@
-fn period(starts_at: Minute, ends_at: Minute) -> Period { Period { starts_at, ends_at } }
-fn job(area: Int, kind: Int) -> Job { Job { area_id: AreaId(area), kind_id: KindId(kind) } }
+import ./samples { job, period }
+
 fn tenure(added_at: Minute, deleted_at: Minute?) -> Tenure { Tenure { added_at, deleted_at } }
 
 test "a permit overruns in its gaps, and from its end once it's overdue" {

@@ -4,7 +4,7 @@ import server/scenarios { move_clock }
 import ./database { send }
 import ./main { with_server }
 import ./scenes {
-  Staff, admin, ask, ask_for_more, deck, at, is_bad_field, is_conflict, new_isolation, painting,
+  Staff, admin, ask, ask_to_extend, at, deck, is_bad_field, is_conflict, new_isolation, painting,
   set_up_day_shift, set_up_platform, stores, test_air, test_keys, welding, wellbay,
 }
 
@@ -41,8 +41,8 @@ test "a request that can't be met saves nothing" {
     Staff { ann, tess, .. } = set_up_platform()
     expect ask(ann, painting, wellbay, "08:59", "12:00").text_at("code") == "in_the_past"
     expect ask(ann, painting, wellbay, "12:00", "12:00").text_at("code") == "ends_too_soon"
-    expect ask(ann, 9, wellbay, "10:00", "12:00").text_at("field") == "kind_id"
-    expect ask(ann, painting, 9, "10:00", "12:00").text_at("field") == "area_id"
+    expect is_bad_field(ask(ann, 9, wellbay, "10:00", "12:00"), "kind_id")
+    expect is_bad_field(ask(ann, painting, 9, "10:00", "12:00"), "area_id")
     expect ask(ann, painting, wellbay, "10:00", "12:00", [9]).status() == 400
     expect ask(tess, painting, wellbay, "10:00", "12:00").status() == 403
 
@@ -74,8 +74,10 @@ test "a request has to say what the job is" {
   with_server(() => {
     ann = set_up_platform().ann
     for blank in ["", "   ", "\u{200b}"] {
-      refused = ask(ann, painting, wellbay, "10:00", "12:00", description: blank)
-      expect refused.status() == 400 and refused.text_at("field") == "description"
+      expect is_bad_field(
+        ask(ann, painting, wellbay, "10:00", "12:00", description: blank),
+        "description",
+      )
     }
 
     expect ann.get("/permits").int_at("items.size") == 0
@@ -98,7 +100,7 @@ test "a permit that was stored with a blank description is still shown, extended
     expect ann.get("/permits/1").text_at("description") == "   "
     expect ann.get("/permits").text_at("items.0.description") == "   "
     expect ann.get("/handover").text_at("permits.0.description") == "   "
-    expect ask_for_more(ann, 1, "13:00").status() == 200
+    expect ask_to_extend(ann, 1, "13:00").status() == 200
     expect ann.post("/permits/1/close", "").status() == 200
   })
 }
@@ -213,15 +215,15 @@ test "an extension is checked like a request, and then keeps others away" {
     _ = ask(ann, welding, wellbay, "10:00", "17:00")
     _ = ask(bo, painting, deck, "20:00", "22:00")
 
-    expect ask_for_more(ann, 1, "20:01").json_at("permit_ids") == "[2]"
-    expect ask_for_more(ann, 1, "17:00").text_at("code") == "ends_too_soon"
-    expect ask_for_more(bo, 1, "19:00").status() == 403
-    expect ask_for_more(ann, 1, "19:00").text_at("periods.1.starts_at") == at("17:00")
-    expect ask_for_more(admin(), 1, "20:00").text_at("ends_at") == at("20:00")
+    expect ask_to_extend(ann, 1, "20:01").json_at("permit_ids") == "[2]"
+    expect ask_to_extend(ann, 1, "17:00").text_at("code") == "ends_too_soon"
+    expect ask_to_extend(bo, 1, "19:00").status() == 403
+    expect ask_to_extend(ann, 1, "19:00").text_at("periods.1.starts_at") == at("17:00")
+    expect ask_to_extend(admin(), 1, "20:00").text_at("ends_at") == at("20:00")
     expect ask(bo, painting, deck, "18:00", "19:30").json_at("permit_ids") == "[1]"
 
     _ = bo.post("/permits/2/close", "")
-    expect is_conflict(ask_for_more(bo, 2, "23:00"), "permit_closed")
+    expect is_conflict(ask_to_extend(bo, 2, "23:00"), "permit_closed")
   })
 }
 
@@ -229,7 +231,7 @@ test "when its crew and a supervisor extend a permit at once, the time is only a
   with_server(() => {
     ann = set_up_platform().ann
     _ = ask(ann, painting, wellbay, "10:00", "12:00")
-    statuses = tasks.map([ann, admin()], client => ask_for_more(client, 1, "14:00").status())
+    statuses = tasks.map([ann, admin()], client => ask_to_extend(client, 1, "14:00").status())
     expect statuses.sorted() == [200, 400] and ann.get("/permits/1").int_at("periods.size") == 2
   })
 }
@@ -241,8 +243,8 @@ test "extending an overdue permit doesn't approve the time that it overran" {
     _ = ask(bo, painting, deck, "10:00", "11:00")
 
     move_clock(2h)
-    expect ask_for_more(ann, 1, "11:00").text_at("code") == "ends_too_soon"
-    extended = ask_for_more(ann, 1, "13:00")
+    expect ask_to_extend(ann, 1, "11:00").text_at("code") == "ends_too_soon"
+    extended = ask_to_extend(ann, 1, "13:00")
     expect extended.text_at("status") == "open"
     expect extended.text_at("periods.1.starts_at") == at("11:00")
   })
@@ -269,7 +271,7 @@ test "a permit becomes usable as its prerequisites are recorded, and stops as th
 
     move_clock(2h)
     test_air(tess, wellbay, "11:30", "15:00")
-    expect ask_for_more(ann, 1, "16:00").int_at("usable_minutes") == 60 + 180
+    expect ask_to_extend(ann, 1, "16:00").int_at("usable_minutes") == 60 + 180
     test_air(tess, wellbay, "12:00", none)
     expect ann.get("/permits/1").int_at("usable_minutes") == 60
 

@@ -3,8 +3,8 @@ import tasks
 import server/scenarios { move_clock }
 import ./main { with_server }
 import ./scenes {
-  admin, ask, deck, is_conflict, new_area, new_kind, painting, set_up_platform, stores, test_keys,
-  welding, wellbay,
+  admin, ask, deck, is_conflict, lifting, new_area, new_kind, painting, set_up_platform, stores,
+  test_keys, welding, wellbay,
 }
 
 with scenarios
@@ -35,7 +35,6 @@ test "a pair is one rule, in either order" {
 test "a new rule is refused while approved permits would break it" {
   with_server(() => {
     ann = set_up_platform().ann
-    lifting = new_kind("Lifting", needs_air_test: false)
     (kind, area, rule) = each(
       (painting, stores, "/rules/adjacent-areas/3/1"),
       (welding, deck, "/rules/incompatible-kinds/1/1"),

@@ -54,12 +54,13 @@ pub fn move_to(clock: Str) {
 }
 
 // The wellbay is next to the deck, and the deck to the stores. Welding needs an air test, and is
-// incompatible with painting.
+// incompatible with painting. Lifting needs none, and may go on beside anything.
 pub const wellbay = 1
 pub const deck = 2
 pub const stores = 3
 pub const welding = 1
 pub const painting = 2
+pub const lifting = 3
 
 // Ann and Bo are crews, and Tess is a technician.
 pub data Staff { ann: TestClient, bo: TestClient, tess: TestClient }
@@ -73,6 +74,7 @@ pub fn set_up_platform() -> Staff {
   for name in ["Wellbay", "Deck", "Stores"] { _ = new_area(name) }
   _ = new_kind("Welding", needs_air_test: true)
   _ = new_kind("Painting", needs_air_test: false)
+  expect new_kind("Lifting", needs_air_test: false) == lifting
   for rule in ["adjacent-areas/1/2", "adjacent-areas/2/3", "incompatible-kinds/1/2"] {
     expect admin().put("/rules/{rule}", "").status() == 204
   }
@@ -104,7 +106,7 @@ pub fn ask(
   crew.post("/permits", body.finish())
 }
 
-pub fn ask_for_more(client: TestClient, permit: Int, to: Str) -> Reply {
+pub fn ask_to_extend(client: TestClient, permit: Int, to: Str) -> Reply {
   client.post("/permits/{permit}/extend", json.object().put("ends_at", at(to)).finish())
 }
 
@@ -117,13 +119,10 @@ pub fn set_up_welding() -> Staff {
   staff
 }
 
-pub const lifting = 3
-
-// Lifting needs no air test, and may go on beside anything. Permit 1 is then Ann's welding in the
-// wellbay until 17:00, with no isolations. It's usable until its air test expires, at 16:00.
+// Permit 1 is then Ann's welding in the wellbay until 17:00, with no isolations. It's usable until
+// its air test expires, at 16:00.
 pub fn set_up_day_shift() -> Staff {
   staff = set_up_platform()
-  expect new_kind("Lifting", needs_air_test: false) == lifting
   test_air(staff.tess, wellbay, "09:00", "16:00")
   expect ask(staff.ann, welding, wellbay, "09:00", "17:00").int_at("usable_minutes") == 420
   staff
@@ -145,15 +144,22 @@ pub fn offer_to(
   client.post("/permits/{permit}/offer", body)
 }
 
-pub fn sign_for(crew: TestClient, permit: Int) -> Reply {
+pub fn ask_to_accept(crew: TestClient, permit: Int) -> Reply {
   crew.post("/permits/{permit}/accept", "")
 }
 
-// With no expiry, the test has failed.
+// This takes whole timestamps. With no expiry, the test has failed.
+pub fn send_air_test(technician: TestClient, area: Int, taken_at: Str?, expires_at: Str?) -> Reply {
+  var body = json.object().put("passed", expires_at is not none)
+  if taken_at is some(minute) { body = body.put("taken_at", minute) }
+  if expires_at is some(minute) { body = body.put("expires_at", minute) }
+  technician.post("/areas/{area}/air-tests", body.finish())
+}
+
+// This takes times of day, for a test that has to be accepted.
 pub fn test_air(technician: TestClient, area: Int, taken: Str, expires: Str?) {
-  var body = json.object().put("passed", expires is not none).put("taken_at", at(taken))
-  if expires is some(clock) { body = body.put("expires_at", at(clock)) }
-  expect technician.post("/areas/{area}/air-tests", body.finish()).status() == 201
+  expires_at = expires.map(clock => at(clock))
+  expect send_air_test(technician, area, at(taken), expires_at).status() == 201
 }
 
 pub fn ask_to_void(client: TestClient, air_test: Int, note: Str = "Wrong area") -> Reply {

@@ -1,7 +1,7 @@
 import keys { KeyChecks }
 import server/scenarios
 import ./main { with_server }
-import ./scenes { new_account, new_area, new_kind, admin, is_conflict, test_keys }
+import ./scenes { admin, is_conflict, new_account, new_area, new_kind, test_keys }
 
 with scenarios
 with Keys, KeyChecks = test_keys()

@@ -3,9 +3,10 @@ import tasks
 import server/scenarios { Reply }
 import ./main { with_server }
 import ./scenes {
-  Staff, admin, ann_id, ask, ask_for_more, ask_to_resume, ask_to_suspend, at, bo_id, deck,
-  history_of, is_conflict, lifting, move_to, new_isolation, offer_to, painting, set_up_day_shift,
-  set_up_welding, sign_for, test_air, test_keys, timeline_of, usable_minutes, welding, wellbay,
+  Staff, admin, ann_id, ask, ask_to_accept, ask_to_extend, ask_to_resume, ask_to_suspend, at, bo_id,
+  deck, history_of, is_bad_field, is_conflict, lifting, move_to, new_isolation, offer_to, painting,
+  set_up_day_shift, set_up_welding, test_air, test_keys, timeline_of, usable_minutes, welding,
+  wellbay,
 }
 
 with scenarios
@@ -54,10 +55,9 @@ test "a permit can be suspended before it begins or when it's overdue, until it'
 test "a suspension has to say why" {
   with_server(() => {
     ann = set_up_welding().ann
-    expect ann.post("/permits/1/suspend", `{}`).text_at("field") == "note"
+    expect is_bad_field(ann.post("/permits/1/suspend", `{}`), "note")
     for note in ["", "   ", "\u{200b}", "x".repeat(1_001)] {
-      refused = ask_to_suspend(ann, 1, note)
-      expect refused.status() == 400 and refused.text_at("field") == "note"
+      expect is_bad_field(ask_to_suspend(ann, 1, note), "note")
     }
 
     expect history_of(1) == "" and ann.get("/permits/1").json_at("suspension") == "null"
@@ -145,7 +145,7 @@ test "a suspended permit still overruns, and extending it doesn't resume it" {
     move_to("21:10")
     expect ann.get("/permits/2").text_at("status") == "overdue"
     expect usable_minutes(3) == 0 and bo.get("/permits/3").json_at("waiting_for") == "[2]"
-    _ = ask_for_more(ann, 2, "22:00")
+    _ = ask_to_extend(ann, 2, "22:00")
     expect timeline_of(2) == "20:00 usable, 20:30 suspended, 21:00 not_approved, 21:10 suspended"
     expect usable_minutes(3) == 60
 
@@ -222,7 +222,8 @@ test "approved work goes on beside a suspension, and a refusal names each open o
     _ = ask(bo, welding, wellbay, "09:00", "12:00")
     move_to("10:00")
     _ = ask_to_suspend(tess, 1)
-    expect usable_minutes(2) == 180 and ask_for_more(bo, 2, "13:00").int_at("usable_minutes") == 240
+    expect usable_minutes(2) == 180
+      and ask_to_extend(bo, 2, "13:00").int_at("usable_minutes") == 240
     move_to("10:30")
     _ = ask_to_suspend(tess, 2)
 
@@ -258,14 +259,14 @@ test "a handover neither ends a suspension nor begins one" {
     test_air(tess, wellbay, "10:10", "16:00")
     move_to("10:20")
     _ = offer_to(bo_id, ann, 1)
-    expect sign_for(bo, 1).text_at("suspension.at") == at("10:00")
+    expect ask_to_accept(bo, 1).text_at("suspension.at") == at("10:00")
     expect is_stopped_by(ask(ann, welding, wellbay, "10:20", "17:00"), "[1]")
 
     move_to("10:30")
     expect ask_to_resume(1).int_at("usable_minutes") == 390
     move_to("10:40")
     _ = offer_to(ann_id, bo, 1)
-    returned = sign_for(ann, 1)
+    returned = ask_to_accept(ann, 1)
     expect returned.int_at("usable_minutes") == 390 and returned.json_at("suspension") == "null"
     expect history_of(1) == "10:00 suspended, 10:20 handed_over, 10:30 resumed, 10:40 handed_over"
   })

@@ -1,5 +1,6 @@
 import ./access { IsolationId }
 import ./air { Reading }
+import ./samples { period }
 
 fn valve(secured_at: Minute?) -> Isolation {
   Isolation {
@@ -11,8 +12,6 @@ fn valve(secured_at: Minute?) -> Isolation {
     released_by: none,
   }
 }
-
-fn period(starts_at: Minute, ends_at: Minute) -> Period { Period { starts_at, ends_at } }
 
 fn sketch(needs: Prerequisites, window: Period) -> Text {
   stretches = needs.timeline(window).timeline
