@@ -4,6 +4,7 @@ import sim
 import sql
 import server/scenarios { move_clock }
 import server/test_db
+import ./by_hand { send, store_event }
 import ./main { with_server }
 import ./scenes {
   Staff, admin, ann_id, ask, ask_to_void, bo_id, deck, is_conflict, new_account, new_isolation,
@@ -12,12 +13,6 @@ import ./scenes {
 
 with scenarios
 with Keys, KeyChecks = test_keys()
-
-pub fn send(statement: sql.Statement) {
-  with db.Pool = db.new_pool(), db.Db = test_db.of_scene() {
-    db.transaction(tx => tx.execute(statement))
-  }
-}
 
 fn is_refused_by(rule: Str, statement: sql.Statement) -> Bool {
   send(statement) catch e { return "{e.detail()}".contains(rule) }
@@ -183,7 +178,7 @@ test "the database only stores times that the server can read" {
     Staff { ann, tess, .. } = set_up_platform()
     _ = (new_isolation(tess, "V-101"), ask(ann, painting, wellbay, "10:00", "12:00"))
     test_air(tess, wellbay, "09:00", none)
-    column = each(0..12)
+    column = each(TimeColumn.all)
     for bad in ["2027-03-01 09:30:01Z", "1969-12-31 23:59Z", "10000-01-01 00:00Z", "infinity"] {
       expect store_time(column, bad) fails _
     }
@@ -192,30 +187,40 @@ test "the database only stores times that the server can read" {
   })
 }
 
-// Writes one of the columns that have a time, with valid values in the others.
-fn store_time(column: Int, time: Str) {
+type TimeColumn =
+  | air_test_taken_at
+  | air_test_expires_at
+  | air_test_recorded_at
+  | period_starts_at
+  | period_ends_at
+  | period_approved_at
+  | permit_closed_at
+  | isolation_secured_at
+  | isolation_released_at
+  | event_recorded_at
+  | voiding_voided_at
+  | voiding_replaced_at
+
+// Writes the time to that column, with valid values in the others.
+fn store_time(column: TimeColumn, time: Str) {
   (first, last) = ("1970-01-01 00:00Z", "9999-12-31 23:59Z")
   match column {
-    0 => store_air_test(time, last, last)
-    1 => store_air_test(first, time, last)
-    2 => store_air_test(first, last, time)
-    3 => store_period(time, "2027-03-01 10:00Z", first)
-    4 => store_period(first, time, first)
-    5 => store_period("2027-03-01 12:00Z", last, time)
-    6 => send("update permit set closed_at = {time}::text::timestamptz, closed_by = 1")
-    7 => send("update isolation set secured_at = {time}::text::timestamptz, secured_by = 1")
-    8 => send("update isolation set released_at = {time}::text::timestamptz, released_by = 1")
-    9 => store_event(time)
-    10 => store_voiding(time, first)
-    else => store_voiding(last, time)
+    :air_test_taken_at => store_air_test(time, last, last)
+    :air_test_expires_at => store_air_test(first, time, last)
+    :air_test_recorded_at => store_air_test(first, last, time)
+    :period_starts_at => store_period(time, "2027-03-01 10:00Z", first)
+    :period_ends_at => store_period(first, time, first)
+    :period_approved_at => store_period("2027-03-01 12:00Z", last, time)
+    :permit_closed_at =>
+      send("update permit set closed_at = {time}::text::timestamptz, closed_by = 1")
+    :isolation_secured_at =>
+      send("update isolation set secured_at = {time}::text::timestamptz, secured_by = 1")
+    :isolation_released_at =>
+      send("update isolation set released_at = {time}::text::timestamptz, released_by = 1")
+    :event_recorded_at => store_event(time)
+    :voiding_voided_at => store_voiding(time, first)
+    :voiding_replaced_at => store_voiding(last, time)
   }
-}
-
-pub fn store_event(recorded_at: Str) {
-  send("""
-    insert into permit_event (permit_id, event, recorded_by, note, recorded_at)
-    values (1, 'suspended', 1, 'Alarm', {recorded_at}::text::timestamptz)
-    """)
 }
 
 fn store_air_test(taken_at: Str, expires_at: Str, recorded_at: Str) {

@@ -3,12 +3,12 @@ import keys { KeyChecks }
 import sim
 import tasks
 import server/scenarios { BodyType, Reply, TestClient }
-import ./database { send }
+import ./by_hand { send }
 import ./main { with_server }
 import ./scenes {
   Staff, admin, ask, ask_to_suspend, ask_to_void, at, bo_id, deck, is_bad_field, is_conflict,
-  lifting, new_account, new_isolation, offer_to, set_up_day_shift, set_up_platform, test_keys,
-  usable_minutes, wellbay,
+  lifting, new_account, new_area, new_isolation, offer_to, painting, set_up_day_shift,
+  set_up_platform, test_keys, usable_minutes, wellbay,
 }
 
 with scenarios
@@ -61,6 +61,8 @@ fn add(tess: TestClient, what: Named, name: Str) -> Reply {
   }
 }
 
+// ## Twin names
+
 test "a name is taken just when it reads the same as another" (_seed: sim.Seed) {
   with_server(() => {
     tess = new_account("tess", "technician")
@@ -96,23 +98,50 @@ test "spaces and dashes tell areas and kinds apart, but not equipment" (_seed: s
   })
 }
 
-test "a name has to have something that can be seen" {
+test "a tag that's pasted from a document doesn't give a held valve a second isolation" {
   with_server(() => {
-    tess = new_account("tess", "technician")
-    for what in Named.all {
-      for name in unseen + spaces + controls { expect add(tess, what, name).status() == 400 }
-    }
+    Staff { ann, tess, .. } = set_up_platform()
+    _ = ask(ann, painting, wellbay, "09:00", "12:00", [new_isolation(tess, "Valve V-101")])
+    pasted = each("Valve V\u{2011}101", "Valve\u{a0}V-101", "Valve  V-101", "Valve V-101\u{200b}")
+    body = json.object().put("equipment", pasted).finish()
+    expect is_conflict(tess.post("/isolations", body), "name_taken")
   })
 }
 
-test "a name can't have a control character, or turn its text around" {
+test "a tag is the same equipment with or without its spaces and dashes" {
   with_server(() => {
     tess = new_account("tess", "technician")
-    for name in ["V-7\nV-8", "V\t7", "V-7\u{1b}", "V-7\u{0}", "V-\u{202e}109"] {
-      expect is_bad_field(add(tess, :equipment, name), "equipment")
-      for what in [Named.area, :kind] { expect is_bad_field(add(tess, what, name), "name") }
-      account = json.object().put("name", name).put("role", "crew").finish()
-      expect is_bad_field(admin().post("/accounts", account), "name")
+    first = new_isolation(tess, "V-101")
+    for twin in [`{"equipment":"V 101"}`, `{"equipment":"v101"}`] {
+      expect is_conflict(tess.post("/isolations", twin), "name_taken")
+    }
+
+    expect tess.post("/isolations", `{"equipment":"V-1010"}`).text_at("equipment") == "V-1010"
+    _ = tess.post("/isolations/{first}/release", "")
+    expect tess.post("/isolations", `{"equipment":"V101"}`).status() == 201
+    expect new_area("Bay 1") != new_area("Bay1")
+
+    statuses = tasks.map([`{"equipment":"V-1-11"}`, `{"equipment":"V-11-1"}`], body => {
+      tess.post("/isolations", body).status()
+    })
+
+    expect statuses.sorted() == [201, 409]
+  })
+}
+
+test "twins that are already stored stay usable" {
+  with_server(() => {
+    Staff { ann, tess, .. } = set_up_platform()
+    send("""
+      insert into isolation (equipment, equipment_key) values ('V-101', 'v-101'), ('V101', 'v101')
+      """)
+
+    for id in [1, 2] { _ = tess.post("/isolations/{id}/secure", "") }
+    expect ask(ann, painting, wellbay, "09:00", "10:00", [1, 2]).int_at("usable_minutes") == 60
+    _ = ann.post("/permits/1/close", "")
+    for id in [1, 2] {
+      expect is_conflict(tess.post("/isolations", `{"equipment":"V 101"}`), "name_taken")
+      expect tess.post("/isolations/{id}/release", "").status() == 200
     }
   })
 }
@@ -133,6 +162,37 @@ test "a name that was stored with a control character is still taken, and still 
     expect permit.int_at("usable_minutes") == 60
     _ = ann.post("/permits/1/close", "")
     expect tess.post("/isolations/1/release", "").status() == 200
+  })
+}
+
+test "when two spellings of a name are added at once, only one is accepted" {
+  with_server(() => {
+    (tess, what) = (new_account("tess", "technician"), each(Named.all))
+    statuses = tasks.map(["V-1", "V\u{2011}1"], name => add(tess, what, name).status())
+    expect statuses.sorted() == [201, 409]
+  })
+}
+
+// ## Texts that are refused
+
+test "a name has to have something that can be seen" {
+  with_server(() => {
+    tess = new_account("tess", "technician")
+    for what in Named.all {
+      for name in unseen + spaces + controls { expect add(tess, what, name).status() == 400 }
+    }
+  })
+}
+
+test "a name can't have a control character, or turn its text around" {
+  with_server(() => {
+    tess = new_account("tess", "technician")
+    for name in ["V-7\nV-8", "V\t7", "V-7\u{1b}", "V-7\u{0}", "V-\u{202e}109"] {
+      expect is_bad_field(add(tess, :equipment, name), "equipment")
+      for what in [Named.area, :kind] { expect is_bad_field(add(tess, what, name), "name") }
+      account = json.object().put("name", name).put("role", "crew").finish()
+      expect is_bad_field(admin().post("/accounts", account), "name")
+    }
   })
 }
 
@@ -222,14 +282,6 @@ test "no other character is refused in a name or a description" {
     expect (Name.of("V{c}") is none) == is_barred_from_names(c)
     expect (Description.of("V{c}") is none) == (number == 0)
   }
-}
-
-test "when two spellings of a name are added at once, only one is accepted" {
-  with_server(() => {
-    (tess, what) = (new_account("tess", "technician"), each(Named.all))
-    statuses = tasks.map(["V-1", "V\u{2011}1"], name => add(tess, what, name).status())
-    expect statuses.sorted() == [201, 409]
-  })
 }
 
 // ## Writes that take no body

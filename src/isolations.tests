@@ -1,12 +1,10 @@
-import json
 import keys { KeyChecks }
 import tasks
 import server/scenarios { move_clock }
-import ./database { send }
 import ./main { with_server }
 import ./scenes {
-  Staff, admin, ask, at, is_conflict, new_account, new_area, new_isolation, painting,
-  set_up_platform, test_keys, wellbay,
+  Staff, admin, ask, at, is_conflict, new_account, new_isolation, painting, set_up_platform,
+  test_keys, wellbay,
 }
 
 with scenarios
@@ -42,54 +40,6 @@ test "equipment has one isolation at a time" {
     expect tess.get("/isolations").int_at("items.size") == 2
     expect tess.get("/isolations?released=false").int_at("items.0.id") == second
     expect tess.get("/isolations?released=true").int_at("items.size") == 1
-  })
-}
-
-test "a tag that's pasted from a document doesn't give a held valve a second isolation" {
-  with_server(() => {
-    Staff { ann, tess, .. } = set_up_platform()
-    _ = ask(ann, painting, wellbay, "09:00", "12:00", [new_isolation(tess, "Valve V-101")])
-    pasted = each("Valve V\u{2011}101", "Valve\u{a0}V-101", "Valve  V-101", "Valve V-101\u{200b}")
-    body = json.object().put("equipment", pasted).finish()
-    expect is_conflict(tess.post("/isolations", body), "name_taken")
-  })
-}
-
-test "a tag is the same equipment with or without its spaces and dashes" {
-  with_server(() => {
-    tess = new_account("tess", "technician")
-    first = new_isolation(tess, "V-101")
-    for twin in [`{"equipment":"V 101"}`, `{"equipment":"v101"}`] {
-      expect is_conflict(tess.post("/isolations", twin), "name_taken")
-    }
-
-    expect tess.post("/isolations", `{"equipment":"V-1010"}`).text_at("equipment") == "V-1010"
-    _ = tess.post("/isolations/{first}/release", "")
-    expect tess.post("/isolations", `{"equipment":"V101"}`).status() == 201
-    expect new_area("Bay 1") != new_area("Bay1")
-
-    statuses = tasks.map([`{"equipment":"V-1-11"}`, `{"equipment":"V-11-1"}`], body => {
-      tess.post("/isolations", body).status()
-    })
-
-    expect statuses.sorted() == [201, 409]
-  })
-}
-
-test "twins that are already stored stay usable" {
-  with_server(() => {
-    Staff { ann, tess, .. } = set_up_platform()
-    send("""
-      insert into isolation (equipment, equipment_key) values ('V-101', 'v-101'), ('V101', 'v101')
-      """)
-
-    for id in [1, 2] { _ = tess.post("/isolations/{id}/secure", "") }
-    expect ask(ann, painting, wellbay, "09:00", "10:00", [1, 2]).int_at("usable_minutes") == 60
-    _ = ann.post("/permits/1/close", "")
-    for id in [1, 2] {
-      expect is_conflict(tess.post("/isolations", `{"equipment":"V 101"}`), "name_taken")
-      expect tess.post("/isolations/{id}/release", "").status() == 200
-    }
   })
 }
 

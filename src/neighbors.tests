@@ -1,7 +1,7 @@
 import keys { KeyChecks }
 import tasks
 import server/scenarios { move_clock }
-import ./database { send }
+import ./by_hand { send }
 import ./main { with_server }
 import ./scenes {
   Staff, admin, ask, ask_to_extend, at, deck, is_conflict, painting, set_up_platform, stores,

@@ -1,7 +1,7 @@
 import keys { KeyChecks }
 import tasks
 import server/scenarios
-import ./database { send }
+import ./by_hand { store_permits }
 import ./main { with_server }
 import ./scenes {
   Staff, admin, admin_id, ann_id, ask, ask_to_accept, ask_to_extend, ask_to_suspend, at, bo_id,
@@ -155,22 +155,11 @@ test "a closed permit has no suspension or offer, and a wrong crew is refused be
   })
 }
 
-// Asking for these would take too long.
-fn give_bo_permits(count: Int) {
-  send("""
-    with added as (
-      insert into permit (crew_id, area_id, kind_id, description)
-      select 3, 3, 2, 'x' from generate_series(1, {count}::int) returning id)
-    insert into period (permit_id, starts_at, ends_at, approved_at, requested_by)
-    select id, '2027-03-01 10:00Z', '2027-03-01 12:00Z', '2027-03-01 09:00Z', 3 from added
-    """)
-}
-
 test "a permit counts against the quota of the crew that has it now" {
   with_server(() => {
     Staff { ann, bo, .. } = set_up_welding()
     relief = new_account("relief", "crew")
-    give_bo_permits(500)
+    store_permits(500, bo_id, painting, stores)
     _ = offer_to(bo_id, ann, 1)
     expect is_conflict(ask_to_accept(bo, 1), "quota") and history_of(1) == ""
 
@@ -185,7 +174,7 @@ test "when a crew with room for one permit accepts two and requests one at once,
     Staff { ann, bo, .. } = set_up_welding()
     _ = ask(ann, painting, stores, "10:00", "12:00")
     for permit in [1, 2] { _ = offer_to(bo_id, ann, permit) }
-    give_bo_permits(499)
+    store_permits(499, bo_id, painting, stores)
     replies = tasks.map([1, 2, 3], i => {
       if i < 3 { ask_to_accept(bo, i) } else { ask(bo, painting, stores, "10:00", "12:00") }
     })

@@ -1,6 +1,6 @@
 import keys { KeyChecks }
 import server/scenarios { anonymous }
-import ./database { store_event }
+import ./by_hand { store_event }
 import ./main { with_server }
 import ./scenes { Staff, ask, at, painting, set_up_platform, test_keys, wellbay }
 

@@ -1,11 +1,11 @@
 import keys { KeyChecks }
 import tasks
 import server/scenarios { move_clock }
-import ./database { send }
+import ./by_hand { store_permits }
 import ./main { with_server }
 import ./scenes {
-  Staff, admin, ask, ask_to_extend, at, deck, is_bad_field, is_conflict, new_isolation, painting,
-  set_up_day_shift, set_up_platform, stores, test_air, test_keys, welding, wellbay,
+  Staff, admin, ann_id, ask, ask_to_extend, at, deck, is_bad_field, is_conflict, new_isolation,
+  painting, set_up_day_shift, set_up_platform, stores, test_air, test_keys, welding, wellbay,
 }
 
 with scenarios
@@ -89,14 +89,7 @@ test "a request has to say what the job is" {
 test "a permit that was stored with a blank description is still shown, extended and closed" {
   with_server(() => {
     ann = set_up_platform().ann
-    send("""
-      with added as (
-        insert into permit (crew_id, area_id, kind_id, description)
-        values (2, 1, 2, '   ') returning id)
-      insert into period (permit_id, starts_at, ends_at, approved_at, requested_by)
-      select id, '2027-03-01 10:00Z', '2027-03-01 12:00Z', '2027-03-01 09:00Z', 2 from added
-      """)
-
+    store_permits(1, ann_id, painting, wellbay, description: "   ")
     expect ann.get("/permits/1").text_at("description") == "   "
     expect ann.get("/permits").text_at("items.0.description") == "   "
     expect ann.get("/handover").text_at("permits.0.description") == "   "
