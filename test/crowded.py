@@ -1,10 +1,6 @@
 #!/usr/bin/env python3
 """Adds rules, and plans beside overruns, while several crews have all the permits that they may."""
-import os
-import subprocess
-import time
-
-from service import ADMIN, at, running
+from service import ADMIN, at, psql, running, timing
 
 PERMITS = 500
 
@@ -15,7 +11,7 @@ def fill(server, crews, periods, area, kind, start, stagger):
     Asking for them would take minutes, and so would the database's checks of each period.
     """
     ids = [server.add(ADMIN, "/accounts", name="crew", role="crew") for _ in range(crews)]
-    statements = f"""
+    psql(f"""
         alter table period disable trigger user;
         insert into permit (crew_id, area_id, kind_id, description)
         select crew, {area}, {kind}, 'x' from unnest(array{ids}) crew, generate_series(1, {PERMITS});
@@ -26,15 +22,11 @@ def fill(server, crews, periods, area, kind, start, stagger):
           generate_series(0, {periods - 1}) n,
           lateral (select timestamptz '{at(start)}' + (place * {stagger} + n) * interval '1 minute')
             times (starts_at);
-        alter table period enable trigger user"""
-    subprocess.run(["psql", "-Xq", os.environ["DATABASE_URL"], "-c", statements], check=True)
+        alter table period enable trigger user""")
 
 
 def add_rule(server, rule, expected=204):
-    began = time.monotonic()
-    status, reply = server.call(ADMIN, f"PUT /rules/{rule}")
-    print(f"{time.monotonic() - began:6.2f} s  {status} {rule}", flush=True)
-    assert status == expected, reply
+    server.timed(expected, ADMIN, f"PUT /rules/{rule}")
 
 
 def try_each_rule(server, crews, periods, stagger):
@@ -69,11 +61,10 @@ def plan_beside_overruns(server, crews, periods):
 
     crew = server.account("bo", "crew")
     job = {"area_id": area, "kind_id": waiting, "description": "x", "isolation_ids": []}
-    began = time.monotonic()
-    asked = server.ok(crew, "POST /permits", {**job, "starts_at": at(0), "ends_at": at(60)})
-    extended = server.ok(crew, f"POST /permits/{asked['id']}/extend", {"ends_at": at(120)})
-    listed = server.ok(crew, f"GET /handover?at={at(0)}")["permits"]
-    print(f"{time.monotonic() - began:6.2f} s  a request, an extension and a list", flush=True)
+    with timing("a request, an extension and a list"):
+        asked = server.ok(crew, "POST /permits", {**job, "starts_at": at(0), "ends_at": at(60)})
+        extended = server.ok(crew, f"POST /permits/{asked['id']}/extend", {"ends_at": at(120)})
+        listed = server.ok(crew, f"GET /handover?at={at(0)}")["permits"]
 
     overdue = [permit["id"] for permit in listed if permit["kind"]["id"] == late]
     held_up = [permit for permit in listed if permit["kind"]["id"] == waiting]

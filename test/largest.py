@@ -1,10 +1,6 @@
 #!/usr/bin/env python3
 """Fills a crew's quota with the largest permits that are allowed, and then times each route."""
-import os
-import subprocess
-import time
-
-from service import ADMIN, at, running
+from service import ADMIN, at, psql, running
 
 PERMITS, EXTENSIONS, ISOLATIONS, AIR_TESTS = 500, 100, 100, 100
 
@@ -29,13 +25,7 @@ with running() as server:
         for _ in range(AIR_TESTS)
     ]
 
-    def timed(status, token, route, body=None):
-        began = time.monotonic()
-        got, reply = server.call(token, route, body)
-        print(f"{time.monotonic() - began:6.2f} s  {got} {route}", flush=True)
-        assert got == status, reply
-        return reply
-
+    timed = server.timed
     request = {
         "area_id": area,
         "kind_id": kind,
@@ -57,7 +47,7 @@ with running() as server:
         select permit.id, starts_at, ends_at, approved_at, requested_by
         from permit, period where period.permit_id = {permits[0]} on conflict do nothing;
         alter table period enable trigger user"""
-    subprocess.run(["psql", "-Xq", os.environ["DATABASE_URL"], "-c", copy_extensions], check=True)
+    psql(copy_extensions)
 
     assert timed(409, crew, "POST /permits", request)["code"] == "quota"
     assert timed(409, crew, f"POST {first}/extend", {"ends_at": at(200)})["code"] == "quota"
@@ -99,7 +89,7 @@ with running() as server:
         select unnest(array{permits[1:]}), event, recorded_at, recorded_by, note from permit_event;
         insert into offer (permit_id, crew_id, note, offered_at, offered_by)
         select unnest(array{permits[1:]}), crew_id, note, offered_at, offered_by from offer"""
-    subprocess.run(["psql", "-Xq", os.environ["DATABASE_URL"], "-c", copy_notes], check=True)
+    psql(copy_notes)
 
     offered = timed(200, crew, f"GET /permits?offered_to={offer['crew_id']}&limit=100")["items"]
     assert [permit["id"] for permit in offered] == permits[:100]

@@ -1,4 +1,4 @@
-"""Starts the built server for a script, and calls it."""
+"""Starts the built server for a script, and calls it and its database."""
 import contextlib
 import json
 import os
@@ -17,6 +17,19 @@ NEXT_SHIFT = NOW + timedelta(hours=12)  # An air test that's taken now can last 
 def at(minutes):
     """A time that's counted from the start of the next shift."""
     return (NEXT_SHIFT + timedelta(minutes=minutes)).strftime("%Y-%m-%dT%H:%M:00Z")
+
+
+def psql(statements):
+    """Sends SQL straight to the database, as one transaction, and returns the rows as text."""
+    command = ["psql", "-XqAt1", "-v", "ON_ERROR_STOP=1", "-f", "-", os.environ["DATABASE_URL"]]
+    return subprocess.check_output(command, input=statements, encoding="utf-8")
+
+
+@contextlib.contextmanager
+def timing(what):
+    began = time.monotonic()
+    yield
+    print(f"{time.monotonic() - began:6.2f} s  {what}", flush=True)
 
 
 class Server:
@@ -41,6 +54,12 @@ class Server:
     def ok(self, token, route, body=None):
         status, reply = self.call(token, route, body)
         assert status < 300, (route, status, reply)
+        return reply
+
+    def timed(self, expected, token, route, body=None):
+        with timing(f"{expected} {route}"):
+            status, reply = self.call(token, route, body)
+        assert status == expected, (route, status, reply)
         return reply
 
     def add(self, token, path, **fields):
