@@ -3,7 +3,7 @@
 import os
 import subprocess
 
-from service import ADMIN, psql
+from service import ADMIN, count_tables
 
 
 def check_refused(name, **settings):
@@ -12,7 +12,7 @@ def check_refused(name, **settings):
         [os.environ["PROGRAM"]], env=others | settings, capture_output=True, text=True, timeout=60
     )
     assert ended.returncode == 2 and name in ended.stderr, ended
-    assert int(psql("select count(*) from pg_stat_user_tables")) == 0
+    assert count_tables() == 0
 
 
 check_refused("ADMIN_TOKEN")

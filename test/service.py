@@ -25,6 +25,23 @@ def psql(statements):
     return subprocess.check_output(command, input=statements, encoding="utf-8")
 
 
+def count_tables():
+    return int(psql("select count(*) from pg_stat_user_tables"))
+
+
+assert count_tables() == 0, "the scripts erase their database, so they only start on an empty one"
+
+
+def dump_database():
+    command = ["pg_dump", "--no-owner", "--no-privileges", os.environ["DATABASE_URL"]]
+    return subprocess.check_output(command, encoding="utf-8")
+
+
+def reset_database(dump=""):
+    """Leaves the database with nothing but what's in the dump. No server may be running."""
+    psql(f"set client_min_messages = warning; drop owned by current_user;\n{dump}")
+
+
 @contextlib.contextmanager
 def timing(what):
     began = time.monotonic()
@@ -65,9 +82,12 @@ class Server:
     def add(self, token, path, **fields):
         return self.ok(token, f"POST {path}", fields)["id"]
 
-    def account(self, name, role):
+    def account_and_token(self, name, role):
         account = self.add(ADMIN, "/accounts", name=name, role=role)
-        return self.ok(ADMIN, f"POST /accounts/{account}/token")["token"]
+        return account, self.ok(ADMIN, f"POST /accounts/{account}/token")["token"]
+
+    def account(self, name, role):
+        return self.account_and_token(name, role)[1]
 
     def is_ready(self):
         try:
