@@ -7,28 +7,25 @@
 //    database.
 // 2. Incompatible jobs don't overlap: `permits.approve` and `rules.check_no_clash` are proved to
 //    follow clashes.stet, and the database checks again.
-// 3. Usable minutes are exact: timelines.stet works them out for each reply, and none are stored.
-//    It goes by air.stet for the air, overruns.stet for the jobs nearby, and suspensions.stet.
-// 4. The past isn't approved: terms.stet, a claim below, and the constraint never_backdated.
+// 3. Usable minutes are exact: timelines.stet works them out for each reply, from what
+//    circumstances.stet gathers, and none are stored. All air tests are judged through an
+//    `air.Log`, which is proved to leave out a voided pass.
+// 4. The past isn't approved: terms.stet, a claim below, and the constraint never_backdated. An
+//    unusable minute stays so, because whatever could clear one counts only from its recording, by
+//    `air.past_is_not_cleared`, `air.voiding_clears_no_past`, the three `past_is_settled` and the
+//    claims below, and the database remembers deleted rules.
 // 5. A handover list is complete: handover.stet reads it from one snapshot, with no pages, and is
 //    proved to drop nothing that it reads.
 // 6. Each role keeps to its job: a statement gets a table that it can write only from access.stet.
 //    `permits.close` is proved to refuse a suspended permit's crew.
-// 7. Records aren't rewritten: rules in the database.
+// 7. Records aren't rewritten: rules in the database, and a key that allows a test one voiding.
 // 8. There's one clock: `minutes.now` reads the database's, and package.stet forbids the machine's.
-// 9. An unusable minute stays so: whatever could clear one counts only from its recording, by
-//    `air.past_is_not_cleared`, `air.voiding_clears_no_past`, the three `past_is_settled` and the
-//    claims below, and the database remembers deleted rules.
-// 10. A permit has one crew: `permit_rows.all` reads it from the permit's history, and the
-//     database checks that each handover is from that crew to another.
-// 11. A permit's history isn't rewritten: rules in the database.
-// 12. A voided pass never shows that the air is safe: all tests are judged through an `air.Log`,
-//     which is proved to leave it out.
-// 13. A test is voided once, and keeps who, when and why: a key and rules in the database.
-// 14. Suspended work gets no new permit: only `permits.request` adds one, and it's proved to check.
-// 15. A retest follows the latest suspension: `suspensions.suspend` is proved to turn none away,
+// 9. A permit has one crew: `permit_rows.all` reads it from the permit's history, and the database
+//    checks that each handover is from that crew to another.
+// 10. Suspended work gets no new permit: only `permits.request` adds one, and it's proved to check.
+// 11. A retest follows the latest suspension: `suspensions.suspend` is proved to turn none away,
 //     and a claim below covers each resumption.
-// 16. No write ignores a field: each reads a record or an `inputs.NoBody`, and a test in
+// 12. No write ignores a field: each reads a record or an `inputs.NoBody`, and a test in
 //     inputs.tests tries them all.
 
 import cores
