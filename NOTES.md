@@ -39,7 +39,8 @@ None.
 
 - A permit's prerequisites needn't hold when it's approved, so it may name an isolation that isn't
   secured yet, though not one that's released. A request that's refused saves nothing.
-- A permit may be of any length. It may run or be extended across a shift change, with the same crew.
+- A permit may be of any length. It may run or be extended across a shift change, with the same
+  crew.
 - An overdue permit can be extended from now on.
 - Closing a permit frees the rest of its time, and is how to withdraw one. To alter its area, kind
   or isolations, close it and ask again.
@@ -65,15 +66,15 @@ None.
 - A permit stays suspended without a break until it's resumed, even if it's extended, handed over or
   suspended again, and one resume ends all of its suspensions. Meanwhile it clashes, falls overdue
   and overruns like any other open permit.
-- A permit has one offer at most. It stands until it's accepted, replaced or withdrawn, or the permit
-  is closed. Only an accepted one is remembered.
+- A permit has one offer at most. It stands until it's accepted, replaced or withdrawn, or the
+  permit is closed. Only an accepted one is remembered.
 - A handover moves a permit to the new crew's quota. A crew that's at its quota can't accept, and
   the offer stands.
 
 ### Air tests
 
-- A failure counts from when it was taken. Of the tests that count, the newest is the last one taken,
-  and of those taken in the same minute, the most cautious. Recording late moves no expiry.
+- A failure counts from when it was taken. Of the tests that count, the newest is the last one
+  taken, and of those taken in the same minute, the most cautious. Recording late moves no expiry.
 - An air test covers its own area alone.
 - Any technician can void any air test, however old. Permits and retests then go by the area's other
   tests, in past minutes too.
@@ -83,8 +84,8 @@ None.
 
 ### Names, limits and refusals
 
-- Each account has one role, and a supervisor can't act in the others. A new token ends the account's
-  last one, but `ADMIN_TOKEN` works until that setting is changed.
+- Each account has one role, and a supervisor can't act in the others. A new token ends the
+  account's last one, but `ADMIN_TOKEN` works until that setting is changed.
 - Only a rule can be deleted, and nothing can be renamed.
 - A piece of equipment has one unreleased isolation at a time, which its jobs share.
 - Names of areas, kinds and equipment are compared without regard to case, extra spaces, invisible
@@ -92,11 +93,13 @@ None.
 - A crew can have 500 open permits, and a permit 100 isolations and 100 extensions.
 - A name can have 100 characters, but no control character, nor one of U+2028 to U+202E or U+2066 to
   U+2069. A description or a note can have 1,000, of any character but NUL. Each has to have
-  something visible in it. A text that's refused gets 400, with its `field` and a rule that it broke.
+  something visible in it. A text that's refused gets 400, with its `field` and a rule that it
+  broke.
 - An air test that's too old gets a 400 that names `taken_at`, and otherwise a pass that lasts too
   long gets one that names `expires_at`.
-- The rules on texts, twin names and air tests' dates refuse only new records. Stored ones are usable.
-- Of several reasons to refuse a write, a 403 comes first, then a 400 for the form of its body or for
-  an offer's `crew_id`, and then any 409, of which `permit_closed` is the first and `work_suspended`
-  the last. A 404 comes after the body's form is checked, unless the permit that's missing would have
-  decided who may call.
+- The rules on texts, twin names and air tests' dates refuse only new records. Stored ones are
+  usable.
+- Of several reasons to refuse a write, a 403 comes first, then a 400 for the form of its body or
+  for an offer's `crew_id`, and then any 409, of which `permit_closed` is the first and
+  `work_suspended` the last. A 404 comes after the body's form is checked, unless the permit that's
+  missing would have decided who may call.

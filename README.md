@@ -22,14 +22,15 @@ has the rules that must always hold, and the finer ones that this page leaves ou
   the area's other tests.
 - A **clash** is two incompatible kinds of work at the same time, in the same area or in adjacent
   ones. The service refuses a request, an extension or a new rule that would make one.
-- An **overrun** is time in which a permit has run out but hasn't been closed or extended. The permit
-  is then **overdue**. Its crew may still be at work, so incompatible jobs nearby have to wait.
-- A **suspension** stops an unfinished job, and keeps its isolations held. Until a supervisor resumes
-  or closes that permit, a new request for the same job gets 409 `work_suspended`.
+- An **overrun** is time in which a permit has run out but hasn't been closed or extended. The
+  permit is then **overdue**. Its crew may still be at work, so incompatible jobs nearby have to
+  wait.
+- A **suspension** stops an unfinished job, and keeps its isolations held. Until a supervisor
+  resumes or closes that permit, a new request for the same job gets 409 `work_suspended`.
 - A **handover** moves a permit to another crew, once that crew accepts an offer of it. The
   **handover list** tells an incoming shift about the open permits and unreleased isolations.
-- A permit's **timeline** shows which of its minutes are **usable**. Those are the approved minutes in
-  which it isn't closed or suspended, its isolations are secured, no overrun holds it up, and the
+- A permit's **timeline** shows which of its minutes are **usable**. Those are the approved minutes
+  in which it isn't closed or suspended, its isolations are secured, no overrun holds it up, and the
   air is safe if its work needs that.
 
 ## Running it
@@ -115,8 +116,8 @@ The first two calls are refused, and each reply names the permit that's in the w
 ```
 
 The third reply is the next shift's handover list. Under `permits`, the welding has a `standing` of
-`due` if it ends by the shift change, and otherwise `carried_over`. Under `isolations`, the valve has
-`"release":"held"`, and its `earliest_release_at` is the permit's end.
+`due` if it ends by the shift change, and otherwise `carried_over`. Under `isolations`, the valve
+has `"release":"held"`, and its `earliest_release_at` is the permit's end.
 
 Once the crew closes the permit, the valve can be released. The last command stops the service.
 
@@ -183,8 +184,8 @@ A caller sends their token in an `Authorization: Bearer` header, and each body i
   apply. A handover has the time and the crew of its acceptance, and the offer's note.
 - An air test's `voided` is null, or has a `note`, `at` and `by`. A voided test keeps its place in
   its area's list, and voiding it again gets 409 `already_voided`.
-- An isolation has `earliest_release_at`, the permits that it's `held_by`, and a `release` of `free`,
-  `held`, `overdue` or `released`.
+- An isolation has `earliest_release_at`, the permits that it's `held_by`, and a `release` of
+  `free`, `held`, `overdue` or `released`.
 - In a handover list, a permit's timeline covers that shift. Its `standing` is `overdue`, `due` to
   end by the change, `carried_over` it, or `starting` in the shift.
 
@@ -197,8 +198,8 @@ SQL that feeds them is only tested.
 ### Proved
 
 A proof can't see what an SQL statement does. So each rule here is proved of whatever records the
-queries find, which is what "found" means below. Finding the right ones, and saving each change as it
-was asked for, are only tested.
+queries find, which is what "found" means below. Finding the right ones, and saving each change as
+it was asked for, are only tested.
 
 - **Releases.** An isolation is saved as released only if the same transaction looked for open
   permits on it, and found none. It's shown as `free` just when it's unreleased and none were found.
@@ -234,10 +235,10 @@ was asked for, are only tested.
 - **Changing crews.** A handover is saved only to the crew that the permit's offer names, with that
   offer's note. Three things are only tested: that no other crew can accept for them, their quota,
   and working out a permit's crew from its history.
-- **Overruns.** A job is held up in just the minutes in which a permit that was found overruns, while
-  the rules of that minute keep the two apart. Unless a permit is closed or overdue, `waiting_for`
-  has just those of them that are overdue and that the current rules keep apart from it, in order.
-  Looking up the rules for a pair of areas or kinds is only tested.
+- **Overruns.** A job is held up in just the minutes in which a permit that was found overruns,
+  while the rules of that minute keep the two apart. Unless a permit is closed or overdue,
+  `waiting_for` has just those of them that are overdue and that the current rules keep apart from
+  it, in order. Looking up the rules for a pair of areas or kinds is only tested.
 - **Earlier minutes.** These hold if the change is dated with the current minute. That date is only
   tested for closing a permit, and for adding or deleting a rule.
   - Recording an air test never makes an earlier minute's air safe, and a pass changes nothing
@@ -268,7 +269,8 @@ for when each thing was done.
 - A permit has a period, and keeps its isolations. It isn't reopened.
 - No permit, period, isolation or air test is deleted, and no value in one is changed once it's set.
   A rule or a kind of work isn't edited.
-- Nothing in a permit's history is changed or removed, and each handover is from its crew to another.
+- Nothing in a permit's history is changed or removed, and each handover is from its crew to
+  another.
 - An air test is voided once at most, and who voided it, when and why is never changed or removed.
 - Each new time in those records is a whole minute from 1970 to 9999.
 - A rule that's deleted is kept for good, with the minute of its deletion.
@@ -302,10 +304,10 @@ crews, suspensions, offers, holds and release times in two shifts' handover list
   extended, so in an alarm suspend each permit that has to stop.
 - **Nothing limits how often a permit is suspended.** Each time adds to its history, and calls for a
   new air test if its work needs one.
-- **Accepting signs for the offer that stands then,** even if it replaced the one that the crew read.
-  After that, its note is only in the permit's history.
-- **From the minute of a shift change, `GET /handover` gives the shift after.** The incoming crew has
-  to pass `at`.
+- **Accepting signs for the offer that stands then,** even if it replaced the one that the crew
+  read. After that, its note is only in the permit's history.
+- **From the minute of a shift change, `GET /handover` gives the shift after.** The incoming crew
+  has to pass `at`.
 - **A kind of work can't be corrected or retired.** Crews can still choose one that has the wrong
   `needs_air_test`.
 
@@ -315,7 +317,8 @@ crews, suspensions, offers, holds and release times in two shifts' handover list
   as having failed. Any permit that names it counts it as in place, even a new one, so suspend each.
 - **Other spellings of a tag aren't caught.** Equipment names are compared without their spaces and
   dashes, so `V-101`, `V 101` and `V101` share one isolation. But `V-1-11` and `V-11-1` count as one
-  too, while `V_101`, `Valve 101`, `V-0101` or a look-alike letter from another alphabet gets its own.
+  too, while `V_101`, `Valve 101`, `V-0101` or a look-alike letter from another alphabet gets its
+  own.
 - **Small slips in an air test's date aren't caught,** so check the times in the reply. A test is
   refused if it's 24 hours old, or if it's a pass that lasts longer than that.
 - **A failed air test that stops nothing gets no warning,** as when it's dated before the area's
@@ -328,18 +331,18 @@ crews, suspensions, offers, holds and release times in two shifts' handover list
 
 ### Requests
 
-- **Unknown query parameters are ignored, even on a write.** A misspelled filter filters nothing, and
-  a time in a write's query string has no effect.
+- **Unknown query parameters are ignored, even on a write.** A misspelled filter filters nothing,
+  and a time in a write's query string has no effect.
 - **A refused request may use up a permit id,** so the ids can have gaps.
-- **A reply can miss a change that's still being saved.** A change is dated by the minute in which it
-  reads the database's clock. If that minute ends before the change is committed, a reply in between
-  shows the minute without it.
+- **A reply can miss a change that's still being saved.** A change is dated by the minute in which
+  it reads the database's clock. If that minute ends before the change is committed, a reply in
+  between shows the minute without it.
 - **A reply of over 1 MB isn't kept,** so repeating its `Idempotency-Key` gets 409 `already_done`.
 
 ### Operating the service
 
-- **Keep the database's clock right.** Every copy goes by it, and none notices if it goes back. A pass
-  can then count as newer than a failure or a suspension that came after it.
+- **Keep the database's clock right.** Every copy goes by it, and none notices if it goes back. A
+  pass can then count as newer than a failure or a suspension that came after it.
 - **Upgrade all the copies together,** since each makes its own checks of a request. A build from
   before voiding would count a voided pass, so stop any such copy before a test is voided. It won't
   start again on an upgraded database.
@@ -356,10 +359,10 @@ A handover list and a permit's own reply have no pages, so they fail if they gro
 - A permit can be read and extended with 200,000 air tests in its term. From about 500,000 those may
   get 500, but it's still on the handover list. The same numbers hold for suspensions. A permit that
   can't be read can't be suspended, resumed or handed over either, but it can be closed.
-- Overruns add to both. A list works with 4,000 permits that each wait for 4,000 others, and gets 507
-  at 5,000 of each. A permit can be read with 100,000 incompatible overruns nearby in its term, and
-  gets 500 with 500,000.
+- Overruns add to both. A list works with 4,000 permits that each wait for 4,000 others, and gets
+  507 at 5,000 of each. A permit can be read with 100,000 incompatible overruns nearby in its term,
+  and gets 500 with 500,000.
 - Voided tests count among a term's air tests. With 200,000 of them in one area, a handover list of
   50 areas takes about 0.6 s.
-- A full page of `GET /isolations` gets 500 if 10,000 open permits each hold all 100. A `limit` of 10
-  works.
+- A full page of `GET /isolations` gets 500 if 10,000 open permits each hold all 100. A `limit` of
+  10 works.

@@ -5,7 +5,7 @@ import sql { Row }
 import server/db { Tx }
 import server/http
 import server/verbs { Verbs }
-import ./access { AccountId, Crew, InCharge, PermitId, NamedAccount }
+import ./access { AccountId, Crew, InCharge, NamedAccount, PermitId }
 import ./inputs { Description, NoBody }
 import ./minutes { Minute }
 import ./permit_events { Entry }

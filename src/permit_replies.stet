@@ -2,7 +2,7 @@
 import format { Flat }
 import json { Json }
 import server/db { Tx }
-import ./access { PermitId, NamedAccount }
+import ./access { NamedAccount, PermitId }
 import ./circumstances { Circumstances }
 import ./isolations { Isolation }
 import ./minutes { Minute, Period }

@@ -2,7 +2,7 @@
 import error
 import sql { Row }
 import server/db { Tx }
-import ./access { AccountId, AreaId, KindId, PermitId, NamedAccount }
+import ./access { AccountId, AreaId, KindId, NamedAccount, PermitId }
 import ./clashes { Job }
 import ./isolations { Isolation }
 import ./minutes { Minute, Period }

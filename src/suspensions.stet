@@ -20,8 +20,8 @@ pub fn add_routes(edit router: http.Router<AccountId>) {
   router.change("POST /permits/:id/resume", resume)
 }
 
-// The events that say whether a permit is suspended. It is from each `suspended` until the next of
-// these. A handover is left out, since it neither begins a suspension nor ends one.
+// A permit is suspended while the latest of these events is a `suspended`. Handovers are left out,
+// since one neither begins a suspension nor ends it.
 fn stops_and_starts() -> sql.Rows<PermitEvents> {
   access.permit_events().where("permit_event.event <> 'handed_over'")
 }
